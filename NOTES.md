@@ -1,0 +1,40 @@
+# Notes
+
+## Open questions
+The brief doesn't settle these. Each says what the app does for now.
+
+- **Is a dealbreaker one answer, or a whole question?** One answer. "Cats" and "Dogs" are two
+  dealbreakers, so a home that has both is counted beside neither.
+- **Does an acceptance end if the answers change afterward?** No. It stands until the seeker
+  withdraws or the host ends it.
+- **Whose phone number does an acceptance reveal?** Both. The seeker gets the room's address and the
+  host's number, and the host gets the seeker's number.
+- **Is rent a dealbreaker?** No. Rent, budget and dates are shown, but only the four questions
+  decide who fits.
+
+## Rules that always hold
+What each person may see and do:
+
+- A **visitor** can join or sign in, and sees no rooms and no people.
+- A **seeker** is a member who has described themselves. They see the rooms that fit them, ask about
+  those, and withdraw their own requests.
+- A **host** is a member who has described a room. They see the seekers who fit it, and accept or
+  decline the requests for it. One person can be both a seeker and a host.
+- **Staff** and **admins** look after accounts. They see no more of anyone's address, phone number
+  or requests than a member does.
+
+And for everyone:
+
+1. I'm only offered a room or a seeker if none of their answers is a dealbreaker of mine, and none
+   of my answers is a dealbreaker of theirs.
+2. The count beside my dealbreaker includes only the pairings that it alone blocks. If I drop it,
+   exactly that many more appear.
+3. Nobody sees my room's address or my phone number unless a request between us stands accepted.
+4. A request can't be made or accepted while either side's answers rule it out.
+5. Only I can ask in my name or withdraw my request, and only the room's host can accept or decline
+   it. A request that I've withdrawn can't be accepted.
+6. Only I can change my profile, my rooms and my contact details.
+7. Everyone answers all four questions.
+
+## Other rules
+- Pets can have several answers, such as cats and dogs. Each other question has one.
