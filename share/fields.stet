@@ -1,0 +1,18 @@
+// What people can type. A form shows the message that follows each `where`.
+
+// Every rent and budget on the board is in this currency.
+pub const currency = "USD"
+
+pub type MonthlyRent = Int where 1 <= it <= 100_000, "Enter a whole amount from 1 to 100,000."
+
+pub type Description = Text
+  where not it.is_blank() and it.char_count() <= 1_000, "Write up to 1,000 characters."
+
+pub type Phone = Text where is_phone(it), "Enter a phone number of 7 to 15 digits."
+
+pub fn digits_in(text: Str) -> List<u8> { text.bytes.filter(byte => byte.is_digit()) }
+
+pub fn is_phone(text: Str) -> Bool { text.char_count() <= 30 and 7 <= digits_in(text).size <= 15 }
+
+expect is_phone("+1 (503) 555-0142") and is_phone("5550142")
+expect not is_phone("555014") and not is_phone("call me")

@@ -1,0 +1,44 @@
+// The people and rooms that scenes are played with.
+import calls { Edit }
+import time
+import server/scenarios { TestClient }
+import ../share/questions { Answer, Lifestyle, with_answer }
+import ./account { joined }
+import ./profile { Profile }
+import ./rows { Introduction }
+
+// A month after a scene starts.
+pub const april_first = time.Date { year: 2027, month: 4, day: 1 }
+
+// No pets, no smoking, guests most weeks and quiet by ten, apart from what `has` says.
+pub fn lifestyle(has: [Answer] = [], refuses: [Answer] = []) -> Lifestyle {
+  var answers: List<Answer> = [:no_pets, :no_smoking, :weekly_guests, :quiet_by_ten]
+  for answer in has { answers = with_answer(answers, answer) }
+  Lifestyle { answers, dealbreakers: refuses }
+}
+
+pub fn introduction(name: Str) -> Introduction {
+  Introduction { about: "{name} is tidy.", budget: 900, move_in: april_first }
+}
+
+pub fn describe(member: TestClient, name: Str, chosen: Lifestyle = lifestyle()) {
+  profile = Profile { introduction: introduction(name), lifestyle: chosen, phone: "555-0101" }
+  _ = member.send(Server.profile.save(Edit.of(none, some(profile))))
+}
+
+pub fn seeker(name: Str, has: [Answer] = [], refuses: [Answer] = []) -> TestClient {
+  member = joined(name)
+  describe(member, name, lifestyle(has, refuses))
+  member
+}
+
+pub fn profile_of(member: TestClient) -> Profile {
+  member.send(Server.profile.mine()) else panic("they have no profile")
+}
+
+pub fn change_profile(member: TestClient, change: fn(edit Profile)) {
+  saved = profile_of(member)
+  var changed = saved
+  change(edit changed)
+  _ = member.send(Server.profile.save(Edit.of(some(saved), some(changed))))
+}

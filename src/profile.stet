@@ -1,0 +1,32 @@
+// A seeker's description of themselves.
+import calls { Edit }
+import server/backend { User }
+import server/private_rows { Private }
+import ../share/fields { Phone }
+import ../share/questions { Lifestyle }
+import ./access
+import ./rows { Introduction, Seeker }
+import ./state { State }
+
+pub data Profile {
+  introduction: Introduction,
+  lifestyle: Lifestyle,
+  phone: Phone,
+  is_listed: Bool = true,
+}
+
+export query mine(user: User, db: State) -> Profile? {
+  Seeker { introduction, lifestyle, is_listed } = try access.own_seeker(db, user)
+  phone = try access.seeker_phone(db, user, user.id)
+  Profile { introduction, lifestyle, phone, is_listed }
+}
+
+// A member's first save is an edit of none, so a blank form that was left open on another device
+// can't overwrite it.
+export mutation save(user: User, edit db: State, change: Edit<Profile?>) -> Profile? {
+  profile = change.over(mine(user, db)) else fail calls.invalid("Fill in your profile first.")
+  Profile { introduction, lifestyle, phone, is_listed } = profile
+  db.seekers.put(user.id, Seeker { introduction, lifestyle, is_listed })
+  db.seeker_phones.put(user.id, Private(user.id, phone))
+  profile
+}
