@@ -1,0 +1,64 @@
+// Who fits whom, and what each dealbreaker costs. It's the same for hosts and seekers: `mine` is
+// whoever is looking, and `theirs` is someone on the other side of the board.
+import ../share/questions { Answer, Lifestyle }
+
+// The brief's rule, written plainly. It takes my dealbreakers apart from my answers, so that a
+// claim can ask what would happen with fewer.
+spec fn would_pass(my_answers: [Answer], my_dealbreakers: [Answer], theirs: Lifestyle) -> Bool {
+  (every refused in my_dealbreakers { not theirs.answers.has(refused) })
+    and (every refused in theirs.dealbreakers { not my_answers.has(refused) })
+}
+
+pub fn can_live_with(mine: Lifestyle, theirs: Lifestyle) -> Bool {
+  theirs.answers.all(answer => not mine.dealbreakers.has(answer))
+}
+
+pub fn is_match(mine: Lifestyle, theirs: Lifestyle) -> Bool {
+  claim result == would_pass(mine.answers, mine.dealbreakers, theirs)
+
+  can_live_with(mine, theirs) and can_live_with(theirs, mine)
+}
+
+// Nobody is offered someone who wouldn't be offered them in return.
+pub proof fn matches_are_mutual(host: Lifestyle, seeker: Lifestyle) {
+  claim is_match(host, seeker) == is_match(seeker, host)
+}
+
+fn is_blocked_only_by(dealbreaker: Answer, mine: Lifestyle, theirs: Lifestyle) -> Bool {
+  // Nobody gives up a dealbreaker for a pairing that then doesn't appear, or that they had already.
+  spec the_rest = mine.dealbreakers.filter(kept => kept != dealbreaker)
+  claim result == (not is_match(mine, theirs) and would_pass(mine.answers, the_rest, theirs))
+
+  mine.dealbreakers.has(dealbreaker)
+    and theirs.answers.has(dealbreaker)
+    and theirs.answers.all(answer => answer == dealbreaker or not mine.dealbreakers.has(answer))
+    and can_live_with(theirs, mine)
+}
+
+// How many more of `others` would be matches if this dealbreaker were dropped.
+fn cost_of(dealbreaker: Answer, mine: Lifestyle, others: [Lifestyle]) -> Int {
+  spec the_rest = mine.dealbreakers.filter(kept => kept != dealbreaker)
+  claim others.count(theirs => is_match(mine, theirs)) + result
+    == others.count(theirs => would_pass(mine.answers, the_rest, theirs))
+
+  others.count(theirs => is_blocked_only_by(dealbreaker, mine, theirs))
+}
+
+pub data Cost { key dealbreaker: Answer, count: Int }
+
+// Out of `total` on the other side of the board, how many fit, and what each dealbreaker costs.
+pub data Tally { total: Int, matches: Int, costs: List<Cost> }
+
+pub fn tally(mine: Lifestyle, others: [Lifestyle]) -> Tally {
+  claim result.matches == others.count(theirs => is_match(mine, theirs))
+  claim result.costs.map(cost => cost.dealbreaker) == mine.dealbreakers
+  claim every cost in result.costs { cost.count == cost_of(cost.dealbreaker, mine, others) }
+
+  Tally {
+    total: others.size,
+    matches: others.count(theirs => is_match(mine, theirs)),
+    costs: mine.dealbreakers.map(dealbreaker => {
+      Cost { dealbreaker, count: cost_of(dealbreaker, mine, others) }
+    }),
+  }
+}
