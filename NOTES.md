@@ -38,3 +38,5 @@ And for everyone:
 
 ## Other rules
 - Pets can have several answers, such as cats and dogs. Each other question has one.
+- A host can have up to ten rooms, and each has its own answers and dealbreakers.
+- A date that has already come is shown as "now". Rooms and profiles don't expire.

@@ -8,6 +8,15 @@ pub type MonthlyRent = Int where 1 <= it <= 100_000, "Enter a whole amount from 
 pub type Description = Text
   where not it.is_blank() and it.char_count() <= 1_000, "Write up to 1,000 characters."
 
+pub type Title = Text
+  where not it.is_blank() and it.char_count() <= 80, "Enter a title of up to 80 characters."
+
+pub type Neighborhood = Text
+  where not it.is_blank() and it.char_count() <= 60, "Enter a neighborhood of up to 60 characters."
+
+pub type Address = Text
+  where not it.is_blank() and it.char_count() <= 200, "Enter an address of up to 200 characters."
+
 pub type Phone = Text where is_phone(it), "Enter a phone number of 7 to 15 digits."
 
 pub fn digits_in(text: Str) -> List<u8> { text.bytes.filter(byte => byte.is_digit()) }

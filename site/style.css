@@ -8,7 +8,16 @@
   --background: light-dark(#faf6ee, #171613);
 }
 
+main { overflow-wrap: anywhere }
 .long-form { max-width: none }
+
+.cards, .chips { margin: 0; padding: 0; list-style: none }
+.cards { display: grid; grid-template-columns: repeat(auto-fill, minmax(min(100%, 18rem), 1fr)); gap: 1rem }
+.chips { display: flex; flex-wrap: wrap; gap: 0.3rem }
+
+.facts { color: var(--muted-foreground) }
+.facts span { white-space: nowrap }
+.facts strong { color: var(--foreground) }
 
 .sign-in { width: 100%; max-width: 24rem; margin-inline: auto }
 .signed-out { visibility: hidden }

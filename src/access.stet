@@ -1,14 +1,24 @@
 // Who may see what. Queries and mutations get their rows from these functions, and don't test the
 // user themselves.
+import calls
 import server/backend { User }
 import server/private_rows
 import ../share/fields { Phone }
-import ./rows { Seeker }
+import ./rows { Contact, Room, Seeker }
 import ./state { State }
 
 // ## A member's own rows
 
 pub fn own_seeker(db: State, user: User) -> Seeker? { db.seekers.get(user.id) }
+
+pub fn own_rooms(db: State, user: User) -> List<(Text, Room)> {
+  db.rooms.all_with_key(it => it.host, user.id).to_list()
+}
+
+pub fn own_room(db: State, user: User, room_id: Str) -> Room {
+  if db.rooms.get(room_id) is some(room) and room.host_id == user.id { return room }
+  fail calls.not_found("That room has been deleted, or isn't yours.")
+}
 
 // ## Addresses and phone numbers
 
@@ -18,4 +28,12 @@ pub fn seeker_phone(db: State, user: User, seeker_id: Str) -> Phone? {
   if seeker_id != user.id { return none }
   stored = try db.seeker_phones.get(seeker_id)
   stored.read(private_rows.read_as(seeker_id))
+}
+
+pub fn room_contact(db: State, user: User, room_id: Str) -> Contact? {
+  claim if result is not none { db.rooms.row(room_id)?.host_id == user.id }
+
+  if not db.is_host(user.id, room_id) { return none }
+  stored = try db.contacts.get(room_id)
+  stored.read(private_rows.read_as(stored.owner))
 }

@@ -4,8 +4,9 @@ import time
 import server/scenarios { TestClient }
 import ../share/questions { Answer, Lifestyle, with_answer }
 import ./account { joined }
+import ./hosting { Listing }
 import ./profile { Profile }
-import ./rows { Introduction }
+import ./rows { Contact, Introduction, RoomDetails }
 
 // A month after a scene starts.
 pub const april_first = time.Date { year: 2027, month: 4, day: 1 }
@@ -38,7 +39,41 @@ pub fn profile_of(member: TestClient) -> Profile {
 
 pub fn change_profile(member: TestClient, change: fn(edit Profile)) {
   saved = profile_of(member)
-  var changed = saved
+  var changed = copy saved
   change(edit changed)
   _ = member.send(Server.profile.save(Edit.of(some(saved), some(changed))))
+}
+
+pub fn listing(title: Str, has: [Answer] = [], refuses: [Answer] = []) -> Listing {
+  details = RoomDetails {
+    title,
+    neighborhood: "Riverside",
+    rent: 800,
+    available_from: april_first,
+    description: "It has a big window.",
+  }
+
+  Listing {
+    details,
+    lifestyle: lifestyle(has, refuses),
+    address: "14 Alder Road, Portland",
+    phone: "555-0199",
+  }
+}
+
+// Returns the room's id.
+pub fn list_room(
+  host: TestClient,
+  title: Str,
+  has: [Answer] = [],
+  refuses: [Answer] = [],
+) -> ignorable Text {
+  host.send(Server.hosting.add(listing(title, has, refuses)))
+}
+
+pub fn change_room(host: TestClient, id: Str, change: fn(edit Listing)) {
+  saved = host.send(Server.hosting.listing(id))
+  var changed = copy saved
+  change(edit changed)
+  _ = host.send(Server.hosting.update(id, Edit.of(saved, changed)))
 }

@@ -1,6 +1,7 @@
 // The rows that the server saves. state.stet has their tables.
 import time
-import ../share/fields { Description, MonthlyRent }
+import server/store
+import ../share/fields { Address, Description, MonthlyRent, Neighborhood, Phone, Title }
 import ../share/questions { Lifestyle }
 
 // What a seeker tells hosts about themselves, besides their answers.
@@ -8,3 +9,23 @@ pub data Introduction { about: Description, budget: MonthlyRent, move_in: time.D
 
 // A seeker who isn't listed is shown only to the hosts whom they ask.
 pub data Seeker { introduction: Introduction, lifestyle: Lifestyle, is_listed: Bool = true }
+
+// What a host tells seekers about a room, besides its answers.
+pub data RoomDetails {
+  title: Title,
+  neighborhood: Neighborhood,
+  rent: MonthlyRent,
+  available_from: time.Date,
+  description: Description,
+}
+
+pub data Room { host_id: Text, details: RoomDetails, lifestyle: Lifestyle, is_listed: Bool = true }
+
+pub data RoomIndexes { host: store.Index<Text> }
+
+pub RoomIndexes is store.Indexes<Text, Room> {
+  fn add_keys(edit self, _id: Text, room: Room) { @host.add(room.host_id) }
+}
+
+// What a host's acceptance reveals.
+pub data Contact { address: Address, phone: Phone }

@@ -6,7 +6,7 @@ import server/saved_state
 import server/store
 import ../share/fields { Phone }
 import ./roles { Role }
-import ./rows { Seeker }
+import ./rows { Contact, Room, RoomIndexes, Seeker }
 
 // A form shows the message that follows each `where`.
 pub type UserName = Text
@@ -15,10 +15,12 @@ pub type UserName = Text
 pub type State {
   // By user id. Show these to others, and not email addresses.
   pub names: store.Table<Text, UserName> = store.Table(),
-  pub seekers: store.Table<Text, Seeker> = store.Table(),  // by user id
+  pub seekers: store.Table<Text, Seeker> = store.Table(),                           // by user id
+  pub rooms: store.Table<Text, Room, store.InMemory, RoomIndexes> = store.Table(),  // by id
 
   // Only access.stet can look inside a Private row.
   pub seeker_phones: store.Table<Text, Private<Phone>> = store.Table(),  // by user id
+  pub contacts: store.Table<Text, Private<Contact>> = store.Table(),     // by room id
 }
 
 pub State is store.Tables
@@ -45,7 +47,7 @@ pub State is saved_state.Stored {
   // nothing is saved. To add a rule, copy one of these, and test it in state.tests.
   fn rules(before: State, after: State, edit tx: saved_state.Tx) {
     // A new table won't compile until it's listed here. Give it a rule, or write `name: _`.
-    State { names, seekers, seeker_phones } = after
+    State { names, seekers, rooms, seeker_phones, contacts } = after
 
     only_own_name = names.all_changes(before.names, (member_id, _, _) => member_id == tx.user_id)
     tx.guard_rule(
@@ -57,5 +59,18 @@ pub State is saved_state.Stored {
       and seeker_phones.all_changes(before.seeker_phones, (id, _, _) => id == tx.user_id)
     kept_own_profile = tx.keeps_rule("only a seeker can change their profile", only_own_profile)
     proved require kept_own_profile
+
+    only_own_rooms = rooms.all_old_rows(before.rooms, room => room.host_id == tx.user_id)
+      and rooms.all_new_values(before.rooms, room => room.host_id, id => id == tx.user_id)
+      and contacts.all_changes(before.contacts, (room_id, _, _) => {
+        before.is_host(tx.user_id, room_id) or after.is_host(tx.user_id, room_id)
+      })
+
+    kept_own_rooms = tx.keeps_rule("only its host can change a room", only_own_rooms)
+    proved require kept_own_rooms
   }
+}
+
+pub fn State.is_host(self, user_id: Str, room_id: Str) -> Bool {
+  @rooms.get(room_id) is some(room) and room.host_id == user_id
 }

@@ -4,6 +4,8 @@ import calls { CallError }
 import site
 import ./layout { Brand, Layout }
 import ./account_screen
+import ./hosting_screen
+import ./listing_screens
 import ./people_screen
 import ./profile_screen
 import ./reset_screens

@@ -39,6 +39,10 @@ pub view Shell(children: view()) in Layout {
           <Icon name={icons.user_round}/>
           "Your profile"
         </a>
+        <a href="/hosting" aria-current={if @section == "hosting" { "page" }}>
+          <Icon name={icons.house}/>
+          "Your rooms"
+        </a>
       </nav>
       <div class="row">
         <a href="/account" aria-label="Your account"><Avatar name={@name}/></a>

@@ -1,0 +1,67 @@
+// A host's rooms, and the screen for each.
+import calls
+import icons { Icon }
+import router
+import widgets/dialog
+import ../../src/hosting { OwnRoom }
+import ./layout { Shell }
+import ./room_card { RoomCard, RoomFacts }
+
+view HostingScreen() at "/hosting" in Shell {
+  live rooms = await Server.hosting.mine()
+
+  <title>"Your rooms"</title>
+  <header>
+    <h1>"Your rooms"</h1>
+    <a class="button primary" href="/hosting/new"><Icon name={icons.plus}/> "List a room"</a>
+  </header>
+  if @rooms.is_empty() {
+    <p class="empty">"Have a room to spare? List it, and see who would fit."</p>
+  }
+  <ul class="cards">
+    for room in @rooms {
+      <RoomCard href="/hosting/{room.id}" details={room.details} answers={room.lifestyle.answers}>
+        if not room.is_listed { <span class="badge">"Off the board"</span> }
+      </RoomCard>
+    }
+  </ul>
+}
+
+view OwnRoomScreen(id: Text) at "/hosting/{id}" in Shell {
+  live rooms = await Server.hosting.mine()
+
+  for room in @rooms if room.id == id { <RoomHeader room={room}/> }
+}
+
+view RoomHeader(room: OwnRoom) {
+  live decision = calls.deciding_on(room)
+
+  action delete() {
+    skip if running
+
+    title = "Delete {room.details.title}?"
+    detail = "Its requests go too, even those that you've accepted."
+    if await dialog.confirm(title, detail, accept: "Delete the room", is_destructive: true) {
+      await Server.hosting.delete(@decision.seen)
+      router.replace("/hosting")
+    }
+  }
+
+  <title>{room.details.title}</title>
+  <header>
+    <hgroup>
+      <h1>{room.details.title}</h1>
+      <RoomFacts details={room.details}/>
+    </hgroup>
+    <a class="button" href="/hosting/{room.id}/edit"><Icon name={icons.pencil}/> "Edit"</a>
+    <button on.click={await Server.hosting.set_listed(room.id, not room.is_listed)}>
+      if room.is_listed { "Take off the board" } else { "Put back on the board" }
+    </button>
+    <button class="ghost" on.click={delete()}>"Delete"</button>
+  </header>
+  if not room.is_listed {
+    <p class="alert warning">
+      "This room is off the board, so nobody new can find it or ask about it."
+    </p>
+  }
+}

@@ -1,0 +1,104 @@
+// The forms in which a host describes a room.
+import editing { Draft }
+import icons { Icon }
+import router
+import ../../src/hosting { Listing }
+import ../../src/rows { RoomDetails }
+import ./layout { Field, Shell }
+import ./lifestyle_fields { LifestyleFields }
+
+view NewRoomScreen() at "/hosting/new" in Shell {
+  var draft = Draft<Listing>.blank()
+
+  <title>"List a room"</title>
+  <h1>"List a room"</h1>
+  <form
+    class="long-form"
+    edits={edit @draft}
+    key={1}
+    on.submit={
+      id = await Server.hosting.add(form)
+      form.reset()
+      router.push("/hosting/{id}")
+    }
+  >
+    <ListingFields listing={edit @draft}/>
+    <footer><button class="primary">"List this room"</button></footer>
+  </form>
+}
+
+view EditRoomScreen(id: Text) at "/hosting/{id}/edit" in Shell {
+  live saved = await Server.hosting.listing(id)
+  var draft = Draft.of(@saved)
+
+  <title>"Edit your room"</title>
+  <h1>"Edit your room"</h1>
+  <form
+    class="long-form"
+    edits={edit @draft}
+    key={id}
+    on.submit={
+      await Server.hosting.update(id, form)
+      router.push("/hosting/{id}")
+    }
+  >
+    <ListingFields listing={edit @draft}/>
+    <footer>
+      <button type="button" on.click={router.push("/hosting/{id}")}>"Cancel"</button>
+      <button class="primary">"Save"</button>
+    </footer>
+  </form>
+}
+
+view ListingFields(edit listing: Draft<Listing>) {
+  <DetailFields details={edit @listing.details}/>
+  <div class="card stack">
+    <hgroup>
+      <h2>"How the home lives"</h2>
+      <p>
+        "Answer for everyone who lives there, and mark any answers that would rule someone out."
+      </p>
+    </hgroup>
+    <LifestyleFields lifestyle={edit @listing.lifestyle} is_host={true}/>
+  </div>
+  <div class="card stack">
+    <hgroup>
+      <h2><Icon name={icons.lock}/> " Kept private"</h2>
+      <p>"A seeker sees these only once you've accepted their request."</p>
+    </hgroup>
+    <div class="columns">
+      <Field label="Address" autocomplete="street-address" value={edit @listing.address} required/>
+      <Field label="Phone" type="tel" autocomplete="tel" value={edit @listing.phone} required/>
+    </div>
+  </div>
+}
+
+view DetailFields(edit details: Draft<RoomDetails>) {
+  <div class="card stack">
+    <hgroup>
+      <h2>"The room"</h2>
+      <p>"Every seeker who fits can read this, along with your name and your answers."</p>
+    </hgroup>
+    <Field
+      label="Title"
+      placeholder="Sunny attic with a desk"
+      value={edit @details.title}
+      required
+    />
+    <div class="columns">
+      <Field label="Neighborhood" value={edit @details.neighborhood} required/>
+      <Field label="Monthly rent" inputmode="numeric" value={edit @details.rent} required/>
+      <Field label="Available from" type="date" value={edit @details.available_from} required/>
+    </div>
+    <div>
+      <label>
+        "Description"
+        <textarea
+          placeholder="The room, the home, who lives there, and what the rent includes"
+          value={edit @details.description}
+          required
+        ></textarea>
+      </label>
+    </div>
+  </div>
+}

@@ -1,0 +1,64 @@
+// A host's own rooms.
+import calls { Edit, Seen }
+import server/backend { Tx, User }
+import server/private_rows { Private }
+import ../share/fields { Address, Phone }
+import ../share/questions { Lifestyle }
+import ./access
+import ./rows { Contact, Room, RoomDetails }
+import ./state { State }
+
+// This keeps one account from flooding the board.
+const max_rooms = 10
+
+// All that a host writes about a room.
+pub data Listing { details: RoomDetails, lifestyle: Lifestyle, address: Address, phone: Phone }
+
+pub data OwnRoom { key id: Text, details: RoomDetails, lifestyle: Lifestyle, is_listed: Bool }
+
+pub fn OwnRoom.new(id: Str, room: Room) -> OwnRoom {
+  OwnRoom { id, details: room.details, lifestyle: room.lifestyle, is_listed: room.is_listed }
+}
+
+export query mine(user: User, db: State) -> List<OwnRoom> {
+  access.own_rooms(db, user).map(((id, room)) => OwnRoom(id, room))
+}
+
+export query listing(user: User, db: State, id: Text) -> Listing {
+  Room { details, lifestyle, .. } = access.own_room(db, user, id)
+  contact = access.room_contact(db, user, id) else panic("a room is saved with its contact")
+  Listing { details, lifestyle, address: contact.address, phone: contact.phone }
+}
+
+export mutation add(user: User, edit db: State, edit tx: Tx, written: Listing) -> Text {
+  if access.own_rooms(db, user).size >= max_rooms {
+    fail calls.invalid("You can have up to {max_rooms} rooms. Delete one to add another.")
+  }
+
+  Listing { details, lifestyle, address, phone } = written
+  id = tx.new_id()
+  db.rooms.insert(id, Room { host_id: user.id, details, lifestyle })
+  db.contacts.put(id, Private(user.id, Contact { address, phone }))
+  id
+}
+
+export mutation update(user: User, edit db: State, id: Text, change: Edit<Listing>) -> Listing {
+  room = access.own_room(db, user, id)
+  written = change.over(listing(user, db, id))
+  Listing { details, lifestyle, address, phone } = written
+  db.rooms.put(id, Room { ..room, details, lifestyle })
+  db.contacts.put(id, Private(user.id, Contact { address, phone }))
+  written
+}
+
+export mutation set_listed(user: User, edit db: State, id: Text, is_listed: Bool) {
+  room = access.own_room(db, user, id)
+  db.rooms.put(id, Room { ..room, is_listed })
+}
+
+export mutation delete(user: User, edit db: State, seen: Seen<OwnRoom>) {
+  id = seen.value.id
+  seen.check_unchanged(OwnRoom(id, access.own_room(db, user, id)))
+  db.rooms.remove(id)
+  db.contacts.remove(id)
+}

@@ -1,0 +1,68 @@
+import test_tabs { css }
+import server/scenarios
+import ./account { joined }
+import ./cast { change_room, lifestyle, list_room }
+import ./main { play }
+
+test "a host lists a room, edits it, takes it down and deletes it" with scenarios, test_tabs {
+  play(() => {
+    hana = joined("Hana")
+    tab = hana.open_tab("/hosting")
+    expect tab.is_visible("Have a room to spare? List it, and see who would fit.")
+    tab.click("List a room")
+    tab.type("Title", "Attic")
+    tab.type("Neighborhood", "Riverside")
+    tab.type("Monthly rent", "800")
+    tab.type("Available from", "2027-04-01")
+    tab.type("Description", "It has a big window.")
+    for answer in ["Cats", "No smoking", "Guests most weeks", "Quiet by 10 pm"] {
+      tab.click("Answer: {answer}")
+    }
+
+    tab.click("Dealbreaker: Dogs")
+    tab.type("Address", "14 Alder Road, Portland")
+    tab.type("Phone", "555-0199")
+    tab.click("List this room")
+    id = hana.send(Server.hosting.mine())[0].id
+    expect hana.send(Server.hosting.listing(id)) == cast.listing("Attic", [:cats], [:dogs])
+    expect tab.is_visible("$800 a month · Riverside · Available from Apr 1, 2027")
+
+    tab.click("Edit")
+    tab.type("Monthly rent", "1250")
+    tab.type("Available from", "2027-02-01")
+    tab.click("Save")
+    expect tab.is_visible("$1,250 a month · Riverside · Available now")
+
+    tab.click("Take off the board")
+    tab.click("Your rooms")
+    expect tab.is_visible("Off the board")
+    expect tab.texts(css(".chips li"))
+      == ["Cats", "No smoking", "Guests most weeks", "Quiet by 10 pm"]
+
+    tab.click("Attic")
+    tab.click("Delete")
+    tab.click("Delete the room")
+    expect tab.address() == "/hosting" and tab.count(css(".room-card")) == 0
+  })
+}
+
+test "an out-of-date screen can't overwrite or delete a room" with scenarios {
+  play(() => {
+    hana = joined("Hana")
+    id = list_room(hana, "Attic")
+    seen = Seen.of(hana.send(Server.hosting.mine())[0])
+    change_room(hana, id, room => room.details.rent = 900)
+    late = Edit.of(cast.listing("Attic"), cast.listing("Loft"))
+    expect hana.send(Server.hosting.update(id, late)) fails e and e.code == "changed_elsewhere"
+    expect hana.send(Server.hosting.delete(seen)) fails e and e.code == "changed_elsewhere"
+  })
+}
+
+test "one account can't flood the board" with scenarios {
+  play(() => {
+    hana = joined("Hana")
+    for number in 1..=10 { list_room(hana, "Room {number}") }
+    expect list_room(hana, "Room 11") fails e and e.message.contains("up to 10 rooms")
+    list_room(joined("Ivo"), "Loft")
+  })
+}
