@@ -40,3 +40,6 @@ And for everyone:
 - Pets can have several answers, such as cats and dogs. Each other question has one.
 - A host can have up to ten rooms, and each has its own answers and dealbreakers.
 - A date that has already come is shown as "now". Rooms and profiles don't expire.
+- Nobody is paired with themselves.
+- A seeker can keep their profile from hosts. They still see rooms, and a host sees them once asked.
+- Nobody is shown anyone else's dealbreakers.

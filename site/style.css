@@ -15,6 +15,8 @@ main { overflow-wrap: anywhere }
 .cards { display: grid; grid-template-columns: repeat(auto-fill, minmax(min(100%, 18rem), 1fr)); gap: 1rem }
 .chips { display: flex; flex-wrap: wrap; gap: 0.3rem }
 
+.person { display: flex; align-items: center; gap: 0.75rem }
+.written { white-space: pre-line }
 .facts { color: var(--muted-foreground) }
 .facts span { white-space: nowrap }
 .facts strong { color: var(--foreground) }

@@ -4,6 +4,7 @@ import calls
 import server/backend { User }
 import server/private_rows
 import ../share/fields { Phone }
+import ./matching { is_match }
 import ./rows { Contact, Room, Seeker }
 import ./state { State }
 
@@ -18,6 +19,37 @@ pub fn own_rooms(db: State, user: User) -> List<(Text, Room)> {
 pub fn own_room(db: State, user: User, room_id: Str) -> Room {
   if db.rooms.get(room_id) is some(room) and room.host_id == user.id { return room }
   fail calls.not_found("That room has been deleted, or isn't yours.")
+}
+
+// ## The board
+
+// These two include those who don't fit, so they stay in this file.
+fn listed_rooms(db: State, user: User) -> List<(Text, Room)> {
+  db.rooms.all().to_list().filter(((_, room)) => room.is_listed and room.host_id != user.id)
+}
+
+fn listed_seekers(db: State, user: User) -> List<(Text, Seeker)> {
+  db.seekers.all().to_list().filter(((id, seeker)) => seeker.is_listed and id != user.id)
+}
+
+pub fn matching_rooms(db: State, user: User) -> List<(Text, Room)> {
+  claim every found in result {
+    db.seekers.row(user.id) is some(me) and is_match(me.lifestyle, found.1.lifestyle)
+  }
+
+  seeker = own_seeker(db, user) else return []
+  listed_rooms(db, user).filter(((_, room)) => is_match(seeker.lifestyle, room.lifestyle))
+}
+
+pub fn matching_seekers(db: State, user: User, room_id: Str) -> List<(Text, Seeker)> {
+  claim if succeeds {
+    every found in result {
+      db.rooms.row(room_id) is some(mine) and is_match(mine.lifestyle, found.1.lifestyle)
+    }
+  }
+
+  room = own_room(db, user, room_id)
+  listed_seekers(db, user).filter(((_, seeker)) => is_match(room.lifestyle, seeker.lifestyle))
 }
 
 // ## Addresses and phone numbers

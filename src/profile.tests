@@ -19,7 +19,7 @@ fn fill_in_all_but_quiet_hours(tab: BrowserTab) {
 test "a newcomer describes themselves, and can't skip a question" with scenarios, test_tabs {
   play(() => {
     sam = joined("Sam")
-    tab = sam.open_tab("/")
+    tab = sam.open_tab("/profile")
     fill_in_all_but_quiet_hours(tab)
     tab.click("Save and see rooms")
     expect tab.has_text(css("form"), "Answer all four questions.")
@@ -35,7 +35,7 @@ test "a newcomer describes themselves, and can't skip a question" with scenarios
 
 test "a saved profile comes back, and a mistake in it is explained" with scenarios, test_tabs {
   play(() => {
-    tab = seeker("Sam", has: [:cats], refuses: [:dogs]).open_tab("/")
+    tab = seeker("Sam", has: [:cats], refuses: [:dogs]).open_tab("/profile")
     expect tab.is_checked("Answer: Cats") and not tab.is_checked("Answer: Dogs")
     expect tab.is_checked("Dealbreaker: Dogs") and not tab.is_checked("Dealbreaker: Cats")
     tab.type("Phone", "555")

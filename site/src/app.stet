@@ -4,6 +4,7 @@ import calls { CallError }
 import site
 import ./layout { Brand, Layout }
 import ./account_screen
+import ./board_screen
 import ./hosting_screen
 import ./listing_screens
 import ./people_screen

@@ -3,9 +3,11 @@ import calls
 import icons { Icon }
 import router
 import widgets/dialog
+import ../../src/board
 import ../../src/hosting { OwnRoom }
 import ./layout { Shell }
 import ./room_card { RoomCard, RoomFacts }
+import ./seeker_summary { SeekerSummary }
 
 view HostingScreen() at "/hosting" in Shell {
   live rooms = await Server.hosting.mine()
@@ -28,9 +30,18 @@ view HostingScreen() at "/hosting" in Shell {
 }
 
 view OwnRoomScreen(id: Text) at "/hosting/{id}" in Shell {
-  live rooms = await Server.hosting.mine()
+  live found = await Server.board.seekers(id)
 
-  for room in @rooms if room.id == id { <RoomHeader room={room}/> }
+  <RoomHeader room={@found.room}/>
+  <h2>"Seekers who fit ({@found.seekers.size})"</h2>
+  if @found.seekers.is_empty() {
+    <p class="empty">"Nobody fits just now. New seekers appear here as they join."</p>
+  }
+  <ul class="cards">
+    for seeker in @found.seekers {
+      <li class="card stack"><SeekerSummary seeker={seeker}/></li>
+    }
+  </ul>
 }
 
 view RoomHeader(room: OwnRoom) {

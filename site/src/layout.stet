@@ -35,9 +35,9 @@ pub view Shell(children: view()) in Layout {
     <header>
       <Brand/>
       <nav>
-        <a href="/" aria-current={if @section == "" { "page" }}>
-          <Icon name={icons.user_round}/>
-          "Your profile"
+        <a href="/" aria-current={if @section is "" | "rooms" | "profile" { "page" }}>
+          <Icon name={icons.search}/>
+          "Find a room"
         </a>
         <a href="/hosting" aria-current={if @section == "hosting" { "page" }}>
           <Icon name={icons.house}/>

@@ -1,12 +1,12 @@
 // Where a seeker describes themselves.
 import editing { Draft }
 import icons { Icon }
-import widgets/toasts
+import router
 import ../../src/profile
 import ./layout { Field, Shell }
 import ./lifestyle_fields { LifestyleFields }
 
-view ProfileScreen() at "/" in Shell {
+view ProfileScreen() at "/profile" in Shell {
   live saved = await Server.profile.mine()
   var draft = Draft.of(@saved)
 
@@ -21,7 +21,7 @@ view ProfileScreen() at "/" in Shell {
     key={1}
     on.submit={
       await Server.profile.save(form)
-      toasts.show("Your profile is saved.", kind: :success)
+      router.push("/")
     }
   >
     <div class="card stack">

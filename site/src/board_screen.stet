@@ -1,0 +1,111 @@
+// The first screen, which has the rooms that fit a seeker.
+import icons { Icon }
+import text_search
+import extra/data_table/pagination { Pagination }
+import ../../src/board { ShownRoom }
+import ./answer_chips { AnswerChips }
+import ./layout { Shell }
+import ./room_card { RoomCard }
+
+const rooms_per_page = 24
+
+table Order | label: Str {
+  newest    | "Newest first"
+  cheapest  | "Cheapest first"
+  soonest   | "Soonest first"
+}
+
+view BoardScreen(
+  edit search: Text = "",
+  edit order: Order = :newest,
+  edit page: Int = 1,
+) at "/" in Shell {
+  live found = await Server.board.rooms()
+
+  <title>"Find a room"</title>
+  if @found is some(found) {
+    <header>
+      <div class="stack heading">
+        <h1>{found.rooms.size.with_noun("room fits you", "rooms fit you")}</h1>
+        <AnswerChips answers={found.my_answers}/>
+      </div>
+      <a class="button" href="/profile"><Icon name={icons.pencil}/> "Edit your profile"</a>
+    </header>
+    <div class="stack">
+      if found.rooms.is_empty() {
+        <p class="empty">"Nothing fits just now. New rooms appear here as they're listed."</p>
+      } else {
+        <div class="toolbar" on.input={@page = 1}>
+          <input
+            type="search"
+            aria-label="Search"
+            placeholder="Neighborhood or keyword"
+            value={edit @search}
+          />
+          <select aria-label="Order" value={edit @order}>
+            for choice in Order.all { <option value={choice.name}>{choice.label}</option> }
+          </select>
+        </div>
+        <RoomPages rooms={arranged(found.rooms, @search, @order)} page={edit @page}/>
+      }
+    </div>
+  } else {
+    <FirstSteps/>
+  }
+}
+
+fn arranged(newest_first: [ShownRoom], search: Str, order: Order) -> List<ShownRoom> {
+  kept = newest_first.filter(room => {
+    text = "{room.details.title} {room.details.neighborhood} {room.details.description}"
+    search.split(' ').list().all(word => text_search.contains(text, word))
+  })
+
+  match order {
+    :newest => kept
+    :cheapest => kept.sorted_by(room => room.details.rent)
+    :soonest => kept.sorted_by(room => room.details.available_from)
+  }
+}
+
+view RoomPages(rooms: List<ShownRoom>, edit page: Int) {
+  live page_count = max(1, rooms.size.ceil_div(rooms_per_page))
+
+  // The list may have shrunk since the page was chosen.
+  live current = @page.clamp(1, @page_count)
+  live start = (@current - 1) * rooms_per_page
+
+  if rooms.is_empty() {
+    <p class="empty">"None of the rooms that fit you mention that."</p>
+  }
+  <ul class="cards">
+    for room in rooms[@start..min(@start + rooms_per_page, rooms.size)] {
+      <RoomCard href="/rooms/{room.id}" details={room.details} answers={room.answers}></RoomCard>
+    }
+  </ul>
+  if @page_count > 1 {
+    <Pagination page={@current} page_count={@page_count} on.change={@page = value}/>
+  }
+}
+
+view FirstSteps() {
+  <hgroup>
+    <h1>"What brings you here?"</h1>
+    <p>"Either way it starts with four questions, and you can do both."</p>
+  </hgroup>
+  <div class="columns first-steps">
+    <div class="card stack">
+      <h2>"I need a room"</h2>
+      <p>
+        "Say how you live and what you couldn't live with. You'll see only the homes that work both ways."
+      </p>
+      <a class="button primary" href="/profile">"Describe yourself"</a>
+    </div>
+    <div class="card stack">
+      <h2>"I have a room"</h2>
+      <p>
+        "Only people who fit can ask about it, and your address stays hidden until you accept one."
+      </p>
+      <a class="button" href="/hosting">"Go to your rooms"</a>
+    </div>
+  </div>
+}

@@ -1,0 +1,47 @@
+// Each side's view of the other. Nobody is sent anyone else's dealbreakers.
+import server/backend { User }
+import ../share/questions { Answer }
+import ./access
+import ./account { name_of }
+import ./hosting { OwnRoom }
+import ./rows { Introduction, Room, RoomDetails, Seeker }
+import ./state { State }
+
+pub data ShownRoom { key id: Text, host_name: Text, details: RoomDetails, answers: List<Answer> }
+
+pub fn ShownRoom.new(db: State, id: Str, room: Room) -> ShownRoom {
+  host_name = name_of(db, room.host_id)
+  ShownRoom { id, host_name, details: room.details, answers: room.lifestyle.answers }
+}
+
+pub data ShownSeeker { key id: Text, name: Text, introduction: Introduction, answers: List<Answer> }
+
+pub fn ShownSeeker.new(db: State, id: Str, seeker: Seeker) -> ShownSeeker {
+  name = name_of(db, id)
+  ShownSeeker { id, name, introduction: seeker.introduction, answers: seeker.lifestyle.answers }
+}
+
+pub data RoomBoard { my_answers: List<Answer>, rooms: List<ShownRoom> }
+
+// The rooms that fit the user, newest first. It's none until they've described themselves.
+export query rooms(user: User, db: State) -> RoomBoard? {
+  seeker = try access.own_seeker(db, user)
+  RoomBoard {
+    my_answers: seeker.lifestyle.answers,
+    rooms: access.matching_rooms(db, user)
+      .reversed()
+      .map(((id, found)) => ShownRoom(db, id, found)),
+  }
+}
+
+pub data SeekerBoard { room: OwnRoom, seekers: List<ShownSeeker> }
+
+// The seekers who fit one of the user's rooms, with those who move soonest first.
+export query seekers(user: User, db: State, room_id: Text) -> SeekerBoard {
+  SeekerBoard {
+    room: OwnRoom(room_id, access.own_room(db, user, room_id)),
+    seekers: access.matching_seekers(db, user, room_id)
+      .map(((id, found)) => ShownSeeker(db, id, found))
+      .sorted_by(shown => (shown.introduction.move_in, shown.name[..])),
+  }
+}
