@@ -43,3 +43,5 @@ And for everyone:
 - Nobody is paired with themselves.
 - A seeker can keep their profile from hosts. They still see rooms, and a host sees them once asked.
 - Nobody is shown anyone else's dealbreakers.
+- Dealbreakers that tie for the highest count are all marked as costing the most, unless it's zero.
+- The counts cover the whole board, whatever is in the search box.

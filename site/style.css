@@ -11,6 +11,13 @@
 main { overflow-wrap: anywhere }
 .long-form { max-width: none }
 
+.with-aside { display: grid; grid-template-columns: minmax(0, 1fr); gap: 1.5rem; align-items: start }
+
+@media (min-width: 56rem) {
+  .with-aside { grid-template-columns: minmax(0, 1fr) 22rem }
+  .with-aside > aside { grid-area: 1 / 2 }
+}
+
 .cards, .chips { margin: 0; padding: 0; list-style: none }
 .cards { display: grid; grid-template-columns: repeat(auto-fill, minmax(min(100%, 18rem), 1fr)); gap: 1rem }
 .chips { display: flex; flex-wrap: wrap; gap: 0.3rem }

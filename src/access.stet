@@ -4,7 +4,7 @@ import calls
 import server/backend { User }
 import server/private_rows
 import ../share/fields { Phone }
-import ./matching { is_match }
+import ./matching { Tally, is_match }
 import ./rows { Contact, Room, Seeker }
 import ./state { State }
 
@@ -50,6 +50,17 @@ pub fn matching_seekers(db: State, user: User, room_id: Str) -> List<(Text, Seek
 
   room = own_room(db, user, room_id)
   listed_seekers(db, user).filter(((_, seeker)) => is_match(room.lifestyle, seeker.lifestyle))
+}
+
+// Counts are all that anyone learns about those who don't fit.
+pub fn tally_of_rooms(db: State, user: User) -> Tally? {
+  seeker = try own_seeker(db, user)
+  matching.tally(seeker.lifestyle, listed_rooms(db, user).map(((_, room)) => room.lifestyle))
+}
+
+pub fn tally_of_seekers(db: State, user: User, room_id: Str) -> Tally {
+  room = own_room(db, user, room_id)
+  matching.tally(room.lifestyle, listed_seekers(db, user).map(((_, seeker)) => seeker.lifestyle))
 }
 
 // ## Addresses and phone numbers

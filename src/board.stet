@@ -4,6 +4,7 @@ import ../share/questions { Answer }
 import ./access
 import ./account { name_of }
 import ./hosting { OwnRoom }
+import ./matching { Tally }
 import ./rows { Introduction, Room, RoomDetails, Seeker }
 import ./state { State }
 
@@ -21,25 +22,27 @@ pub fn ShownSeeker.new(db: State, id: Str, seeker: Seeker) -> ShownSeeker {
   ShownSeeker { id, name, introduction: seeker.introduction, answers: seeker.lifestyle.answers }
 }
 
-pub data RoomBoard { my_answers: List<Answer>, rooms: List<ShownRoom> }
+pub data RoomBoard { my_answers: List<Answer>, rooms: List<ShownRoom>, tally: Tally }
 
 // The rooms that fit the user, newest first. It's none until they've described themselves.
 export query rooms(user: User, db: State) -> RoomBoard? {
   seeker = try access.own_seeker(db, user)
   RoomBoard {
     my_answers: seeker.lifestyle.answers,
+    tally: try access.tally_of_rooms(db, user),
     rooms: access.matching_rooms(db, user)
       .reversed()
       .map(((id, found)) => ShownRoom(db, id, found)),
   }
 }
 
-pub data SeekerBoard { room: OwnRoom, seekers: List<ShownSeeker> }
+pub data SeekerBoard { room: OwnRoom, seekers: List<ShownSeeker>, tally: Tally }
 
 // The seekers who fit one of the user's rooms, with those who move soonest first.
 export query seekers(user: User, db: State, room_id: Text) -> SeekerBoard {
   SeekerBoard {
     room: OwnRoom(room_id, access.own_room(db, user, room_id)),
+    tally: access.tally_of_seekers(db, user, room_id),
     seekers: access.matching_seekers(db, user, room_id)
       .map(((id, found)) => ShownSeeker(db, id, found))
       .sorted_by(shown => (shown.introduction.move_in, shown.name[..])),

@@ -3,8 +3,9 @@ import calls { Edit, Seen }
 import server/backend { Tx, User }
 import server/private_rows { Private }
 import ../share/fields { Address, Phone }
-import ../share/questions { Lifestyle }
+import ../share/questions { Answer, Lifestyle }
 import ./access
+import ./matching
 import ./rows { Contact, Room, RoomDetails }
 import ./state { State }
 
@@ -49,6 +50,18 @@ export mutation update(user: User, edit db: State, id: Text, change: Edit<Listin
   db.rooms.put(id, Room { ..room, details, lifestyle })
   db.contacts.put(id, Private(user.id, Contact { address, phone }))
   written
+}
+
+export mutation set_dealbreaker(
+  user: User,
+  edit db: State,
+  id: Text,
+  answer: Answer,
+  is_marked: Bool,
+) {
+  room = access.own_room(db, user, id)
+  lifestyle = matching.with_dealbreaker(room.lifestyle, answer, is_marked)
+  db.rooms.put(id, Room { ..room, lifestyle })
 }
 
 export mutation set_listed(user: User, edit db: State, id: Text, is_listed: Bool) {

@@ -62,3 +62,13 @@ pub fn tally(mine: Lifestyle, others: [Lifestyle]) -> Tally {
     }),
   }
 }
+
+pub fn with_dealbreaker(mine: Lifestyle, answer: Answer, is_marked: Bool) -> Lifestyle {
+  // Dropping one does just what its count assumed.
+  claim result.answers == mine.answers
+  claim is_marked or result.dealbreakers == mine.dealbreakers.filter(kept => kept != answer)
+
+  var dealbreakers = mine.dealbreakers.filter(kept => kept != answer)
+  if is_marked { dealbreakers.push(answer) }
+  Lifestyle { answers: mine.answers, dealbreakers }
+}

@@ -3,8 +3,9 @@ import calls { Edit }
 import server/backend { User }
 import server/private_rows { Private }
 import ../share/fields { Phone }
-import ../share/questions { Lifestyle }
+import ../share/questions { Answer, Lifestyle }
 import ./access
+import ./matching
 import ./rows { Introduction, Seeker }
 import ./state { State }
 
@@ -29,4 +30,10 @@ export mutation save(user: User, edit db: State, change: Edit<Profile?>) -> Prof
   db.seekers.put(user.id, Seeker { introduction, lifestyle, is_listed })
   db.seeker_phones.put(user.id, Private(user.id, phone))
   profile
+}
+
+export mutation set_dealbreaker(user: User, edit db: State, answer: Answer, is_marked: Bool) {
+  seeker = access.own_seeker(db, user) else fail calls.invalid("Fill in your profile first.")
+  lifestyle = matching.with_dealbreaker(seeker.lifestyle, answer, is_marked)
+  db.seekers.put(user.id, Seeker { ..seeker, lifestyle })
 }

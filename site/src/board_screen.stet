@@ -4,6 +4,7 @@ import text_search
 import extra/data_table/pagination { Pagination }
 import ../../src/board { ShownRoom }
 import ./answer_chips { AnswerChips }
+import ./dealbreaker_panel { DealbreakerPanel }
 import ./layout { Shell }
 import ./room_card { RoomCard }
 
@@ -31,23 +32,26 @@ view BoardScreen(
       </div>
       <a class="button" href="/profile"><Icon name={icons.pencil}/> "Edit your profile"</a>
     </header>
-    <div class="stack">
-      if found.rooms.is_empty() {
-        <p class="empty">"Nothing fits just now. New rooms appear here as they're listed."</p>
-      } else {
-        <div class="toolbar" on.input={@page = 1}>
-          <input
-            type="search"
-            aria-label="Search"
-            placeholder="Neighborhood or keyword"
-            value={edit @search}
-          />
-          <select aria-label="Order" value={edit @order}>
-            for choice in Order.all { <option value={choice.name}>{choice.label}</option> }
-          </select>
-        </div>
-        <RoomPages rooms={arranged(found.rooms, @search, @order)} page={edit @page}/>
-      }
+    <div class="with-aside">
+      <DealbreakerPanel tally={found.tally} whose={:mine}/>
+      <div class="stack">
+        if found.rooms.is_empty() {
+          <p class="empty">"Nothing fits just now. New rooms appear here as they're listed."</p>
+        } else {
+          <div class="toolbar" on.input={@page = 1}>
+            <input
+              type="search"
+              aria-label="Search"
+              placeholder="Neighborhood or keyword"
+              value={edit @search}
+            />
+            <select aria-label="Order" value={edit @order}>
+              for choice in Order.all { <option value={choice.name}>{choice.label}</option> }
+            </select>
+          </div>
+          <RoomPages rooms={arranged(found.rooms, @search, @order)} page={edit @page}/>
+        }
+      </div>
     </div>
   } else {
     <FirstSteps/>

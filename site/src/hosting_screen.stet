@@ -5,6 +5,7 @@ import router
 import widgets/dialog
 import ../../src/board
 import ../../src/hosting { OwnRoom }
+import ./dealbreaker_panel { DealbreakerPanel }
 import ./layout { Shell }
 import ./room_card { RoomCard, RoomFacts }
 import ./seeker_summary { SeekerSummary }
@@ -33,15 +34,20 @@ view OwnRoomScreen(id: Text) at "/hosting/{id}" in Shell {
   live found = await Server.board.seekers(id)
 
   <RoomHeader room={@found.room}/>
-  <h2>"Seekers who fit ({@found.seekers.size})"</h2>
-  if @found.seekers.is_empty() {
-    <p class="empty">"Nobody fits just now. New seekers appear here as they join."</p>
-  }
-  <ul class="cards">
-    for seeker in @found.seekers {
-      <li class="card stack"><SeekerSummary seeker={seeker}/></li>
-    }
-  </ul>
+  <div class="with-aside">
+    <DealbreakerPanel tally={@found.tally} whose={:room(id)}/>
+    <div class="stack">
+      <h2>"Seekers who fit ({@found.seekers.size})"</h2>
+      if @found.seekers.is_empty() {
+        <p class="empty">"Nobody fits just now. New seekers appear here as they join."</p>
+      }
+      <ul class="cards">
+        for seeker in @found.seekers {
+          <li class="card stack"><SeekerSummary seeker={seeker}/></li>
+        }
+      </ul>
+    </div>
+  </div>
 }
 
 view RoomHeader(room: OwnRoom) {

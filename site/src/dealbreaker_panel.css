@@ -1,0 +1,33 @@
+aside { --cost: light-dark(#d9772b, #e8954f) }
+
+h2 { font-family: var(--font-heading); font-size: 1.25rem }
+
+.track { display: flex; height: 0.35rem; border-radius: 1rem; background: var(--muted); overflow: hidden }
+.fits { background: var(--primary) }
+.one-away { background: var(--cost) }
+.further { background: light-dark(#cfc8bb, #57524a) }
+
+.breakdown { display: grid; gap: 0.5rem }
+.breakdown .track { height: 0.8rem }
+
+dl { display: grid; grid-template-columns: 1fr; gap: 0.15rem; margin: 0 }
+dl > div { display: flex; justify-content: space-between; gap: 1rem }
+dt, .name { display: flex; align-items: center; gap: 0.45rem }
+dt i { width: 0.6rem; height: 0.6rem; border-radius: 50% }
+dd { margin: 0; font-weight: 600 }
+
+.costs { display: grid; gap: 0.15rem; margin: 0 -0.6rem; padding: 0; list-style: none }
+
+.costs li {
+  display: grid;
+  grid-template-columns: 1fr auto auto;
+  align-items: center;
+  gap: 0.3rem 0.7rem;
+  padding: 0.6rem;
+  border-radius: var(--radius);
+}
+
+.costs .track, .flag { grid-column: 1 / -1 }
+.costliest { background: color-mix(in oklab, var(--cost) 14%, var(--card)) }
+.flag { color: light-dark(#8f4408, #f3b37d); font-weight: 600 }
+.count.muted { font-weight: 400 }

@@ -1,0 +1,106 @@
+// Shows what each of someone's dealbreakers costs them, and lets them drop it.
+import widgets/toasts
+import ../../share/questions { Answer }
+import ../../src/hosting
+import ../../src/matching { Cost, Tally }
+import ../../src/profile
+import ./answer_chips { AnswerIcon }
+
+// A seeker's own dealbreakers, or those of a room that they host.
+pub type Whose = mine | room(id: Text)
+
+// Says how many there are on the other side of the board, as in "3 rooms".
+fn Whose.others(self, count: Int) -> Text {
+  if self is :mine {
+    count.with_noun("room", "rooms")
+  } else {
+    count.with_noun("seeker", "seekers")
+  }
+}
+
+fn set_dealbreaker(whose: Whose, answer: Answer, is_marked: Bool) {
+  match whose {
+    :mine => await Server.profile.set_dealbreaker(answer, is_marked)
+    :room(id) => await Server.hosting.set_dealbreaker(id, answer, is_marked)
+  }
+}
+
+action offer_undo(whose: Whose, dropped: Answer) {
+  overlap if running
+
+  if await toasts.show_with_button("“{dropped.label}” is no longer a dealbreaker.", "Undo") {
+    await set_dealbreaker(whose, dropped, true)
+  }
+}
+
+pub view DealbreakerPanel(tally: Tally, whose: Whose) {
+  live costs = tally.costs.sorted_by(cost => (-cost.count, Int(cost.dealbreaker)))
+  live highest = @costs.first()?.count else 0
+
+  <aside class="card stack">
+    <h2>"What your dealbreakers cost"</h2>
+    if tally.total > 0 { <Breakdown tally={tally} whose={whose}/> }
+    <ul class="costs">
+      for cost in @costs {
+        <CostRow
+          cost={cost}
+          highest={@highest}
+          whose={whose}
+          on.drop={
+            await set_dealbreaker(whose, cost.dealbreaker, false)
+            offer_undo(whose, cost.dealbreaker)
+          }
+        />
+      }
+    </ul>
+    <small class="muted">
+      if @costs.is_empty() {
+        "You have no dealbreakers."
+      } else if @highest == 0 {
+        "Dropping any one of these wouldn't add a match just now."
+      } else {
+        "Each count is how many more would appear if you dropped only that one."
+      }
+    </small>
+  </aside>
+}
+
+view Breakdown(tally: Tally, whose: Whose) {
+  // No pairing is counted beside two dealbreakers, so the counts can be added up.
+  live one_away = tally.costs.sum(cost => cost.count)
+  live further = tally.total - tally.matches - @one_away
+
+  <div class="breakdown">
+    <p class="muted">"Of {whose.others(tally.total)} on the board:"</p>
+    <div class="track" aria-hidden="true">
+      <span class="fits" style.flex-grow="{tally.matches}"></span>
+      <span class="one-away" style.flex-grow="{@one_away}"></span>
+      <span class="further" style.flex-grow="{@further}"></span>
+    </div>
+    <dl>
+      <div><dt><i class="fits"></i> "Fit both ways"</dt><dd>"{tally.matches}"</dd></div>
+      <div>
+        <dt><i class="one-away"></i> "Blocked by just one of yours"</dt><dd>"{@one_away}"</dd>
+      </div>
+      <div>
+        <dt><i class="further"></i> "Blocked by several, or by theirs"</dt><dd>"{@further}"</dd>
+      </div>
+    </dl>
+  </div>
+}
+
+view CostRow(cost: Cost, highest: Int, whose: Whose, on.drop) {
+  live is_costliest = cost.count > 0 and cost.count == highest
+
+  <li class.costliest={@is_costliest}>
+    if @is_costliest { <small class="flag">"Costing you the most"</small> }
+    <span class="name"><AnswerIcon answer={cost.dealbreaker}/> {cost.dealbreaker.label}</span>
+    <strong class="count" class.muted={cost.count == 0}>"+{whose.others(cost.count)}"</strong>
+    <button class="small" aria-label="Drop {cost.dealbreaker.label}" on.click={await on.drop()}>
+      "Drop"
+    </button>
+    <div class="track" aria-hidden="true">
+      <span class="one-away" style.width="{cost.count * 100 / max(highest, 1)}%"></span>
+    </div>
+  </li>
+}
