@@ -45,3 +45,8 @@ And for everyone:
 - Nobody is shown anyone else's dealbreakers.
 - Dealbreakers that tie for the highest count are all marked as costing the most, unless it's zero.
 - The counts cover the whole board, whatever is in the search box.
+- A seeker has one request for a room. They can ask again after withdrawing, but a decline is final.
+- A request that's ruled out stays in both lists, and can be accepted if the answers change back.
+  Each side is told which of their own dealbreakers are in the way.
+- A host can accept several seekers, as for viewings, even after taking the room off the board.
+- Deleting a room deletes its requests.

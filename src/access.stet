@@ -5,7 +5,7 @@ import server/backend { User }
 import server/private_rows
 import ../share/fields { Phone }
 import ./matching { Tally, is_match }
-import ./rows { Contact, Room, Seeker }
+import ./rows { Contact, Pairing, Request, Room, Seeker }
 import ./state { State }
 
 // ## A member's own rows
@@ -52,7 +52,7 @@ pub fn matching_seekers(db: State, user: User, room_id: Str) -> List<(Text, Seek
   listed_seekers(db, user).filter(((_, seeker)) => is_match(room.lifestyle, seeker.lifestyle))
 }
 
-// Counts are all that anyone learns about those who don't fit.
+// The board tells nothing about those who don't fit, apart from these counts.
 pub fn tally_of_rooms(db: State, user: User) -> Tally? {
   seeker = try own_seeker(db, user)
   matching.tally(seeker.lifestyle, listed_rooms(db, user).map(((_, room)) => room.lifestyle))
@@ -61,6 +61,48 @@ pub fn tally_of_rooms(db: State, user: User) -> Tally? {
 pub fn tally_of_seekers(db: State, user: User, room_id: Str) -> Tally {
   room = own_room(db, user, room_id)
   matching.tally(room.lifestyle, listed_seekers(db, user).map(((_, seeker)) => seeker.lifestyle))
+}
+
+// Why the user can't ask about this room, or none if they can.
+pub fn refusal_to_ask(db: State, user: User, room_id: Str) -> Text? {
+  room = db.rooms.get(room_id) else return "This room is no longer on the board."
+  if room.host_id == user.id { return "This is your own room." }
+  if not room.is_listed { return "This room is no longer on the board." }
+  if not db.seekers.has(user.id) { return "Describe yourself before you ask about a room." }
+  if not db.fits(room_id, user.id) { return "Your answers or the host's now rule this room out." }
+
+  match db.requests.get((room_id, user.id))?.status {
+    none | some(:withdrawn) => none
+    some(:waiting) | some(:accepted) => "You've already asked about this room."
+    some(:declined) => "The host has declined, so you can't ask about this room again."
+  }
+}
+
+// ## Requests
+// A request is between its seeker and its room's host, and nobody else can tell that it exists.
+
+pub fn sent_request(db: State, user: User, room_id: Str) -> Request? {
+  db.requests.get((room_id, user.id))
+}
+
+pub fn sent_requests(db: State, user: User) -> List<Pairing> {
+  db.requests.all_with_key(it => it.seeker, user.id).keys()
+}
+
+pub fn received_request(db: State, user: User, room_id: Str, seeker_id: Str) -> Request? {
+  if db.is_host(user.id, room_id) { db.requests.get((room_id, seeker_id)) } else { none }
+}
+
+pub fn received_requests(db: State, user: User) -> List<Pairing> {
+  own_rooms(db, user).flat_map(((room_id, _)) => db.requests.all().under(room_id).keys())
+}
+
+// The two sides of a request that the user has sent or received.
+pub fn parties(db: State, user: User, pairing: Pairing) -> (Room, Seeker)? {
+  (room_id, seeker_id) = pairing
+  is_theirs = seeker_id == user.id or db.is_host(user.id, room_id)
+  if not is_theirs or not db.requests.has(pairing) { return none }
+  (try db.rooms.get(room_id), try db.seekers.get(seeker_id))
 }
 
 // ## Addresses and phone numbers

@@ -2,7 +2,7 @@ import server/access_test { Customer }
 import server/scenarios { anonymous }
 import server/two_worlds
 import ./account { joined, signed_in }
-import ./cast { list_room, seeker }
+import ./cast { accept_first, ask_about, list_room, seeker }
 import ./main { play }
 import ./people { invited }
 
@@ -14,6 +14,7 @@ test "each route keeps users apart" with scenarios {
     :shared("/_calls/account/join"),
     :shared("/_calls/reset/*"),
     :shared_reply("/_calls/board/rooms /_calls/board/seekers"),
+    :shared_input("/_calls/requests/ask", "room_id"),
   ])
 }
 
@@ -46,9 +47,14 @@ fn set_up_users(name: Str) -> Customer {
   ((clerk, _), (leaver, leaver_id)) =
     (invited("clerk-{name}", :staff), invited("left-{name}", :staff))
   admin.send(Server.people.invite("new-{name}", "new-{name}@example.com", :member))
-  list_room(user, "{name}'s attic")
+
+  // Each Customer is a host and their lodger, with one request accepted and one waiting.
+  lodger = seeker("lodger-{name}")
+  ask_about(lodger, list_room(user, "{name}'s attic"))
+  accept_first(user)
+  ask_about(lodger, list_room(user, "{name}'s loft"))
   Customer {
-    people: [user],
+    people: [user, lodger],
     staff: [copy admin, copy clerk],  // They may see every user's data.
     staff_only: ["/_calls/people/*"],
     refused: [(signed_out, "/_calls/account/my_name"), (clerk, only_for_admins)],

@@ -1,12 +1,14 @@
 // The people and rooms that scenes are played with.
-import calls { Edit }
+import calls { Edit, Seen }
 import time
 import server/scenarios { TestClient }
 import ../share/questions { Answer, Lifestyle, with_answer }
 import ./account { joined }
 import ./hosting { Listing }
+import ./inbox { Received, Sent }
 import ./profile { Profile }
 import ./rows { Contact, Introduction, RoomDetails }
+import ./requests
 
 // A month after a scene starts.
 pub const april_first = time.Date { year: 2027, month: 4, day: 1 }
@@ -76,4 +78,23 @@ pub fn change_room(host: TestClient, id: Str, change: fn(edit Listing)) {
   var changed = copy saved
   change(edit changed)
   _ = host.send(Server.hosting.update(id, Edit.of(saved, changed)))
+}
+
+pub fn ask_about(member: TestClient, room_id: Str) {
+  member.send(Server.requests.ask(room_id, "May I see it?"))
+}
+
+pub fn first_sent(member: TestClient) -> Sent { copy member.send(Server.inbox.sent())[0] }
+pub fn first_received(host: TestClient) -> Received { copy host.send(Server.inbox.received())[0] }
+
+pub fn accept_first(host: TestClient) {
+  host.send(Server.requests.accept(Seen.of(first_received(host))))
+}
+
+pub fn decline_first(host: TestClient) {
+  host.send(Server.requests.decline(Seen.of(first_received(host))))
+}
+
+pub fn withdraw_first(member: TestClient) {
+  member.send(Server.requests.withdraw(Seen.of(first_sent(member))))
 }

@@ -9,7 +9,12 @@ spec fn would_pass(my_answers: [Answer], my_dealbreakers: [Answer], theirs: Life
     and (every refused in theirs.dealbreakers { not my_answers.has(refused) })
 }
 
-pub fn can_live_with(mine: Lifestyle, theirs: Lifestyle) -> Bool {
+// Those of their answers that are dealbreakers of mine.
+pub fn clashes(mine: Lifestyle, theirs: Lifestyle) -> List<Answer> {
+  theirs.answers.filter(answer => mine.dealbreakers.has(answer))
+}
+
+fn can_live_with(mine: Lifestyle, theirs: Lifestyle) -> Bool {
   theirs.answers.all(answer => not mine.dealbreakers.has(answer))
 }
 

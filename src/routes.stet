@@ -5,8 +5,10 @@ import ./account
 import ./account_mail
 import ./board
 import ./hosting
+import ./inbox
 import ./people
 import ./profile
+import ./requests
 import ./reset
 import ./state { database }
 
@@ -22,8 +24,10 @@ pub fn add(edit router: backend.Router) {
   account.add_routes(edit router)
   board.add_routes(edit router)
   hosting.add_routes(edit router)
+  inbox.add_routes(edit router)
   people.add_routes(edit router)
   profile.add_routes(edit router)
+  requests.add_routes(edit router)
   reset.add_routes(edit router)
   backend.add_sign_out(edit router, database)
   router.background(() => account_mail.send_codes(database))

@@ -29,3 +29,16 @@ pub RoomIndexes is store.Indexes<Text, Room> {
 
 // What a host's acceptance reveals.
 pub data Contact { address: Address, phone: Phone }
+
+pub type Status = waiting | accepted | declined | withdrawn
+
+// A room's id and a seeker's, so that the two never have more than one request between them.
+pub type Pairing = (Text, Text)
+
+pub data Request { message: Description, status: Status, asked_at: Moment }
+
+pub data RequestIndexes { seeker: store.Index<Text> }
+
+pub RequestIndexes is store.Indexes<Pairing, Request> {
+  fn add_keys(edit self, pairing: Pairing, _request: Request) { @seeker.add(pairing.1) }
+}

@@ -5,8 +5,9 @@ import server/private_rows { Private }
 import server/saved_state
 import server/store
 import ../share/fields { Phone }
+import ./matching { is_match }
 import ./roles { Role }
-import ./rows { Contact, Room, RoomIndexes, Seeker }
+import ./rows { Contact, Pairing, Request, RequestIndexes, Room, RoomIndexes, Seeker, Status }
 
 // A form shows the message that follows each `where`.
 pub type UserName = Text
@@ -17,6 +18,7 @@ pub type State {
   pub names: store.Table<Text, UserName> = store.Table(),
   pub seekers: store.Table<Text, Seeker> = store.Table(),                           // by user id
   pub rooms: store.Table<Text, Room, store.InMemory, RoomIndexes> = store.Table(),  // by id
+  pub requests: store.Table<Pairing, Request, store.InMemory, RequestIndexes> = store.Table(),
 
   // Only access.stet can look inside a Private row.
   pub seeker_phones: store.Table<Text, Private<Phone>> = store.Table(),  // by user id
@@ -47,7 +49,7 @@ pub State is saved_state.Stored {
   // nothing is saved. To add a rule, copy one of these, and test it in state.tests.
   fn rules(before: State, after: State, edit tx: saved_state.Tx) {
     // A new table won't compile until it's listed here. Give it a rule, or write `name: _`.
-    State { names, seekers, rooms, seeker_phones, contacts } = after
+    State { names, seekers, rooms, requests, seeker_phones, contacts } = after
 
     only_own_name = names.all_changes(before.names, (member_id, _, _) => member_id == tx.user_id)
     tx.guard_rule(
@@ -68,9 +70,58 @@ pub State is saved_state.Stored {
 
     kept_own_rooms = tx.keeps_rule("only its host can change a room", only_own_rooms)
     proved require kept_own_rooms
+
+    by_the_right_side = requests.all_changes(before.requests, (pairing, _, request) => {
+      (room_id, seeker_id) = pairing
+      match request?.status {
+        some(:waiting) | some(:withdrawn) => seeker_id == tx.user_id
+        some(:accepted) | some(:declined) | none => before.is_host(tx.user_id, room_id)
+      }
+    })
+
+    kept_sides = tx.keeps_rule(
+      "only the seeker asks or withdraws, and only the host answers",
+      by_the_right_side,
+    )
+    proved require kept_sides
+
+    in_order = requests.all_changes(before.requests, (_, earlier, later) => {
+      match later?.status {
+        some(:accepted) => earlier?.status == :waiting
+        some(:waiting) | some(:withdrawn) => earlier?.status != :declined
+        some(:declined) | none => earlier is not none
+      }
+    })
+
+    kept_order =
+      tx.keeps_rule("only a waiting request is accepted, and a declined one stays so", in_order)
+    proved require kept_order
+
+    only_while_fitting = requests.all_changes(before.requests, (pairing, _, request) => {
+      (room_id, seeker_id) = pairing
+      request?.status is not (some(:waiting) | some(:accepted)) or after.fits(room_id, seeker_id)
+    })
+
+    kept_fit =
+      tx.keeps_rule("a request that's ruled out isn't made or accepted", only_while_fitting)
+    proved require kept_fit
   }
 }
 
 pub fn State.is_host(self, user_id: Str, room_id: Str) -> Bool {
   @rooms.get(room_id) is some(room) and room.host_id == user_id
+}
+
+// Whether a room and a seeker pass in both directions, going by their answers as they are now.
+pub fn State.fits(self, room_id: Str, seeker_id: Str) -> Bool {
+  // The rules and the mutations both call this, so only this claim would notice a mistake in it.
+  claim result
+    == (@rooms.row(room_id) is some(home)
+      and @seekers.row(seeker_id) is some(person)
+      and (every given in home.lifestyle.answers { not person.lifestyle.dealbreakers.has(given) })
+      and (every given in person.lifestyle.answers { not home.lifestyle.dealbreakers.has(given) }))
+
+  room = @rooms.get(room_id) else return false
+  seeker = @seekers.get(seeker_id) else return false
+  is_match(room.lifestyle, seeker.lifestyle)
 }

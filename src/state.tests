@@ -25,7 +25,10 @@ fn sample_state() -> State {
 }
 
 fn is_allowed(user_id: Str, role: Int = 0, make_edit: fn(edit State)) -> Bool {
-  before = sample_state()
+  is_allowed_from(sample_state(), user_id, role, make_edit)
+}
+
+fn is_allowed_from(before: State, user_id: Str, role: Int = 0, make_edit: fn(edit State)) -> Bool {
   var after = copy before, tx = saved_state.fake_tx(user_id, Moment.epoch(), role)
   make_edit(edit after)
   saved_state.run_rules(before, after, edit tx)
@@ -51,4 +54,45 @@ test "only its host can change a room" {
   expect is_allowed(user_id, db => db.rooms.remove("attic")) == (user_id == "hana")
   expect is_allowed(user_id, db => db.contacts.remove("attic")) == (user_id == "hana")
   expect not is_allowed(user_id, db => db.rooms.put("attic", room_of("mal")))
+}
+
+fn set_status(edit db: State, status: Status?) {
+  pairing: Pairing = ("attic", "sam")
+  if status is some(given) {
+    db.requests.put(pairing, Request { message: "Hello", status: given, asked_at: Moment.epoch() })
+  } else {
+    db.requests.remove(pairing)
+  }
+}
+
+// Whether this user may move Sam's request for the attic from one status to another.
+fn may_move(user_id: Str, from: Status?, to: Status?, start: State = sample_state()) -> Bool {
+  var before = copy start
+  set_status(edit before, from)
+  is_allowed_from(before, user_id, db => set_status(edit db, to))
+}
+
+test "only the seeker asks or withdraws, and only the host answers" {
+  user_id = each("sam", "hana", "mal")
+  expect may_move(user_id, none, :waiting) == (user_id == "sam")
+  expect may_move(user_id, :waiting, :withdrawn) == (user_id == "sam")
+  expect may_move(user_id, :waiting, :accepted) == (user_id == "hana")
+  expect may_move(user_id, :waiting, :declined) == (user_id == "hana")
+  expect may_move(user_id, :declined, none) == (user_id == "hana")
+}
+
+test "only a waiting request is accepted, and a declined one stays so" {
+  expect not may_move("hana", none, each(Status.accepted, Status.declined))
+  expect not may_move("hana", each(Status.withdrawn, Status.declined), :accepted)
+  expect not may_move("sam", :declined, each(Status.waiting, Status.withdrawn))
+}
+
+test "a request that's ruled out isn't made or accepted" {
+  (cat_owner, allergic) = (lifestyle(has: [:cats]), lifestyle(refuses: [:cats]))
+  (hanas, sams) = each((cat_owner, allergic), (allergic, cat_owner))
+  var db = sample_state()
+  db.rooms.put("attic", Room { ..room_of("hana"), lifestyle: hanas })
+  db.seekers.put("sam", Seeker { ..a_seeker(), lifestyle: sams })
+  expect not may_move("sam", none, :waiting, db) and not may_move("hana", :waiting, :accepted, db)
+  expect may_move("sam", :waiting, :withdrawn, db) and may_move("hana", :waiting, :declined, db)
 }

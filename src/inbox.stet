@@ -1,0 +1,99 @@
+// The requests that a member has sent and received, as they're shown.
+import server/backend { User }
+import ../share/questions { Answer, Lifestyle }
+import ./access
+import ./account { name_of }
+import ./board { ShownSeeker }
+import ./matching
+import ./rows { Request }
+import ./state { State }
+
+// Being ruled out isn't saved, so a request is waiting again if the answers change back. `clashes`
+// has the reader's own dealbreakers, and is empty if only the other side's are in the way.
+pub type Standing = waiting | ruled_out(clashes: List<Answer>) | accepted | declined | withdrawn
+
+fn standing_of(request: Request, mine: Lifestyle, theirs: Lifestyle) -> Standing {
+  match request.status {
+    :waiting if matching.is_match(mine, theirs) => :waiting
+    :waiting => :ruled_out(matching.clashes(mine, theirs))
+    :accepted => :accepted
+    :declined => :declined
+    :withdrawn => :withdrawn
+  }
+}
+
+// Requests that are still alive come first in a list.
+fn Standing.place(self) -> Int {
+  match self {
+    :waiting => 0
+    :accepted => 1
+    :ruled_out(_) => 2
+    :declined | :withdrawn => 3
+  }
+}
+
+pub data Sent {
+  key room_id: Text,
+  room_title: Text,
+  host_name: Text,
+  message: Text,
+  asked_at: Moment,
+  standing: Standing,
+}
+
+pub fn find_sent(db: State, user: User, room_id: Str) -> Sent? {
+  request = try access.sent_request(db, user, room_id)
+  (room, seeker) = try access.parties(db, user, (room_id, user.id))
+  Sent {
+    room_id,
+    room_title: room.details.title,
+    host_name: name_of(db, room.host_id),
+    message: request.message,
+    asked_at: request.asked_at,
+    standing: standing_of(request, seeker.lifestyle, room.lifestyle),
+  }
+}
+
+// `seeker` is none unless the request is waiting or accepted.
+pub data Received {
+  room_id: Text,
+  room_title: Text,
+  seeker_id: Text,
+  seeker_name: Text,
+  seeker: ShownSeeker?,
+  message: Text,
+  asked_at: Moment,
+  standing: Standing,
+}
+
+pub fn find_received(db: State, user: User, room_id: Str, seeker_id: Str) -> Received? {
+  request = try access.received_request(db, user, room_id, seeker_id)
+  (room, seeker) = try access.parties(db, user, (room_id, seeker_id))
+  standing = standing_of(request, room.lifestyle, seeker.lifestyle)
+  Received {
+    room_id,
+    room_title: room.details.title,
+    seeker_id,
+    seeker_name: name_of(db, seeker_id),
+    seeker: if standing is :waiting | :accepted {
+      ShownSeeker(db, seeker_id, seeker)
+    } else {
+      none
+    },
+    message: request.message,
+    asked_at: request.asked_at,
+    standing,
+  }
+}
+
+export query sent(user: User, db: State) -> List<Sent> {
+  access.sent_requests(db, user)
+    .filter_map(((room_id, _)) => find_sent(db, user, room_id))
+    .sorted_by(shown => (shown.standing.place(), -shown.asked_at.ms()))
+}
+
+export query received(user: User, db: State) -> List<Received> {
+  access.received_requests(db, user)
+    .filter_map(((room_id, seeker_id)) => find_received(db, user, room_id, seeker_id))
+    .sorted_by(shown => (shown.standing.place(), -shown.asked_at.ms()))
+}

@@ -1,0 +1,129 @@
+// These call the server directly, as anyone could. inbox.tests goes through the page.
+import tasks
+import server/scenarios { anonymous, kill, start, wait }
+import ./account { joined, signed_in }
+import ./cast {
+  accept_first, ask_about, change_profile, change_room, decline_first, first_received, first_sent,
+  lifestyle, list_room, seeker, withdraw_first,
+}
+import ./main { play }
+import ./profile
+import ./hosting
+
+with scenarios
+
+test "a request can't be accepted once either side's answers or dealbreakers rule it out" {
+  change = each("seeker's answer", "seeker's dealbreaker", "host's answer", "host's dealbreaker")
+  play(() => {
+    (hana, sam) = (joined("Hana"), seeker("Sam", refuses: [:dogs]))
+    attic = list_room(hana, "Attic", refuses: [:cats])
+    ask_about(sam, attic)
+    as_it_was = Seen.of(first_received(hana))
+    match change {
+      "seeker's answer" => change_profile(sam, it => it.lifestyle = lifestyle(has: [:cats]))
+      "seeker's dealbreaker" => sam.send(Server.profile.set_dealbreaker(:weekly_guests, true))
+      "host's answer" => change_room(hana, attic, it => it.lifestyle = lifestyle(has: [:dogs]))
+      else => hana.send(Server.hosting.set_dealbreaker(attic, :weekly_guests, true))
+    }
+
+    expect hana.send(Server.requests.accept(as_it_was)) fails e
+      and e.message.contains("rule it out")
+    expect accept_first(hana) fails e and e.message.contains("rule it out")
+    expect first_sent(sam).standing is :ruled_out(_)
+  })
+}
+
+test "a host isn't held to answers that they haven't seen, even ones that still fit" {
+  play(() => {
+    (hana, sam) = (joined("Hana"), seeker("Sam"))
+    ask_about(sam, list_room(hana, "Attic"))
+    as_it_was = Seen.of(first_received(hana))
+    change_profile(sam, it => it.lifestyle = lifestyle(has: [:dogs]))
+    expect hana.send(Server.requests.accept(as_it_was)) fails e and e.code == "changed_elsewhere"
+    accept_first(hana)
+  })
+}
+
+test "nobody can ask about a room that the board doesn't offer them" {
+  play(() => {
+    (hana, sam) = (seeker("Hana"), seeker("Sam", has: [:cats]))
+    attic = list_room(hana, "Attic")
+    aviary = list_room(hana, "Aviary", refuses: [:cats])
+    expect ask_about(sam, aviary) fails e and e.message.contains("rule this room out")
+    expect ask_about(hana, attic) fails e and e.message == "This is your own room."
+    expect ask_about(joined("New"), attic) fails e and e.message.contains("Describe yourself")
+    expect ask_about(anonymous(), attic) fails e and e.kind is :signed_out
+    hana.send(Server.hosting.set_listed(attic, false))
+    expect ask_about(sam, attic) fails e and e.message.contains("no longer on the board")
+  })
+}
+
+test "a seeker can ask again after withdrawing, but not after being declined" {
+  play(() => {
+    (hana, sam) = (joined("Hana"), seeker("Sam"))
+    attic = list_room(hana, "Attic")
+    ask_about(sam, attic)
+    expect ask_about(sam, attic) fails e and e.message.contains("already asked")
+    late_withdrawal = Server.requests.withdraw(Seen.of(first_sent(sam)))
+    withdraw_first(sam)
+    expect accept_first(hana) fails e and e.message == "Sam has withdrawn this request."
+    expect decline_first(hana) fails e and e.message == "Sam has withdrawn this request."
+
+    wait(1s)
+    ask_about(sam, attic)
+    expect sam.send(late_withdrawal) fails e and e.code == "changed_elsewhere"
+    decline_first(hana)
+    expect accept_first(hana) fails e and e.message.contains("already answered")
+    expect withdraw_first(sam) fails e and e.message == "Hana has already declined."
+    expect ask_about(sam, attic) fails e and e.message.contains("can't ask about this room again")
+  })
+}
+
+test "neither the seeker, a stranger nor an admin can answer for the host" {
+  play(() => {
+    (hana, sam) = (joined("Hana"), seeker("Sam"))
+    ask_about(sam, list_room(hana, "Attic"))
+    seen = Seen.of(first_received(hana))
+    for caller in [copy sam, seeker("Mal"), signed_in("admin")] {
+      expect caller.send(Server.requests.accept(seen)) fails e and e.kind is :not_found
+      expect caller.send(Server.requests.decline(seen)) fails e and e.kind is :not_found
+    }
+
+    withdrawal = Server.requests.withdraw(Seen.of(first_sent(sam)))
+    expect hana.send(withdrawal) fails e and e.kind is :not_found
+  })
+}
+
+test "of an acceptance and a withdrawal at the same moment, just one takes effect" {
+  play(() => {
+    (hana, sam) = (joined("Hana"), seeker("Sam"))
+    ask_about(sam, list_room(hana, "Attic"))
+    acceptance = Server.requests.accept(Seen.of(first_received(hana)))
+    withdrawal = Server.requests.withdraw(Seen.of(first_sent(sam)))
+    simulate(only: [], () => {
+      worked = tasks.map_index(2, i => {
+        reply = if i == 0 { hana.post_call(acceptance) } else { sam.post_call(withdrawal) }
+        reply.status() == 200
+      })
+
+      expect worked[0] != worked[1]
+      expect first_sent(sam).standing == if worked[0] { :accepted } else { :withdrawn }
+    })
+  })
+}
+
+test "a request outlasts a restart and the room's listing, but not the room" {
+  play(() => {
+    (hana, sam) = (joined("Hana"), seeker("Sam"))
+    attic = list_room(hana, "Attic")
+    same_call = sam.with_header("idempotency-key", "first-request")
+    ask_about(same_call, attic)
+    kill()
+    start([])
+    ask_about(same_call, attic)
+    hana.send(Server.hosting.set_listed(attic, false))
+    accept_first(hana)
+    hana.send(Server.hosting.delete(Seen.of(hana.send(Server.hosting.mine())[0])))
+    expect sam.send(Server.inbox.sent()).is_empty()
+  })
+}
