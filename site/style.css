@@ -23,6 +23,7 @@ main { overflow-wrap: anywhere }
 .chips { display: flex; flex-wrap: wrap; gap: 0.3rem }
 
 .person { display: flex; align-items: center; gap: 0.75rem }
+blockquote.written { margin: 0 }
 .written { white-space: pre-line }
 .facts { color: var(--muted-foreground) }
 .facts span { white-space: nowrap }

@@ -23,9 +23,11 @@ pub fn own_room(db: State, user: User, room_id: Str) -> Room {
 
 // ## The board
 
+fn is_offered_to(user: User, room: Room) -> Bool { room.is_listed and room.host_id != user.id }
+
 // These two include those who don't fit, so they stay in this file.
 fn listed_rooms(db: State, user: User) -> List<(Text, Room)> {
-  db.rooms.all().to_list().filter(((_, room)) => room.is_listed and room.host_id != user.id)
+  db.rooms.all().to_list().filter(((_, room)) => is_offered_to(user, room))
 }
 
 fn listed_seekers(db: State, user: User) -> List<(Text, Seeker)> {
@@ -61,6 +63,23 @@ pub fn tally_of_rooms(db: State, user: User) -> Tally? {
 pub fn tally_of_seekers(db: State, user: User, room_id: Str) -> Tally {
   room = own_room(db, user, room_id)
   matching.tally(room.lifestyle, listed_seekers(db, user).map(((_, seeker)) => seeker.lifestyle))
+}
+
+// A room that fits the user, if it's on the board or they're waiting to hear about it. Once they've
+// been accepted, they can open it whatever has changed.
+pub fn room_to_open(db: State, user: User, room_id: Str) -> Room? {
+  claim if result is not none {
+    db.fits(room_id, user.id) or db.requests.row((room_id, user.id))?.status == :accepted
+  }
+
+  room = try db.rooms.get(room_id)
+  may_open = match sent_request(db, user, room_id)?.status {
+    some(:accepted) => true
+    some(:waiting) => db.fits(room_id, user.id)
+    else => is_offered_to(user, room) and db.fits(room_id, user.id)
+  }
+
+  if may_open { room } else { none }
 }
 
 // Why the user can't ask about this room, or none if they can.

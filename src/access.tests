@@ -2,7 +2,7 @@ import server/access_test { Customer }
 import server/scenarios { anonymous }
 import server/two_worlds
 import ./account { joined, signed_in }
-import ./cast { accept_first, ask_about, list_room, seeker }
+import ./cast { accept_first, ask_about, list_room, seeker, withdraw_first }
 import ./main { play }
 import ./people { invited }
 
@@ -14,6 +14,7 @@ test "each route keeps users apart" with scenarios {
     :shared("/_calls/account/join"),
     :shared("/_calls/reset/*"),
     :shared_reply("/_calls/board/rooms /_calls/board/seekers"),
+    :shared("/_calls/room_page/get"),
     :shared_input("/_calls/requests/ask", "room_id"),
   ])
 }
@@ -44,13 +45,17 @@ const only_for_admins = """
 fn set_up_users(name: Str) -> Customer {
   (user, signed_out, admin) = (seeker(name), joined("old-{name}"), signed_in("admin"))
   expect signed_out.post("/_calls/sign_out", "").status() == 204
-  ((clerk, _), (leaver, leaver_id)) =
-    (invited("clerk-{name}", :staff), invited("left-{name}", :staff))
+  ((clerk, clerk_id), (leaver, leaver_id)) =
+    (invited("clerk-{name}"), invited("left-{name}", :staff))
+  admin.send(Server.people.set_role(clerk_id, :staff))
   admin.send(Server.people.invite("new-{name}", "new-{name}@example.com", :member))
 
   // Each Customer is a host and their lodger, with one request accepted and one waiting.
   lodger = seeker("lodger-{name}")
-  ask_about(lodger, list_room(user, "{name}'s attic"))
+  attic = list_room(user, "{name}'s attic")
+  ask_about(lodger, attic)
+  withdraw_first(lodger)
+  ask_about(lodger, attic)
   accept_first(user)
   ask_about(lodger, list_room(user, "{name}'s loft"))
   Customer {

@@ -5,14 +5,25 @@ import ./access
 import ./account { name_of }
 import ./hosting { OwnRoom }
 import ./matching { Tally }
-import ./rows { Introduction, Room, RoomDetails, Seeker }
+import ./rows { Introduction, Room, RoomDetails, Seeker, Status }
 import ./state { State }
 
-pub data ShownRoom { key id: Text, host_name: Text, details: RoomDetails, answers: List<Answer> }
+pub data ShownRoom {
+  key id: Text,
+  host_name: Text,
+  details: RoomDetails,
+  answers: List<Answer>,
+  my_request: Status?,
+}
 
-pub fn ShownRoom.new(db: State, id: Str, room: Room) -> ShownRoom {
-  host_name = name_of(db, room.host_id)
-  ShownRoom { id, host_name, details: room.details, answers: room.lifestyle.answers }
+pub fn ShownRoom.new(db: State, user: User, id: Str, room: Room) -> ShownRoom {
+  ShownRoom {
+    id,
+    host_name: name_of(db, room.host_id),
+    details: room.details,
+    answers: room.lifestyle.answers,
+    my_request: access.sent_request(db, user, id)?.status,
+  }
 }
 
 pub data ShownSeeker { key id: Text, name: Text, introduction: Introduction, answers: List<Answer> }
@@ -32,7 +43,7 @@ export query rooms(user: User, db: State) -> RoomBoard? {
     tally: try access.tally_of_rooms(db, user),
     rooms: access.matching_rooms(db, user)
       .reversed()
-      .map(((id, found)) => ShownRoom(db, id, found)),
+      .map(((id, found)) => ShownRoom(db, user, id, found)),
   }
 }
 

@@ -39,6 +39,7 @@ pub data Sent {
   message: Text,
   asked_at: Moment,
   standing: Standing,
+  may_open_room: Bool,
 }
 
 pub fn find_sent(db: State, user: User, room_id: Str) -> Sent? {
@@ -51,6 +52,7 @@ pub fn find_sent(db: State, user: User, room_id: Str) -> Sent? {
     message: request.message,
     asked_at: request.asked_at,
     standing: standing_of(request, seeker.lifestyle, room.lifestyle),
+    may_open_room: access.room_to_open(db, user, room_id) is not none,
   }
 }
 
@@ -96,4 +98,9 @@ export query received(user: User, db: State) -> List<Received> {
   access.received_requests(db, user)
     .filter_map(((room_id, seeker_id)) => find_received(db, user, room_id, seeker_id))
     .sorted_by(shown => (shown.standing.place(), -shown.asked_at.ms()))
+}
+
+// How many requests the user could accept now.
+export query waiting_count(user: User, db: State) -> Int {
+  received(user, db).count(request => request.standing is :waiting)
 }

@@ -9,7 +9,9 @@ import ./hosting_screen
 import ./listing_screens
 import ./people_screen
 import ./profile_screen
+import ./requests_screen
 import ./reset_screens
+import ./room_screen
 import ./sign_in { SignInForm }
 
 // The page's settings, which an ordinary app leaves as they are.

@@ -83,7 +83,14 @@ view RoomPages(rooms: List<ShownRoom>, edit page: Int) {
   }
   <ul class="cards">
     for room in rooms[@start..min(@start + rooms_per_page, rooms.size)] {
-      <RoomCard href="/rooms/{room.id}" details={room.details} answers={room.answers}></RoomCard>
+      <RoomCard href="/rooms/{room.id}" details={room.details} answers={room.answers}>
+        match room.my_request {
+          some(:waiting) => <span class="badge warning">"You've asked"</span>
+          some(:accepted) => <span class="badge success">"Accepted"</span>
+          some(:declined) => <span class="badge">"Declined"</span>
+          some(:withdrawn) | none => {}
+        }
+      </RoomCard>
     }
   </ul>
   if @page_count > 1 {

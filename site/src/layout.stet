@@ -5,6 +5,7 @@ import router
 import widgets/dialog
 import widgets/toasts
 import ../../src/account
+import ../../src/inbox
 import ./sign_in { SignInAgain }
 
 // Goes around every screen.
@@ -27,6 +28,7 @@ pub view Narrow(children: view()) in Layout {
 // Goes around the screens that need an account.
 pub view Shell(children: view()) in Layout {
   live name = await Server.account.my_name()
+  live waiting = await Server.inbox.waiting_count()
   live section = Text(router.segments().first() else "")
 
   task live { await Server.follow_changes() }
@@ -42,6 +44,11 @@ pub view Shell(children: view()) in Layout {
         <a href="/hosting" aria-current={if @section == "hosting" { "page" }}>
           <Icon name={icons.house}/>
           "Your rooms"
+        </a>
+        <a href="/requests" aria-current={if @section == "requests" { "page" }}>
+          <Icon name={icons.inbox}/>
+          "Requests"
+          if @waiting > 0 { <span class="badge warning">"{@waiting}"</span> }
         </a>
       </nav>
       <div class="row">

@@ -1,0 +1,105 @@
+// A request, as its seeker and its host each see it.
+import calls
+import locale
+import widgets/dialog
+import widgets/relative_time { RelativeTime }
+import ../../share/questions { Answer }
+import ../../src/inbox { Received, Sent, Standing }
+import ../../src/requests
+import ./seeker_summary { SeekerSummary }
+
+pub view SentRequest(request: Sent) {
+  live decision = calls.deciding_on(request)
+
+  action withdraw() {
+    skip if running
+
+    detail = "You can ask again for as long as the room is on the board and fits you."
+    if await dialog.confirm("Withdraw your request?", detail, accept: "Yes, withdraw") {
+      await Server.requests.withdraw(@decision.seen)
+    }
+  }
+
+  <Message text={request.message} asked_at={request.asked_at}/>
+  if request.standing is :ruled_out(clashes) {
+    <RuledOut clashes={clashes} other={request.host_name}/>
+  }
+  if request.standing is not (:declined | :withdrawn) {
+    <div class="row">
+      <button aria-label="Withdraw from {request.room_title}" on.click={withdraw()}>
+        "Withdraw"
+      </button>
+    </div>
+  }
+}
+
+pub view ReceivedRequest(request: Received) {
+  live decision = calls.deciding_on(request)
+  live name = request.seeker_name
+
+  action accept() {
+    skip if running
+
+    detail =
+      "They'll see the address of {request.room_title} and your number, and you'll see theirs."
+    if await dialog.confirm("Accept {@name}?", detail, accept: "Accept and share") {
+      await Server.requests.accept(@decision.seen)
+    }
+  }
+
+  action decline() {
+    skip if running
+
+    detail = "They won't be able to ask about this room again."
+    if await dialog.confirm(
+      "Decline {@name}?",
+      detail,
+      accept: "Yes, decline",
+      is_destructive: true,
+    ) {
+      await Server.requests.decline(@decision.seen)
+    }
+  }
+
+  if request.seeker is some(seeker) { <SeekerSummary seeker={seeker}/> } else { <h3>{@name}</h3> }
+  <Message text={request.message} asked_at={request.asked_at}/>
+  if request.standing is :ruled_out(clashes) { <RuledOut clashes={clashes} other={@name}/> }
+  if request.standing is not (:declined | :withdrawn) {
+    <div class="row">
+      if request.standing is :waiting {
+        <button class="primary" aria-label="Accept {@name}" on.click={accept()}>"Accept"</button>
+      }
+      <button aria-label="Decline {@name}" on.click={decline()}>
+        if request.standing is :accepted { "Decline after all" } else { "Decline" }
+      </button>
+    </div>
+  }
+}
+
+pub view StandingBadge(standing: Standing) {
+  match standing {
+    :waiting => <span class="badge end warning">"Waiting"</span>
+    :ruled_out(_) => <span class="badge end danger">"Ruled out"</span>
+    :accepted => <span class="badge end success">"Accepted"</span>
+    :declined => <span class="badge end">"Declined"</span>
+    :withdrawn => <span class="badge end">"Withdrawn"</span>
+  }
+}
+
+view Message(text: Str, asked_at: Moment) {
+  <blockquote class="written">
+    <p>{text}</p>
+    <small class="muted">"Asked " <RelativeTime at={asked_at} is_past={true}/></small>
+  </blockquote>
+}
+
+view RuledOut(clashes: [Answer], other: Str) {
+  <p class="alert warning">
+    if clashes.is_empty() {
+      "One of your answers is now a dealbreaker for {other}, so this can't be accepted."
+    } else {
+      named = locale.list(clashes.map(answer => "“{answer.label}”"))
+      "You've ruled out {named}, which {other} has answered, so this can't be accepted."
+    }
+  </p>
+}

@@ -1,0 +1,1 @@
+.cards.requests { grid-template-columns: repeat(auto-fill, minmax(min(100%, 26rem), 1fr)) }

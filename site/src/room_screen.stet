@@ -1,0 +1,87 @@
+// One room, where a seeker compares answers and asks about it.
+import avatar { Avatar }
+import icons { Icon }
+import ../../share/questions { Answer, Question }
+import ../../src/board { ShownRoom }
+import ../../src/requests
+import ../../src/room_page
+import ./layout { Shell }
+import ./request_cards { SentRequest, StandingBadge }
+import ./room_card { RoomFacts }
+
+view RoomScreen(id: Text) at "/rooms/{id}" in Shell {
+  live page = await Server.room_page.get(id)
+  live room = @page.room
+
+  <title>{@room.details.title}</title>
+  <hgroup>
+    <h1>{@room.details.title}</h1>
+    <RoomFacts details={@room.details}/>
+  </hgroup>
+  <div class="with-aside">
+    <div class="stack">
+      <div class="card stack">
+        <div class="person">
+          <Avatar name={@room.host_name}/> <h2>"Hosted by {@room.host_name}"</h2>
+        </div>
+        <p class="written">{@room.details.description}</p>
+      </div>
+      <Comparison theirs={@room.answers} mine={@page.my_answers}/>
+    </div>
+    <aside class="card stack">
+      if @page.refusal is none {
+        <AskForm room={@room}/>
+      } else if @page.request is some(request) {
+        <div class="row"><h2>"Your request"</h2> <StandingBadge standing={request.standing}/></div>
+        <SentRequest request={request}/>
+      } else {
+        <p>{@page.refusal else ""}</p>
+      }
+    </aside>
+  </div>
+}
+
+fn labels(answers: [Answer], question: Question) -> Text {
+  answers.filter(answer => answer.question == question).map(answer => Text(answer.label)).join(", ")
+}
+
+view Comparison(theirs: [Answer], mine: [Answer]) {
+  <div class="card stack">
+    <h2>"How the home lives"</h2>
+    <ul class="comparison">
+      for question in Question.all {
+        (here, you) = (labels(theirs, question), labels(mine, question))
+        <li>
+          <small class="muted">{question.title}</small>
+          <strong>{here}</strong>
+          if here == you {
+            <span class="success">"Same as you"</span>
+          } else {
+            <span class="muted">"You: {you}"</span>
+          }
+        </li>
+      }
+    </ul>
+  </div>
+}
+
+view AskForm(room: ShownRoom) {
+  <h2>"Ask about this room"</h2>
+  <form on.submit={await Server.requests.ask(room.id, form)}>
+    <div>
+      <label>
+        "Your message"
+        <textarea
+          name="message"
+          placeholder="Why it appeals, and when you could visit"
+          required
+        ></textarea>
+      </label>
+    </div>
+    <button class="primary">"Send request"</button>
+  </form>
+  <small class="muted">
+    <Icon name={icons.lock}/>
+    " If {room.host_name} accepts, you'll see the address, and you'll each see the other's number."
+  </small>
+}

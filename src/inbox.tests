@@ -1,0 +1,108 @@
+// Requests, through the page.
+import test_tabs { BrowserTab, css }
+import server/scenarios { becomes_true, wait }
+import ./account { joined }
+import ./cast { accept_first, ask_about, change_profile, first_sent, lifestyle, list_room, seeker }
+import ./main { play }
+import ./room_page
+import ./hosting
+
+with scenarios
+
+fn standings(tab: BrowserTab) -> List<Text> { tab.texts(css(".badge.end")) }
+
+test "a seeker compares answers and asks once, whatever the network does" with test_tabs {
+  play(() => {
+    hana = joined("Hana")
+    list_room(hana, "Attic", has: [:cats, :dogs])
+    tab = seeker("Sam", has: [:rare_guests]).open_tab("/")
+    tab.click("Attic")
+    expect tab.texts(css(".comparison strong"))
+      == ["Cats, Dogs", "No smoking", "Guests most weeks", "Quiet by 10 pm"]
+    expect tab.texts(css(".comparison span"))
+      == ["You: No pets", "Same as you", "You: Hardly any guests", "Same as you"]
+
+    tab.type("Your message", "Is Saturday good?")
+    tab.set_network(each(:ok, :lost_request(1), :lost_reply(1)))
+    tab.click("Send request")
+    wait(45s)
+    expect standings(tab) == ["Waiting"] and not tab.screen().contains("already asked")
+    expect hana.send(Server.inbox.received()).map(it => it.message) == ["Is Saturday good?"]
+    tab.click("Find a room")
+    expect tab.is_visible("You've asked")
+  })
+}
+
+test "a host accepts one seeker and declines another, while a third withdraws" with test_tabs {
+  play(() => {
+    hana = joined("Hana")
+    attic = list_room(hana, "Attic")
+    tab = hana.open_tab("/requests")
+    expect tab.has_text(css(".empty"), "When you ask about a room")
+    seekers = ["Sam", "Tia", "Uma"].map(name => seeker(name))
+    for member in seekers {
+      ask_about(member, attic)
+      wait(2s)
+    }
+
+    expect tab.texts(css("nav .badge")) == ["3"] and tab.texts(css("h3")) == ["Uma", "Tia", "Sam"]
+    tab.click("Accept Sam")
+    tab.click("Accept and share")
+    tab.click("Decline Tia")
+    tab.click("Yes, decline")
+    expect tab.texts(css("nav .badge")) == ["1"] and tab.texts(css("h3")) == ["Uma", "Sam", "Tia"]
+    expect standings(tab) == ["Waiting", "Accepted", "Declined"]
+
+    umas = seekers[2].open_tab("/requests")
+    umas.click("Withdraw from Attic")
+    umas.click("Yes, withdraw")
+    expect becomes_true(5s, () => standings(tab) == ["Accepted", "Withdrawn", "Declined"])
+    expect tab.count(css("nav .badge")) == 0
+  })
+}
+
+test "an acceptance that's overtaken by a new cat is refused, and both are told why"
+    with test_tabs {
+  play(() => {
+    (hana, sam) = (joined("Hana"), seeker("Sam"))
+    ask_about(sam, list_room(hana, "Attic", refuses: [:cats, :dogs]))
+    tab = hana.open_tab("/requests")
+    tab.click("Accept Sam")
+    tab.set_network(:late_request(2s))
+    tab.click("Accept and share")
+    change_profile(sam, it => it.lifestyle = lifestyle(has: [:cats]))
+    wait(5s)
+    tab.set_network(:ok)
+    expect tab.screen()
+      .contains("You can't accept this, since your answers or theirs now rule it out.")
+    expect tab.has_text(css(".alert"), "You've ruled out “Cats”, which Sam has answered")
+    expect not tab.is_visible("Accept Sam") and tab.count(css("nav .badge")) == 0
+    expect tab.count(css(".chips")) == 0
+    sams = sam.open_tab("/requests")
+    expect sams.has_text(css(".alert"), "One of your answers is now a dealbreaker for Hana")
+    expect sams.count(css("h3 a")) == 0
+
+    change_profile(sam, it => it.lifestyle = lifestyle())
+    expect becomes_true(10s, () => tab.is_visible("Accept Sam"))
+  })
+}
+
+test "a link opens a room only while it's offered to the seeker, or they've a request for it" {
+  play(() => {
+    (hana, sam, tia) = (joined("Hana"), seeker("Sam"), seeker("Tia"))
+    attic = list_room(hana, "Attic", refuses: [:cats])
+    opening = Server.room_page.get(attic)
+    expect seeker("Cat", has: [:cats]).send(opening) fails e and e.kind is :not_found
+    ask_about(sam, attic)
+    accept_first(hana)
+    ask_about(tia, attic)
+
+    hana.send(Server.hosting.set_listed(attic, false))
+    expect seeker("Uma").send(opening) fails e and e.kind is :not_found
+    expect tia.send(opening).room.id == attic
+
+    hana.send(Server.hosting.set_dealbreaker(attic, :weekly_guests, true))
+    expect tia.send(opening) fails e and e.kind is :not_found
+    expect sam.send(opening).room.id == attic and first_sent(sam).standing is :accepted
+  })
+}
