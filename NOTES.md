@@ -50,3 +50,5 @@ And for everyone:
   Each side is told which of their own dealbreakers are in the way.
 - A host can accept several seekers, as for viewings, even after taking the room off the board.
 - Deleting a room deletes its requests.
+- An accepted pair see each other's current details, so they see a later edit too. Withdrawing or
+  declining hides them again.

@@ -125,19 +125,37 @@ pub fn parties(db: State, user: User, pairing: Pairing) -> (Room, Seeker)? {
 }
 
 // ## Addresses and phone numbers
+// main.stet claims that nothing else can look inside these rows.
 
-pub fn seeker_phone(db: State, user: User, seeker_id: Str) -> Phone? {
-  claim if result is not none { seeker_id == user.id }
+fn is_accepted(db: State, room_id: Str, seeker_id: Str) -> Bool {
+  db.requests.get((room_id, seeker_id))?.status == :accepted
+}
 
-  if seeker_id != user.id { return none }
+pub fn own_phone(db: State, user: User) -> Phone? {
+  claim if result is not none { db.seeker_phones.row(user.id)?.owner == user.id }
+
+  stored = try db.seeker_phones.get(user.id)
+  stored.read(private_rows.read_as(user.id))
+}
+
+pub fn seeker_phone(db: State, user: User, room_id: Str, seeker_id: Str) -> Phone? {
+  claim if result is not none {
+    db.rooms.row(room_id)?.host_id == user.id
+      and db.requests.row((room_id, seeker_id))?.status == :accepted
+  }
+
+  if not db.is_host(user.id, room_id) or not is_accepted(db, room_id, seeker_id) { return none }
   stored = try db.seeker_phones.get(seeker_id)
   stored.read(private_rows.read_as(seeker_id))
 }
 
 pub fn room_contact(db: State, user: User, room_id: Str) -> Contact? {
-  claim if result is not none { db.rooms.row(room_id)?.host_id == user.id }
+  claim if result is not none {
+    db.rooms.row(room_id)?.host_id == user.id
+      or db.requests.row((room_id, user.id))?.status == :accepted
+  }
 
-  if not db.is_host(user.id, room_id) { return none }
+  if not db.is_host(user.id, room_id) and not is_accepted(db, room_id, user.id) { return none }
   stored = try db.contacts.get(room_id)
   stored.read(private_rows.read_as(stored.owner))
 }

@@ -2,9 +2,13 @@ import server/access_test { Customer }
 import server/scenarios { anonymous }
 import server/two_worlds
 import ./account { joined, signed_in }
-import ./cast { accept_first, ask_about, list_room, seeker, withdraw_first }
+import ./cast {
+  accept_first, ask_about, decline_first, list_room, listing, profile_of, seeker, withdraw_first,
+}
+import ./hosting { Listing }
 import ./main { play }
 import ./people { invited }
+import ./profile { Profile }
 
 // This fails if a user can see or change what's another's, or use what's only for staff. It finds
 // each export by itself. What the app is meant to share is listed here.
@@ -31,6 +35,44 @@ test "only staff can tell what a member's email address is" with scenarios {
       () => admin.post_call(Server.people.invite("Ann", "ann@example.com", :member)),
       () => admin.post_call(Server.people.invite("Ann", "amy@example.com", :member)),
     )
+  })
+}
+
+test "nobody who hasn't been accepted can tell a room's address or number" with scenarios {
+  set_time_limit(5m)
+  two_worlds.run(play, worlds => {
+    (hana, waiting, declined) = (joined("Hana"), seeker("Sam"), seeker("Tia"))
+    attic = list_room(hana, "Attic")
+    ask_about(declined, attic)
+    accept_first(hana)
+    decline_first(hana)
+
+    moved = Listing { ..listing("Attic"), address: "9 Birch Lane", phone: "555-0777" }
+    _ = worlds.secretly(
+      owner: hana,
+      outsiders: [copy waiting, declined, signed_in("admin"), anonymous()],
+      () => hana.post_call(Server.hosting.update(attic, calls.Edit.of(listing("Attic"), moved))),
+    )
+    ask_about(waiting, attic)
+    withdraw_first(waiting)
+    ask_about(waiting, attic)
+  })
+}
+
+test "a host who hasn't accepted can't tell a seeker's number" with scenarios {
+  set_time_limit(5m)
+  two_worlds.run(play, worlds => {
+    (hana, sam) = (joined("Hana"), seeker("Sam"))
+    saved = profile_of(sam)
+    change = calls.Edit.of(some(saved), some(Profile { ..saved, phone: "555-0777" }))
+    _ = worlds.secretly(
+      owner: sam,
+      outsiders: [copy hana, signed_in("admin")],
+      () => sam.post_call(Server.profile.save(change)),
+    )
+    ask_about(sam, list_room(hana, "Attic"))
+    decline_first(hana)
+    ask_about(sam, list_room(hana, "Loft"))
   })
 }
 

@@ -40,11 +40,14 @@ pub data Sent {
   asked_at: Moment,
   standing: Standing,
   may_open_room: Bool,
+  address: Text?,
+  phone: Text?,
 }
 
 pub fn find_sent(db: State, user: User, room_id: Str) -> Sent? {
   request = try access.sent_request(db, user, room_id)
   (room, seeker) = try access.parties(db, user, (room_id, user.id))
+  contact = access.room_contact(db, user, room_id)
   Sent {
     room_id,
     room_title: room.details.title,
@@ -53,6 +56,8 @@ pub fn find_sent(db: State, user: User, room_id: Str) -> Sent? {
     asked_at: request.asked_at,
     standing: standing_of(request, seeker.lifestyle, room.lifestyle),
     may_open_room: access.room_to_open(db, user, room_id) is not none,
+    address: contact?.address,
+    phone: contact?.phone,
   }
 }
 
@@ -66,6 +71,7 @@ pub data Received {
   message: Text,
   asked_at: Moment,
   standing: Standing,
+  phone: Text?,
 }
 
 pub fn find_received(db: State, user: User, room_id: Str, seeker_id: Str) -> Received? {
@@ -85,6 +91,7 @@ pub fn find_received(db: State, user: User, room_id: Str, seeker_id: Str) -> Rec
     message: request.message,
     asked_at: request.asked_at,
     standing,
+    phone: access.seeker_phone(db, user, room_id, seeker_id),
   }
 }
 

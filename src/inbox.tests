@@ -1,11 +1,15 @@
 // Requests, through the page.
+import calls { Seen }
 import test_tabs { BrowserTab, css }
 import server/scenarios { becomes_true, wait }
 import ./account { joined }
-import ./cast { accept_first, ask_about, change_profile, first_sent, lifestyle, list_room, seeker }
+import ./cast {
+  accept_first, ask_about, change_profile, change_room, first_sent, lifestyle, list_room, seeker,
+}
 import ./main { play }
 import ./room_page
 import ./hosting
+import ./requests
 
 with scenarios
 
@@ -84,6 +88,43 @@ test "an acceptance that's overtaken by a new cat is refused, and both are told 
 
     change_profile(sam, it => it.lifestyle = lifestyle())
     expect becomes_true(10s, () => tab.is_visible("Accept Sam"))
+  })
+}
+
+fn has_received(tab: BrowserTab, secrets: [Str]) -> Bool {
+  secrets.any(secret => tab.received_text().contains(secret))
+}
+
+test "an acceptance reveals the address and both numbers, to those two, while it stands"
+    with test_tabs {
+  is_ended_by_host = each(true, false)
+  play(() => {
+    (hana, sam, tia) = (joined("Hana"), seeker("Sam"), seeker("Tia"))
+    (attic, loft) = (list_room(hana, "Attic"), list_room(hana, "Loft"))
+    change_room(hana, loft, room => room.address = "9 Birch Lane")
+    ask_about(tia, attic)
+    ask_about(sam, loft)
+    wait(1s)
+    ask_about(sam, attic)
+    (hanas, sams, tias) =
+      (hana.open_tab("/requests"), sam.open_tab("/requests"), tia.open_tab("/requests"))
+    expect not has_received(hanas, ["555-"]) and not has_received(sams, ["Alder", "555-"])
+
+    accept_first(hana)
+    wait(5s)
+    expect sams.texts(css("address p")) == ["14 Alder Road, Portland", "555-0199"]
+    expect sams.attribute(css("address a"), "href") == "tel:5550199"
+    expect hanas.texts(css("address p")) == ["555-0101"]
+    expect not has_received(tias, ["Alder", "555-"]) and not has_received(sams, ["Birch"])
+
+    if is_ended_by_host {
+      hana.send(Server.requests.decline(Seen.of(hana.send(Server.inbox.received())[2])))
+    } else {
+      sam.send(Server.requests.withdraw(Seen.of(sam.send(Server.inbox.sent())[1])))
+    }
+
+    wait(5s)
+    expect sams.count(css("address")) == 0 and hanas.count(css("address")) == 0
   })
 }
 

@@ -19,7 +19,11 @@ import ./state { database }
 
 // Only these functions can look inside a saved address or phone number. Each has a claim about whom
 // it does that for.
-claim never uses private_rows.read_as except [access.seeker_phone, access.room_contact]
+claim never uses private_rows.read_as except [
+  access.own_phone,
+  access.seeker_phone,
+  access.room_contact,
+]
 
 fn main() {
   system.private_file_modes()  // so that this machine's other users can't read what it saves

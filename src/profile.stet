@@ -18,7 +18,7 @@ pub data Profile {
 
 export query mine(user: User, db: State) -> Profile? {
   Seeker { introduction, lifestyle, is_listed } = try access.own_seeker(db, user)
-  phone = try access.seeker_phone(db, user, user.id)
+  phone = try access.own_phone(db, user)
   Profile { introduction, lifestyle, phone, is_listed }
 }
 

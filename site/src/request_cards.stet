@@ -1,5 +1,6 @@
 // A request, as its seeker and its host each see it.
 import calls
+import icons { Icon }
 import locale
 import widgets/dialog
 import widgets/relative_time { RelativeTime }
@@ -20,6 +21,7 @@ pub view SentRequest(request: Sent) {
     }
   }
 
+  if request.phone is some(phone) { <Revealed address={request.address} phone={phone}/> }
   <Message text={request.message} asked_at={request.asked_at}/>
   if request.standing is :ruled_out(clashes) {
     <RuledOut clashes={clashes} other={request.host_name}/>
@@ -62,6 +64,7 @@ pub view ReceivedRequest(request: Received) {
   }
 
   if request.seeker is some(seeker) { <SeekerSummary seeker={seeker}/> } else { <h3>{@name}</h3> }
+  if request.phone is some(phone) { <Revealed phone={phone}/> }
   <Message text={request.message} asked_at={request.asked_at}/>
   if request.standing is :ruled_out(clashes) { <RuledOut clashes={clashes} other={@name}/> }
   if request.standing is not (:declined | :withdrawn) {
@@ -84,6 +87,15 @@ pub view StandingBadge(standing: Standing) {
     :declined => <span class="badge end">"Declined"</span>
     :withdrawn => <span class="badge end">"Withdrawn"</span>
   }
+}
+
+view Revealed(phone: Str, address: Text? = none) {
+  dialed = phone.bytes.filter(byte => byte.is_digit() or byte == '+').utf8_lossy()
+
+  <address class="revealed">
+    if address is some(place) { <p><Icon name={icons.map_pin}/> {place}</p> }
+    <p><Icon name={icons.phone}/> <a href="tel:{dialed}">{phone}</a></p>
+  </address>
 }
 
 view Message(text: Str, asked_at: Moment) {

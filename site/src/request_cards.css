@@ -1,0 +1,11 @@
+.revealed {
+  display: grid;
+  gap: 0.35rem;
+  padding: 0.8rem 1rem;
+  border-radius: var(--radius);
+  background: color-mix(in oklab, var(--primary) 12%, var(--card));
+  font-style: normal;
+  font-weight: 600;
+}
+
+.revealed p { display: flex; align-items: center; gap: 0.5rem }
