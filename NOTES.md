@@ -49,6 +49,7 @@ And for everyone:
 - A request that's ruled out stays in both lists, and can be accepted if the answers change back.
   Each side is told which of their own dealbreakers are in the way.
 - A host can accept several seekers, as for viewings, even after taking the room off the board.
+- A disabled member's rooms, profile and requests are hidden until staff enable them again.
 - Deleting a room deletes its requests.
 - An accepted pair see each other's current details, so they see a later edit too. Withdrawing or
   declining hides them again.

@@ -23,15 +23,19 @@ pub fn own_room(db: State, user: User, room_id: Str) -> Room {
 
 // ## The board
 
-fn is_offered_to(user: User, room: Room) -> Bool { room.is_listed and room.host_id != user.id }
+fn is_offered_to(db: State, user: User, room: Room) -> Bool {
+  room.is_listed and room.host_id != user.id and not db.disabled.has(room.host_id)
+}
 
 // These two include those who don't fit, so they stay in this file.
 fn listed_rooms(db: State, user: User) -> List<(Text, Room)> {
-  db.rooms.all().to_list().filter(((_, room)) => is_offered_to(user, room))
+  db.rooms.all().to_list().filter(((_, room)) => is_offered_to(db, user, room))
 }
 
 fn listed_seekers(db: State, user: User) -> List<(Text, Seeker)> {
-  db.seekers.all().to_list().filter(((id, seeker)) => seeker.is_listed and id != user.id)
+  db.seekers.all().to_list().filter(((id, seeker)) => {
+    seeker.is_listed and id != user.id and not db.disabled.has(id)
+  })
 }
 
 pub fn matching_rooms(db: State, user: User) -> List<(Text, Room)> {
@@ -66,17 +70,18 @@ pub fn tally_of_seekers(db: State, user: User, room_id: Str) -> Tally {
 }
 
 // A room that fits the user, if it's on the board or they're waiting to hear about it. Once they've
-// been accepted, they can open it whatever has changed.
+// been accepted, they can open it whatever the answers are.
 pub fn room_to_open(db: State, user: User, room_id: Str) -> Room? {
   claim if result is not none {
     db.fits(room_id, user.id) or db.requests.row((room_id, user.id))?.status == :accepted
   }
 
   room = try db.rooms.get(room_id)
+  if db.disabled.has(room.host_id) { return none }
   may_open = match sent_request(db, user, room_id)?.status {
     some(:accepted) => true
     some(:waiting) => db.fits(room_id, user.id)
-    else => is_offered_to(user, room) and db.fits(room_id, user.id)
+    else => is_offered_to(db, user, room) and db.fits(room_id, user.id)
   }
 
   if may_open { room } else { none }
@@ -86,7 +91,7 @@ pub fn room_to_open(db: State, user: User, room_id: Str) -> Room? {
 pub fn refusal_to_ask(db: State, user: User, room_id: Str) -> Text? {
   room = db.rooms.get(room_id) else return "This room is no longer on the board."
   if room.host_id == user.id { return "This is your own room." }
-  if not room.is_listed { return "This room is no longer on the board." }
+  if not is_offered_to(db, user, room) { return "This room is no longer on the board." }
   if not db.seekers.has(user.id) { return "Describe yourself before you ask about a room." }
   if not db.fits(room_id, user.id) { return "Your answers or the host's now rule this room out." }
 
@@ -116,12 +121,14 @@ pub fn received_requests(db: State, user: User) -> List<Pairing> {
   own_rooms(db, user).flat_map(((room_id, _)) => db.requests.all().under(room_id).keys())
 }
 
-// The two sides of a request that the user has sent or received.
+// The two sides of a request that the user has sent or received, unless either has been disabled.
 pub fn parties(db: State, user: User, pairing: Pairing) -> (Room, Seeker)? {
   (room_id, seeker_id) = pairing
   is_theirs = seeker_id == user.id or db.is_host(user.id, room_id)
   if not is_theirs or not db.requests.has(pairing) { return none }
-  (try db.rooms.get(room_id), try db.seekers.get(seeker_id))
+  room = try db.rooms.get(room_id)
+  if db.disabled.has(room.host_id) or db.disabled.has(seeker_id) { return none }
+  (room, try db.seekers.get(seeker_id))
 }
 
 // ## Addresses and phone numbers

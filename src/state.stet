@@ -20,6 +20,9 @@ pub type State {
   pub rooms: store.Table<Text, Room, store.InMemory, RoomIndexes> = store.Table(),  // by id
   pub requests: store.Table<Pairing, Request, store.InMemory, RequestIndexes> = store.Table(),
 
+  // When each disabled account was disabled, by user id. A query can't see the accounts themselves.
+  pub disabled: store.Table<Text, Moment> = store.Table(),
+
   // Only access.stet can look inside a Private row.
   pub seeker_phones: store.Table<Text, Private<Phone>> = store.Table(),  // by user id
   pub contacts: store.Table<Text, Private<Contact>> = store.Table(),     // by room id
@@ -49,13 +52,16 @@ pub State is saved_state.Stored {
   // nothing is saved. To add a rule, copy one of these, and test it in state.tests.
   fn rules(before: State, after: State, edit tx: saved_state.Tx) {
     // A new table won't compile until it's listed here. Give it a rule, or write `name: _`.
-    State { names, seekers, rooms, requests, seeker_phones, contacts } = after
+    State { names, seekers, rooms, requests, disabled, seeker_phones, contacts } = after
 
     only_own_name = names.all_changes(before.names, (member_id, _, _) => member_id == tx.user_id)
     tx.guard_rule(
       "only staff can set someone else's name",
       only_own_name or tx.role >= Role.staff.rank(),
     )
+
+    only_by_staff = disabled.all_changes(before.disabled, (_, _, _) => tx.role >= Role.staff.rank())
+    tx.guard_rule("only staff can take someone off the board", only_by_staff)
 
     only_own_profile = seekers.all_changes(before.seekers, (id, _, _) => id == tx.user_id)
       and seeker_phones.all_changes(before.seeker_phones, (id, _, _) => id == tx.user_id)

@@ -41,6 +41,11 @@ test "only staff can set someone else's name" {
   expect is_allowed("bo", Role.staff.rank(), db => db.names.put("ann", "Ann"))
 }
 
+test "only staff can take someone off the board" {
+  expect not is_allowed("sam", db => db.disabled.put("hana", Moment.epoch()))
+  expect is_allowed("ann", Role.staff.rank(), db => db.disabled.put("hana", Moment.epoch()))
+}
+
 test "only a seeker can change their profile" {
   user_id = each("sam", "mal")
   expect is_allowed(user_id, db => db.seekers.remove("sam")) == (user_id == "sam")
