@@ -53,3 +53,5 @@ And for everyone:
 - Deleting a room deletes its requests.
 - An accepted pair see each other's current details, so they see a later edit too. Withdrawing or
   declining hides them again.
+- A listing, a profile or a message is refused if it plainly has its writer's own number or street
+  address in it.

@@ -7,6 +7,7 @@ import ../share/questions { Answer, Lifestyle }
 import ./access
 import ./matching
 import ./rows { Contact, Room, RoomDetails }
+import ./slips
 import ./state { State }
 
 // This keeps one account from flooding the board.
@@ -14,6 +15,12 @@ const max_rooms = 10
 
 // All that a host writes about a room.
 pub data Listing { details: RoomDetails, lifestyle: Lifestyle, address: Address, phone: Phone }
+
+fn Listing.check_for_slips(self) {
+  shown = "{@details.title}\n{@details.neighborhood}\n{@details.description}"
+  slips.check_no_address(shown, @address)
+  slips.check_no_phone(shown, @phone)
+}
 
 pub data OwnRoom { key id: Text, details: RoomDetails, lifestyle: Lifestyle, is_listed: Bool }
 
@@ -36,6 +43,7 @@ export mutation add(user: User, edit db: State, edit tx: Tx, written: Listing) -
     fail calls.invalid("You can have up to {max_rooms} rooms. Delete one to add another.")
   }
 
+  written.check_for_slips()
   Listing { details, lifestyle, address, phone } = written
   id = tx.new_id()
   db.rooms.insert(id, Room { host_id: user.id, details, lifestyle })
@@ -46,6 +54,7 @@ export mutation add(user: User, edit db: State, edit tx: Tx, written: Listing) -
 export mutation update(user: User, edit db: State, id: Text, change: Edit<Listing>) -> Listing {
   room = access.own_room(db, user, id)
   written = change.over(listing(user, db, id))
+  written.check_for_slips()
   Listing { details, lifestyle, address, phone } = written
   db.rooms.put(id, Room { ..room, details, lifestyle })
   db.contacts.put(id, Private(user.id, Contact { address, phone }))

@@ -7,6 +7,7 @@ import ../share/questions { Answer, Lifestyle }
 import ./access
 import ./matching
 import ./rows { Introduction, Seeker }
+import ./slips
 import ./state { State }
 
 pub data Profile {
@@ -27,6 +28,7 @@ export query mine(user: User, db: State) -> Profile? {
 export mutation save(user: User, edit db: State, change: Edit<Profile?>) -> Profile? {
   profile = change.over(mine(user, db)) else fail calls.invalid("Fill in your profile first.")
   Profile { introduction, lifestyle, phone, is_listed } = profile
+  slips.check_no_phone(introduction.about, phone)
   db.seekers.put(user.id, Seeker { introduction, lifestyle, is_listed })
   db.seeker_phones.put(user.id, Private(user.id, phone))
   profile

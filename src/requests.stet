@@ -5,12 +5,14 @@ import ../share/fields { Description }
 import ./access
 import ./inbox { Received, Sent }
 import ./rows { Request, Status }
+import ./slips
 import ./state { State }
 
 const gone = "That request is no longer there."
 
 export mutation ask(user: User, edit db: State, edit tx: Tx, room_id: Text, message: Description) {
   if access.refusal_to_ask(db, user, room_id) is some(reason) { fail calls.invalid(reason) }
+  if access.own_phone(db, user) is some(phone) { slips.check_no_phone(message, phone) }
   db.requests.put((room_id, user.id), Request { message, status: :waiting, asked_at: tx.now })
 }
 

@@ -1,0 +1,31 @@
+import server/scenarios
+import ./account { joined }
+import ./cast { change_profile, change_room, list_room, seeker }
+import ./main { play }
+import ./requests
+
+test "a number is noticed however it's punctuated, and other numbers are let through" {
+  expect check_no_phone(each("Call 555 0142!", "(503) 555.0142"), "+1 503-555-0142") fails _
+  check_no_phone("From 2027-03-01, at 555 a month", "+1 503-555-0142")
+}
+
+test "a street with its number is noticed, and the rest of an address is let through" {
+  address = "Flat 2, 14 Alder Road, Portland"
+  expect check_no_address("We're at 14 ALDER ROAD.", address) fails _
+  check_no_address("Flat 2 is off Alder Road, in Portland.", address)
+}
+
+test "nothing that's read before an acceptance can have its writer's details" with scenarios {
+  play(() => {
+    (hana, sam) = (joined("Hana"), seeker("Sam"))
+    expect list_room(hana, "Room at 14 Alder Road") fails e
+      and e.message.contains("“14 Alder Road”")
+    attic = list_room(hana, "Attic")
+    expect change_room(hana, attic, it => it.details.description = "Call 555 0199") fails e
+      and e.message.contains("your number")
+    expect change_profile(sam, it => it.introduction.about = "Call 555 0101") fails e
+      and e.message.contains("your number")
+    expect sam.send(Server.requests.ask(attic, "Call 555 0101")) fails e
+      and e.message.contains("your number")
+  })
+}
