@@ -55,3 +55,4 @@ And for everyone:
   declining hides them again.
 - A listing, a profile or a message is refused if it plainly has its writer's own number or street
   address in it.
+- A host can invite a seeker who fits to ask, once for each room. That isn't an acceptance.

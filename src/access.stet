@@ -121,11 +121,18 @@ pub fn received_requests(db: State, user: User) -> List<Pairing> {
   own_rooms(db, user).flat_map(((room_id, _)) => db.requests.all().under(room_id).keys())
 }
 
+pub fn is_invited(db: State, user: User, room_id: Str, seeker_id: Str) -> Bool {
+  is_part_of(db, user, room_id, seeker_id) and db.invitations.has((room_id, seeker_id))
+}
+
+fn is_part_of(db: State, user: User, room_id: Str, seeker_id: Str) -> Bool {
+  seeker_id == user.id or db.is_host(user.id, room_id)
+}
+
 // The two sides of a request that the user has sent or received, unless either has been disabled.
 pub fn parties(db: State, user: User, pairing: Pairing) -> (Room, Seeker)? {
   (room_id, seeker_id) = pairing
-  is_theirs = seeker_id == user.id or db.is_host(user.id, room_id)
-  if not is_theirs or not db.requests.has(pairing) { return none }
+  if not is_part_of(db, user, room_id, seeker_id) or not db.requests.has(pairing) { return none }
   room = try db.rooms.get(room_id)
   if db.disabled.has(room.host_id) or db.disabled.has(seeker_id) { return none }
   (room, try db.seekers.get(seeker_id))

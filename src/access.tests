@@ -9,6 +9,7 @@ import ./hosting { Listing }
 import ./main { play }
 import ./people { invited }
 import ./profile { Profile }
+import ./invitations
 
 // This fails if a user can see or change what's another's, or use what's only for staff. It finds
 // each export by itself. What the app is meant to share is listed here.
@@ -19,6 +20,7 @@ test "each route keeps users apart" with scenarios {
     :shared("/_calls/reset/*"),
     :shared_reply("/_calls/board/rooms /_calls/board/seekers"),
     :shared("/_calls/room_page/get"),
+    :shared_input("/_calls/invitations/invite", "seeker_id"),
     :shared_input("/_calls/requests/ask", "room_id"),
   ])
 }
@@ -93,8 +95,10 @@ fn set_up_users(name: Str) -> Customer {
   admin.send(Server.people.invite("new-{name}", "new-{name}@example.com", :member))
 
   // Each Customer is a host and their lodger, with one request accepted and one waiting.
-  lodger = seeker("lodger-{name}")
+  (lodger, lodger_id) = invited("lodger-{name}")
+  cast.describe(lodger, "lodger-{name}")
   attic = list_room(user, "{name}'s attic")
+  user.send(Server.invitations.invite(attic, lodger_id))
   ask_about(lodger, attic)
   withdraw_first(lodger)
   ask_about(lodger, attic)

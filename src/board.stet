@@ -14,6 +14,7 @@ pub data ShownRoom {
   details: RoomDetails,
   answers: List<Answer>,
   my_request: Status?,
+  is_invited: Bool,
 }
 
 pub fn ShownRoom.new(db: State, user: User, id: Str, room: Room) -> ShownRoom {
@@ -23,6 +24,7 @@ pub fn ShownRoom.new(db: State, user: User, id: Str, room: Room) -> ShownRoom {
     details: room.details,
     answers: room.lifestyle.answers,
     my_request: access.sent_request(db, user, id)?.status,
+    is_invited: access.is_invited(db, user, id, user.id),
   }
 }
 
@@ -47,15 +49,22 @@ export query rooms(user: User, db: State) -> RoomBoard? {
   }
 }
 
-pub data SeekerBoard { room: OwnRoom, seekers: List<ShownSeeker>, tally: Tally }
+// A seeker who fits a room, and how things stand between them.
+pub data Candidate { seeker: ShownSeeker, has_asked: Bool, is_invited: Bool }
+
+pub data SeekerBoard { room: OwnRoom, seekers: List<Candidate>, tally: Tally }
 
 // The seekers who fit one of the user's rooms, with those who move soonest first.
 export query seekers(user: User, db: State, room_id: Text) -> SeekerBoard {
+  candidates = access.matching_seekers(db, user, room_id).map(((id, found)) => Candidate {
+    seeker: ShownSeeker(db, id, found),
+    has_asked: access.received_request(db, user, room_id, id) is not none,
+    is_invited: access.is_invited(db, user, room_id, id),
+  })
+
   SeekerBoard {
     room: OwnRoom(room_id, access.own_room(db, user, room_id)),
+    seekers: candidates.sorted_by(it => (it.seeker.introduction.move_in, it.seeker.name[..])),
     tally: access.tally_of_seekers(db, user, room_id),
-    seekers: access.matching_seekers(db, user, room_id)
-      .map(((id, found)) => ShownSeeker(db, id, found))
-      .sorted_by(shown => (shown.introduction.move_in, shown.name[..])),
   }
 }

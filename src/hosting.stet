@@ -83,5 +83,6 @@ export mutation delete(user: User, edit db: State, seen: Seen<OwnRoom>) {
   seen.check_unchanged(OwnRoom(id, access.own_room(db, user, id)))
   db.rooms.remove(id)
   db.contacts.remove(id)
+  for pairing in db.invitations.all().under(id).keys() { db.invitations.remove(pairing) }
   for pairing in db.requests.all().under(id).keys() { db.requests.remove(pairing) }
 }

@@ -6,6 +6,7 @@ import ./account_mail
 import ./board
 import ./hosting
 import ./inbox
+import ./invitations
 import ./people
 import ./profile
 import ./requests
@@ -26,6 +27,7 @@ pub fn add(edit router: backend.Router) {
   board.add_routes(edit router)
   hosting.add_routes(edit router)
   inbox.add_routes(edit router)
+  invitations.add_routes(edit router)
   people.add_routes(edit router)
   profile.add_routes(edit router)
   requests.add_routes(edit router)

@@ -19,6 +19,7 @@ pub type State {
   pub seekers: store.Table<Text, Seeker> = store.Table(),                           // by user id
   pub rooms: store.Table<Text, Room, store.InMemory, RoomIndexes> = store.Table(),  // by id
   pub requests: store.Table<Pairing, Request, store.InMemory, RequestIndexes> = store.Table(),
+  pub invitations: store.Table<Pairing, Moment> = store.Table(),  // when the host sent each
 
   // When each disabled account was disabled, by user id. A query can't see the accounts themselves.
   pub disabled: store.Table<Text, Moment> = store.Table(),
@@ -52,7 +53,8 @@ pub State is saved_state.Stored {
   // nothing is saved. To add a rule, copy one of these, and test it in state.tests.
   fn rules(before: State, after: State, edit tx: saved_state.Tx) {
     // A new table won't compile until it's listed here. Give it a rule, or write `name: _`.
-    State { names, seekers, rooms, requests, disabled, seeker_phones, contacts } = after
+    State { names, seekers, rooms, requests, invitations, disabled, seeker_phones, contacts } =
+      after
 
     only_own_name = names.all_changes(before.names, (member_id, _, _) => member_id == tx.user_id)
     tx.guard_rule(
@@ -76,6 +78,12 @@ pub State is saved_state.Stored {
 
     kept_own_rooms = tx.keeps_rule("only its host can change a room", only_own_rooms)
     proved require kept_own_rooms
+
+    by_the_host = invitations.all_changes(before.invitations, (pairing, _, _) => {
+      before.is_host(tx.user_id, pairing.0)
+    })
+
+    tx.guard_rule("only its host can invite someone to a room", by_the_host)
 
     by_the_right_side = requests.all_changes(before.requests, (pairing, _, request) => {
       (room_id, seeker_id) = pairing

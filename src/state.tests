@@ -61,6 +61,12 @@ test "only its host can change a room" {
   expect not is_allowed(user_id, db => db.rooms.put("attic", room_of("mal")))
 }
 
+test "only its host can invite someone to a room" {
+  user_id = each("hana", "sam")
+  is_let = is_allowed(user_id, db => db.invitations.put(("attic", "sam"), Moment.epoch()))
+  expect is_let == (user_id == "hana")
+}
+
 fn set_status(edit db: State, status: Status?) {
   pairing: Pairing = ("attic", "sam")
   if status is some(given) {

@@ -88,6 +88,9 @@ view RoomPages(rooms: List<ShownRoom>, edit page: Int) {
           some(:waiting) => <span class="badge warning">"You've asked"</span>
           some(:accepted) => <span class="badge success">"Accepted"</span>
           some(:declined) => <span class="badge">"Declined"</span>
+          none if room.is_invited => <span class="badge primary">
+            "{room.host_name} invited you"
+          </span>
           some(:withdrawn) | none => {}
         }
       </RoomCard>

@@ -3,8 +3,9 @@ import calls
 import icons { Icon }
 import router
 import widgets/dialog
-import ../../src/board
+import ../../src/board { Candidate }
 import ../../src/hosting { OwnRoom }
+import ../../src/invitations
 import ./dealbreaker_panel { DealbreakerPanel }
 import ./layout { Shell }
 import ./room_card { RoomCard, RoomFacts }
@@ -42,12 +43,34 @@ view OwnRoomScreen(id: Text) at "/hosting/{id}" in Shell {
         <p class="empty">"Nobody fits just now. New seekers appear here as they join."</p>
       }
       <ul class="cards">
-        for seeker in @found.seekers {
-          <li class="card stack"><SeekerSummary seeker={seeker}/></li>
+        for candidate in @found.seekers key candidate.seeker.id {
+          <CandidateCard candidate={candidate} room={@found.room}/>
         }
       </ul>
     </div>
   </div>
+}
+
+view CandidateCard(candidate: Candidate, room: OwnRoom) {
+  live seeker = candidate.seeker
+
+  <li class="card stack">
+    <SeekerSummary seeker={@seeker}/>
+    <div class="row">
+      if candidate.has_asked {
+        <a href="/requests">"See their request"</a>
+      } else if candidate.is_invited {
+        <span class="status success">"Invited"</span>
+      } else if room.is_listed {
+        <button
+          aria-label="Invite {@seeker.name} to ask"
+          on.click={await Server.invitations.invite(room.id, @seeker.id)}
+        >
+          "Invite to ask"
+        </button>
+      }
+    </div>
+  </li>
 }
 
 view RoomHeader(room: OwnRoom) {

@@ -1,0 +1,22 @@
+// A host can invite a seeker to ask. That reveals nothing, and the host still decides afterward.
+import calls
+import server/backend { Tx, User }
+import ./access
+import ./state { State }
+
+export mutation invite(user: User, edit db: State, edit tx: Tx, room_id: Text, seeker_id: Text) {
+  if not access.own_room(db, user, room_id).is_listed {
+    fail calls.invalid("Put the room back on the board before you invite anyone.")
+  }
+
+  if not access.matching_seekers(db, user, room_id).any(((id, _)) => id == seeker_id) {
+    fail calls.invalid("They've left the board, or no longer fit this room.")
+  }
+
+  if access.received_request(db, user, room_id, seeker_id) is not none {
+    fail calls.invalid("They've already asked about this room.")
+  }
+
+  if access.is_invited(db, user, room_id, seeker_id) { return }
+  db.invitations.put((room_id, seeker_id), tx.now)
+}
