@@ -56,3 +56,5 @@ And for everyone:
 - A listing, a profile or a message is refused if it plainly has its writer's own number or street
   address in it.
 - A host can invite a seeker who fits to ask, once for each room. That isn't an acceptance.
+- A request, an answer or an invitation mails the other side a link, and nothing else. Asking again
+  within a day doesn't.

@@ -2,6 +2,7 @@
 import calls
 import server/backend { Tx, User }
 import ./access
+import ./news
 import ./state { State }
 
 export mutation invite(user: User, edit db: State, edit tx: Tx, room_id: Text, seeker_id: Text) {
@@ -19,4 +20,5 @@ export mutation invite(user: User, edit db: State, edit tx: Tx, room_id: Text, s
 
   if access.is_invited(db, user, room_id, seeker_id) { return }
   db.invitations.put((room_id, seeker_id), tx.now)
+  news.tell(edit tx, seeker_id, :invited)
 }

@@ -7,6 +7,7 @@ import ./board
 import ./hosting
 import ./inbox
 import ./invitations
+import ./news
 import ./people
 import ./profile
 import ./requests
@@ -36,6 +37,7 @@ pub fn add(edit router: backend.Router) {
   backend.add_sign_out(edit router, database)
   router.background(() => account_mail.send_codes(database))
   router.background(() => account_mail.send_links(database))
+  router.background(() => news.send_all())
 }
 
 // Says who sent each request.

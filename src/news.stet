@@ -1,0 +1,57 @@
+// The mail that tells someone to look at the app. Mail can't be taken back when an acceptance ends,
+// so it has only a link, and nothing that anyone wrote.
+import error
+import json { Json }
+import smtp
+import server/jobs
+import server/mail
+import server/saved_state { Tx }
+import ./mail_settings
+import ./state { database }
+
+pub table News | subject: Str {
+  asked        | "Someone has asked about your room"
+  accepted     | "Your request was accepted"
+  declined     | "Your request was declined"
+  invited      | "A host has invited you to ask about their room"
+}
+
+data Notice { user_id: Text, news: News }
+
+Notice is Json { is_saved = true }
+
+data Mails {}
+
+Mails is jobs.Queue {
+  name = "news"
+  Value = Notice
+}
+
+// The mail is queued by the change that it tells of, so a crash can't lose it.
+pub fn tell(edit tx: Tx, user_id: Str, news: News) {
+  Mails {}.add(edit tx, user_id, Notice { user_id, news })
+}
+
+// Sends the queued mail until the server stops.
+pub fn send_all() { Mails {}.run_calls(database, :one_peer, send) }
+
+fn send(job: jobs.Job<Notice>) {
+  Notice { user_id, news } = job.value
+  member = database.members().get(user_id) else return
+  if member.disabled { return }
+  address =
+    smtp.Address.parse_international(member.name) else fail jobs.give_up(error.other("bad address"))
+
+  (mailer, site_url) = (mail_settings.mailer(), mail_settings.site_url())
+  link: Href = if news is :invited { site_url } else { "{site_url}/requests" }
+  message = smtp.Mail {
+    sender: smtp.Mailbox { name: "Rooms Without Dealbreakers", address: mailer.sender },
+    to: [smtp.Mailbox { name: "", address }],
+    subject: news.subject,
+    text: "{news.subject}.\n\n{link}\n",
+  }
+
+  with mail.Transport = mailer.relay {
+    jobs.require_sent(mail.try_send(job.idempotency_key, message))
+  }
+}

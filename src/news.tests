@@ -1,0 +1,48 @@
+import server/scenarios { Checkpoint, checkpoint, last_as_reply, wait }
+import ./account { joined }
+import ./board
+import ./cast { accept_first, ask_about, decline_first, list_room, seeker, withdraw_first }
+import ./invitations
+import ./main { play }
+
+fn mail_to(name: Str, since: Checkpoint) -> List<Text> {
+  wait(10s)
+  since.outgoing_calls("MAIL {name}@example.com").map(sent => copy last_as_reply([sent]).body)
+}
+
+test "each side is mailed the other's moves, with nothing but a link" with scenarios {
+  play(() => {
+    (hana, sam, since) = (joined("Hana"), seeker("Sam"), checkpoint())
+    attic = list_room(hana, "Attic")
+    sam_id = hana.send(Server.board.seekers(attic)).seekers[0].seeker.id
+    for _ in 0..2 { hana.send(Server.invitations.invite(attic, sam_id)) }
+    ask_about(sam, attic)
+    expect mail_to("Hana", since)
+      == ["Someone has asked about your room.\n\nhttps://app.example/requests\n"]
+
+    accept_first(hana)
+    wait(10s)
+    decline_first(hana)
+    expect mail_to("Sam", since).map(text => Text(text.lines()[0])) == [
+      "A host has invited you to ask about their room.",
+      "Your request was accepted.",
+      "Your request was declined.",
+    ]
+  })
+}
+
+test "asking and withdrawing over and over doesn't fill a host's mailbox" with scenarios {
+  play(() => {
+    (hana, sam, since) = (joined("Hana"), seeker("Sam"), checkpoint())
+    attic = list_room(hana, "Attic")
+    for _ in 0..3 {
+      ask_about(sam, attic)
+      withdraw_first(sam)
+    }
+
+    expect mail_to("Hana", since).size == 1
+    wait(25h)
+    ask_about(sam, attic)
+    expect mail_to("Hana", since).size == 2
+  })
+}
