@@ -8,6 +8,17 @@
   --background: light-dark(#faf6ee, #171613);
 }
 
+/* The look styles the brand only in the top bar. */
+main .brand {
+  display: flex;
+  align-items: center;
+  gap: 0.5rem;
+  font: 700 1.15rem var(--font-heading);
+  text-decoration: none;
+}
+
+nav .badge { background: var(--primary); color: var(--primary-foreground) }
+
 main { overflow-wrap: anywhere }
 .long-form { max-width: none }
 
@@ -22,11 +33,14 @@ main { overflow-wrap: anywhere }
 .cards { display: grid; grid-template-columns: repeat(auto-fill, minmax(min(100%, 18rem), 1fr)); gap: 1rem }
 .chips { display: flex; flex-wrap: wrap; gap: 0.3rem }
 
+.picture { display: block; width: 100%; height: auto; aspect-ratio: 2; object-fit: cover }
+.framed { border-radius: 1rem; overflow: hidden }
+
 .person { display: flex; align-items: center; gap: 0.75rem }
-blockquote.written { margin: 0 }
+.person :is(h2, h3, p) { margin: 0 }
 .written { white-space: pre-line }
-.facts { color: var(--muted-foreground) }
-.facts span { white-space: nowrap }
+
+.facts { display: flex; flex-wrap: wrap; gap: 0.1rem 0.9rem; color: var(--muted-foreground) }
 .facts strong { color: var(--foreground) }
 
 .sign-in { width: 100%; max-width: 24rem; margin-inline: auto }

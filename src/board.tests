@@ -39,7 +39,7 @@ test "a host sees just the listed seekers who pass both ways" with scenarios, te
 
     tab = hana.open_tab("/hosting/{attic}")
     expect card_titles(tab) == ["Sam"] and tab.is_visible("Seekers who fit (1)")
-    expect tab.is_visible("Up to $900 · Can move from Apr 1, 2027")
+    expect tab.texts(css(".person .facts span")) == ["Up to $900", "Can move from Apr 1, 2027"]
     expect tab.texts(css(".cards .chips li"))
       == ["Cats", "No smoking", "Guests most weeks", "Quiet by 10 pm"]
   })
@@ -81,6 +81,17 @@ test "the second page starts where the first one ends" with scenarios, test_tabs
     expect card_titles(tab).size == 24 and card_titles(tab)[23] == "Room 3"
     tab.visit("/?page=9")
     expect card_titles(tab) == ["Room 2", "Room 1"]
+  })
+}
+
+test "a room's drawing has just the pets that live there" with scenarios, test_tabs {
+  play(() => {
+    (hana, sam) = (joined("Hana"), seeker("Sam"))
+    pets: [Str] = [".cat", ".dog", ".fish"]
+    tab = sam.open_tab("/rooms/{list_room(hana, "Attic", has: [:cats, :other_pets])}")
+    expect pets.map(pet => tab.count(css(pet))) == [1, 0, 1]
+    tab.visit("/rooms/{list_room(hana, "Loft", has: [:cats, :dogs])}")
+    expect pets.map(pet => tab.count(css(pet))) == [1, 1, 0]
   })
 }
 

@@ -25,13 +25,14 @@ test "a host lists a room, edits it, takes it down and deletes it" with scenario
     tab.click("List this room")
     id = hana.send(Server.hosting.mine())[0].id
     expect hana.send(Server.hosting.listing(id)) == cast.listing("Attic", [:cats], [:dogs])
-    expect tab.is_visible("$800 a month · Riverside · Available from Apr 1, 2027")
+    expect tab.texts(css(".facts span"))
+      == ["$800 a month", "Riverside", "Available from Apr 1, 2027"]
 
     tab.click("Edit")
     tab.type("Monthly rent", "1250")
     tab.type("Available from", "2027-02-01")
     tab.click("Save")
-    expect tab.is_visible("$1,250 a month · Riverside · Available now")
+    expect tab.texts(css(".facts span")) == ["$1,250 a month", "Riverside", "Available now"]
 
     tab.click("Take off the board")
     tab.click("Your rooms")

@@ -28,7 +28,9 @@ view BoardScreen(
     <header>
       <div class="stack heading">
         <h1>{found.rooms.size.with_noun("room fits you", "rooms fit you")}</h1>
-        <AnswerChips answers={found.my_answers}/>
+        <div class="row">
+          <span class="muted">"Your answers"</span> <AnswerChips answers={found.my_answers}/>
+        </div>
       </div>
       <a class="button" href="/profile"><Icon name={icons.pencil}/> "Edit your profile"</a>
     </header>
@@ -83,7 +85,7 @@ view RoomPages(rooms: List<ShownRoom>, edit page: Int) {
   }
   <ul class="cards">
     for room in rooms[@start..min(@start + rooms_per_page, rooms.size)] {
-      <RoomCard href="/rooms/{room.id}" details={room.details} answers={room.answers}>
+      <RoomCard id={room.id} href="/rooms/{room.id}" details={room.details} answers={room.answers}>
         match room.my_request {
           some(:waiting) => <span class="badge warning">"You've asked"</span>
           some(:accepted) => <span class="badge success">"Accepted"</span>

@@ -24,7 +24,12 @@ view HostingScreen() at "/hosting" in Shell {
   }
   <ul class="cards">
     for room in @rooms {
-      <RoomCard href="/hosting/{room.id}" details={room.details} answers={room.lifestyle.answers}>
+      <RoomCard
+        id={room.id}
+        href="/hosting/{room.id}"
+        details={room.details}
+        answers={room.lifestyle.answers}
+      >
         if not room.is_listed { <span class="badge">"Off the board"</span> }
       </RoomCard>
     }

@@ -48,7 +48,7 @@ pub view Shell(children: view()) in Layout {
         <a href="/requests" aria-current={if @section == "requests" { "page" }}>
           <Icon name={icons.inbox}/>
           "Requests"
-          if @waiting > 0 { <span class="badge warning">"{@waiting}"</span> }
+          if @waiting > 0 { <span class="badge">"{@waiting}"</span> }
         </a>
       </nav>
       <div class="row">

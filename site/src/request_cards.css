@@ -9,3 +9,12 @@
 }
 
 .revealed p { display: flex; align-items: center; gap: 0.5rem }
+.revealed p, blockquote, blockquote p { margin: 0 }
+
+blockquote {
+  padding: 0.7rem 1rem;
+  border: 0;
+  border-radius: var(--radius);
+  background: var(--background);
+  color: inherit;
+}

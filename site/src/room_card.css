@@ -2,8 +2,16 @@
 .room-card:hover { box-shadow: 0 0.4rem 1.2rem rgb(60 40 10 / 14%) }
 .room-card:has(:focus-visible) { outline: 2px solid var(--ring) }
 
-.standing { display: flex; flex-wrap: wrap; gap: 0.3rem }
+.standing {
+  position: absolute;
+  inset: 0.6rem auto auto 0.6rem;
+  display: flex;
+  border-radius: var(--radius);
+  background: var(--card);
+}
+
 .body { display: grid; gap: 0.5rem; padding: 1rem }
+.body > :global(*) { margin: 0 }
 
 h3 { font-family: var(--font-heading); font-size: 1.2rem }
 h3 a { color: inherit; text-decoration: none; outline: 0 }

@@ -2,11 +2,13 @@
 import ../../share/questions { Answer }
 import ../../src/rows { RoomDetails }
 import ./answer_chips { AnswerChips }
+import ./room_drawing { RoomDrawing }
 import ./wording { Price, Starting }
 
 // `children` are badges that say how things stand with the room.
-pub view RoomCard(href: Href, details: RoomDetails, answers: [Answer], children: view()) {
+pub view RoomCard(id: Str, href: Href, details: RoomDetails, answers: [Answer], children: view()) {
   <li class="card room-card">
+    <RoomDrawing id={id} answers={answers}/>
     <div class="standing">children()</div>
     <div class="body">
       <h3><a href={href}>{details.title}</a></h3>
@@ -19,7 +21,7 @@ pub view RoomCard(href: Href, details: RoomDetails, answers: [Answer], children:
 pub view RoomFacts(details: RoomDetails) {
   <p class="facts">
     <span><strong><Price amount={details.rent}/></strong> " a month"</span>
-    " · {details.neighborhood} · "
+    <span>{details.neighborhood}</span>
     <span>"Available " <Starting day={details.available_from}/></span>
   </p>
 }

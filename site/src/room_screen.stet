@@ -8,6 +8,7 @@ import ../../src/room_page
 import ./layout { Shell }
 import ./request_cards { SentRequest, StandingBadge }
 import ./room_card { RoomFacts }
+import ./room_drawing { RoomDrawing }
 
 view RoomScreen(id: Text) at "/rooms/{id}" in Shell {
   live page = await Server.room_page.get(id)
@@ -20,6 +21,7 @@ view RoomScreen(id: Text) at "/rooms/{id}" in Shell {
   </hgroup>
   <div class="with-aside">
     <div class="stack">
+      <div class="framed"><RoomDrawing id={id} answers={@room.answers}/></div>
       <div class="card stack">
         <div class="person">
           <Avatar name={@room.host_name}/> <h2>"Hosted by {@room.host_name}"</h2>

@@ -11,7 +11,6 @@ pub view SeekerSummary(seeker: ShownSeeker) {
       <h3>{seeker.name}</h3>
       <p class="facts">
         <span>"Up to " <strong><Price amount={seeker.introduction.budget}/></strong></span>
-        " · "
         <span>"Can move " <Starting day={seeker.introduction.move_in}/></span>
       </p>
     </div>
