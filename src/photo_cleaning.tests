@@ -1,0 +1,68 @@
+const place = "GPS 45.5231 N, 122.6765 W"
+
+fn segment(marker: u8, body: [u8]) -> List<u8> {
+  var bytes: List<u8> = [0xFF, marker]
+  bytes.put_be16(u16(body.size + 2))
+  bytes + body
+}
+
+// The pixels here have an escaped 0xFF and a restart marker among them.
+fn scan() -> List<u8> { segment(0xDA, "scan") + [1, 0xFF, 0x00, 2, 0xFF, 0xD3, 3] }
+
+pub fn plain_jpeg() -> List<u8> {
+  concat([jpeg_start, segment(0xC0, "size"), scan(), scan(), jpeg_end])
+}
+
+// The same picture, with the place in each part where a phone might put it.
+pub fn telltale_jpeg() -> List<u8> {
+  concat([
+    jpeg_start,
+    segment(0xE1, concat([exif_start, place])),
+    segment(0xE2, place),
+    segment(0xED, place),
+    segment(0xC0, "size"),
+    scan(),
+    segment(0xFE, place),
+    scan(),
+    jpeg_end,
+    place,
+  ])
+}
+
+test "a JPEG loses the place, wherever that is, and keeps its picture" {
+  expect cleaned(telltale_jpeg()) == plain_jpeg()
+}
+
+test "a photo stays the right way up" {
+  header: [u8] = ['I', 'I', 42, 0, 8, 0, 0, 0, 2, 0]
+  gps_entry: [u8] = [0x25, 0x88, 4, 0, 1, 0, 0, 0, 34, 0, 0, 0]
+  turned_entry: [u8] = [0x12, 0x01, 3, 0, 1, 0, 0, 0, 6, 0, 0, 0]
+  exif = segment(0xE1, concat([exif_start, header, gps_entry, turned_entry, place]))
+  upright = concat([jpeg_start, orientation_segment(6), scan(), jpeg_end])
+  expect cleaned(concat([jpeg_start, exif, scan(), jpeg_end])) == upright
+  expect cleaned(upright) == upright
+}
+
+fn chunk(kind: Str, body: Str) -> List<u8> {
+  var bytes = List<u8>()
+  bytes.put_be32(u32(body.size))
+  concat([bytes, kind, body, "csum"])
+}
+
+test "a PNG loses the place, and keeps its picture" {
+  (head, pixels, end) = (chunk("IHDR", "size"), chunk("IDAT", "pixels"), chunk("IEND", ""))
+  telltale = concat([png_start, head, chunk(each("eXIf", "iTXt"), place), pixels, end, place])
+  expect cleaned(telltale) == concat([png_start, head, pixels, end])
+}
+
+test "a file that's cut short, or isn't a picture, is refused" {
+  whole = plain_jpeg()
+  for size in 0..whole.size { expect cleaned(whole[..size]) is none }
+  expect cleaned("<svg></svg>") is none
+}
+
+test "no damage to a file causes a panic" (at: u8, damage: List<u8>) {
+  whole = each(telltale_jpeg(), concat([png_start, chunk("IDAT", "pixels"), chunk("IEND", "")]))
+  cut = Int(at) % whole.size
+  _ = cleaned(concat([whole[..cut], damage, whole[cut..]]))
+}
