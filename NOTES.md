@@ -58,3 +58,5 @@ And for everyone:
 - A host can invite a seeker who fits to ask, once for each room. That isn't an acceptance.
 - A request, an answer or an invitation mails the other side a link, and nothing else. Asking again
   within a day doesn't.
+- A room can have six JPEG or PNG photos of up to 8 MB, and the first is its cover. Each loses its
+  file name and its saved location as it arrives.

@@ -3,6 +3,8 @@
 // Every rent and budget on the board is in this currency.
 pub const currency = "USD"
 
+pub const max_photos = 6  // for each room
+
 pub type MonthlyRent = Int where 1 <= it <= 100_000, "Enter a whole amount from 1 to 100,000."
 
 pub type Description = Text

@@ -2,6 +2,7 @@
 // user themselves.
 import calls
 import server/backend { User }
+import server/backend_uploads { SavedFile }
 import server/private_rows
 import ../share/fields { Phone }
 import ./matching { Tally, is_match }
@@ -85,6 +86,19 @@ pub fn room_to_open(db: State, user: User, room_id: Str) -> Room? {
   }
 
   if may_open { room } else { none }
+}
+
+fn may_see_photos(db: State, user: User, room_id: Str) -> Bool {
+  db.is_host(user.id, room_id) or room_to_open(db, user, room_id) is not none
+}
+
+pub fn photo_ids(db: State, user: User, room_id: Str) -> List<Text> {
+  if not may_see_photos(db, user, room_id) { return [] }
+  db.photos.all().under(room_id).map(row => row.key().1)
+}
+
+pub fn photo(db: State, user: User, room_id: Str, id: Str) -> SavedFile? {
+  if may_see_photos(db, user, room_id) { db.photos.get((room_id, id)) } else { none }
 }
 
 // Why the user can't ask about this room, or none if they can.

@@ -8,6 +8,7 @@ import ./cast {
 import ./hosting { Listing }
 import ./main { play }
 import ./people { invited }
+import ./photos { add_photo }
 import ./profile { Profile }
 import ./invitations
 
@@ -19,7 +20,7 @@ test "each route keeps users apart" with scenarios {
     :shared("/_calls/account/join"),
     :shared("/_calls/reset/*"),
     :shared_reply("/_calls/board/rooms /_calls/board/seekers"),
-    :shared("/_calls/room_page/get"),
+    :shared("/_calls/room_page/get GET /photos/:room_id/:id"),
     :shared_input("/_calls/invitations/invite", "seeker_id"),
     :shared_input("/_calls/requests/ask", "room_id"),
   ])
@@ -98,6 +99,7 @@ fn set_up_users(name: Str) -> Customer {
   (lodger, lodger_id) = invited("lodger-{name}")
   cast.describe(lodger, "lodger-{name}")
   attic = list_room(user, "{name}'s attic")
+  add_photo(user, attic)
   user.send(Server.invitations.invite(attic, lodger_id))
   ask_about(lodger, attic)
   withdraw_first(lodger)

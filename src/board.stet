@@ -13,6 +13,7 @@ pub data ShownRoom {
   host_name: Text,
   details: RoomDetails,
   answers: List<Answer>,
+  photo_ids: List<Text>,
   my_request: Status?,
   is_invited: Bool,
 }
@@ -23,6 +24,7 @@ pub fn ShownRoom.new(db: State, user: User, id: Str, room: Room) -> ShownRoom {
     host_name: name_of(db, room.host_id),
     details: room.details,
     answers: room.lifestyle.answers,
+    photo_ids: access.photo_ids(db, user, id),
     my_request: access.sent_request(db, user, id)?.status,
     is_invited: access.is_invited(db, user, id, user.id),
   }
@@ -63,7 +65,7 @@ export query seekers(user: User, db: State, room_id: Text) -> SeekerBoard {
   })
 
   SeekerBoard {
-    room: OwnRoom(room_id, access.own_room(db, user, room_id)),
+    room: OwnRoom(db, user, room_id, access.own_room(db, user, room_id)),
     seekers: candidates.sorted_by(it => (it.seeker.introduction.move_in, it.seeker.name[..])),
     tally: access.tally_of_seekers(db, user, room_id),
   }

@@ -22,14 +22,26 @@ fn Listing.check_for_slips(self) {
   slips.check_no_phone(shown, @phone)
 }
 
-pub data OwnRoom { key id: Text, details: RoomDetails, lifestyle: Lifestyle, is_listed: Bool }
+pub data OwnRoom {
+  key id: Text,
+  details: RoomDetails,
+  lifestyle: Lifestyle,
+  is_listed: Bool,
+  photo_ids: List<Text>,
+}
 
-pub fn OwnRoom.new(id: Str, room: Room) -> OwnRoom {
-  OwnRoom { id, details: room.details, lifestyle: room.lifestyle, is_listed: room.is_listed }
+pub fn OwnRoom.new(db: State, user: User, id: Str, room: Room) -> OwnRoom {
+  OwnRoom {
+    id,
+    details: room.details,
+    lifestyle: room.lifestyle,
+    is_listed: room.is_listed,
+    photo_ids: access.photo_ids(db, user, id),
+  }
 }
 
 export query mine(user: User, db: State) -> List<OwnRoom> {
-  access.own_rooms(db, user).map(((id, room)) => OwnRoom(id, room))
+  access.own_rooms(db, user).map(((id, room)) => OwnRoom(db, user, id, room))
 }
 
 export query listing(user: User, db: State, id: Text) -> Listing {
@@ -80,9 +92,10 @@ export mutation set_listed(user: User, edit db: State, id: Text, is_listed: Bool
 
 export mutation delete(user: User, edit db: State, seen: Seen<OwnRoom>) {
   id = seen.value.id
-  seen.check_unchanged(OwnRoom(id, access.own_room(db, user, id)))
+  seen.check_unchanged(OwnRoom(db, user, id, access.own_room(db, user, id)))
   db.rooms.remove(id)
   db.contacts.remove(id)
+  for key in db.photos.all().under(id).keys() { db.photos.remove(key) }
   for pairing in db.invitations.all().under(id).keys() { db.invitations.remove(pairing) }
   for pairing in db.requests.all().under(id).keys() { db.requests.remove(pairing) }
 }

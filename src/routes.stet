@@ -1,6 +1,7 @@
 // The server's routes.
 import server/backend
 import server/http
+import server/verbs { Verbs }
 import ./account
 import ./account_mail
 import ./board
@@ -9,6 +10,7 @@ import ./inbox
 import ./invitations
 import ./news
 import ./people
+import ./photos
 import ./profile
 import ./requests
 import ./reset
@@ -30,10 +32,12 @@ pub fn add(edit router: backend.Router) {
   inbox.add_routes(edit router)
   invitations.add_routes(edit router)
   people.add_routes(edit router)
+  photos.add_routes(edit router)
   profile.add_routes(edit router)
   requests.add_routes(edit router)
   reset.add_routes(edit router)
   room_page.add_routes(edit router)
+  router.stream("GET /photos/:room_id/:id", photos.send)
   backend.add_sign_out(edit router, database)
   router.background(() => account_mail.send_codes(database))
   router.background(() => account_mail.send_links(database))

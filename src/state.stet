@@ -1,5 +1,6 @@
 // What the server saves, and the rules that it follows. Rows are held in memory, and each change is
 // synced to a log on disk before the reply is sent.
+import server/backend_uploads { SavedFile }
 import server/members
 import server/private_rows { Private }
 import server/saved_state
@@ -16,8 +17,9 @@ pub type UserName = Text
 pub type State {
   // By user id. Show these to others, and not email addresses.
   pub names: store.Table<Text, UserName> = store.Table(),
-  pub seekers: store.Table<Text, Seeker> = store.Table(),                           // by user id
+  pub seekers: store.Table<Text, Seeker> = store.Table(),  // by user id
   pub rooms: store.Table<Text, Room, store.InMemory, RoomIndexes> = store.Table(),  // by id
+  pub photos: store.Table<(Text, Text), SavedFile> = store.Table(),  // by room id and id
   pub requests: store.Table<Pairing, Request, store.InMemory, RequestIndexes> = store.Table(),
   pub invitations: store.Table<Pairing, Moment> = store.Table(),  // when the host sent each
 
@@ -47,14 +49,24 @@ pub const store_options: saved_state.Options = saved_state.Options {
 pub State is saved_state.Stored {
   keeps_members = true
   keeps_jobs = true
+  keeps_files = true
   staff_role = Role.staff.rank()  // The lowest rank for an export that takes `Staff`.
 
   // This runs after every change, whichever mutation, job or sign-up made it. If a rule is broken,
   // nothing is saved. To add a rule, copy one of these, and test it in state.tests.
   fn rules(before: State, after: State, edit tx: saved_state.Tx) {
     // A new table won't compile until it's listed here. Give it a rule, or write `name: _`.
-    State { names, seekers, rooms, requests, invitations, disabled, seeker_phones, contacts } =
-      after
+    State {
+      names,
+      seekers,
+      rooms,
+      photos,
+      requests,
+      invitations,
+      disabled,
+      seeker_phones,
+      contacts,
+    } = after
 
     only_own_name = names.all_changes(before.names, (member_id, _, _) => member_id == tx.user_id)
     tx.guard_rule(
@@ -72,6 +84,7 @@ pub State is saved_state.Stored {
 
     only_own_rooms = rooms.all_old_rows(before.rooms, room => room.host_id == tx.user_id)
       and rooms.all_new_values(before.rooms, room => room.host_id, id => id == tx.user_id)
+      and photos.all_changes(before.photos, (key, _, _) => before.is_host(tx.user_id, key.0))
       and contacts.all_changes(before.contacts, (room_id, _, _) => {
         before.is_host(tx.user_id, room_id) or after.is_host(tx.user_id, room_id)
       })

@@ -85,7 +85,13 @@ view RoomPages(rooms: List<ShownRoom>, edit page: Int) {
   }
   <ul class="cards">
     for room in rooms[@start..min(@start + rooms_per_page, rooms.size)] {
-      <RoomCard id={room.id} href="/rooms/{room.id}" details={room.details} answers={room.answers}>
+      <RoomCard
+        id={room.id}
+        href="/rooms/{room.id}"
+        details={room.details}
+        answers={room.answers}
+        photo_ids={room.photo_ids}
+      >
         match room.my_request {
           some(:waiting) => <span class="badge warning">"You've asked"</span>
           some(:accepted) => <span class="badge success">"Accepted"</span>

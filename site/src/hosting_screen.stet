@@ -9,6 +9,7 @@ import ../../src/invitations
 import ./dealbreaker_panel { DealbreakerPanel }
 import ./layout { Shell }
 import ./room_card { RoomCard, RoomFacts }
+import ./room_photos { PhotoEditor }
 import ./seeker_summary { SeekerSummary }
 
 view HostingScreen() at "/hosting" in Shell {
@@ -29,6 +30,7 @@ view HostingScreen() at "/hosting" in Shell {
         href="/hosting/{room.id}"
         details={room.details}
         answers={room.lifestyle.answers}
+        photo_ids={room.photo_ids}
       >
         if not room.is_listed { <span class="badge">"Off the board"</span> }
       </RoomCard>
@@ -43,6 +45,7 @@ view OwnRoomScreen(id: Text) at "/hosting/{id}" in Shell {
   <div class="with-aside">
     <DealbreakerPanel tally={@found.tally} whose={:room(id)}/>
     <div class="stack">
+      <PhotoEditor room_id={id} photo_ids={@found.room.photo_ids}/>
       <h2>"Seekers who fit ({@found.seekers.size})"</h2>
       if @found.seekers.is_empty() {
         <p class="empty">"Nobody fits just now. New seekers appear here as they join."</p>

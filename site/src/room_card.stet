@@ -3,12 +3,24 @@ import ../../share/questions { Answer }
 import ../../src/rows { RoomDetails }
 import ./answer_chips { AnswerChips }
 import ./room_drawing { RoomDrawing }
+import ./room_photos { Photo }
 import ./wording { Price, Starting }
 
 // `children` are badges that say how things stand with the room.
-pub view RoomCard(id: Str, href: Href, details: RoomDetails, answers: [Answer], children: view()) {
+pub view RoomCard(
+  id: Str,
+  href: Href,
+  details: RoomDetails,
+  answers: [Answer],
+  photo_ids: [Text],
+  children: view(),
+) {
   <li class="card room-card">
-    <RoomDrawing id={id} answers={answers}/>
+    if photo_ids.first() is some(cover) {
+      <Photo room_id={id} id={cover} alt=""/>
+    } else {
+      <RoomDrawing id={id} answers={answers}/>
+    }
     <div class="standing">children()</div>
     <div class="body">
       <h3><a href={href}>{details.title}</a></h3>

@@ -1,4 +1,4 @@
-// A drawing of a bedroom, with the pets that live in the home.
+// A drawing of a bedroom, with the pets that live in the home. It stands in for a photo.
 import ../../share/questions { Answer }
 
 const wall_hues = [18, 40, 95, 160, 200, 265, 345]

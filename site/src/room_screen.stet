@@ -9,6 +9,7 @@ import ./layout { Shell }
 import ./request_cards { SentRequest, StandingBadge }
 import ./room_card { RoomFacts }
 import ./room_drawing { RoomDrawing }
+import ./room_photos { Gallery }
 
 view RoomScreen(id: Text) at "/rooms/{id}" in Shell {
   live page = await Server.room_page.get(id)
@@ -21,7 +22,11 @@ view RoomScreen(id: Text) at "/rooms/{id}" in Shell {
   </hgroup>
   <div class="with-aside">
     <div class="stack">
-      <div class="framed"><RoomDrawing id={id} answers={@room.answers}/></div>
+      if @room.photo_ids.is_empty() {
+        <div class="framed"><RoomDrawing id={id} answers={@room.answers}/></div>
+      } else {
+        <Gallery room_id={id} photo_ids={@room.photo_ids}/>
+      }
       <div class="card stack">
         <div class="person">
           <Avatar name={@room.host_name}/> <h2>"Hosted by {@room.host_name}"</h2>

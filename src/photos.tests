@@ -1,0 +1,65 @@
+import test_tabs { css }
+import server/scenarios { TestClient, anonymous, wait }
+import ./account { joined }
+import ./cast { list_room, seeker }
+import ./hosting
+import ./main { play }
+import ./photo_cleaning { plain_jpeg, telltale_jpeg }
+
+pub fn add_photo(host: TestClient, room_id: Str) {
+  file = Upload<8_000_000> {
+    client_file_name: "14 Alder Road.jpg",
+    client_content_type: "image/jpeg",
+    bytes: telltale_jpeg(),
+  }
+
+  host.send(Server.photos.add(room_id, file))
+}
+
+test "a photo reaches only those who fit, without its place or its name" with scenarios {
+  play(() => {
+    hana = joined("Hana")
+    attic = list_room(hana, "Attic", refuses: [:cats])
+    add_photo(hana, attic)
+    path = "/photos/{attic}/{hana.send(Server.hosting.mine())[0].photo_ids[0]}"
+    reply = seeker("Sam").get(path)
+    expect reply.bytes() == plain_jpeg() and not reply.header_text.contains("Alder")
+    expect seeker("Cat", has: [:cats]).get(path).status() == 404
+    expect anonymous().get(path).status() == 401
+  })
+}
+
+test "only its host adds photos to a room, and no more than six" with scenarios {
+  play(() => {
+    hana = joined("Hana")
+    attic = list_room(hana, "Attic")
+    expect add_photo(seeker("Sam"), attic) fails e and e.kind is :not_found
+    for _ in 0..6 { add_photo(hana, attic) }
+    expect add_photo(hana, attic) fails e and e.message == "A room can have up to 6 photos."
+  })
+}
+
+test "a host adds and removes photos while a seeker looks through them" with scenarios, test_tabs {
+  play(() => {
+    hana = joined("Hana")
+    attic = list_room(hana, "Attic")
+    hanas = hana.open_tab("/hosting/{attic}")
+    hanas.add_file("bed.jpg", "image/jpeg", plain_jpeg())
+    hanas.add_file("desk.jpg", "image/jpeg", telltale_jpeg())
+    hanas.add_file("lease.txt", "text/plain", "The lease")
+    hanas.drop_files(css(".drop-zone"), ["bed.jpg", "desk.jpg", "lease.txt"])
+    wait(5s)
+    expect hanas.has_text(css(".uploads"), "Choose a JPEG or PNG picture.")
+
+    ids = copy hana.send(Server.hosting.mine())[0].photo_ids
+    sams = seeker("Sam").open_tab("/")
+    expect ids.size == 2
+      and sams.attribute(css(".room-card img"), "src") == "/photos/{attic}/{ids[0]}"
+    sams.click("Attic")
+    sams.click("Show photo 2")
+    expect sams.attribute(css(".stage img"), "src") == "/photos/{attic}/{ids[1]}"
+    hanas.click("Remove photo 2")
+    wait(5s)
+    expect sams.attribute(css(".stage img"), "src") == "/photos/{attic}/{ids[0]}"
+  })
+}
