@@ -38,6 +38,12 @@ fn can_both_be_given(one: Answer, other: Answer) -> Bool {
 
 // Skipping a question would get someone past every dealbreaker about it.
 pub fn is_complete(answers: [Answer]) -> Bool {
+  claim if result {
+    every asked in Question.all {
+      any given in answers { given.question == asked }
+    }
+  }
+
   for i, answer in answers {
     if not answers[..i].all(earlier => can_both_be_given(earlier, answer)) { return false }
   }

@@ -84,6 +84,18 @@ test "the second page starts where the first one ends" with scenarios, test_tabs
   })
 }
 
+test "a host pages through seekers, starting with whoever moves soonest" with scenarios, test_tabs {
+  play(() => {
+    for number in 10..34 { _ = seeker("Sam{number}") }
+    change_profile(seeker("Zoe"), profile => profile.introduction.move_in.month = 3)
+    hana = joined("Hana")
+    tab = hana.open_tab("/hosting/{list_room(hana, "Attic")}")
+    expect card_titles(tab).size == 24 and card_titles(tab)[0] == "Zoe"
+    tab.click("Next page")
+    expect card_titles(tab) == ["Sam33"] and tab.is_visible("Seekers who fit (25)")
+  })
+}
+
 test "a room's drawing has just the pets that live there" with scenarios, test_tabs {
   play(() => {
     (hana, sam) = (joined("Hana"), seeker("Sam"))

@@ -44,6 +44,16 @@ test "a saved profile comes back, and a mistake in it is explained" with scenari
   })
 }
 
+test "the server refuses a profile that skips a question" with scenarios {
+  play(() => {
+    sam = seeker("Sam")
+    saved = some(profile_of(sam))
+    call = Server.profile.save(Edit.of(saved, saved))
+    reply = sam.post(call.path, call.body.replace(`"no_smoking",`, ""))
+    expect reply.status() == 400 and reply.contains("Answer all four questions.")
+  })
+}
+
 test "a blank form that was left open can't overwrite a profile" with scenarios {
   play(() => {
     sam = seeker("Sam", has: [:cats])

@@ -9,6 +9,7 @@ import ../share/fields { Phone }
 import ./matching { is_match }
 import ./roles { Role }
 import ./rows { Contact, Pairing, Request, RequestIndexes, Room, RoomIndexes, Seeker, Status }
+import ./rules
 
 // A form shows the message that follows each `where`.
 pub type UserName = Text
@@ -40,8 +41,7 @@ pub const store_options: saved_state.Options = saved_state.Options {
   members: members.Options {
     token_transport: :cookie,
     names: :confirmed_emails,
-    // So that an admin who leaves can be removed by another. Any admin can then demote or disable
-    // the rest, so say that in your README.
+    // So that an admin who leaves can be removed by another.
     top_role: Role.admin.rank(),
   },
 }
@@ -53,89 +53,42 @@ pub State is saved_state.Stored {
   staff_role = Role.staff.rank()  // The lowest rank for an export that takes `Staff`.
 
   // This runs after every change, whichever mutation, job or sign-up made it. If a rule is broken,
-  // nothing is saved. To add a rule, copy one of these, and test it in state.tests.
+  // nothing is saved. Each `proved require` has `stet prove` show that no change can break one.
   fn rules(before: State, after: State, edit tx: saved_state.Tx) {
-    // A new table won't compile until it's listed here. Give it a rule, or write `name: _`.
-    State {
-      names,
-      seekers,
-      rooms,
-      photos,
-      requests,
-      invitations,
-      disabled,
-      seeker_phones,
-      contacts,
-    } = after
+    State { names, disabled, .. } = after
+    is_staff = tx.role >= Role.staff.rank()
 
     only_own_name = names.all_changes(before.names, (member_id, _, _) => member_id == tx.user_id)
-    tx.guard_rule(
-      "only staff can set someone else's name",
-      only_own_name or tx.role >= Role.staff.rank(),
-    )
+    tx.guard_rule("only staff can set someone else's name", only_own_name or is_staff)
 
-    only_by_staff = disabled.all_changes(before.disabled, (_, _, _) => tx.role >= Role.staff.rank())
+    only_by_staff = disabled.all_changes(before.disabled, (_, _, _) => is_staff)
     tx.guard_rule("only staff can take someone off the board", only_by_staff)
 
-    only_own_profile = seekers.all_changes(before.seekers, (id, _, _) => id == tx.user_id)
-      and seeker_phones.all_changes(before.seeker_phones, (id, _, _) => id == tx.user_id)
-    kept_own_profile = tx.keeps_rule("only a seeker can change their profile", only_own_profile)
+    own_profile = rules.only_own_profile(before, after, tx.user_id)
+    kept_own_profile = tx.keeps_rule("only a seeker can change their profile", own_profile)
     proved require kept_own_profile
 
-    only_own_rooms = rooms.all_old_rows(before.rooms, room => room.host_id == tx.user_id)
-      and rooms.all_new_values(before.rooms, room => room.host_id, id => id == tx.user_id)
-      and photos.all_changes(before.photos, (key, _, _) => before.is_host(tx.user_id, key.0))
-      and contacts.all_changes(before.contacts, (room_id, _, _) => {
-        before.is_host(tx.user_id, room_id) or after.is_host(tx.user_id, room_id)
-      })
-
-    kept_own_rooms = tx.keeps_rule("only its host can change a room", only_own_rooms)
+    own_rooms = rules.only_own_rooms(before, after, tx.user_id)
+    kept_own_rooms = tx.keeps_rule("only its host can change a room or invite to it", own_rooms)
     proved require kept_own_rooms
 
-    by_the_host = invitations.all_changes(before.invitations, (pairing, _, _) => {
-      before.is_host(tx.user_id, pairing.0)
-    })
-
-    tx.guard_rule("only its host can invite someone to a room", by_the_host)
-
-    by_the_right_side = requests.all_changes(before.requests, (pairing, _, request) => {
-      (room_id, seeker_id) = pairing
-      match request?.status {
-        some(:waiting) | some(:withdrawn) => seeker_id == tx.user_id
-        some(:accepted) | some(:declined) | none => before.is_host(tx.user_id, room_id)
-      }
-    })
-
-    kept_sides = tx.keeps_rule(
-      "only the seeker asks or withdraws, and only the host answers",
-      by_the_right_side,
-    )
+    sides = rules.by_the_right_side(before, after, tx.user_id)
+    kept_sides = tx.keeps_rule("the seeker asks or withdraws, and the host answers", sides)
     proved require kept_sides
 
-    in_order = requests.all_changes(before.requests, (_, earlier, later) => {
-      match later?.status {
-        some(:accepted) => earlier?.status == :waiting
-        some(:waiting) | some(:withdrawn) => earlier?.status != :declined
-        some(:declined) | none => earlier is not none
-      }
-    })
-
-    kept_order =
-      tx.keeps_rule("only a waiting request is accepted, and a declined one stays so", in_order)
+    order = rules.statuses_in_order(before, after)
+    kept_order = tx.keeps_rule("only a waiting request is accepted, and a decline is final", order)
     proved require kept_order
 
-    only_while_fitting = requests.all_changes(before.requests, (pairing, _, request) => {
-      (room_id, seeker_id) = pairing
-      request?.status is not (some(:waiting) | some(:accepted)) or after.fits(room_id, seeker_id)
-    })
-
-    kept_fit =
-      tx.keeps_rule("a request that's ruled out isn't made or accepted", only_while_fitting)
+    fit = rules.only_while_fitting(before, after)
+    kept_fit = tx.keeps_rule("a request that's ruled out isn't made or accepted", fit)
     proved require kept_fit
   }
 }
 
 pub fn State.is_host(self, user_id: Str, room_id: Str) -> Bool {
+  claim result == (@rooms.row(room_id)?.host_id == user_id)
+
   @rooms.get(room_id) is some(room) and room.host_id == user_id
 }
 

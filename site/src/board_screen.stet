@@ -1,14 +1,12 @@
 // The first screen, which has the rooms that fit a seeker.
 import icons { Icon }
 import text_search
-import extra/data_table/pagination { Pagination }
 import ../../src/board { ShownRoom }
 import ./answer_chips { AnswerChips }
 import ./dealbreaker_panel { DealbreakerPanel }
 import ./layout { Shell }
+import ./paging { PageButtons, on_page }
 import ./room_card { RoomCard }
-
-const rooms_per_page = 24
 
 table Order | label: Str {
   newest    | "Newest first"
@@ -74,17 +72,11 @@ fn arranged(newest_first: [ShownRoom], search: Str, order: Order) -> List<ShownR
 }
 
 view RoomPages(rooms: List<ShownRoom>, edit page: Int) {
-  live page_count = max(1, rooms.size.ceil_div(rooms_per_page))
-
-  // The list may have shrunk since the page was chosen.
-  live current = @page.clamp(1, @page_count)
-  live start = (@current - 1) * rooms_per_page
-
   if rooms.is_empty() {
     <p class="empty">"None of the rooms that fit you mention that."</p>
   }
   <ul class="cards">
-    for room in rooms[@start..min(@start + rooms_per_page, rooms.size)] {
+    for room in on_page(rooms, @page) {
       <RoomCard
         id={room.id}
         href="/rooms/{room.id}"
@@ -104,9 +96,7 @@ view RoomPages(rooms: List<ShownRoom>, edit page: Int) {
       </RoomCard>
     }
   </ul>
-  if @page_count > 1 {
-    <Pagination page={@current} page_count={@page_count} on.change={@page = value}/>
-  }
+  <PageButtons total={rooms.size} page={edit @page}/>
 }
 
 view FirstSteps() {

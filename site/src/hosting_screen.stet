@@ -8,6 +8,7 @@ import ../../src/hosting { OwnRoom }
 import ../../src/invitations
 import ./dealbreaker_panel { DealbreakerPanel }
 import ./layout { Shell }
+import ./paging { PageButtons, on_page }
 import ./room_card { RoomCard, RoomFacts }
 import ./room_photos { PhotoEditor }
 import ./seeker_summary { SeekerSummary }
@@ -38,7 +39,7 @@ view HostingScreen() at "/hosting" in Shell {
   </ul>
 }
 
-view OwnRoomScreen(id: Text) at "/hosting/{id}" in Shell {
+view OwnRoomScreen(id: Text, edit page: Int = 1) at "/hosting/{id}" in Shell {
   live found = await Server.board.seekers(id)
 
   <RoomHeader room={@found.room}/>
@@ -51,10 +52,11 @@ view OwnRoomScreen(id: Text) at "/hosting/{id}" in Shell {
         <p class="empty">"Nobody fits just now. New seekers appear here as they join."</p>
       }
       <ul class="cards">
-        for candidate in @found.seekers key candidate.seeker.id {
+        for candidate in on_page(@found.seekers, @page) key candidate.seeker.id {
           <CandidateCard candidate={candidate} room={@found.room}/>
         }
       </ul>
+      <PageButtons total={@found.seekers.size} page={edit @page}/>
     </div>
   </div>
 }

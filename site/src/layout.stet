@@ -56,7 +56,7 @@ pub view Shell(children: view()) in Layout {
         <button class="ghost small" on.click={Server.sign_out("/")}>"Sign out"</button>
       </div>
     </header>
-    <main class="flow">children()</main>
+    <main id="screen" class="flow">children()</main>
   </div>
   <dialog.ConfirmDialog/>
   <toasts.ToastList/>

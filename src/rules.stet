@@ -1,0 +1,51 @@
+// How the saved rows may change. Each function compares the State before a change with the State
+// after it, and `State.rules` holds every change to all of them.
+import ./state { State }
+
+// ## Profiles and rooms
+
+pub fn only_own_profile(before: State, after: State, user_id: Str) -> Bool {
+  after.seekers.all_changes(before.seekers, (id, _, _) => id == user_id)
+    and after.seeker_phones.all_changes(before.seeker_phones, (id, _, _) => id == user_id)
+}
+
+pub fn only_own_rooms(before: State, after: State, user_id: Str) -> Bool {
+  State { rooms, photos, invitations, contacts, .. } = after
+  rooms.all_old_rows(before.rooms, room => room.host_id == user_id)
+    and rooms.all_new_values(before.rooms, room => room.host_id, id => id == user_id)
+    and photos.all_changes(before.photos, (key, _, _) => before.is_host(user_id, key.0))
+    and invitations.all_changes(before.invitations, (key, _, _) => before.is_host(user_id, key.0))
+    and contacts.all_changes(before.contacts, (room_id, _, _) => {
+      before.is_host(user_id, room_id) or after.is_host(user_id, room_id)
+    })
+}
+
+// ## Requests
+
+// A request is removed along with its room, so that's the host's doing.
+pub fn by_the_right_side(before: State, after: State, user_id: Str) -> Bool {
+  after.requests.all_changes(before.requests, (pairing, _, request) => {
+    (room_id, seeker_id) = pairing
+    match request?.status {
+      some(:waiting) | some(:withdrawn) => seeker_id == user_id
+      some(:accepted) | some(:declined) | none => before.is_host(user_id, room_id)
+    }
+  })
+}
+
+pub fn statuses_in_order(before: State, after: State) -> Bool {
+  after.requests.all_changes(before.requests, (_, earlier, later) => {
+    match later?.status {
+      some(:accepted) => earlier?.status == :waiting
+      some(:waiting) | some(:withdrawn) => earlier?.status != :declined
+      some(:declined) | none => earlier is not none
+    }
+  })
+}
+
+pub fn only_while_fitting(before: State, after: State) -> Bool {
+  after.requests.all_changes(before.requests, (pairing, _, request) => {
+    (room_id, seeker_id) = pairing
+    request?.status is not (some(:waiting) | some(:accepted)) or after.fits(room_id, seeker_id)
+  })
+}
