@@ -8,7 +8,8 @@ pub const max_photos = 6  // for each room
 pub type MonthlyRent = Int where 1 <= it <= 100_000, "Enter a whole amount from 1 to 100,000."
 
 pub type Description = Text
-  where not it.is_blank() and it.char_count() <= 1_000, "Write up to 1,000 characters."
+  where not it.is_blank() and it.char_count() <= 1_000,
+    "Write something, in up to 1,000 characters."
 
 pub type Title = Text
   where not it.is_blank() and it.char_count() <= 80, "Enter a title of up to 80 characters."

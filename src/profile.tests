@@ -33,6 +33,19 @@ test "a newcomer describes themselves, and can't skip a question" with scenarios
   })
 }
 
+test "a visitor is welcomed, and is asked what brings them once they've joined"
+    with scenarios, test_tabs {
+  play(() => {
+    tab = open_tab("/")
+    expect tab.is_visible("Find a home that you can both live with.")
+    join_by_form(tab, "sam")
+    tab.click("Describe yourself")
+    expect tab.address() == "/profile"
+    tab.click("Sign out")
+    expect tab.is_visible("Sign in")
+  })
+}
+
 test "a saved profile comes back, and a mistake in it is explained" with scenarios, test_tabs {
   play(() => {
     tab = seeker("Sam", has: [:cats], refuses: [:dogs]).open_tab("/profile")

@@ -2,7 +2,7 @@
 // import that file here.
 import calls { CallError }
 import site
-import ./layout { Brand, Layout }
+import ./layout { Layout }
 import ./account_screen
 import ./board_screen
 import ./hosting_screen
@@ -24,10 +24,9 @@ view ErrorPage(error: CallError) at else in Layout {
   if error.kind is :signed_out and not Server.session_ended {
     <Welcome/>
   } else {
-    <main class="flow narrow">
-      <Brand/>
+    <div class="empty">
       <h1>{error.message}</h1>
-      <a href="/">"Go to the board"</a>
-    </main>
+      <a class="button primary" href="/">"Go to the board"</a>
+    </div>
   }
 }

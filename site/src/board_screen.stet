@@ -7,6 +7,7 @@ import ./dealbreaker_panel { DealbreakerPanel }
 import ./layout { Shell }
 import ./paging { PageButtons, on_page }
 import ./room_card { RoomCard }
+import ./room_drawing { RoomDrawing }
 
 table Order | label: Str {
   newest    | "Newest first"
@@ -106,6 +107,7 @@ view FirstSteps() {
   </hgroup>
   <div class="columns first-steps">
     <div class="card stack">
+      <div class="framed"><RoomDrawing id="seeker" answers={[:cats]}/></div>
       <h2>"I need a room"</h2>
       <p>
         "Say how you live and what you couldn't live with. You'll see only the homes that work both ways."
@@ -113,6 +115,7 @@ view FirstSteps() {
       <a class="button primary" href="/profile">"Describe yourself"</a>
     </div>
     <div class="card stack">
+      <div class="framed"><RoomDrawing id="hosting" answers={[:dogs]}/></div>
       <h2>"I have a room"</h2>
       <p>
         "Only people who fit can ask about it, and your address stays hidden until you accept one."
