@@ -60,3 +60,4 @@ And for everyone:
   within a day doesn't.
 - A room can have six JPEG or PNG photos of up to 8 MB, and the first is its cover. Each loses its
   file name and its saved location as it arrives.
+- A profile can be hidden, but not deleted.
