@@ -1,8 +1,12 @@
 import test_tabs { css }
-import server/scenarios
+import time
+import server/scenarios { stored_rows }
 import ./account { joined }
-import ./cast { change_room, lifestyle, list_room }
+import ./board
+import ./cast { ask_about, change_room, list_room, seeker }
+import ./invitations
 import ./main { play }
+import ./photos { add_photo }
 
 test "a host lists a room, edits it, takes it down and deletes it" with scenarios, test_tabs {
   play(() => {
@@ -65,5 +69,35 @@ test "one account can't flood the board" with scenarios {
     for number in 1..=10 { list_room(hana, "Room {number}") }
     expect list_room(hana, "Room 11") fails e and e.message.contains("up to 10 rooms")
     list_room(joined("Ivo"), "Loft")
+  })
+}
+
+test "a room that's free from today is available now" with scenarios, test_tabs {
+  (day, expected) = each((1, "Available now"), (2, "Available from Mar 2, 2027"))
+  play(() => {
+    hana = joined("Hana")
+    change_room(hana, list_room(hana, "Attic"), room => {
+      room.details.available_from = time.Date.of(2027, 3, day) else never
+    })
+
+    expect hana.open_tab("/hosting").is_visible(expected)
+  })
+}
+
+test "a deleted room leaves nothing behind, and takes nothing of another's" with scenarios {
+  play(() => {
+    (hana, sam) = (joined("Hana"), seeker("Sam"))
+    for title in ["Attic", "Loft"] {
+      id = list_room(hana, title)
+      add_photo(hana, id)
+      sam_id = hana.send(Server.board.seekers(id)).seekers[0].seeker.id
+      hana.send(Server.invitations.invite(id, sam_id))
+      ask_about(sam, id)
+    }
+
+    hana.send(Server.hosting.delete(Seen.of(hana.send(Server.hosting.mine())[0])))
+    for name in ["rooms", "contacts", "photos", "invitations", "requests"] {
+      expect stored_rows(name).size == 1
+    }
   })
 }

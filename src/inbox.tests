@@ -56,6 +56,8 @@ test "a host accepts one seeker and declines another, while a third withdraws" w
     tab.click("Yes, decline")
     expect tab.texts(css("nav .badge")) == ["1"] and tab.texts(css("h3")) == ["Uma", "Sam", "Tia"]
     expect standings(tab) == ["Waiting", "Accepted", "Declined"]
+    badges = seekers.flat_map(member => member.open_tab("/").texts(css(".standing .badge")))
+    expect badges == ["Accepted", "Declined", "You've asked"]
 
     umas = seekers[2].open_tab("/requests")
     umas.click("Withdraw from Attic")
