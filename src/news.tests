@@ -46,3 +46,17 @@ test "asking and withdrawing over and over doesn't fill a host's mailbox" with s
     expect mail_to("Hana", since).size == 2
   })
 }
+
+test "a request is declined only once, so its seeker is mailed only once" with scenarios {
+  play(() => {
+    (hana, sam, since) = (joined("Hana"), seeker("Sam"), checkpoint())
+    ask_about(sam, list_room(hana, "Attic"))
+    decline_first(hana)
+    for _ in 0..2 {
+      wait(10s)
+      expect decline_first(hana) fails e and e.message == "You've already declined this request."
+    }
+
+    expect mail_to("Sam", since).size == 1
+  })
+}

@@ -55,8 +55,12 @@ export mutation accept(user: User, edit db: State, edit tx: Tx, seen: Seen<Recei
 export mutation decline(user: User, edit db: State, edit tx: Tx, seen: Seen<Received>) {
   Received { room_id, seeker_id, .. } = seen.value
   current = inbox.find_received(db, user, room_id, seeker_id) else fail calls.not_found(gone)
-  if current.standing is :withdrawn { fail withdrawn_by(current.seeker_name) }
-  seen.check_unchanged(current)
+  match current.standing {
+    :waiting | :ruled_out(_) | :accepted => seen.check_unchanged(current)
+    :withdrawn => fail withdrawn_by(current.seeker_name)
+    :declined => fail calls.invalid("You've already declined this request.")
+  }
+
   set_status(edit db, room_id, seeker_id, :declined)
   news.tell(edit tx, seeker_id, :declined)
 }
