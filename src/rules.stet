@@ -1,5 +1,6 @@
 // How the saved rows may change. Each function compares the State before a change with the State
 // after it, and `State.rules` holds every change to all of them.
+import ./rows { Status }
 import ./state { State }
 
 // ## Profiles and rooms
@@ -33,13 +34,44 @@ pub fn by_the_right_side(before: State, after: State, user_id: Str) -> Bool {
   })
 }
 
+table may_become(from: Status, to: Status) -> Bool {
+  :waiting   | :accepted or :declined or :withdrawn => true
+  :accepted  | :declined or :withdrawn              => true
+  :withdrawn | :waiting                             => true
+  _          | _                                    => false
+}
+
 pub fn statuses_in_order(before: State, after: State) -> Bool {
   after.requests.all_changes(before.requests, (_, earlier, later) => {
-    match later?.status {
-      some(:accepted) => earlier?.status == :waiting
-      some(:waiting) | some(:withdrawn) => earlier?.status != :declined
-      some(:declined) | none => earlier is not none
+    match (earlier?.status, later?.status) {
+      (none, to) => to == :waiting
+      (some(from), some(to)) => may_become(from, to)
+      (some(_), none) => true
     }
+  })
+}
+
+// Otherwise, removing a declined request would let its seeker ask again.
+pub fn removed_only_with_room(before: State, after: State) -> Bool {
+  after.requests.all_changes(before.requests, (pairing, _, request) => {
+    request is not none or not after.rooms.has(pairing.0)
+  })
+}
+
+pub fn written_only_by_asking(before: State, after: State) -> Bool {
+  after.requests.all_changes(before.requests, (_, earlier, later) => {
+    request = later else return true
+    request.status is :waiting
+      or (earlier?.message == request.message and earlier?.asked_at == request.asked_at)
+  })
+}
+
+pub fn only_about_offered_rooms(before: State, after: State) -> Bool {
+  after.requests.all_changes(before.requests, (pairing, _, request) => {
+    if request?.status != :waiting { return true }
+    (room_id, seeker_id) = pairing
+    room = after.rooms.get(room_id) else return false
+    room.is_listed and room.host_id != seeker_id and not after.disabled.has(room.host_id)
   })
 }
 

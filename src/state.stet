@@ -80,6 +80,18 @@ pub State is saved_state.Stored {
     kept_order = tx.keeps_rule("only a waiting request is accepted, and a decline is final", order)
     proved require kept_order
 
+    removal = rules.removed_only_with_room(before, after)
+    kept_removal = tx.keeps_rule("a request stays for as long as its room does", removal)
+    proved require kept_removal
+
+    wording = rules.written_only_by_asking(before, after)
+    kept_wording = tx.keeps_rule("only asking sets a request's message and time", wording)
+    proved require kept_wording
+
+    offer = rules.only_about_offered_rooms(before, after)
+    kept_offer = tx.keeps_rule("a new request is for someone else's room on the board", offer)
+    proved require kept_offer
+
     fit = rules.only_while_fitting(before, after)
     kept_fit = tx.keeps_rule("a request that's ruled out isn't made or accepted", fit)
     proved require kept_fit

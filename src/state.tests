@@ -89,13 +89,66 @@ test "only the seeker asks or withdraws, and only the host answers" {
   expect may_move(user_id, :waiting, :withdrawn) == (user_id == "sam")
   expect may_move(user_id, :waiting, :accepted) == (user_id == "hana")
   expect may_move(user_id, :waiting, :declined) == (user_id == "hana")
-  expect may_move(user_id, :declined, none) == (user_id == "hana")
 }
 
 test "only a waiting request is accepted, and a declined one stays so" {
   expect not may_move("hana", none, each(Status.accepted, Status.declined))
   expect not may_move("hana", each(Status.withdrawn, Status.declined), :accepted)
   expect not may_move("sam", :declined, each(Status.waiting, Status.withdrawn))
+}
+
+test "a request makes just the moves that NOTES.md gives, whoever tries" {
+  moves: [(Str, Status?, Status?)] = [
+    ("sam", none, :waiting),
+    ("sam", :waiting, :withdrawn),
+    ("sam", :accepted, :withdrawn),
+    ("sam", :withdrawn, :waiting),
+    ("hana", :waiting, :accepted),
+    ("hana", :waiting, :declined),
+    ("hana", :accepted, :declined),
+  ]
+
+  user_id: Str = each("sam", "hana", "mal")
+  statuses: [Status?] = [none, :waiting, :accepted, :declined, :withdrawn]
+  for from in statuses {
+    for to in statuses {
+      expect may_move(user_id, from, to) == (from == to or moves.has((user_id, from, to)))
+    }
+  }
+}
+
+test "a request is removed by its host, along with its room" {
+  var before = sample_state()
+  set_status(edit before, each(Status.waiting, :accepted, :declined, :withdrawn))
+  user_id = each("sam", "hana", "mal")
+  is_let = is_allowed_from(before, user_id, db => {
+    set_status(edit db, none)
+    db.rooms.remove("attic")
+  })
+
+  expect is_let == (user_id == "hana")
+}
+
+test "only asking anew can change what a request says, or when it was asked" {
+  var before = sample_state()
+  set_status(edit before, :waiting)
+  (user_id, status) =
+    each(("hana", Status.accepted), ("hana", :declined), ("sam", :withdrawn), ("sam", :waiting))
+  (message, asked_at) = each(("Goodbye", Moment.epoch()), ("Hello", Moment.epoch() + 1s))
+  rewritten = Request { message, status, asked_at }
+  expect not is_allowed_from(before, user_id, db => db.requests.put(("attic", "sam"), rewritten))
+}
+
+test "nobody asks about their own room, or one that's off the board" {
+  var db = sample_state()
+  match each("own", "unlisted", "disabled") {
+    "own" => db.rooms.put("attic", room_of("sam"))
+    "unlisted" => db.rooms.put("attic", Room { ..room_of("hana"), is_listed: false })
+    else => db.disabled.put("hana", Moment.epoch())
+  }
+
+  expect not may_move("sam", none, :waiting, db) and not may_move("sam", :withdrawn, :waiting, db)
+  expect may_move("sam", :waiting, :withdrawn, db)
 }
 
 test "a request that's ruled out isn't made or accepted" {
