@@ -95,7 +95,7 @@ export mutation delete(user: User, edit db: State, seen: Seen<OwnRoom>) {
   seen.check_unchanged(OwnRoom(db, user, id, access.own_room(db, user, id)))
   db.rooms.remove(id)
   db.contacts.remove(id)
-  for key in db.photos.all().under(id).keys() { db.photos.remove(key) }
-  for pairing in db.invitations.all().under(id).keys() { db.invitations.remove(pairing) }
-  for pairing in db.requests.all().under(id).keys() { db.requests.remove(pairing) }
+  _ = db.photos.remove_range(:under(id))
+  _ = db.invitations.remove_range(:under(id))
+  _ = db.requests.remove_range(:under(id))
 }

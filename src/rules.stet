@@ -1,5 +1,5 @@
 // How the saved rows may change. Each function compares the State before a change with the State
-// after it, and `State.rules` holds every change to all of them.
+// after it, and `State.rules` and `State.invariants` hold every change to all of them.
 import ./rows { Status }
 import ./state { State }
 
@@ -80,4 +80,59 @@ pub fn only_while_fitting(before: State, after: State) -> Bool {
     (room_id, seeker_id) = pairing
     request?.status is not (some(:waiting) | some(:accepted)) or after.fits(room_id, seeker_id)
   })
+}
+
+// ## Invitations
+
+// Each invitation is a mail, so one can't be renewed, or removed to make way for another.
+pub fn invited_once_if_fitting(before: State, after: State) -> Bool {
+  after.invitations.all_changes(before.invitations, (pairing, earlier, later) => {
+    (room_id, seeker_id) = pairing
+    if later is none { return not after.rooms.has(room_id) }
+    earlier is none and after.fits(room_id, seeker_id) and not after.is_host(seeker_id, room_id)
+  })
+}
+
+// ## Rows that go together
+
+pub fn only_added_to_rooms(before: State, after: State) -> Bool {
+  State { rooms, photos, requests, invitations, .. } = after
+  photos.all_changes(before.photos, (key, _, row) => row is none or rooms.has(key.0))
+    and requests.all_changes(before.requests, (key, _, row) => row is none or rooms.has(key.0))
+    and invitations.all_changes(
+      before.invitations,
+      (key, _, row) => row is none or rooms.has(key.0),
+    )
+}
+
+pub fn deleted_with_room(before: State, after: State) -> Bool {
+  State { rooms, photos, requests, invitations, .. } = after
+  rooms.all_changes(before.rooms, (id, _, room) => {
+    if room is not none { return true }
+    photos.count_under(id) == 0
+      and requests.count_under(id) == 0
+      and invitations.count_under(id) == 0
+  })
+}
+
+// Otherwise, an acceptance could have nothing to reveal, or an address could outlast its room.
+pub fn saved_with_contact(before: State, after: State) -> Bool {
+  State { rooms, contacts, seekers, seeker_phones, .. } = after
+  rooms.all_changes(before.rooms, (id, _, _) => keeps_contact(before, after, id))
+    and contacts.all_changes(before.contacts, (id, _, _) => keeps_contact(before, after, id))
+    and seekers.all_changes(before.seekers, (id, _, _) => keeps_phone(before, after, id))
+    and seeker_phones.all_changes(
+      before.seeker_phones,
+      (id, _, _) => keeps_phone(before, after, id),
+    )
+}
+
+// A proof starts from any rows at all, so these two pass over a pair that was already apart.
+fn keeps_contact(before: State, after: State, id: Str) -> Bool {
+  after.rooms.has(id) == after.contacts.has(id) or before.rooms.has(id) != before.contacts.has(id)
+}
+
+fn keeps_phone(before: State, after: State, id: Str) -> Bool {
+  after.seekers.has(id) == after.seeker_phones.has(id)
+    or before.seekers.has(id) != before.seeker_phones.has(id)
 }

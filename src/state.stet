@@ -95,6 +95,25 @@ pub State is saved_state.Stored {
     fit = rules.only_while_fitting(before, after)
     kept_fit = tx.keeps_rule("a request that's ruled out isn't made or accepted", fit)
     proved require kept_fit
+
+    inviting = rules.invited_once_if_fitting(before, after)
+    kept_inviting = tx.keeps_rule("only a seeker who fits is invited, and only once", inviting)
+    proved require kept_inviting
+  }
+
+  // These are proved too, and a release tests them on the rows that it starts with.
+  fn invariants(before: State, after: State, edit checks: saved_state.Checks) {
+    adding = rules.only_added_to_rooms(before, after)
+    kept_adding = checks.keeps_rule("a photo, a request or an invitation has a room", adding)
+    proved require kept_adding
+
+    deleting = rules.deleted_with_room(before, after)
+    kept_deleting = checks.keeps_rule("a deleted room leaves nothing behind", deleting)
+    proved require kept_deleting
+
+    contact = rules.saved_with_contact(before, after)
+    kept_contact = checks.keeps_rule("contact details go with their room or profile", contact)
+    proved require kept_contact
   }
 }
 

@@ -1,5 +1,6 @@
-// These tests break each rule in `State.rules` on purpose. The mutations never do, so nothing else
-// would notice if a rule were weakened or removed.
+// These tests break each of State's rules and invariants on purpose. The mutations never do, so
+// nothing else would notice if one were weakened or removed.
+import server/attachments
 import ./cast { introduction, lifestyle, listing }
 
 fn a_seeker() -> Seeker {
@@ -10,17 +11,34 @@ fn room_of(host_id: Str) -> Room {
   Room { host_id, details: listing("Attic").details, lifestyle: lifestyle() }
 }
 
+fn a_photo() -> SavedFile {
+  SavedFile { file: attachments.fake_file(), name: "room", media_type: "image/jpeg" }
+}
+
+fn contact_of(host_id: Str, phone: Phone = "555-0199") -> Private<Contact> {
+  Private(host_id, Contact { address: "14 Alder Road", phone })
+}
+
+fn add_seeker(edit db: State, id: Str) {
+  db.seekers.insert(id, a_seeker())
+  db.seeker_phones.insert(id, Private<Phone>(id, "555-0101"))
+}
+
+fn add_room(edit db: State, id: Str, host_id: Str) {
+  db.rooms.insert(id, room_of(host_id))
+  db.contacts.insert(id, contact_of(host_id))
+}
+
+fn remove_attic(edit db: State) {
+  db.rooms.remove("attic")
+  db.contacts.remove("attic")
+}
+
 // Sam is a seeker, and Hana is the attic's host.
 fn sample_state() -> State {
   var db = State {}
-  db.seekers.insert("sam", a_seeker())
-  db.seeker_phones.insert("sam", Private<Phone>("sam", "555-0101"))
-  db.rooms.insert("attic", room_of("hana"))
-  db.contacts.insert("attic", Private("hana", Contact {
-    address: "14 Alder Road",
-    phone: "555-0199",
-  }))
-
+  add_seeker(edit db, "sam")
+  add_room(edit db, "attic", "hana")
   db
 }
 
@@ -48,23 +66,89 @@ test "only staff can take someone off the board" {
 
 test "only a seeker can change their profile" {
   user_id = each("sam", "mal")
-  expect is_allowed(user_id, db => db.seekers.remove("sam")) == (user_id == "sam")
-  expect is_allowed(user_id, db => db.seeker_phones.remove("sam")) == (user_id == "sam")
-  expect is_allowed(user_id, db => db.seekers.put("mal", a_seeker())) == (user_id == "mal")
+  (hidden, phone) = (Seeker { ..a_seeker(), is_listed: false }, Private<Phone>("sam", "555-0777"))
+  expect is_allowed(user_id, db => db.seekers.put("sam", hidden)) == (user_id == "sam")
+  expect is_allowed(user_id, db => db.seeker_phones.put("sam", phone)) == (user_id == "sam")
+  expect is_allowed(user_id, db => add_seeker(edit db, "mal")) == (user_id == "mal")
+  may_remove = is_allowed(user_id, db => {
+    db.seekers.remove("sam")
+    db.seeker_phones.remove("sam")
+  })
+
+  expect may_remove == (user_id == "sam")
 }
 
 test "only its host can change a room" {
   user_id = each("hana", "mal")
-  expect is_allowed(user_id, db => db.rooms.put("loft", room_of("hana"))) == (user_id == "hana")
-  expect is_allowed(user_id, db => db.rooms.remove("attic")) == (user_id == "hana")
-  expect is_allowed(user_id, db => db.contacts.remove("attic")) == (user_id == "hana")
+  contact = contact_of("hana", "555-0777")
+  expect is_allowed(user_id, db => add_room(edit db, "loft", "hana")) == (user_id == "hana")
+  expect is_allowed(user_id, db => remove_attic(edit db)) == (user_id == "hana")
+  expect is_allowed(user_id, db => db.contacts.put("attic", contact)) == (user_id == "hana")
+  expect is_allowed(user_id, db => db.photos.put(("attic", "1"), a_photo())) == (user_id == "hana")
   expect not is_allowed(user_id, db => db.rooms.put("attic", room_of("mal")))
+}
+
+test "contact details come and go with their room or profile" {
+  expect not is_allowed("hana", db => db.rooms.put("loft", room_of("hana")))
+  expect not is_allowed("hana", db => db.rooms.remove("attic"))
+  expect not is_allowed("hana", db => db.contacts.remove("attic"))
+  expect not is_allowed("mal", db => db.seekers.put("mal", a_seeker()))
+  expect not is_allowed("sam", db => db.seekers.remove("sam"))
+  expect not is_allowed("sam", db => db.seeker_phones.remove("sam"))
+}
+
+test "a room isn't deleted without its photos, invitations and requests" {
+  var before = sample_state()
+  match each("photo", "invitation", "request") {
+    "photo" => before.photos.put(("attic", "1"), a_photo())
+    "invitation" => before.invitations.put(("attic", "sam"), Moment.epoch())
+    else => set_status(edit before, :accepted)
+  }
+
+  expect not is_allowed_from(before, "hana", db => remove_attic(edit db))
+}
+
+// The other rules refuse these changes too, so this calls just the one that a start depends on.
+test "a photo, an invitation or a request has to have a room" {
+  (before, room_id) = (sample_state(), each("attic", "loft"))
+  var after = copy before
+  request = Request { message: "Hello", status: :waiting, asked_at: Moment.epoch() }
+  match each("photo", "invitation", "request") {
+    "photo" => after.photos.put((room_id, "1"), a_photo())
+    "invitation" => after.invitations.put((room_id, "sam"), Moment.epoch())
+    else => after.requests.put((room_id, "sam"), request)
+  }
+
+  expect rules.only_added_to_rooms(before, after) == (room_id == "attic")
 }
 
 test "only its host can invite someone to a room" {
   user_id = each("hana", "sam")
   is_let = is_allowed(user_id, db => db.invitations.put(("attic", "sam"), Moment.epoch()))
   expect is_let == (user_id == "hana")
+}
+
+test "only someone else who fits is invited, and only once" {
+  var before = sample_state()
+  match each("ruled out", "own room", "invited") {
+    "ruled out" =>
+      before.seekers.put("sam", Seeker { ..a_seeker(), lifestyle: lifestyle(refuses: [:no_pets]) })
+    "own room" => before.rooms.put("attic", room_of("sam"))
+    else => before.invitations.put(("attic", "sam"), Moment.epoch())
+  }
+
+  later = Moment.epoch() + 1s
+  expect not is_allowed_from(
+    before,
+    each("hana", "sam"),
+    db => db.invitations.put(("attic", "sam"), later),
+  )
+}
+
+test "an invitation stays for as long as its room does" {
+  var before = sample_state()
+  before.invitations.put(("attic", "sam"), Moment.epoch())
+  expect not is_allowed_from(before, "hana", db => db.invitations.remove(("attic", "sam")))
 }
 
 fn set_status(edit db: State, status: Status?) {
@@ -123,7 +207,7 @@ test "a request is removed by its host, along with its room" {
   user_id = each("sam", "hana", "mal")
   is_let = is_allowed_from(before, user_id, db => {
     set_status(edit db, none)
-    db.rooms.remove("attic")
+    remove_attic(edit db)
   })
 
   expect is_let == (user_id == "hana")
