@@ -146,6 +146,7 @@ test "dropping a dealbreaker brings exactly the rooms that were counted" with sc
     expect costs_on(tab) == ["Smoking indoors +2 rooms", "Cats +1 room"]
     tab.click("Undo")
     expect card_titles(tab) == ["Attic"]
+    expect costs_on(tab) == ["Smoking indoors +2 rooms", "Dogs +1 room", "Cats +0 rooms"]
   })
 }
 

@@ -11,6 +11,10 @@ spec fn would_pass(my_answers: [Answer], my_dealbreakers: [Answer], theirs: Life
 
 // Those of their answers that are dealbreakers of mine.
 pub fn clashes(mine: Lifestyle, theirs: Lifestyle) -> List<Answer> {
+  claim every answer: Answer {
+    result.has(answer) == (mine.dealbreakers.has(answer) and theirs.answers.has(answer))
+  }
+
   theirs.answers.filter(answer => mine.dealbreakers.has(answer))
 }
 
@@ -69,11 +73,28 @@ pub fn tally(mine: Lifestyle, others: [Lifestyle]) -> Tally {
 }
 
 pub fn with_dealbreaker(mine: Lifestyle, answer: Answer, is_marked: Bool) -> Lifestyle {
-  // Dropping one does just what its count assumed.
   claim result.answers == mine.answers
+  claim every other: Answer {
+    result.dealbreakers.has(other)
+      == if other == answer { is_marked } else { mine.dealbreakers.has(other) }
+  }
+
+  // Dropping one does just what its count assumed.
   claim is_marked or result.dealbreakers == mine.dealbreakers.filter(kept => kept != answer)
 
   var dealbreakers = mine.dealbreakers.filter(kept => kept != answer)
   if is_marked { dealbreakers.push(answer) }
   Lifestyle { answers: mine.answers, dealbreakers }
+}
+
+// Drop and then Undo leaves someone with the dealbreakers and the matches that they had.
+pub proof fn undo_restores(mine: Lifestyle, dropped: Answer, theirs: Lifestyle) {
+  require mine.dealbreakers.has(dropped)
+
+  spec undone = with_dealbreaker(with_dealbreaker(mine, dropped, false), dropped, true)
+  claim every answer: Answer {
+    undone.dealbreakers.has(answer) == mine.dealbreakers.has(answer)
+  }
+
+  claim is_match(undone, theirs) == is_match(mine, theirs)
 }

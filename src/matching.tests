@@ -37,3 +37,8 @@ test "on an empty board, a dealbreaker costs nothing" {
   expect tally(lifestyle(refuses: [:cats]), [])
     == Tally { total: 0, matches: 0, costs: [Cost { dealbreaker: :cats, count: 0 }] }
 }
+
+test "marking a dealbreaker twice, as from two tabs, marks it once" {
+  marked = with_dealbreaker(lifestyle(refuses: [:cats, :dogs]), :dogs, true)
+  expect marked.dealbreakers == [Answer.cats, :dogs]
+}
