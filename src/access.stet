@@ -24,16 +24,34 @@ pub fn own_room(db: State, user: User, room_id: Str) -> Room {
 
 // ## The board
 
+// Who is on the board for this user, fitting or not. These share nothing with the code below, or a
+// mistake there would change the rule too.
+pub spec fn rooms_on_board(db: State, user_id: Str) -> [(Text, Room)] {
+  db.rooms.entries().filter(((_, room)) => {
+    room.is_listed and room.host_id != user_id and db.disabled.row(room.host_id) is none
+  })
+}
+
+pub spec fn seekers_on_board(db: State, user_id: Str) -> [(Text, Seeker)] {
+  db.seekers.entries().filter(((id, seeker)) => {
+    seeker.is_listed and id != user_id and db.disabled.row(id) is none
+  })
+}
+
 fn is_offered_to(db: State, user: User, room: Room) -> Bool {
   room.is_listed and room.host_id != user.id and not db.disabled.has(room.host_id)
 }
 
 // These two include those who don't fit, so they stay in this file.
 fn listed_rooms(db: State, user: User) -> List<(Text, Room)> {
+  claim identical(result, rooms_on_board(db, user.id))
+
   db.rooms.all().to_list().filter(((_, room)) => is_offered_to(db, user, room))
 }
 
 fn listed_seekers(db: State, user: User) -> List<(Text, Seeker)> {
+  claim identical(result, seekers_on_board(db, user.id))
+
   db.seekers.all().to_list().filter(((id, seeker)) => {
     seeker.is_listed and id != user.id and not db.disabled.has(id)
   })

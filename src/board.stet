@@ -4,7 +4,7 @@ import ../share/questions { Answer }
 import ./access
 import ./account { name_of }
 import ./hosting { OwnRoom }
-import ./matching { Tally }
+import ./matching { Tally, is_match }
 import ./rows { Introduction, Room, RoomDetails, Seeker, Status }
 import ./state { State }
 
@@ -41,6 +41,19 @@ pub data RoomBoard { my_answers: List<Answer>, rooms: List<ShownRoom>, tally: Ta
 
 // The rooms that fit the user, newest first. It's none until they've described themselves.
 export query rooms(user: User, db: State) -> RoomBoard? {
+  spec on_board = access.rooms_on_board(db, user.id)
+  claim succeeds and (result is none) == (db.seekers.row(user.id) is none)
+  claim if succeeds and result is some(sent) and db.seekers.row(user.id) is some(me) {
+    fitting = on_board.filter(((_, room)) => is_match(me.lifestyle, room.lifestyle))
+    sent.rooms.map(room => room.id) == fitting.reversed().map(((id, _)) => id)
+  }
+
+  claim if succeeds and result is some(sent) and db.seekers.row(user.id) is some(me) {
+    sent.tally.is_right(me.lifestyle, on_board.map(((_, room)) => room.lifestyle))
+  }
+
+  claim if succeeds and result is some(sent) { sent.tally.matches == sent.rooms.size }
+
   seeker = try access.own_seeker(db, user)
   RoomBoard {
     my_answers: seeker.lifestyle.answers,
@@ -58,15 +71,33 @@ pub data SeekerBoard { room: OwnRoom, seekers: List<Candidate>, tally: Tally }
 
 // The seekers who fit one of the user's rooms, with those who move soonest first.
 export query seekers(user: User, db: State, room_id: Text) -> SeekerBoard {
-  candidates = access.matching_seekers(db, user, room_id).map(((id, found)) => Candidate {
+  spec on_board = access.seekers_on_board(db, user.id)
+  claim succeeds == (db.rooms.row(room_id)?.host_id == user.id)
+  claim if succeeds and db.rooms.row(room_id) is some(mine) {
+    fitting = on_board.filter(((_, seeker)) => is_match(mine.lifestyle, seeker.lifestyle))
+    is_permutation(result.seekers.map(it => it.seeker.id), fitting.map(((id, _)) => id))
+  }
+
+  claim if succeeds and db.rooms.row(room_id) is some(mine) {
+    result.tally.is_right(mine.lifestyle, on_board.map(((_, seeker)) => seeker.lifestyle))
+  }
+
+  claim if succeeds { result.tally.matches == result.seekers.size }
+
+  matches = access.matching_seekers(db, user, room_id)
+  candidates = matches.map(((id, found)) => Candidate {
     seeker: ShownSeeker(db, id, found),
     has_asked: access.received_request(db, user, room_id, id) is not none,
     is_invited: access.is_invited(db, user, room_id, id),
   })
 
+  spec unsorted = candidates
+  prove identical(unsorted.map(it => it.seeker.id), matches.map(((id, _)) => id))
+  soonest_first = candidates.sorted_by(it => (it.seeker.introduction.move_in, it.seeker.name[..]))
+  proof permutation_map(soonest_first, unsorted, it => it.seeker.id)
   SeekerBoard {
     room: OwnRoom(db, user, room_id, access.own_room(db, user, room_id)),
-    seekers: candidates.sorted_by(it => (it.seeker.introduction.move_in, it.seeker.name[..])),
+    seekers: soonest_first,
     tally: access.tally_of_seekers(db, user, room_id),
   }
 }

@@ -58,7 +58,18 @@ pub data Cost { key dealbreaker: Answer, count: Int }
 // Out of `total` on the other side of the board, how many fit, and what each dealbreaker costs.
 pub data Tally { total: Int, matches: Int, costs: List<Cost> }
 
+pub spec fn Tally.is_right(self, mine: Lifestyle, others: [Lifestyle]) -> Bool {
+  @total == others.size
+    and @matches == others.count(theirs => would_pass(mine.answers, mine.dealbreakers, theirs))
+    and @costs.map(cost => cost.dealbreaker) == mine.dealbreakers
+    and every cost in @costs {
+      the_rest = mine.dealbreakers.filter(kept => kept != cost.dealbreaker)
+      @matches + cost.count == others.count(theirs => would_pass(mine.answers, the_rest, theirs))
+    }
+}
+
 pub fn tally(mine: Lifestyle, others: [Lifestyle]) -> Tally {
+  claim result.is_right(mine, others)
   claim result.matches == others.count(theirs => is_match(mine, theirs))
   claim result.costs.map(cost => cost.dealbreaker) == mine.dealbreakers
   claim every cost in result.costs { cost.count == cost_of(cost.dealbreaker, mine, others) }
