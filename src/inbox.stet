@@ -95,15 +95,18 @@ pub fn find_received(db: State, user: User, room_id: Str, seeker_id: Str) -> Rec
   }
 }
 
+// These two use `map` before `filter_map`, since the proofs of privacy can only follow that.
 export query sent(user: User, db: State) -> List<Sent> {
   access.sent_requests(db, user)
-    .filter_map(((room_id, _)) => find_sent(db, user, room_id))
+    .map(((room_id, _)) => find_sent(db, user, room_id))
+    .filter_map(found => found)
     .sorted_by(shown => (shown.standing.place(), -shown.asked_at.ms()))
 }
 
 export query received(user: User, db: State) -> List<Received> {
   access.received_requests(db, user)
-    .filter_map(((room_id, seeker_id)) => find_received(db, user, room_id, seeker_id))
+    .map(((room_id, seeker_id)) => find_received(db, user, room_id, seeker_id))
+    .filter_map(found => found)
     .sorted_by(shown => (shown.standing.place(), -shown.asked_at.ms()))
 }
 

@@ -1,0 +1,68 @@
+// Proves that an address or a phone number makes no difference to anyone who may not see it. Each
+// proof makes one call in two States, and compares what happens. Nothing calls this code.
+import server/backend { User }
+import server/private_rows { Private }
+import ../share/fields { Phone }
+import ./access
+import ./every_call { Read, reply_to }
+import ./rows { Contact }
+import ./state { State }
+
+// Some other value for a room's contact details, or for a seeker's number.
+pub type Secret = contact(room_id: Text, Private<Contact>) | phone(seeker_id: Text, Private<Phone>)
+
+// Rule 3 in NOTES.md. This doesn't call access.stet, or a mistake there would change the rule too.
+spec fn Secret.is_open_to(self, db: State, user_id: Str) -> Bool {
+  match self {
+    :contact(room_id, _) => db.rooms.row(room_id)?.host_id == user_id
+      or db.requests.row((room_id, user_id))?.status == :accepted
+    :phone(seeker_id, _) => seeker_id == user_id or any room_id: Text {
+      db.rooms.row(room_id)?.host_id == user_id
+        and db.requests.row((room_id, seeker_id))?.status == :accepted
+    }
+  }
+}
+
+spec fn same_but_for_secrets(one: State, two: State) -> Bool {
+  identical(one, State { ..two, contacts: one.contacts, seeker_phones: one.seeker_phones })
+}
+
+// Whether the three functions that can read a secret tell this user the same in both States.
+spec fn look_alike(one: State, two: State, user: User) -> Bool {
+  same_but_for_secrets(one, two)
+    and identical(access.own_phone(one, user), access.own_phone(two, user))
+    and (every id: Text {
+      identical(access.room_contact(one, user, id), access.room_contact(two, user, id))
+    })
+    and (every room_id: Text {
+      every id: Text {
+        identical(
+          access.seeker_phone(one, user, room_id, id),
+          access.seeker_phone(two, user, room_id, id),
+        )
+      }
+    })
+}
+
+// The first half of each proof below: changing what the user may not see leaves a State that looks
+// alike to them.
+pub fn change_hidden(edit db: State, user: User, secret: Secret) {
+  proved require not secret.is_open_to(db, user.id)
+  claim look_alike(old db, db, user)
+
+  match secret {
+    :contact(room_id, other) => db.contacts.put(room_id, other)
+    :phone(seeker_id, other) => db.seeker_phones.put(seeker_id, other)
+  }
+}
+
+// ## Reads
+
+pub fn no_read_tells(one: State, two: State, user: User, asked: Read) -> ProofOnly<Bool>
+    fails nothing {
+  proved require look_alike(one, two, user)
+  claim result
+
+  (first, second) = (reply_to(user, one, asked), reply_to(user, two, asked))
+  proof_only(identical(first, second))
+}
