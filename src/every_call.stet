@@ -1,30 +1,22 @@
-// Every read of rooms, seekers and requests, as a value, so that a proof can speak of them all. Add
-// a case for each new query. Only proofs call this code.
-import calls { CallError }
+// Every read and write of rooms, seekers and requests, as a value, so that a proof can speak of
+// them all. Add a case for each new export. Only proofs call this code.
+import calls { CallError, Edit, Seen }
 import error
-import server/backend { User }
+import server/backend { Tx, User }
 import server/backend_uploads { SavedFile }
+import ../share/fields { Description }
+import ../share/questions { Answer }
 import ./access
 import ./account
 import ./board { RoomBoard, SeekerBoard }
 import ./hosting { Listing, OwnRoom }
 import ./inbox { Received, Sent }
+import ./invitations
+import ./photos { NewPhoto }
 import ./profile { Profile }
+import ./requests
 import ./room_page { RoomPage }
 import ./state { State }
-
-pub type Read =
-  | my_name
-  | my_profile
-  | my_rooms
-  | listing(Text)
-  | rooms
-  | seekers(Text)
-  | room_page(Text)
-  | photo(room_id: Text, id: Text)
-  | sent
-  | received
-  | waiting_count
 
 pub type Reply =
   | refused(CallError)
@@ -40,6 +32,25 @@ pub type Reply =
   | sent(List<Sent>)
   | received(List<Received>)
   | waiting_count(Int)
+  | new_room(id: Text)
+  | done
+
+pub fn Reply.is_refusal(self) -> Bool { self is :refused(_) | :failed(_) }
+
+// ## Reads
+
+pub type Read =
+  | my_name
+  | my_profile
+  | my_rooms
+  | listing(Text)
+  | rooms
+  | seekers(Text)
+  | room_page(Text)
+  | photo(room_id: Text, id: Text)
+  | sent
+  | received
+  | waiting_count
 
 pub fn reply_to(user: User, db: State, asked: Read) -> Reply fails nothing {
   run_read(user, db, asked) catch failure {
@@ -64,4 +75,67 @@ fn run_read(user: User, db: State, asked: Read) -> Reply {
     :received => :received(inbox.received(user, db))
     :waiting_count => :waiting_count(inbox.waiting_count(user, db))
   }
+}
+
+// ## Writes
+
+// `add_photo` is the change that photos.add returns, since that mutation isn't given the State.
+pub type Write =
+  | save_profile(Edit<Profile?>)
+  | set_my_dealbreaker(Answer, Bool)
+  | add_room(Listing)
+  | update_room(Text, Edit<Listing>)
+  | set_room_dealbreaker(Text, Answer, Bool)
+  | set_listed(Text, Bool)
+  | delete_room(Seen<OwnRoom>)
+  | add_photo(NewPhoto, SavedFile)
+  | remove_photo(room_id: Text, id: Text)
+  | invite(room_id: Text, seeker_id: Text)
+  | ask(Text, Description)
+  | withdraw(Seen<Sent>)
+  | accept(Seen<Received>)
+  | decline(Seen<Received>)
+
+pub type Group = profile | room | offer | withdrawal | answer
+
+pub fn Write.group(self) -> Group {
+  match self {
+    :save_profile(_) | :set_my_dealbreaker(_, _) => :profile
+    :invite(_, _) | :ask(_, _) => :offer
+    :withdraw(_) => :withdrawal
+    :accept(_) | :decline(_) => :answer
+    else => :room
+  }
+}
+
+pub fn perform(user: User, edit db: State, edit tx: Tx, write: Write) -> Reply fails nothing {
+  run_write(user, edit db, edit tx, write) catch failure {
+    match failure {
+      CallError(refusal) => :refused(refusal)
+      error.Error(cause) => :failed(cause)
+    }
+  }
+}
+
+fn run_write(user: User, edit db: State, edit tx: Tx, write: Write) -> Reply {
+  match write {
+    :save_profile(change) => return :my_profile(profile.save(user, edit db, change))
+    :set_my_dealbreaker(answer, is_marked) =>
+      profile.set_dealbreaker(user, edit db, answer, is_marked)
+    :add_room(written) => return :new_room(hosting.add(user, edit db, edit tx, written))
+    :update_room(id, change) => return :listing(hosting.update(user, edit db, id, change))
+    :set_room_dealbreaker(id, answer, is_marked) =>
+      hosting.set_dealbreaker(user, edit db, id, answer, is_marked)
+    :set_listed(id, is_listed) => hosting.set_listed(user, edit db, id, is_listed)
+    :delete_room(seen) => hosting.delete(user, edit db, seen)
+    :add_photo(photo, file) => photo.save(user, edit db, edit tx, file)
+    :remove_photo(room_id, id) => photos.remove(user, edit db, room_id, id)
+    :invite(room_id, seeker_id) => invitations.invite(user, edit db, edit tx, room_id, seeker_id)
+    :ask(room_id, message) => requests.ask(user, edit db, edit tx, room_id, message)
+    :withdraw(seen) => requests.withdraw(user, edit db, seen)
+    :accept(seen) => requests.accept(user, edit db, edit tx, seen)
+    :decline(seen) => requests.decline(user, edit db, edit tx, seen)
+  }
+
+  :done
 }

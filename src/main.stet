@@ -14,8 +14,13 @@ import server/private_rows
 import server/saved_state
 import ./access
 import ./board_proofs
+import ./hosting
+import ./inbox
 import ./people
 import ./privacy_proofs
+import ./profile
+import ./requests
+import ./room_page
 import ./routes
 import ./state { database }
 
@@ -25,6 +30,20 @@ claim never uses private_rows.read_as except [
   access.own_phone,
   access.seeker_phone,
   access.room_contact,
+]
+
+// And those are only reached by way of these exports. Before you list another, give it a case in
+// every_call.stet, so that privacy_proofs.stet covers it.
+claim never uses private_rows.read_as except [
+  hosting.listing,
+  inbox.sent,
+  inbox.received,
+  profile.mine,
+  requests.ask,
+  requests.withdraw,
+  requests.accept,
+  requests.decline,
+  room_page.get,
 ]
 
 fn main() {

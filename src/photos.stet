@@ -18,9 +18,9 @@ export mutation add(_user: User, room_id: Text, photo: Upload<8_000_000>) -> Aft
   After(NewPhoto { room_id, photo: Upload { ..photo, client_file_name: "room", bytes } })
 }
 
-data NewPhoto { room_id: Text, photo: Upload<8_000_000> }
+pub data NewPhoto { room_id: Text, photo: Upload<8_000_000> }
 
-NewPhoto is backend_uploads.Change {
+pub NewPhoto is backend_uploads.Change {
   fn save(self, user: User, edit db: State, edit tx: Tx, file: SavedFile) {
     _ = access.own_room(db, user, @room_id)
     if db.photos.count_under(@room_id) >= max_photos {

@@ -1,10 +1,10 @@
 // Proves that an address or a phone number makes no difference to anyone who may not see it. Each
 // proof makes one call in two States, and compares what happens. Nothing calls this code.
-import server/backend { User }
+import server/backend { Tx, User }
 import server/private_rows { Private }
 import ../share/fields { Phone }
 import ./access
-import ./every_call { Read, reply_to }
+import ./every_call { Read, Write, perform, reply_to }
 import ./rows { Contact }
 import ./state { State }
 
@@ -65,4 +65,68 @@ pub fn no_read_tells(one: State, two: State, user: User, asked: Read) -> ProofOn
 
   (first, second) = (reply_to(user, one, asked), reply_to(user, two, asked))
   proof_only(identical(first, second))
+}
+
+// ## Writes
+
+// Two changes that are about to begin, one in each State.
+pub data Twins { user: User, one: State, one_tx: Tx, two: State, two_tx: Tx }
+
+spec fn Twins.are_alike(self) -> Bool {
+  look_alike(@one, @two, @user) and identical(@one_tx, @two_tx)
+}
+
+inline fn Twins.get_same_reply(edit self, write: Write) -> ProofOnly<Bool> {
+  first = perform(@user, edit @one, edit @one_tx, write)
+  second = perform(@user, edit @two, edit @two_tx, write)
+  proof_only(identical(first, second))
+}
+
+// One proof of all the writes is too long for the prover, so this takes them in groups.
+pub fn no_write_tells(edit twins: Twins, write: Write) -> ProofOnly<Bool> fails nothing {
+  proved require twins.are_alike()
+  claim result
+
+  match write.group() {
+    :profile => no_profile_write_tells(edit twins, write)
+    :room => no_room_write_tells(edit twins, write)
+    :offer => no_offer_tells(edit twins, write)
+    :withdrawal => no_withdrawal_tells(edit twins, write)
+    :answer => no_answer_tells(edit twins, write)
+  }
+}
+
+fn no_profile_write_tells(edit twins: Twins, write: Write) -> ProofOnly<Bool> {
+  proved require twins.are_alike() and write.group() is :profile
+  claim result
+
+  twins.get_same_reply(write)
+}
+
+fn no_room_write_tells(edit twins: Twins, write: Write) -> ProofOnly<Bool> {
+  proved require twins.are_alike() and write.group() is :room
+  claim result
+
+  twins.get_same_reply(write)
+}
+
+fn no_offer_tells(edit twins: Twins, write: Write) -> ProofOnly<Bool> {
+  proved require twins.are_alike() and write.group() is :offer
+  claim result
+
+  twins.get_same_reply(write)
+}
+
+fn no_withdrawal_tells(edit twins: Twins, write: Write) -> ProofOnly<Bool> {
+  proved require twins.are_alike() and write.group() is :withdrawal
+  claim result
+
+  twins.get_same_reply(write)
+}
+
+fn no_answer_tells(edit twins: Twins, write: Write) -> ProofOnly<Bool> {
+  proved require twins.are_alike() and write.group() is :answer
+  claim result
+
+  twins.get_same_reply(write)
 }
