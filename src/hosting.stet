@@ -50,7 +50,22 @@ export query listing(user: User, db: State, id: Text) -> Listing {
   Listing { details, lifestyle, address: contact.address, phone: contact.phone }
 }
 
+// Whether a change saved this listing and nothing else, with the address and the number only in
+// their private row.
+spec fn saved_just(before: State, after: State, host_id: Str, id: Str, written: Listing) -> Bool {
+  Listing { details, lifestyle, address, phone } = written
+  State { rooms, contacts, .. } = after
+  is_listed = before.rooms.row(id)?.is_listed else true
+  identical(after, State { ..before, rooms, contacts })
+    and rooms.differs_only_at(before.rooms, id)
+    and contacts.differs_only_at(before.contacts, id)
+    and rooms.row(id) == Room { host_id, details, lifestyle, is_listed }
+    and contacts.row(id) == Private(host_id, Contact { address, phone })
+}
+
 export mutation add(user: User, edit db: State, edit tx: Tx, written: Listing) -> Text {
+  claim if succeeds { saved_just(old db, db, user.id, result, written) }
+
   if access.own_rooms(db, user).size >= max_rooms {
     fail calls.invalid("You can have up to {max_rooms} rooms. Delete one to add another.")
   }
@@ -64,6 +79,9 @@ export mutation add(user: User, edit db: State, edit tx: Tx, written: Listing) -
 }
 
 export mutation update(user: User, edit db: State, id: Text, change: Edit<Listing>) -> Listing {
+  claim if succeeds { saved_just(old db, db, user.id, id, result) }
+  claim if succeeds { result == change.over(listing(user, old db, id)) }
+
   room = access.own_room(db, user, id)
   written = change.over(listing(user, db, id))
   written.check_for_slips()

@@ -23,9 +23,26 @@ export query mine(user: User, db: State) -> Profile? {
   Profile { introduction, lifestyle, phone, is_listed }
 }
 
+// Whether a change saved this profile and nothing else, with the number only in its private row.
+spec fn saved_just(before: State, after: State, user_id: Str, profile: Profile) -> Bool {
+  Profile { introduction, lifestyle, phone, is_listed } = profile
+  State { seekers, seeker_phones, .. } = after
+  identical(after, State { ..before, seekers, seeker_phones })
+    and seekers.differs_only_at(before.seekers, user_id)
+    and seeker_phones.differs_only_at(before.seeker_phones, user_id)
+    and seekers.row(user_id) == Seeker { introduction, lifestyle, is_listed }
+    and seeker_phones.row(user_id) == Private(user_id, phone)
+}
+
 // A member's first save is an edit of none, so a blank form that was left open on another device
 // can't overwrite it.
 export mutation save(user: User, edit db: State, change: Edit<Profile?>) -> Profile? {
+  claim if succeeds {
+    result is some(saved) and saved_just(old db, db, user.id, saved)
+  }
+
+  claim if succeeds { result == change.over(mine(user, old db)) }
+
   profile = change.over(mine(user, db)) else fail calls.invalid("Fill in your profile first.")
   Profile { introduction, lifestyle, phone, is_listed } = profile
   slips.check_no_phone(introduction.about, phone)

@@ -5,13 +5,28 @@ import ../share/fields { Description }
 import ./access
 import ./inbox { Received, Sent }
 import ./news
-import ./rows { Request, Status }
+import ./rows { Pairing, Request, Status }
 import ./slips
 import ./state { State }
 
 const gone = "That request is no longer there."
 
+// Whether a change saved this request and nothing else, so that no address or number was copied.
+spec fn saved_just(before: State, after: State, pairing: Pairing, request: Request) -> Bool {
+  identical(after, State { ..before, requests: after.requests })
+    and after.requests.differs_only_at(before.requests, pairing)
+    and after.requests.row(pairing) == request
+}
+
+spec fn set_just(before: State, after: State, pairing: Pairing, status: Status) -> Bool {
+  before.requests.row(pairing) is some(request)
+    and saved_just(before, after, pairing, Request { ..request, status })
+}
+
 export mutation ask(user: User, edit db: State, edit tx: Tx, room_id: Text, message: Description) {
+  spec request = Request { message, status: :waiting, asked_at: old tx.now }
+  claim if succeeds { saved_just(old db, db, (room_id, user.id), request) }
+
   if access.refusal_to_ask(db, user, room_id) is some(reason) { fail calls.invalid(reason) }
   if access.own_phone(db, user) is some(phone) { slips.check_no_phone(message, phone) }
 
@@ -26,6 +41,10 @@ export mutation ask(user: User, edit db: State, edit tx: Tx, room_id: Text, mess
 }
 
 export mutation withdraw(user: User, edit db: State, seen: Seen<Sent>) {
+  claim if succeeds {
+    set_just(old db, db, (seen.value.room_id, user.id), :withdrawn)
+  }
+
   room_id = seen.value.room_id
   current = inbox.find_sent(db, user, room_id) else fail calls.not_found(gone)
   if current.standing is :declined {
@@ -37,6 +56,10 @@ export mutation withdraw(user: User, edit db: State, seen: Seen<Sent>) {
 }
 
 export mutation accept(user: User, edit db: State, edit tx: Tx, seen: Seen<Received>) {
+  claim if succeeds {
+    set_just(old db, db, (seen.value.room_id, seen.value.seeker_id), :accepted)
+  }
+
   Received { room_id, seeker_id, .. } = seen.value
   current = inbox.find_received(db, user, room_id, seeker_id) else fail calls.not_found(gone)
   match current.standing {
@@ -53,6 +76,15 @@ export mutation accept(user: User, edit db: State, edit tx: Tx, seen: Seen<Recei
 
 // This also ends an acceptance.
 export mutation decline(user: User, edit db: State, edit tx: Tx, seen: Seen<Received>) {
+  claim if succeeds {
+    set_just(old db, db, (seen.value.room_id, seen.value.seeker_id), :declined)
+  }
+
+  // Each decline is a mail, and the rules can't see one that leaves the row as it was.
+  claim if succeeds {
+    (old db).requests.row((seen.value.room_id, seen.value.seeker_id))?.status != :declined
+  }
+
   Received { room_id, seeker_id, .. } = seen.value
   current = inbox.find_received(db, user, room_id, seeker_id) else fail calls.not_found(gone)
   match current.standing {
