@@ -19,6 +19,7 @@ import ./inbox
 import ./people
 import ./privacy_proofs
 import ./profile
+import ./request_proofs
 import ./requests
 import ./room_page
 import ./routes

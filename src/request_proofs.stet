@@ -1,0 +1,86 @@
+// A server that refused every request would keep all of `State.rules`. So this proves that a fair
+// one can be made, answered and withdrawn. Nothing calls this code.
+import calls { Seen }
+import server/backend { Tx, User }
+import ../share/fields { Description }
+import ./access
+import ./inbox
+import ./requests
+import ./rows { Status }
+import ./slips
+import ./state { State }
+
+pub fn seeker_can_ask(
+  edit db: State,
+  edit tx: Tx,
+  seeker: User,
+  room_id: Text,
+  message: Description,
+) {
+  proved require db.rooms.row(room_id) is some(room)
+    and room.is_listed
+    and room.host_id != seeker.id
+    and db.disabled.row(room.host_id) is none
+  proved require db.fits(room_id, seeker.id)
+  proved require db.requests.row((room_id, seeker.id))?.status is none | some(:withdrawn)
+  claim succeeds
+
+  if access.own_phone(db, seeker) is some(phone) {
+    slips.check_no_phone(message, phone) catch _ { return }
+  }
+
+  requests.ask(seeker, edit db, edit tx, room_id, message)
+}
+
+// The status of a request, unless either side is missing or disabled.
+spec fn status_of(db: State, room_id: Str, seeker_id: Str) -> Status? {
+  room = try db.rooms.row(room_id)
+  if db.seekers.row(seeker_id) is none { return none }
+  if db.disabled.row(room.host_id) is not none or db.disabled.row(seeker_id) is not none {
+    return none
+  }
+
+  db.requests.row((room_id, seeker_id))?.status
+}
+
+pub fn host_can_accept(
+  edit db: State,
+  edit tx: Tx,
+  host: User,
+  room_id: Text,
+  seeker_id: Text,
+) -> Bool {
+  proved require db.is_host(host.id, room_id) and db.fits(room_id, seeker_id)
+  proved require status_of(db, room_id, seeker_id) == :waiting
+  claim succeeds and result
+
+  shown = inbox.find_received(db, host, room_id, seeker_id) else return false
+  requests.accept(host, edit db, edit tx, Seen.of(shown))
+  true
+}
+
+// Whatever the answers have become, each side can take back what an acceptance revealed.
+pub fn host_can_decline(
+  edit db: State,
+  edit tx: Tx,
+  host: User,
+  room_id: Text,
+  seeker_id: Text,
+) -> Bool {
+  proved require db.is_host(host.id, room_id)
+  proved require status_of(db, room_id, seeker_id) is some(:waiting) | some(:accepted)
+  claim succeeds and result
+
+  shown = inbox.find_received(db, host, room_id, seeker_id) else return false
+  requests.decline(host, edit db, edit tx, Seen.of(shown))
+  true
+}
+
+pub fn seeker_can_withdraw(edit db: State, seeker: User, room_id: Text) -> Bool {
+  proved require status_of(db, room_id, seeker.id) is some(:waiting) | some(:accepted)
+  claim succeeds and result
+
+  shown = inbox.find_sent(db, seeker, room_id) else return false
+  requests.withdraw(seeker, edit db, Seen.of(shown))
+  true
+}
