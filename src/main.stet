@@ -14,6 +14,7 @@ import server/private_rows
 import server/saved_state
 import ./access
 import ./board_proofs
+import ./dealbreaker_proofs
 import ./hosting
 import ./inbox
 import ./people
