@@ -1,16 +1,18 @@
+import calls { Edit, Seen }
 import server/access_test { Customer }
-import server/scenarios { anonymous }
+import server/scenarios { TestClient, anonymous }
 import server/two_worlds
 import ./account { joined, signed_in }
 import ./cast {
   accept_first, ask_about, decline_first, list_room, listing, profile_of, seeker, withdraw_first,
 }
-import ./hosting { Listing }
+import ./hosting { Listing, OwnRoom }
 import ./main { play }
 import ./people { invited }
-import ./photos { add_photo }
+import ./photos { add_photo, telltale_upload }
 import ./profile { Profile }
 import ./invitations
+import ./requests
 
 // This fails if a user can see or change what's another's, or use what's only for staff. It finds
 // each export by itself. What the app is meant to share is listed here.
@@ -26,7 +28,28 @@ test "each route keeps users apart" with scenarios {
   ])
 }
 
-// The test above lets a `:shared` route send anything. This one plays a scene twice, changing only
+// two_worlds can't make up arguments for these writes, so an outsider makes them in each scene.
+fn make_own_writes(member: TestClient) {
+  if member.send(Server.profile.mine()) is none { cast.describe(member, "Someone") }
+  cast.change_profile(member, profile => profile.introduction.budget = 950)
+  member.send(Server.profile.set_dealbreaker(:smoking_indoors, true))
+  shed = list_room(member, "Shed")
+  cast.change_room(member, shed, room => room.details.rent = 300)
+  add_photo(member, shed)
+  shown = member.send(Server.hosting.mine()).last() else panic("the shed is their newest room")
+  member.send(Server.hosting.delete(Seen.of(shown)))
+  _ = invited("newcomer")  // This calls reset/set_password, which only works with a mailed code.
+}
+
+// Tries a host's writes on someone else's room. If `guess` were compared with what's saved, the
+// refusal would say whether it's right.
+fn meddle(outsider: TestClient, room: OwnRoom, guess: Listing) {
+  expect outsider.send(Server.hosting.update(room.id, Edit.of(guess, guess))) fails _
+  expect outsider.send(Server.photos.add(room.id, telltale_upload())) fails _
+  expect outsider.send(Server.hosting.delete(Seen.of(room))) fails _
+}
+
+// The first test lets a `:shared` route send anything. This one plays a scene twice, changing only
 // a secret, and fails if any route then sends an outsider something different.
 test "only staff can tell what a member's email address is" with scenarios {
   set_time_limit(5m)
@@ -38,11 +61,13 @@ test "only staff can tell what a member's email address is" with scenarios {
       () => admin.post_call(Server.people.invite("Ann", "ann@example.com", :member)),
       () => admin.post_call(Server.people.invite("Ann", "amy@example.com", :member)),
     )
+    make_own_writes(bo)
+    ask_about(bo, list_room(admin, "Attic"))
   })
 }
 
 test "nobody who hasn't been accepted can tell a room's address or number" with scenarios {
-  set_time_limit(5m)
+  set_time_limit(10m)
   two_worlds.run(play, worlds => {
     (hana, waiting, declined) = (joined("Hana"), seeker("Sam"), seeker("Tia"))
     attic = list_room(hana, "Attic")
@@ -50,15 +75,19 @@ test "nobody who hasn't been accepted can tell a room's address or number" with 
     accept_first(hana)
     decline_first(hana)
 
+    outsiders = [copy waiting, declined, signed_in("admin"), anonymous()]
+    shown = copy hana.send(Server.hosting.mine())[0]
     moved = Listing { ..listing("Attic"), address: "9 Birch Lane", phone: "555-0777" }
     _ = worlds.secretly(
       owner: hana,
-      outsiders: [copy waiting, declined, signed_in("admin"), anonymous()],
-      () => hana.post_call(Server.hosting.update(attic, calls.Edit.of(listing("Attic"), moved))),
+      outsiders: outsiders,
+      () => hana.post_call(Server.hosting.update(attic, Edit.of(listing("Attic"), moved))),
     )
     ask_about(waiting, attic)
     withdraw_first(waiting)
-    ask_about(waiting, attic)
+    waiting.send(Server.requests.ask(attic, "Is it 9 Birch Lane, on 555-0777?"))
+    make_own_writes(waiting)
+    for outsider in outsiders { meddle(outsider, shown, moved) }
   })
 }
 
@@ -67,7 +96,7 @@ test "a host who hasn't accepted can't tell a seeker's number" with scenarios {
   two_worlds.run(play, worlds => {
     (hana, sam) = (joined("Hana"), seeker("Sam"))
     saved = profile_of(sam)
-    change = calls.Edit.of(some(saved), some(Profile { ..saved, phone: "555-0777" }))
+    change = Edit.of(some(saved), some(Profile { ..saved, phone: "555-0777" }))
     _ = worlds.secretly(
       owner: sam,
       outsiders: [copy hana, signed_in("admin")],
@@ -76,6 +105,47 @@ test "a host who hasn't accepted can't tell a seeker's number" with scenarios {
     ask_about(sam, list_room(hana, "Attic"))
     decline_first(hana)
     ask_about(sam, list_room(hana, "Loft"))
+    list_room(hana, "Is Sam on 555-0777?")
+    make_own_writes(hana)
+  })
+}
+
+// Sam fits in both worlds. Zoe is ruled out in both, but for different reasons.
+test "a seeker can't tell what a room's dealbreakers are" with scenarios {
+  set_time_limit(5m)
+  two_worlds.run(play, worlds => {
+    (hana, sam, zoe) = (joined("Hana"), seeker("Sam"), seeker("Zoe", has: [:cats, :dogs]))
+    attic = list_room(hana, "Attic")
+    ask_about(zoe, attic)
+    shown = copy hana.send(Server.hosting.mine())[0]
+    _ = worlds.secretly_either(
+      owner: hana,
+      outsiders: [copy sam, zoe],
+      () => hana.post_call(Server.hosting.set_dealbreaker(attic, :cats, true)),
+      () => hana.post_call(Server.hosting.set_dealbreaker(attic, :dogs, true)),
+    )
+    ask_about(sam, attic)
+    accept_first(hana)
+    make_own_writes(sam)
+    guess = listing("Attic", refuses: [:cats])
+    meddle(sam, OwnRoom { ..shown, lifestyle: guess.lifestyle }, guess)
+  })
+}
+
+// Likewise, the attic fits in both worlds, and the zoo in neither.
+test "a host can't tell what a seeker's dealbreakers are" with scenarios {
+  set_time_limit(5m)
+  two_worlds.run(play, worlds => {
+    (hana, sam) = (joined("Hana"), seeker("Sam"))
+    ask_about(sam, list_room(hana, "Zoo", has: [:cats, :dogs]))
+    _ = worlds.secretly_either(
+      owner: sam,
+      outsiders: [copy hana],
+      () => sam.post_call(Server.profile.set_dealbreaker(:cats, true)),
+      () => sam.post_call(Server.profile.set_dealbreaker(:dogs, true)),
+    )
+    ask_about(sam, list_room(hana, "Attic"))
+    make_own_writes(hana)
   })
 }
 

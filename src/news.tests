@@ -60,3 +60,21 @@ test "a request is declined only once, so its seeker is mailed only once" with s
     expect mail_to("Sam", since).size == 1
   })
 }
+
+test "no address, number or message reaches a mail or the log" with scenarios {
+  play(() => {
+    since = checkpoint()
+    (hana, sam) = (joined("Hana"), seeker("Sam"))
+    attic = list_room(hana, "Attic")
+    sam_id = hana.send(Server.board.seekers(attic)).seekers[0].seeker.id
+    hana.send(Server.invitations.invite(attic, sam_id))
+    ask_about(sam, attic)
+    accept_first(hana)
+    decline_first(hana)
+    expect list_room(hana, "Loft at 14 Alder Road") fails e and e.message.contains("Alder")
+    expect mail_to("Sam", since).size == 3
+    for secret in ["Alder", "555-0199", "555-0101", "May I see it?"] {
+      expect since.places_reached(secret).is_empty()
+    }
+  })
+}

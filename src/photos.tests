@@ -6,14 +6,16 @@ import ./hosting
 import ./main { play }
 import ./photo_cleaning { plain_jpeg, telltale_jpeg }
 
-pub fn add_photo(host: TestClient, room_id: Str) {
-  file = Upload<8_000_000> {
+pub fn telltale_upload() -> Upload<8_000_000> {
+  Upload<8_000_000> {
     client_file_name: "14 Alder Road.jpg",
     client_content_type: "image/jpeg",
     bytes: telltale_jpeg(),
   }
+}
 
-  host.send(Server.photos.add(room_id, file))
+pub fn add_photo(host: TestClient, room_id: Str) {
+  host.send(Server.photos.add(room_id, telltale_upload()))
 }
 
 test "a photo reaches only those who fit, without its place or its name" with scenarios {
