@@ -95,6 +95,8 @@ pub fn room_to_open(db: State, user: User, room_id: Str) -> Room? {
     db.fits(room_id, user.id) or db.requests.row((room_id, user.id))?.status == :accepted
   }
 
+  claim if result is some(room) { db.disabled.row(room.host_id) is none }
+
   room = try db.rooms.get(room_id)
   if db.disabled.has(room.host_id) { return none }
   may_open = match sent_request(db, user, room_id)?.status {
@@ -116,6 +118,10 @@ pub fn photo_ids(db: State, user: User, room_id: Str) -> List<Text> {
 }
 
 pub fn photo(db: State, user: User, room_id: Str, id: Str) -> SavedFile? {
+  claim if result is not none {
+    db.is_host(user.id, room_id) or room_to_open(db, user, room_id) is not none
+  }
+
   if may_see_photos(db, user, room_id) { db.photos.get((room_id, id)) } else { none }
 }
 
@@ -163,6 +169,13 @@ fn is_part_of(db: State, user: User, room_id: Str, seeker_id: Str) -> Bool {
 
 // The two sides of a request that the user has sent or received, unless either has been disabled.
 pub fn parties(db: State, user: User, pairing: Pairing) -> (Room, Seeker)? {
+  claim if result is not none {
+    db.rooms.row(pairing.0) is some(room)
+      and (user.id == room.host_id or user.id == pairing.1)
+      and db.disabled.row(room.host_id) is none
+      and db.disabled.row(pairing.1) is none
+  }
+
   (room_id, seeker_id) = pairing
   if not is_part_of(db, user, room_id, seeker_id) or not db.requests.has(pairing) { return none }
   room = try db.rooms.get(room_id)

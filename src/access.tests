@@ -110,6 +110,25 @@ test "a host who hasn't accepted can't tell a seeker's number" with scenarios {
   })
 }
 
+// The first test lets staff see everything.
+test "neither another seeker nor an admin can tell that a request exists" with scenarios {
+  set_time_limit(5m)
+  two_worlds.run(play, worlds => {
+    (hana, sam, tia) = (joined("Hana"), seeker("Sam"), seeker("Tia"))
+    attic = list_room(hana, "Attic")
+    _ = worlds.secretly(
+      owner: sam,
+      outsiders: [copy tia, signed_in("admin")],
+      () => sam.post_call(Server.requests.ask(attic, "May I see it?")),
+    )
+    ask_about(tia, attic)
+    ask_about(sam, list_room(tia, "Loft"))
+    accept_first(tia)
+    decline_first(tia)
+    make_own_writes(tia)
+  })
+}
+
 // Sam fits in both worlds. Zoe is ruled out in both, but for different reasons.
 test "a seeker can't tell what a room's dealbreakers are" with scenarios {
   set_time_limit(5m)

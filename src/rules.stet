@@ -8,6 +8,11 @@ import ./state { State }
 pub fn only_own_profile(before: State, after: State, user_id: Str) -> Bool {
   after.seekers.all_changes(before.seekers, (id, _, _) => id == user_id)
     and after.seeker_phones.all_changes(before.seeker_phones, (id, _, _) => id == user_id)
+    and after.seeker_phones.all_new_values(
+      before.seeker_phones,
+      row => row.owner,
+      id => id == user_id,
+    )
 }
 
 pub fn only_own_rooms(before: State, after: State, user_id: Str) -> Bool {
@@ -16,6 +21,7 @@ pub fn only_own_rooms(before: State, after: State, user_id: Str) -> Bool {
     and rooms.all_new_values(before.rooms, room => room.host_id, id => id == user_id)
     and photos.all_changes(before.photos, (key, _, _) => before.is_host(user_id, key.0))
     and invitations.all_changes(before.invitations, (key, _, _) => before.is_host(user_id, key.0))
+    and contacts.all_new_values(before.contacts, row => row.owner, id => id == user_id)
     and contacts.all_changes(before.contacts, (room_id, _, _) => {
       before.is_host(user_id, room_id) or after.is_host(user_id, room_id)
     })

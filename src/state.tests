@@ -88,6 +88,11 @@ test "only its host can change a room" {
   expect not is_allowed(user_id, db => db.rooms.put("attic", room_of("mal")))
 }
 
+test "nobody can move someone else's contact details to their own room or profile" {
+  expect not is_allowed("hana", db => db.contacts.put("attic", contact_of("ivo")))
+  expect not is_allowed("sam", db => db.seeker_phones.put("sam", Private<Phone>("tia", "555-0777")))
+}
+
 test "contact details come and go with their room or profile" {
   expect not is_allowed("hana", db => db.rooms.put("loft", room_of("hana")))
   expect not is_allowed("hana", db => db.rooms.remove("attic"))
