@@ -112,6 +112,18 @@ test "of an acceptance and a withdrawal at the same moment, just one takes effec
   })
 }
 
+test "of two declines at the same moment, just one takes effect" {
+  play(() => {
+    (hana, sam) = (joined("Hana"), seeker("Sam"))
+    ask_about(sam, list_room(hana, "Attic"))
+    declining = Server.requests.decline(Seen.of(first_received(hana)))
+    simulate(only: [], () => {
+      statuses = tasks.map_index(2, _ => hana.post_call(declining).status())
+      expect statuses.sorted() == [200, 400]
+    })
+  })
+}
+
 test "a request outlasts a restart and the room's listing, but not the room" {
   play(() => {
     (hana, sam) = (joined("Hana"), seeker("Sam"))
