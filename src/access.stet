@@ -218,3 +218,11 @@ pub fn room_contact(db: State, user: User, room_id: Str) -> Contact? {
   stored = try db.contacts.get(room_id)
   stored.read(private_rows.read_as(stored.owner))
 }
+
+pub data OwnDetails { phone: Phone?, contacts: List<Contact> }
+
+// All the addresses and numbers that the user has saved.
+pub fn own_details(db: State, user: User) -> OwnDetails {
+  contacts = own_rooms(db, user).map(((id, _)) => room_contact(db, user, id))
+  OwnDetails { phone: own_phone(db, user), contacts: contacts.filter_map(found => found) }
+}

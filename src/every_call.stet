@@ -96,15 +96,17 @@ pub type Write =
   | accept(Seen<Received>)
   | decline(Seen<Received>)
 
-pub type Group = profile | room | offer | withdrawal | answer
+pub type Group = profile | listing | upkeep | invitation | asking | withdrawal | answer
 
 pub fn Write.group(self) -> Group {
   match self {
     :save_profile(_) | :set_my_dealbreaker(_, _) => :profile
-    :invite(_, _) | :ask(_, _) => :offer
+    :add_room(_) | :update_room(_, _) => :listing
+    :invite(_, _) => :invitation
+    :ask(_, _) => :asking
     :withdraw(_) => :withdrawal
     :accept(_) | :decline(_) => :answer
-    else => :room
+    else => :upkeep
   }
 }
 

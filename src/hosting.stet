@@ -16,10 +16,11 @@ const max_rooms = 10
 // All that a host writes about a room.
 pub data Listing { details: RoomDetails, lifestyle: Lifestyle, address: Address, phone: Phone }
 
-fn Listing.check_for_slips(self) {
+fn Listing.check_for_slips(self, saved: access.OwnDetails) {
   shown = "{@details.title}\n{@details.neighborhood}\n{@details.description}"
   slips.check_no_address(shown, @address)
   slips.check_no_phone(shown, @phone)
+  slips.check_no_details(shown, saved)
 }
 
 pub data OwnRoom {
@@ -70,7 +71,7 @@ export mutation add(user: User, edit db: State, edit tx: Tx, written: Listing) -
     fail calls.invalid("You can have up to {max_rooms} rooms. Delete one to add another.")
   }
 
-  written.check_for_slips()
+  written.check_for_slips(access.own_details(db, user))
   Listing { details, lifestyle, address, phone } = written
   id = tx.new_id()
   db.rooms.insert(id, Room { host_id: user.id, details, lifestyle })
@@ -84,7 +85,7 @@ export mutation update(user: User, edit db: State, id: Text, change: Edit<Listin
 
   room = access.own_room(db, user, id)
   written = change.over(listing(user, db, id))
-  written.check_for_slips()
+  written.check_for_slips(access.own_details(db, user))
   Listing { details, lifestyle, address, phone } = written
   db.rooms.put(id, Room { ..room, details, lifestyle })
   db.contacts.put(id, Private(user.id, Contact { address, phone }))

@@ -38,9 +38,12 @@ claim never uses private_rows.read_as except [
 // every_call.stet, so that privacy_proofs.stet covers it.
 claim never uses private_rows.read_as except [
   hosting.listing,
+  hosting.add,
+  hosting.update,
   inbox.sent,
   inbox.received,
   profile.mine,
+  profile.save,
   requests.ask,
   requests.withdraw,
   requests.accept,

@@ -27,10 +27,11 @@ spec fn same_but_for_secrets(one: State, two: State) -> Bool {
   identical(one, State { ..two, contacts: one.contacts, seeker_phones: one.seeker_phones })
 }
 
-// Whether the three functions that can read a secret tell this user the same in both States.
+// Whether the functions that give out a secret tell this user the same in both States.
 spec fn look_alike(one: State, two: State, user: User) -> Bool {
   same_but_for_secrets(one, two)
     and identical(access.own_phone(one, user), access.own_phone(two, user))
+    and identical(access.own_details(one, user), access.own_details(two, user))
     and (every id: Text {
       identical(access.room_contact(one, user, id), access.room_contact(two, user, id))
     })
@@ -88,30 +89,46 @@ pub fn no_write_tells(edit twins: Twins, write: Write) -> ProofOnly<Bool> fails 
   claim result
 
   match write.group() {
-    :profile => no_profile_write_tells(edit twins, write)
-    :room => no_room_write_tells(edit twins, write)
-    :offer => no_offer_tells(edit twins, write)
+    :profile => no_profile_tells(edit twins, write)
+    :listing => no_listing_tells(edit twins, write)
+    :upkeep => no_upkeep_tells(edit twins, write)
+    :invitation => no_invitation_tells(edit twins, write)
+    :asking => no_asking_tells(edit twins, write)
     :withdrawal => no_withdrawal_tells(edit twins, write)
     :answer => no_answer_tells(edit twins, write)
   }
 }
 
-fn no_profile_write_tells(edit twins: Twins, write: Write) -> ProofOnly<Bool> {
+fn no_profile_tells(edit twins: Twins, write: Write) -> ProofOnly<Bool> {
   proved require twins.are_alike() and write.group() is :profile
   claim result
 
   twins.get_same_reply(write)
 }
 
-fn no_room_write_tells(edit twins: Twins, write: Write) -> ProofOnly<Bool> {
-  proved require twins.are_alike() and write.group() is :room
+fn no_listing_tells(edit twins: Twins, write: Write) -> ProofOnly<Bool> {
+  proved require twins.are_alike() and write.group() is :listing
   claim result
 
   twins.get_same_reply(write)
 }
 
-fn no_offer_tells(edit twins: Twins, write: Write) -> ProofOnly<Bool> {
-  proved require twins.are_alike() and write.group() is :offer
+fn no_upkeep_tells(edit twins: Twins, write: Write) -> ProofOnly<Bool> {
+  proved require twins.are_alike() and write.group() is :upkeep
+  claim result
+
+  twins.get_same_reply(write)
+}
+
+fn no_invitation_tells(edit twins: Twins, write: Write) -> ProofOnly<Bool> {
+  proved require twins.are_alike() and write.group() is :invitation
+  claim result
+
+  twins.get_same_reply(write)
+}
+
+fn no_asking_tells(edit twins: Twins, write: Write) -> ProofOnly<Bool> {
+  proved require twins.are_alike() and write.group() is :asking
   claim result
 
   twins.get_same_reply(write)

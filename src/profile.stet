@@ -46,6 +46,7 @@ export mutation save(user: User, edit db: State, change: Edit<Profile?>) -> Prof
   profile = change.over(mine(user, db)) else fail calls.invalid("Fill in your profile first.")
   Profile { introduction, lifestyle, phone, is_listed } = profile
   slips.check_no_phone(introduction.about, phone)
+  slips.check_no_details(introduction.about, access.own_details(db, user))
   db.seekers.put(user.id, Seeker { introduction, lifestyle, is_listed })
   db.seeker_phones.put(user.id, Private(user.id, phone))
   profile

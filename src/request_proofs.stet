@@ -25,10 +25,7 @@ pub fn seeker_can_ask(
   proved require db.requests.row((room_id, seeker.id))?.status is none | some(:withdrawn)
   claim succeeds
 
-  if access.own_phone(db, seeker) is some(phone) {
-    slips.check_no_phone(message, phone) catch _ { return }
-  }
-
+  slips.check_no_details(message, access.own_details(db, seeker)) catch _ { return }
   requests.ask(seeker, edit db, edit tx, room_id, message)
 }
 

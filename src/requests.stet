@@ -28,7 +28,7 @@ export mutation ask(user: User, edit db: State, edit tx: Tx, room_id: Text, mess
   claim if succeeds { saved_just(old db, db, (room_id, user.id), request) }
 
   if access.refusal_to_ask(db, user, room_id) is some(reason) { fail calls.invalid(reason) }
-  if access.own_phone(db, user) is some(phone) { slips.check_no_phone(message, phone) }
+  slips.check_no_details(message, access.own_details(db, user))
 
   // Someone who withdraws and asks again within a day doesn't cause a second mail.
   is_repeat =

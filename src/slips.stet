@@ -3,6 +3,7 @@
 import calls
 import text_search
 import ../share/fields { digits_in }
+import ./access { OwnDetails }
 
 // A number is often written without its country and area codes, which leaves this many digits.
 const local_digits = 7
@@ -11,6 +12,14 @@ const local_digits = 7
 const shortest_street = 8
 
 const phone_punctuation = ascii_set(" -.()/")
+
+pub fn check_no_details(text: Str, saved: OwnDetails) {
+  if saved.phone is some(phone) { check_no_phone(text, phone) }
+  for contact in saved.contacts {
+    check_no_address(text, contact.address)
+    check_no_phone(text, contact.phone)
+  }
+}
 
 pub fn check_no_phone(text: Str, phone: Str) {
   digits = digits_in(phone)

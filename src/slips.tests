@@ -29,3 +29,25 @@ test "nothing that's read before an acceptance can have its writer's details" wi
       and e.message.contains("your number")
   })
 }
+
+test "that goes for the details that they saved with another room, or their profile"
+    with scenarios {
+  slip = each("Call 555 0101", "Call 555 0777", "I'm leaving 9 Birch Lane")
+  play(() => {
+    (hana, sam) = (joined("Hana"), seeker("Sam"))
+    (attic, shed) = (list_room(hana, "Attic"), list_room(sam, "Shed"))
+    change_room(sam, list_room(sam, "Loft"), room => {
+      room.address = "9 Birch Lane"
+      room.phone = "555-0777"
+    })
+
+    refusal = "out of what you wrote"
+    expect list_room(sam, slip) fails e and e.message.contains(refusal)
+    expect change_room(sam, shed, it => it.details.description = slip) fails e
+      and e.message.contains(refusal)
+    expect change_profile(sam, it => it.introduction.about = slip) fails e
+      and e.message.contains(refusal)
+    expect sam.send(Server.requests.ask(attic, slip)) fails e and e.message.contains(refusal)
+    list_room(hana, slip)
+  })
+}
