@@ -11,6 +11,8 @@ The brief doesn't settle these. Each says what the app does for now.
   host's number, and the host gets the seeker's number.
 - **Is rent a dealbreaker?** No. Rent, budget and dates are shown, but only the four questions
   decide who fits.
+- **May someone work out another's dealbreakers?** They can. None is ever shown, but by changing
+  their own answers one at a time, they can see which hide a room or a seeker. Nothing limits that.
 
 ## Rules that always hold
 What each person may see and do:
@@ -46,15 +48,17 @@ And for everyone:
 - Dealbreakers that tie for the highest count are all marked as costing the most, unless it's zero.
 - The counts cover the whole board, whatever is in the search box.
 - A seeker has one request for a room. They can ask again after withdrawing, but a decline is final.
+- A request that's withdrawn or already declined can't be declined.
 - A request that's ruled out stays in both lists, and can be accepted if the answers change back.
   Each side is told which of their own dealbreakers are in the way.
 - A host can accept several seekers, as for viewings, even after taking the room off the board.
 - A disabled member's rooms, profile and requests are hidden until staff enable them again.
-- Deleting a room deletes its requests.
+- Deleting a room deletes its requests, invitations and photos. Nothing else removes a request.
 - An accepted pair see each other's current details, so they see a later edit too. Withdrawing or
   declining hides them again.
 - A listing, a profile or a message is refused if it plainly has its writer's own number or street
-  address in it.
+  address in it, from their profile or any of their rooms. Text that's already saved isn't checked
+  again when those change.
 - A host can invite a seeker who fits to ask, once for each room. That isn't an acceptance.
 - A request, an answer or an invitation mails the other side a link, and nothing else. Asking again
   within a day doesn't.

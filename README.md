@@ -8,21 +8,30 @@ A spare room board. Hosts and seekers answer the same four questions, and mark t
 
 The first two need Node 22.15 or later. NOTES.md has the rules, and the choices that the brief left open.
 
-Start reading at share/questions.stet and src/matching.stet. src/rules.stet says how the data may change, and src/access.stet who may see it. The screens are in site/src/. Amounts are in US dollars, which share/fields.stet sets.
+Start reading at share/questions.stet and src/matching.stet. src/rules.stet says how the data may change, and src/access.stet who may see it. Proofs that span several calls are in src/*_proofs.stet. The screens are in site/src/. Amounts are in US dollars, which share/fields.stet sets.
 
 ## What's proved
 
 | Proved | Only tested |
 |-|-|
-| The functions that find your matches return only pairings that pass in both directions. | That none is missing, and that the screens list just those. |
-| For any list of rooms or seekers, a dealbreaker's count is exactly how many more of them would fit without it. | That the list that's counted is the board's, and what the page draws from the counts. |
-| No change can make or accept a request while either side's answers rule it out. | That a request that fits can be made and accepted. |
-| Only the seeker asks or withdraws, and only the host accepts or declines. Only a waiting request is accepted, and a declined one isn't reopened. | What each refusal says. |
-| Only you can change your profile, your rooms, their photos and your contact details. | That what's saved is what you typed. |
-| Just three functions can read a saved address or number. They give it only to its owner, or to the other side of an accepted request. | That each query passes them the real caller, and that no copy leaks. Tests change an address or a number, and compare what outsiders are sent. |
+| Your board has every listed room or seeker that passes in both directions, once each, and no others. Your own and disabled members' are left out. | What each card says, the order of seekers, and what the page draws. |
+| The counts are of that same board. If you drop a dealbreaker and nothing else changes, exactly its count more appear. | Which one the page marks as costing the most. |
+| The function behind Drop and Undo changes just that one dealbreaker, so Undo restores them all. | That Undo calls it, and saves the result. |
+| No change can make or accept a request while either side's answers rule it out, or make one for the seeker's own room or one that's off the board. | That a request is shown as ruled out, and what each refusal says. |
+| Only the seeker asks or withdraws, and only the host accepts or declines. Only a waiting request is accepted, a withdrawn one isn't answered, and a declined one never changes. Only asking sets its message. | That your lists of requests miss none, and their order. |
+| A seeker who fits can ask, unless their request stands or was declined, or the message has their own details. The host can accept while it fits, and either side can end it. That's for members who aren't disabled, on an up-to-date screen. | That an acceptance shows the address and numbers, and the check of the message. |
+| A second decline is refused. An invitation is saved only for someone who fits, and only once for each room. | Which mail is sent, and to whom. |
+| A request or an invitation is removed only with its room, and a deleted room leaves no rows behind. | The limits of ten rooms and six photos. |
+| Only you can change your profile, your rooms, their photos and your contact details. A profile or a listing is saved as it was sent. | That the page sends what you typed. |
+| Just three functions can read a saved address or number. They give it only to its owner, or to the other side of an accepted request. For anyone else, even an admin, changing it alters no reply or refusal from any read or write in src/every_call.stet. | The account routes, which aren't in that list, and the sending of a photo. Tests change a secret, have outsiders try every route, and compare what they're sent. |
+| No write that reads or is given an address or a number copies it into another row. | That none reaches a mail or the log. |
+| A card doesn't depend on its owner's dealbreakers. A room's page, a request, the counts and who is on your board depend only on whether they rule you out. | That the rest of each reply, and the writes, tell no more. |
+| The function that finds a request's two sides answers only those two, and only if neither is disabled. | That nobody else, even an admin, can tell that a request exists. |
 | The check that's run on every set of answers passes none that skips a question. | That it refuses answers that contradict each other. |
 
-The proofs take Stet's libraries on trust. Everything else is only tested, including the page, accounts, mail, hiding disabled members, and removing a photo's location. The scenes also try out-of-date screens, two people at once, lost replies and a restart.
+The rules in src/rules.stet are proved for every change, including any that's added later, and are also checked as each is saved. Two more are only checked then: that only staff set someone else's name, and that only staff take someone off the board.
+
+The proofs take Stet's libraries on trust, including who they say is signed in, and say nothing of timing or of a call that panics. Everything else is only tested, including the page, accounts, and removing a photo's location. The scenes also try out-of-date screens, two people at once, lost replies and a restart.
 
 ## Limits
 - Answers are what people say of themselves, and anyone can change theirs to see other rooms.

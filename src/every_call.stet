@@ -96,6 +96,7 @@ pub type Write =
   | accept(Seen<Received>)
   | decline(Seen<Received>)
 
+// privacy_proofs.stet has a proof for each of these.
 pub type Group = profile | listing | upkeep | invitation | asking | withdrawal | answer
 
 pub fn Write.group(self) -> Group {
