@@ -26,6 +26,9 @@ spec fn set_just(before: State, after: State, pairing: Pairing, status: Status) 
 export mutation ask(user: User, edit db: State, edit tx: Tx, room_id: Text, message: Description) {
   spec request = Request { message, status: :waiting, asked_at: old tx.now }
   claim if succeeds { saved_just(old db, db, (room_id, user.id), request) }
+  claim if slips.check_no_details(message, access.own_details(old db, user)) succeeds {
+    succeeds == (access.refusal_to_ask(old db, user, room_id) is none)
+  }
 
   if access.refusal_to_ask(db, user, room_id) is some(reason) { fail calls.invalid(reason) }
   slips.check_no_details(message, access.own_details(db, user))
