@@ -4,7 +4,8 @@ import test_tabs { BrowserTab, css }
 import server/scenarios { becomes_true, wait }
 import ./account { joined }
 import ./cast {
-  accept_first, ask_about, change_profile, change_room, first_sent, lifestyle, list_room, seeker,
+  accept_first, ask_about, change_profile, change_room, first_received, first_sent, lifestyle,
+  list_room, seeker,
 }
 import ./main { play }
 import ./room_page
@@ -127,6 +128,23 @@ test "an acceptance reveals the address and both numbers, to those two, while it
 
     wait(5s)
     expect sams.count(css("address")) == 0 and hanas.count(css("address")) == 0
+  })
+}
+
+test "neither side can keep an acceptance from ending by editing what they wrote" with test_tabs {
+  is_ended_by_host = each(true, false)
+  play(() => {
+    (hana, sam) = (joined("Hana"), seeker("Sam"))
+    attic = list_room(hana, "Attic")
+    ask_about(sam, attic)
+    accept_first(hana)
+    tab = (if is_ended_by_host { hana } else { sam }).open_tab("/requests")
+    tab.click(if is_ended_by_host { "Decline Sam" } else { "Withdraw from Attic" })
+    change_profile(sam, it => it.introduction.budget = 901)
+    change_room(hana, attic, it => it.details.title = "Sunny attic")
+    wait(5s)
+    tab.click(if is_ended_by_host { "Yes, decline" } else { "Yes, withdraw" })
+    expect first_sent(sam).address is none and first_received(hana).phone is none
   })
 }
 
