@@ -56,7 +56,6 @@ pub fn host_can_accept(
   true
 }
 
-// Whatever the answers have become, each side can take back what an acceptance revealed.
 pub fn host_can_decline(
   edit db: State,
   edit tx: Tx,
@@ -73,11 +72,36 @@ pub fn host_can_decline(
   true
 }
 
-pub fn seeker_can_withdraw(edit db: State, seeker: User, room_id: Text) -> Bool {
-  proved require status_of(db, room_id, seeker.id) is some(:waiting) | some(:accepted)
+// ## Taking back an address or a number
+// The screen was drawn from `earlier`, and anything but the request itself may have changed since.
+// Otherwise the other side could keep what was revealed, by making one edit after another.
+
+pub fn host_can_end_acceptance(
+  earlier: State,
+  edit db: State,
+  edit tx: Tx,
+  host: User,
+  room_id: Text,
+  seeker_id: Text,
+) -> Bool {
+  proved require earlier.is_host(host.id, room_id) and db.is_host(host.id, room_id)
+  proved require status_of(earlier, room_id, seeker_id) == :accepted
+  proved require status_of(db, room_id, seeker_id) == :accepted
+  proved require db.requests.row((room_id, seeker_id)) == earlier.requests.row((room_id, seeker_id))
   claim succeeds and result
 
-  shown = inbox.find_sent(db, seeker, room_id) else return false
+  shown = inbox.find_received(earlier, host, room_id, seeker_id) else return false
+  requests.decline(host, edit db, edit tx, Seen.of(shown))
+  true
+}
+
+pub fn seeker_can_withdraw(earlier: State, edit db: State, seeker: User, room_id: Text) -> Bool {
+  proved require status_of(earlier, room_id, seeker.id) is some(:waiting) | some(:accepted)
+  proved require status_of(db, room_id, seeker.id) is some(:waiting) | some(:accepted)
+  proved require db.requests.row((room_id, seeker.id)) == earlier.requests.row((room_id, seeker.id))
+  claim succeeds and result
+
+  shown = inbox.find_sent(earlier, seeker, room_id) else return false
   requests.withdraw(seeker, edit db, Seen.of(shown))
   true
 }
