@@ -55,7 +55,7 @@ And for everyone:
 - A disabled member's rooms, profile and requests are hidden until staff enable them again.
 - Deleting a room deletes its requests, invitations and photos. Nothing else removes a request.
 - An accepted pair see each other's current details, so they see a later edit too. Withdrawing or
-  declining hides them again.
+  declining hides them again, and no edit by the other side can hold that up.
 - A listing, a profile or a message is refused if it plainly has its writer's own number or street
   address in it, from their profile or any of their rooms. Text that's already saved isn't checked
   again when those change.

@@ -19,7 +19,7 @@ Start reading at share/questions.stet and src/matching.stet. src/rules.stet says
 | The function behind Drop and Undo changes just that one dealbreaker, so Undo restores them all. | That Undo calls it, and saves the result. |
 | No change can make or accept a request while either side's answers rule it out, or make one for the seeker's own room or one that's off the board. | That a request is shown as ruled out, and what each refusal says. |
 | Only the seeker asks or withdraws, and only the host accepts or declines. Only a waiting request is accepted, a withdrawn one isn't answered, and a declined one never changes. Only asking sets its message. | That your lists of requests miss none, and their order. |
-| A seeker who fits can ask, unless their request stands or was declined, or the message has their own details. The host can accept while it fits, and either side can end it. That's for members who aren't disabled, on an up-to-date screen. | That an acceptance shows the address and numbers, and the check of the message. |
+| A seeker who fits can ask, unless their request stands or was declined, or the message has their own details. The host can accept while it fits, and either side can end it. That's for members who aren't disabled, on an up-to-date screen. A withdrawal, or the end of an acceptance, goes through whatever else has changed, unless the request itself has. | That an acceptance shows the address and numbers, and the check of the message. |
 | A second decline is refused. An invitation is saved only for someone who fits, and only once for each room. | Which mail is sent, and to whom. |
 | A request or an invitation is removed only with its room, and a deleted room leaves no rows behind. | The limits of ten rooms and six photos. |
 | Only you can change your profile, your rooms, their photos and your contact details. A profile or a listing is saved as it was sent. | That the page sends what you typed. |

@@ -5,7 +5,7 @@ import ./access
 import ./account { name_of }
 import ./board { ShownSeeker }
 import ./matching
-import ./rows { Request }
+import ./rows { Request, Status }
 import ./state { State }
 
 // Being ruled out isn't saved, so a request is waiting again if the answers change back. `clashes`
@@ -20,6 +20,13 @@ fn standing_of(request: Request, mine: Lifestyle, theirs: Lifestyle) -> Standing
     :declined => :declined
     :withdrawn => :withdrawn
   }
+}
+
+pub table Standing.status(self) -> Status {
+  :waiting or :ruled_out(_) => :waiting
+  :accepted                 => :accepted
+  :declined                 => :declined
+  :withdrawn                => :withdrawn
 }
 
 // Requests that are still alive come first in a list.

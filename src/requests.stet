@@ -43,6 +43,7 @@ export mutation ask(user: User, edit db: State, edit tx: Tx, room_id: Text, mess
   db.requests.put((room_id, user.id), Request { message, status: :waiting, asked_at: tx.now })
 }
 
+// Only a move of the request itself stops this, so a host can't hold it up by editing their room.
 export mutation withdraw(user: User, edit db: State, seen: Seen<Sent>) {
   claim if succeeds {
     set_just(old db, db, (seen.value.room_id, user.id), :withdrawn)
@@ -54,7 +55,9 @@ export mutation withdraw(user: User, edit db: State, seen: Seen<Sent>) {
     fail calls.invalid("{current.host_name} has already declined.")
   }
 
-  seen.check_unchanged(current)
+  has_moved = current.asked_at != seen.value.asked_at
+    or current.standing.status() != seen.value.standing.status()
+  if has_moved { seen.check_unchanged(current) }
   set_status(edit db, room_id, user.id, :withdrawn)
 }
 
@@ -77,7 +80,7 @@ export mutation accept(user: User, edit db: State, edit tx: Tx, seen: Seen<Recei
   news.tell(edit tx, seeker_id, :accepted)
 }
 
-// This also ends an acceptance.
+// This also ends an acceptance, which a seeker can't hold up by editing their profile.
 export mutation decline(user: User, edit db: State, edit tx: Tx, seen: Seen<Received>) {
   claim if succeeds {
     set_just(old db, db, (seen.value.room_id, seen.value.seeker_id), :declined)
@@ -91,6 +94,7 @@ export mutation decline(user: User, edit db: State, edit tx: Tx, seen: Seen<Rece
   Received { room_id, seeker_id, .. } = seen.value
   current = inbox.find_received(db, user, room_id, seeker_id) else fail calls.not_found(gone)
   match current.standing {
+    :accepted if seen.value.standing is :accepted and seen.value.asked_at == current.asked_at => {}
     :waiting | :ruled_out(_) | :accepted => seen.check_unchanged(current)
     :withdrawn => fail withdrawn_by(current.seeker_name)
     :declined => fail calls.invalid("You've already declined this request.")

@@ -79,6 +79,33 @@ test "a seeker can ask again after withdrawing, but not after being declined" {
   })
 }
 
+test "a decline is stopped if the host hasn't seen the seeker's new answers" {
+  play(() => {
+    (hana, sam) = (joined("Hana"), seeker("Sam", has: [:dogs]))
+    ask_about(sam, list_room(hana, "Attic"))
+    declining = Server.requests.decline(Seen.of(first_received(hana)))
+    change_profile(sam, it => it.lifestyle = lifestyle())
+    expect hana.send(declining) fails e and e.code == "changed_elsewhere"
+  })
+}
+
+test "a late press doesn't end a newer acceptance" {
+  play(() => {
+    (hana, sam) = (joined("Hana"), seeker("Sam"))
+    attic = list_room(hana, "Attic")
+    ask_about(sam, attic)
+    accept_first(hana)
+    declining = Server.requests.decline(Seen.of(first_received(hana)))
+    withdrawal = Server.requests.withdraw(Seen.of(first_sent(sam)))
+    withdraw_first(sam)
+    wait(1s)
+    ask_about(sam, attic)
+    accept_first(hana)
+    expect hana.send(declining) fails e and e.code == "changed_elsewhere"
+    expect sam.send(withdrawal) fails e and e.code == "changed_elsewhere"
+  })
+}
+
 test "neither the seeker, a stranger nor an admin can answer for the host" {
   play(() => {
     (hana, sam) = (joined("Hana"), seeker("Sam"))

@@ -1,5 +1,5 @@
 // A request, as its seeker and its host each see it.
-import calls
+import calls { Seen }
 import icons { Icon }
 import locale
 import widgets/dialog
@@ -10,14 +10,14 @@ import ../../src/requests
 import ./seeker_summary { SeekerSummary }
 
 pub view SentRequest(request: Sent) {
-  live decision = calls.deciding_on(request)
-
   action withdraw() {
     skip if running
 
+    // allow(unchecked-edit): with `deciding_on`, each edit by the host would stop this.
+    seen = Seen.of(request)
     detail = "You can ask again for as long as the room is on the board and fits you."
     if await dialog.confirm("Withdraw your request?", detail, accept: "Yes, withdraw") {
-      await Server.requests.withdraw(@decision.seen)
+      await Server.requests.withdraw(seen)
     }
   }
 
@@ -52,6 +52,8 @@ pub view ReceivedRequest(request: Received) {
   action decline() {
     skip if running
 
+    // allow(unchecked-edit): an edit by the seeker mustn't stop the end of an acceptance.
+    acceptance = if request.standing is :accepted { some(Seen.of(request)) } else { none }
     detail = "They won't be able to ask about this room again."
     if await dialog.confirm(
       "Decline {@name}?",
@@ -59,7 +61,7 @@ pub view ReceivedRequest(request: Received) {
       accept: "Yes, decline",
       is_destructive: true,
     ) {
-      await Server.requests.decline(@decision.seen)
+      await Server.requests.decline(acceptance else @decision.seen)
     }
   }
 
