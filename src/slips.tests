@@ -15,6 +15,11 @@ test "a street with its number is noticed, and the rest of an address is let thr
   check_no_address("Flat 2 is off Alder Road, in Portland.", address)
 }
 
+test "a street is noticed after an apartment's number, or in an address with no commas" {
+  address = each("Apartment 12, 14 Alder Road, Portland", "14 Alder Road Portland OR 97201")
+  expect check_no_address("We're at 14 Alder Road.", address) fails _
+}
+
 test "nothing that's read before an acceptance can have its writer's details" with scenarios {
   play(() => {
     (hana, sam) = (joined("Hana"), seeker("Sam"))
