@@ -20,6 +20,17 @@ test "a street is noticed after an apartment's number, or in an address with no 
   expect check_no_address("We're at 14 Alder Road.", address) fails _
 }
 
+test "just the street is refused, however the address is laid out" {
+  street = each("14 Alder Road", "9 Elm St", "221B Baker Street", "350 5th Avenue", "10 Broadway")
+  unit = each("Flat 2", "Apartment 12", "2nd Floor", "Unit 1204", "#3")
+  town = each("Portland", "Portland, OR 97201")
+  parts: List<Text> =
+    each([street], [street, town], [unit, street], [unit, street, town], [street, unit, town])
+  address = parts.join(each(", ", " ", " - "))
+  expect check_no_address("We're at {street}, by the park.", address) fails _
+  check_no_address("{unit} has 2 beds, and is 14 minutes from {town}.", address)
+}
+
 test "nothing that's read before an acceptance can have its writer's details" with scenarios {
   play(() => {
     (hana, sam) = (joined("Hana"), seeker("Sam"))
