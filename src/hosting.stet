@@ -17,10 +17,11 @@ const max_rooms = 10
 pub data Listing { details: RoomDetails, lifestyle: Lifestyle, address: Address, phone: Phone }
 
 fn Listing.check_for_slips(self, saved: access.OwnDetails) {
-  shown = "{@details.title}\n{@details.neighborhood}\n{@details.description}"
-  slips.check_no_address(shown, @address)
-  slips.check_no_phone(shown, @phone)
-  slips.check_no_details(shown, saved)
+  for shown in [@details.title[..], @details.neighborhood[..], @details.description[..]] {
+    slips.check_no_address(shown, @address)
+    slips.check_no_phone(shown, @phone)
+    slips.check_no_details(shown, saved)
+  }
 }
 
 pub data OwnRoom {

@@ -31,6 +31,12 @@ test "just the street is refused, however the address is laid out" {
   check_no_address("{unit} has 2 beds, and is 14 minutes from {town}.", address)
 }
 
+test "a street is noticed if it's shortened or has its number last, and a ZIP code isn't one" {
+  expect check_no_address("We're at 14 Alder Rd.", each("14 Alder Road", "14, Alder Road")) fails _
+  expect check_no_address("We're at Calle Luna 14.", "Apartment 3, Calle Luna 14, San Juan") fails _
+  check_no_address("Portland 97201", "Rose Cottage, Portland 97201")
+}
+
 test "nothing that's read before an acceptance can have its writer's details" with scenarios {
   play(() => {
     (hana, sam) = (joined("Hana"), seeker("Sam"))
