@@ -131,6 +131,18 @@ test "an acceptance reveals the address and both numbers, to those two, while it
   })
 }
 
+test "an extension isn't dialed as part of a number" with test_tabs {
+  play(() => {
+    (hana, sam) = (joined("Hana"), seeker("Sam"))
+    change_profile(sam, it => it.phone = "503-555-0142 ext. 12")
+    ask_about(sam, list_room(hana, "Attic"))
+    accept_first(hana)
+    tab = hana.open_tab("/requests")
+    expect tab.texts(css("address p")) == ["503-555-0142 ext. 12"]
+    expect tab.count(css("address a")) == 0
+  })
+}
+
 test "neither side can keep an acceptance from ending by editing what they wrote" with test_tabs {
   is_ended_by_host = each(true, false)
   play(() => {

@@ -9,6 +9,10 @@ test "a number is noticed however it's punctuated, and other numbers are let thr
   check_no_phone("From 2027-03-01, at 555 a month", "+1 503-555-0142")
 }
 
+test "a number that's saved with an extension is noticed without it" {
+  expect check_no_phone("Call 503-555-0142", "503-555-0142 ext. 12") fails _
+}
+
 test "a street with its number is noticed, and the rest of an address is let through" {
   address = "Flat 2, 14 Alder Road, Portland"
   expect check_no_address("We're at 14 ALDER ROAD.", address) fails _
