@@ -13,6 +13,15 @@ test "a number that's saved with an extension is noticed without it" {
   expect check_no_phone("Call 503-555-0142", "503-555-0142 ext. 12") fails _
 }
 
+test "any number is noticed, whatever is saved beside it or typed between its digits" (seed: u32) {
+  digits = (Int(seed) % 10_000_000).zero_pad(7)
+  (exchange, line) = (digits.bytes[..3].utf8_lossy(), digits.bytes[3..].utf8_lossy())
+  before = each("", "+1 (503) ", "555-0777 or ")
+  after = each("", " x12", " after 6", " / 555-0777")
+  gap = each("", "-", " . ", "\u{a0}", "\u{2011}", "–", "\n")
+  expect check_no_phone("Call {exchange}{gap}{line}.", "{before}{exchange}-{line}{after}") fails _
+}
+
 test "a street with its number is noticed, and the rest of an address is let through" {
   address = "Flat 2, 14 Alder Road, Portland"
   expect check_no_address("We're at 14 ALDER ROAD.", address) fails _
