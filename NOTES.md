@@ -59,6 +59,7 @@ And for everyone:
 - A listing, a profile or a message is refused if it plainly has its writer's own number or street
   address in it, from their profile or any of their rooms. Text that's already saved isn't checked
   again when those change.
+- A revealed number is a link to call, unless an extension or a second number is saved with it.
 - A host can invite a seeker who fits to ask, once for each room. That isn't an acceptance.
 - A request, an answer or an invitation mails the other side a link, and nothing else. Asking again
   within a day doesn't.

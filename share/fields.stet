@@ -28,3 +28,17 @@ pub fn is_phone(text: Str) -> Bool { text.char_count() <= 30 and 7 <= digits_in(
 
 expect is_phone("+1 (503) 555-0142") and is_phone("5550142")
 expect not is_phone("555014") and not is_phone("call me")
+
+// What to dial, or none if the digits may not all be one number.
+pub fn number_to_dial(phone: Str) -> Text? {
+  first = try phone.bytes.find_where(byte => byte.is_digit())
+  last = try phone.bytes.find_last_where(byte => byte.is_digit())
+  if phone.bytes[first..last].any(byte => byte is 'a'..='z' | 'A'..='Z' | ',' | ';' | '/' | '#') {
+    return none
+  }
+
+  phone.bytes.filter(byte => byte.is_digit() or byte == '+').utf8_lossy()
+}
+
+expect number_to_dial("+1 (503) 555-0142 (cell)") == "+15035550142"
+expect number_to_dial(each("555-0142 x12", "555-0142 after 6", "555-0142 / 555-0777")) is none

@@ -17,8 +17,6 @@ const unit_words: [Str] = ["apartment", "apt", "flat", "floor", "room", "suite",
 
 const zip_digits = 5
 
-const phone_punctuation = ascii_set(" -.()/")
-
 pub fn check_no_details(text: Str, saved: OwnDetails) {
   if saved.phone is some(phone) { check_no_phone(text, phone) }
   for contact in saved.contacts {
@@ -27,10 +25,11 @@ pub fn check_no_details(text: Str, saved: OwnDetails) {
   }
 }
 
+// Any of the digits may be the local number, since an extension or a second number may follow it.
 pub fn check_no_phone(text: Str, phone: Str) {
-  digits = digits_in(phone)
-  local_number = digits[max(0, digits.size - local_digits)..]
-  if text.bytes.filter(byte => not phone_punctuation.has(byte)).contains(local_number) {
+  (written, digits) = (words_in(text).join(""), digits_in(phone))
+  for end in local_digits..=digits.size {
+    if not written.bytes.contains(digits[end - local_digits..end]) { continue }
     fail calls.invalid(
       "Take your number out of what you wrote. It's shared once a request is accepted."
     )

@@ -4,6 +4,7 @@ import icons { Icon }
 import locale
 import widgets/dialog
 import widgets/relative_time { RelativeTime }
+import ../../share/fields { number_to_dial }
 import ../../share/questions { Answer }
 import ../../src/inbox { Received, Sent, Standing }
 import ../../src/requests
@@ -92,11 +93,12 @@ pub view StandingBadge(standing: Standing) {
 }
 
 view Revealed(phone: Str, address: Text? = none) {
-  dialed = phone.bytes.filter(byte => byte.is_digit() or byte == '+').utf8_lossy()
-
   <address class="revealed">
     if address is some(place) { <p><Icon name={icons.map_pin}/> {place}</p> }
-    <p><Icon name={icons.phone}/> <a href="tel:{dialed}">{phone}</a></p>
+    <p>
+      <Icon name={icons.phone}/>
+      if number_to_dial(phone) is some(dialed) { <a href="tel:{dialed}">{phone}</a> } else { {phone} }
+    </p>
   </address>
 }
 
