@@ -1,7 +1,9 @@
-import server/scenarios { Checkpoint, checkpoint, last_as_reply, wait }
+import calls { Seen }
+import server/scenarios { Checkpoint, TestClient, checkpoint, last_as_reply, wait }
 import ./account { joined }
 import ./board
 import ./cast { accept_first, ask_about, decline_first, list_room, seeker, withdraw_first }
+import ./hosting
 import ./invitations
 import ./main { play }
 
@@ -44,6 +46,44 @@ test "asking and withdrawing over and over doesn't fill a host's mailbox" with s
     wait(25h)
     ask_about(sam, attic)
     expect mail_to("Hana", since).size == 2
+  })
+}
+
+fn invite_everyone(host: TestClient) {
+  for room in host.send(Server.hosting.mine()) {
+    for found in host.send(Server.board.seekers(room.id)).seekers {
+      host.send(Server.invitations.invite(room.id, found.seeker.id))
+    }
+  }
+}
+
+fn delete_newest_room(host: TestClient) {
+  room = host.send(Server.hosting.mine()).last() else return
+  host.send(Server.hosting.delete(Seen.of(room)))
+}
+
+test "inviting to one new room after another doesn't fill a seeker's mailbox" with scenarios {
+  play(() => {
+    (hana, ivo, sam, since) = (joined("Hana"), joined("Ivo"), seeker("Sam"), checkpoint())
+    for _ in 0..3 {
+      delete_newest_room(hana)
+      list_room(hana, "Attic")
+      invite_everyone(hana)
+    }
+
+    expect mail_to("Sam", since).size == 1
+    expect sam.send(Server.board.rooms()) is some(found) and found.rooms[0].is_invited
+
+    list_room(ivo, "Shed")
+    invite_everyone(ivo)
+    expect mail_to("Sam", since).size == 2
+
+    for expected in [2, 3] {
+      wait(13h)
+      list_room(hana, "Loft")
+      invite_everyone(hana)
+      expect mail_to("Sam", since).size == expected
+    }
   })
 }
 
