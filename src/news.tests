@@ -4,6 +4,7 @@ import ./account { joined }
 import ./board
 import ./cast { accept_first, ask_about, decline_first, list_room, seeker, withdraw_first }
 import ./hosting
+import ./inbox
 import ./invitations
 import ./main { play }
 
@@ -52,7 +53,9 @@ test "asking and withdrawing over and over doesn't fill a host's mailbox" with s
 fn invite_everyone(host: TestClient) {
   for room in host.send(Server.hosting.mine()) {
     for found in host.send(Server.board.seekers(room.id)).seekers {
-      host.send(Server.invitations.invite(room.id, found.seeker.id))
+      if not found.has_asked {
+        host.send(Server.invitations.invite(room.id, found.seeker.id))
+      }
     }
   }
 }
@@ -85,6 +88,42 @@ test "inviting to one new room after another doesn't fill a seeker's mailbox" wi
       expect mail_to("Sam", since).size == expected
     }
   })
+}
+
+type Move = invite_to_new_room | delete_room | ask | withdraw | accept | decline
+type Moves = List<Move> where it.size <= 12
+
+test "whatever one member does in a day, another isn't mailed the same news twice" (moves: Moves)
+    with scenarios {
+  set_time_limit(2m)
+  play(() => {
+    (mal, sam) = (seeker("Mal"), seeker("Sam"))
+    (attic, since) = (list_room(sam, "Attic"), checkpoint())
+    ask_about(sam, list_room(mal, "Cellar"))
+    for move in moves {
+      // A move that's refused is just one more that sends no mail.
+      _ = make_move(mal, move, attic) catch _ {}
+    }
+
+    mails = mail_to("Sam", since)
+    expect mails.all(text => mails.count(other => other == text) == 1)
+  })
+}
+
+fn make_move(member: TestClient, move: Move, wanted_room_id: Str) {
+  has_asked = not member.send(Server.inbox.sent()).is_empty()
+  is_asked = not member.send(Server.inbox.received()).is_empty()
+  match move {
+    :invite_to_new_room => {
+      list_room(member, "Shed")
+      invite_everyone(member)
+    }
+    :delete_room => delete_newest_room(member)
+    :ask => ask_about(member, wanted_room_id)
+    :withdraw => if has_asked { withdraw_first(member) }
+    :accept => if is_asked { accept_first(member) }
+    :decline => if is_asked { decline_first(member) }
+  }
 }
 
 test "a request is declined only once, so its seeker is mailed only once" with scenarios {
