@@ -62,7 +62,7 @@ And for everyone:
 - A revealed number is a link to call, unless an extension or a second number is saved with it.
 - A host can invite a seeker who fits to ask, once for each room. That isn't an acceptance.
 - A request, an answer or an invitation mails the other side a link, and nothing else. Asking again
-  within a day doesn't.
+  within a day doesn't, and a host's invitations mail each seeker at most once a day.
 - A room can have six JPEG or PNG photos of up to 8 MB, and the first is its cover. Each loses its
   file name and its saved location as it arrives.
 - A profile can be hidden, but not deleted.

@@ -20,5 +20,9 @@ export mutation invite(user: User, edit db: State, edit tx: Tx, room_id: Text, s
 
   if access.is_invited(db, user, room_id, seeker_id) { return }
   db.invitations.put((room_id, seeker_id), tx.now)
+
+  // A host can make new rooms without end, so once for each room wouldn't limit the mail.
+  if db.invitation_mails.get((user.id, seeker_id)) is some(last) and tx.now - last < 24h { return }
+  db.invitation_mails.put((user.id, seeker_id), tx.now)
   news.tell(edit tx, seeker_id, :invited)
 }

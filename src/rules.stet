@@ -90,12 +90,19 @@ pub fn only_while_fitting(before: State, after: State) -> Bool {
 
 // ## Invitations
 
-// Each invitation is a mail, so one can't be renewed, or removed to make way for another.
+// An invitation can't be renewed, or removed to make way for another.
 pub fn invited_once_if_fitting(before: State, after: State) -> Bool {
   after.invitations.all_changes(before.invitations, (pairing, earlier, later) => {
     (room_id, seeker_id) = pairing
     if later is none { return not after.rooms.has(room_id) }
     earlier is none and after.fits(room_id, seeker_id) and not after.is_host(seeker_id, room_id)
+  })
+}
+
+pub fn mailed_a_day_apart(before: State, after: State, user_id: Str) -> Bool {
+  after.invitation_mails.all_changes(before.invitation_mails, (key, earlier, later) => {
+    mailed_at = later else return false
+    key.0 == user_id and not (earlier is some(last) and mailed_at - last < 24h)
   })
 }
 

@@ -24,6 +24,9 @@ pub type State {
   pub requests: store.Table<Pairing, Request, store.InMemory, RequestIndexes> = store.Table(),
   pub invitations: store.Table<Pairing, Moment> = store.Table(),  // when the host sent each
 
+  // When a host's invitation was last mailed to a seeker, by their ids. This outlasts the room.
+  pub invitation_mails: store.Table<(Text, Text), Moment> = store.Table(),
+
   // When each disabled account was disabled, by user id. A query can't see the accounts themselves.
   pub disabled: store.Table<Text, Moment> = store.Table(),
 
@@ -99,6 +102,10 @@ pub State is saved_state.Stored {
     inviting = rules.invited_once_if_fitting(before, after)
     kept_inviting = tx.keeps_rule("only a seeker who fits is invited, and only once", inviting)
     proved require kept_inviting
+
+    mailing = rules.mailed_a_day_apart(before, after, tx.user_id)
+    kept_mailing = tx.keeps_rule("a host's invitations are mailed a day apart", mailing)
+    proved require kept_mailing
   }
 
   // These are proved too, and a release tests them on the rows that it starts with.

@@ -156,6 +156,18 @@ test "an invitation stays for as long as its room does" {
   expect not is_allowed_from(before, "hana", db => db.invitations.remove(("attic", "sam")))
 }
 
+test "only its host moves the time of an invitation's mail, and only by a day or more" {
+  var before = sample_state()
+  before.invitation_mails.put(("hana", "sam"), Moment.epoch())
+  (user_id, gap) = (each("hana", "sam"), each(23h, 24h))
+  is_let = is_allowed_from(before, user_id, db => {
+    db.invitation_mails.put(("hana", "sam"), Moment.epoch() + gap)
+  })
+
+  expect is_let == (user_id == "hana" and gap == 24h)
+  expect not is_allowed_from(before, user_id, db => db.invitation_mails.remove(("hana", "sam")))
+}
+
 fn set_status(edit db: State, status: Status?) {
   pairing: Pairing = ("attic", "sam")
   if status is some(given) {
