@@ -51,6 +51,30 @@ test "a host lists a room, edits it, takes it down and deletes it" with scenario
   })
 }
 
+test "a listing that's half written survives a reload, or a look at another screen"
+    with scenarios, test_tabs {
+  (is_new, is_reloaded) = (each(true, false), each(true, false))
+  play(() => {
+    hana = joined("Hana")
+    attic = list_room(hana, "Attic")
+    tab = hana.open_tab(if is_new { "/hosting/new" } else { "/hosting/{attic}/edit" })
+    tab.type("Title", "Loft")
+    tab.click("Answer: Cats")
+    tab.click("Answer: Smoking outside")
+    tab.type("Address", "9 Birch Lane")
+    if is_reloaded {
+      tab.reload()
+    } else {
+      tab.click("Requests")
+      tab.back()
+    }
+
+    expect tab.value("Title") == "Loft" and tab.value("Address") == "9 Birch Lane"
+    expect tab.is_checked("Answer: Cats") and tab.is_checked("Answer: Smoking outside")
+    expect not tab.is_checked("Answer: No pets")
+  })
+}
+
 test "an out-of-date screen can't overwrite or delete a room" with scenarios {
   play(() => {
     hana = joined("Hana")

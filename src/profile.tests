@@ -57,6 +57,21 @@ test "a saved profile comes back, and a mistake in it is explained" with scenari
   })
 }
 
+test "a profile that's half written survives a reload" with scenarios, test_tabs {
+  is_new = each(true, false)
+  play(() => {
+    sam = if is_new { joined("Sam") } else { seeker("Sam") }
+    tab = sam.open_tab("/profile")
+    fill_in_all_but_quiet_hours(tab)
+    tab.reload()
+    expect tab.value("About you") == "A nurse who bakes."
+    tab.click("Answer: No quiet hours")
+    tab.click("Save and see rooms")
+    expect profile_of(sam).lifestyle
+      == lifestyle(has: [:cats, :dogs, :no_quiet_hours], refuses: [:smoking_indoors])
+  })
+}
+
 test "the server refuses a profile that skips a question" with scenarios {
   play(() => {
     sam = seeker("Sam")
