@@ -65,4 +65,6 @@ And for everyone:
   within a day doesn't, and a host's invitations mail each seeker at most once a day.
 - A room can have six JPEG or PNG photos of up to 8 MB, and the first is its cover. Each loses its
   file name and its saved location as it arrives.
+- A listing or a profile that isn't saved yet stays on the device, until it's saved or canceled or
+  its writer signs out.
 - A profile can be hidden, but not deleted.

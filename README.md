@@ -40,7 +40,7 @@ The proofs take Stet's libraries on trust, including who they say is signed in, 
 - Each view of the board reads every room or seeker. It hasn't been tried under load.
 
 ## Stet's parts
-The page uses the look, icons, avatar, dialog, toasts, relative_time, uploads, zoomable, and data_table's pagination. It leaves out these:
+The page uses the look, icons, avatar, dialog, drafts, toasts, relative_time, uploads, zoomable, and data_table's pagination. It leaves out these:
 - **data_table's tables,** since rooms, seekers and requests are cards, and People is the starter's list.
 - **tabs,** since most people only send requests or only receive them, so one tab would be empty.
 - **combobox's MultiSelect,** since a question has at most four answers, and they should all be in view.

@@ -1,7 +1,7 @@
 import test_tabs { css }
 import time
 import server/scenarios { stored_rows }
-import ./account { joined }
+import ./account { joined, sign_in_by_form }
 import ./board
 import ./cast { ask_about, change_room, list_room, seeker }
 import ./invitations
@@ -72,6 +72,21 @@ test "a listing that's half written survives a reload, or a look at another scre
     expect tab.value("Title") == "Loft" and tab.value("Address") == "9 Birch Lane"
     expect tab.is_checked("Answer: Cats") and tab.is_checked("Answer: Smoking outside")
     expect not tab.is_checked("Answer: No pets")
+  })
+}
+
+test "a draft is gone once it's canceled, or its writer signs out" with scenarios, test_tabs {
+  button = each("Cancel", "Sign out")
+  play(() => {
+    hana = joined("Hana")
+    form_address: Text = "/hosting/{list_room(hana, "Attic")}/edit"
+    tab = hana.open_tab(form_address)
+    tab.type("Address", "9 Birch Lane")
+    tab.reload()
+    tab.click(button)
+    if button == "Sign out" { sign_in_by_form(tab, "Hana", "a-password") }
+    tab.visit(form_address)
+    expect tab.value("Address") == "14 Alder Road, Portland" and not tab.screen().contains("Birch")
   })
 }
 

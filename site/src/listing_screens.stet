@@ -1,4 +1,5 @@
 // The forms in which a host describes a room.
+import drafts
 import editing { Draft }
 import icons { Icon }
 import router
@@ -22,6 +23,7 @@ view NewRoomScreen() at "/hosting/new" in Shell {
       router.push("/hosting/{id}")
     }
   >
+    <drafts.Autosave name="listing"/>
     <ListingFields listing={edit @draft}/>
     <footer><button class="primary">"List this room"</button></footer>
   </form>
@@ -42,9 +44,10 @@ view EditRoomScreen(id: Text) at "/hosting/{id}/edit" in Shell {
       router.push("/hosting/{id}")
     }
   >
+    <drafts.Autosave name="listing"/>
     <ListingFields listing={edit @draft}/>
     <footer>
-      <button type="button" on.click={router.push("/hosting/{id}")}>"Cancel"</button>
+      <button type="button" on.click={form.reset(); router.push("/hosting/{id}")}>"Cancel"</button>
       <button class="primary">"Save"</button>
     </footer>
   </form>

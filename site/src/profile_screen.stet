@@ -1,4 +1,5 @@
 // Where a seeker describes themselves.
+import drafts
 import editing { Draft }
 import icons { Icon }
 import router
@@ -24,6 +25,7 @@ view ProfileScreen() at "/profile" in Shell {
       router.push("/")
     }
   >
+    <drafts.Autosave name="profile"/>
     <div class="card stack">
       <hgroup>
         <h2>"How you live"</h2>
