@@ -43,6 +43,17 @@ test "a photo stays the right way up" {
   expect cleaned(upright) == upright
 }
 
+// Its directory overlaps its header, so it's shorter than any that a camera writes.
+fn cramped_exif() -> List<u8> {
+  overlapping: [u8] = ['M', 'M', 0x01, 0x12, 0, 0, 0, 0, 0, 0, 0, 6]
+  segment(0xE1, concat([exif_start, overlapping]))
+}
+
+test "a file that's full of short Exif segments doesn't grow past the limit on its size" {
+  file = concat([jpeg_start, cramped_exif().repeat(100), scan(), jpeg_end])
+  expect cleaned(file) is some(kept) and kept.size <= file.size
+}
+
 fn chunk(kind: Str, body: Str) -> List<u8> {
   var bytes = List<u8>()
   bytes.put_be32(u32(body.size))
