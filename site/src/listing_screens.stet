@@ -47,7 +47,15 @@ view EditRoomScreen(id: Text) at "/hosting/{id}/edit" in Shell {
     <drafts.Autosave name="listing"/>
     <ListingFields listing={edit @draft}/>
     <footer>
-      <button type="button" on.click={form.reset(); router.push("/hosting/{id}")}>"Cancel"</button>
+      <button
+        type="button"
+        on.click={
+          form.reset()
+          router.push("/hosting/{id}")
+        }
+      >
+        "Cancel"
+      </button>
       <button class="primary">"Save"</button>
     </footer>
   </form>

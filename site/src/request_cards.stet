@@ -97,7 +97,11 @@ view Revealed(phone: Str, address: Text? = none) {
     if address is some(place) { <p><Icon name={icons.map_pin}/> {place}</p> }
     <p>
       <Icon name={icons.phone}/>
-      if number_to_dial(phone) is some(dialed) { <a href="tel:{dialed}">{phone}</a> } else { {phone} }
+      if number_to_dial(phone) is some(dialed) {
+        <a href="tel:{dialed}">{phone}</a>
+      } else {
+        {phone}
+      }
     </p>
   </address>
 }
