@@ -4,6 +4,9 @@
 
 // Returns none unless the file is a whole JPEG or PNG.
 pub fn cleaned(file: [u8]) -> List<u8>? {
+  // So the limit on an upload is a limit on what's saved.
+  claim if result is some(kept) { kept.size <= file.size }
+
   if file.starts_with(jpeg_start) { return cleaned_jpeg(file) }
   if file.starts_with(png_start) { return cleaned_png(file) }
   none
