@@ -19,8 +19,12 @@ const png_start: [u8] = [0x89, 'P', 'N', 'G', '\r', '\n', 0x1A, '\n']
 const drawn_chunks: [Str] = ["IHDR", "PLTE", "IDAT", "IEND", "tRNS", "gAMA", "cHRM", "sRGB", "iCCP"]
 
 fn cleaned_png(file: [u8]) -> List<u8>? {
+  claim if result is some(bytes) { bytes.size <= file.size }
+
   var kept = concat([png_start]), at: Int = png_start.size
   loop {
+    invariant kept.size <= at
+
     end = at + 12 + Int(try file.be32(at))
     if end > file.size { return none }
     kind = file[at + 4..at + 8]
@@ -40,8 +44,12 @@ const exif_marker = 0xE1
 
 // Some phones add a second picture or a video after the end, and that's dropped too.
 fn cleaned_jpeg(file: [u8]) -> List<u8>? {
+  claim if result is some(bytes) { bytes.size <= file.size }
+
   var kept = concat([jpeg_start]), at: Int = jpeg_start.size
   while not file[at..].starts_with(jpeg_end) {
+    invariant kept.size <= at
+
     [0xFF, marker, ..] = file[at..] else return none
     if marker == 0xFF {
       at += 1  // A marker can have padding before it.
@@ -55,7 +63,8 @@ fn cleaned_jpeg(file: [u8]) -> List<u8>? {
 
     if is_drawn(marker, body) { kept.extend(file[at..end]) }
     if marker == exif_marker and orientation_in(body) is some(orientation) {
-      kept.extend(orientation_segment(orientation))
+      replacement = orientation_segment(orientation)
+      if replacement.size <= end - at { kept.extend(replacement) }
     }
 
     at = end
