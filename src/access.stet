@@ -91,11 +91,14 @@ pub fn tally_of_seekers(db: State, user: User, room_id: Str) -> Tally {
 // A room that fits the user, if it's on the board or they're waiting to hear about it. Once they've
 // been accepted, they can open it whatever the answers are.
 pub fn room_to_open(db: State, user: User, room_id: Str) -> Room? {
-  claim if result is not none {
-    db.fits(room_id, user.id) or db.requests.row((room_id, user.id))?.status == :accepted
+  spec status = db.requests.row((room_id, user.id))?.status
+  claim result is none or result == db.rooms.row(room_id)
+  claim if db.rooms.row(room_id) is some(saved) {
+    is_in_reach = status == :waiting or (saved.is_listed and saved.host_id != user.id)
+    (result is not none)
+      == (db.disabled.row(saved.host_id) is none
+        and (status == :accepted or (is_in_reach and db.fits(room_id, user.id))))
   }
-
-  claim if result is some(room) { db.disabled.row(room.host_id) is none }
 
   room = try db.rooms.get(room_id)
   if db.disabled.has(room.host_id) { return none }

@@ -2,11 +2,12 @@
 // one can be made, answered and withdrawn. Nothing calls this code.
 import calls { Seen }
 import server/backend { Tx, User }
-import ../share/fields { Description }
+import server/private_rows { Private }
+import ../share/fields { Description, Phone }
 import ./access
 import ./inbox
 import ./requests
-import ./rows { Status }
+import ./rows { Contact, Status }
 import ./slips
 import ./state { State }
 
@@ -54,6 +55,25 @@ pub fn host_can_accept(
   shown = inbox.find_received(db, host, room_id, seeker_id) else return false
   requests.accept(host, edit db, edit tx, Seen.of(shown))
   true
+}
+
+// Each side of an acceptance is shown just what the other saved.
+pub fn acceptance_reveals(
+  db: State,
+  host: User,
+  seeker: User,
+  room_id: Text,
+  contact: Contact,
+  phone: Phone,
+) -> Bool {
+  proved require db.is_host(host.id, room_id) and status_of(db, room_id, seeker.id) == :accepted
+  proved require db.contacts.row(room_id) == Private(host.id, contact)
+  proved require db.seeker_phones.row(seeker.id) == Private(seeker.id, phone)
+  claim succeeds and result
+
+  sent = inbox.find_sent(db, seeker, room_id) else return false
+  received = inbox.find_received(db, host, room_id, seeker.id) else return false
+  sent.address == contact.address and sent.phone == contact.phone and received.phone == phone
 }
 
 pub fn host_can_decline(
