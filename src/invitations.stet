@@ -6,6 +6,8 @@ import ./news
 import ./state { State }
 
 export mutation invite(user: User, edit db: State, edit tx: Tx, room_id: Text, seeker_id: Text) {
+  claim before news.tell(_, to, told) { to == seeker_id and told is :invited }
+
   if not access.own_room(db, user, room_id).is_listed {
     fail calls.invalid("Put the room back on the board before you invite anyone.")
   }

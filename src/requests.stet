@@ -30,6 +30,10 @@ export mutation ask(user: User, edit db: State, edit tx: Tx, room_id: Text, mess
     succeeds == (access.refusal_to_ask(old db, user, room_id) is none)
   }
 
+  claim before news.tell(_, to, told) {
+    (old db).rooms.row(room_id)?.host_id == to and told is :asked
+  }
+
   if access.refusal_to_ask(db, user, room_id) is some(reason) { fail calls.invalid(reason) }
   slips.check_no_details(message, access.own_details(db, user))
 
@@ -66,6 +70,9 @@ export mutation accept(user: User, edit db: State, edit tx: Tx, seen: Seen<Recei
     set_just(old db, db, (seen.value.room_id, seen.value.seeker_id), :accepted)
   }
 
+  claim before news.tell(_, to, told) { to == seen.value.seeker_id and told is :accepted }
+  claim if succeeds { news.tell.calls.size == 1 }
+
   Received { room_id, seeker_id, .. } = seen.value
   current = inbox.find_received(db, user, room_id, seeker_id) else fail calls.not_found(gone)
   match current.standing {
@@ -85,6 +92,9 @@ export mutation decline(user: User, edit db: State, edit tx: Tx, seen: Seen<Rece
   claim if succeeds {
     set_just(old db, db, (seen.value.room_id, seen.value.seeker_id), :declined)
   }
+
+  claim before news.tell(_, to, told) { to == seen.value.seeker_id and told is :declined }
+  claim if succeeds { news.tell.calls.size == 1 }
 
   // Each decline is a mail, and the rules can't see one that leaves the row as it was.
   claim if succeeds {

@@ -95,7 +95,13 @@ pub fn invited_once_if_fitting(before: State, after: State) -> Bool {
   after.invitations.all_changes(before.invitations, (pairing, earlier, later) => {
     (room_id, seeker_id) = pairing
     if later is none { return not after.rooms.has(room_id) }
-    earlier is none and after.fits(room_id, seeker_id) and not after.is_host(seeker_id, room_id)
+    are_on_board = after.rooms.get(room_id)?.is_listed == true
+      and after.seekers.get(seeker_id)?.is_listed == true
+      and not after.disabled.has(seeker_id)
+    earlier is none
+      and are_on_board
+      and after.fits(room_id, seeker_id)
+      and not after.is_host(seeker_id, room_id)
   })
 }
 

@@ -135,10 +135,13 @@ test "only its host can invite someone to a room" {
 
 test "only someone else who fits is invited, and only once" {
   var before = sample_state()
-  match each("ruled out", "own room", "invited") {
+  match each("ruled out", "own room", "hidden", "disabled", "off the board", "invited") {
     "ruled out" =>
       before.seekers.put("sam", Seeker { ..a_seeker(), lifestyle: lifestyle(refuses: [:no_pets]) })
     "own room" => before.rooms.put("attic", room_of("sam"))
+    "hidden" => before.seekers.put("sam", Seeker { ..a_seeker(), is_listed: false })
+    "disabled" => before.disabled.put("sam", Moment.epoch())
+    "off the board" => before.rooms.put("attic", Room { ..room_of("hana"), is_listed: false })
     else => before.invitations.put(("attic", "sam"), Moment.epoch())
   }
 
