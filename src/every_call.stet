@@ -4,6 +4,7 @@ import calls { CallError, Edit, Seen }
 import error
 import server/backend { Tx, User }
 import server/backend_uploads { SavedFile }
+import server/private_rows
 import ../share/fields { Description }
 import ../share/questions { Answer }
 import ./access
@@ -121,6 +122,17 @@ pub fn perform(user: User, edit db: State, edit tx: Tx, write: Write) -> Reply f
 }
 
 fn run_write(user: User, edit db: State, edit tx: Tx, write: Write) -> Reply {
+  // Only these writes can read an address or a number, and each claims just what it saves.
+  claim never uses private_rows.read_as except [
+    hosting.add,
+    hosting.update,
+    profile.save,
+    requests.ask,
+    requests.withdraw,
+    requests.accept,
+    requests.decline,
+  ]
+
   match write {
     :save_profile(change) => return :my_profile(profile.save(user, edit db, change))
     :set_my_dealbreaker(answer, is_marked) =>
