@@ -66,6 +66,14 @@ test "a PNG loses the place, and keeps its picture" {
   expect cleaned(telltale) == concat([png_start, head, pixels, end])
 }
 
+const real_jpeg: [u8] = embed "samples/gradient.jpg"
+const real_png: [u8] = embed "samples/gradient.png"
+
+test "a real encoder's picture is kept whole" {
+  file = each(real_jpeg, real_png)
+  expect cleaned(concat([file, place])) == concat([file])
+}
+
 test "a file that's cut short, or isn't a picture, is refused" {
   whole = plain_jpeg()
   for size in 0..whole.size { expect cleaned(whole[..size]) is none }
