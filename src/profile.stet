@@ -19,7 +19,7 @@ pub data Profile {
 
 export query mine(user: User, db: State) -> Profile? {
   Seeker { introduction, lifestyle, is_listed } = try access.own_seeker(db, user)
-  phone = try access.own_phone(db, user)
+  phone = access.own_phone(db, user) else panic("a profile is saved with its number")
   Profile { introduction, lifestyle, phone, is_listed }
 }
 

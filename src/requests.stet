@@ -40,9 +40,8 @@ export mutation ask(user: User, edit db: State, edit tx: Tx, room_id: Text, mess
   // Someone who withdraws and asks again within a day doesn't cause a second mail.
   is_repeat =
     access.sent_request(db, user, room_id) is some(earlier) and tx.now - earlier.asked_at < 24h
-  if not is_repeat and access.room_to_open(db, user, room_id) is some(room) {
-    news.tell(edit tx, room.host_id, :asked)
-  }
+  room = access.room_to_open(db, user, room_id) else never
+  if not is_repeat { news.tell(edit tx, room.host_id, :asked) }
 
   db.requests.put((room_id, user.id), Request { message, status: :waiting, asked_at: tx.now })
 }
