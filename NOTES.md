@@ -12,7 +12,16 @@ The brief doesn't settle these. Each says what the app does for now.
 - **Is rent a dealbreaker?** No. Rent, budget and dates are shown, but only the four questions
   decide who fits.
 - **May someone work out another's dealbreakers?** They can. None is ever shown, but by changing
-  their own answers one at a time, they can see which hide a room or a seeker. Nothing limits that.
+  their own answers one at a time, they can see which hide a room or a seeker. Nine saves are
+  enough. A limit on changing answers would slow that, and honest corrections too.
+- **Should a host be able to block a seeker who keeps withdrawing?** They can't. Someone can ask and
+  at once withdraw, again and again, and the host sees each message but has nothing to decline. Only
+  staff can stop them. Letting a host decline a withdrawn request would do it.
+- **Should an old acceptance show a new address?** It does. A host who moves and edits their listing
+  shows the new address to everyone who is still accepted, with no warning. The edit could end those
+  acceptances instead.
+- **May a name have a phone number or an address in it?** It may, and everyone who fits sees it.
+  Refusing that would need a way to change one's name, and there's none.
 
 ## Rules that always hold
 What each person may see and do:
@@ -65,6 +74,6 @@ And for everyone:
   within a day doesn't, and a host's invitations mail each seeker at most once a day.
 - A room can have six JPEG or PNG photos of up to 8 MB, and the first is its cover. Each loses its
   file name and its saved location as it arrives.
-- A listing or a profile that isn't saved yet stays on the device, until it's saved or canceled or
+- A listing or a profile that isn't saved yet stays on the device, until it's saved or discarded or
   its writer signs out.
 - A profile can be hidden, but not deleted.

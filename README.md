@@ -19,25 +19,29 @@ Start reading at share/questions.stet and src/matching.stet. src/rules.stet says
 | The function behind Drop and Undo changes just that one dealbreaker, so Undo restores them all. | That Undo calls it, and saves the result. |
 | No change can make or accept a request while either side's answers rule it out, or make one for the seeker's own room or one that's off the board. | That a request is shown as ruled out, and what each refusal says. |
 | Only the seeker asks or withdraws, and only the host accepts or declines. Only a waiting request is accepted, a withdrawn one isn't answered, and a declined one never changes. Only asking sets its message. | That your lists of requests miss none, and their order. |
-| A seeker who fits can ask, unless their request stands or was declined, or the message has their own details. The host can accept while it fits, and either side can end it. That's for members who aren't disabled, on an up-to-date screen. A withdrawal, or the end of an acceptance, goes through whatever else has changed, unless the request itself has. | That an acceptance shows the address and numbers, and the check of the message. |
-| A second decline is refused. An invitation is saved only for someone who fits, and only once for each room. | Which mail is sent, and to whom. |
+| A seeker who fits can ask, unless their request stands or was declined, or the message has their own details. The host can accept while it fits, and either side can end it. That's for members who aren't disabled, on an up-to-date screen. A withdrawal, or the end of an acceptance, goes through whatever else has changed, unless the request itself has. | The check of the message. |
+| The functions that show an accepted request give each side just the address and number that the other saved. | That the lists include it, and that the page draws them. |
+| The function behind a room's page and photos opens it to just three kinds of seeker: one who fits while it's on the board, one who fits and is waiting to hear, and one who is accepted. It opens no room of a disabled host. | That the page and the photos' route use its answer. |
+| A second decline is refused. An invitation is saved only for someone who fits, while they and the room are on the board, and only once for each room. | That a fair invitation goes through. |
+| Asking, answering and inviting queue only news of that move, and only for the other side. Each answer queues one mail. | When asking or inviting queues one, the limit of one a day, and the sending. |
 | A request or an invitation is removed only with its room, and a deleted room leaves no rows behind. | The limits of ten rooms and six photos. |
+| Cleaning a photo never makes it larger. | That it removes the location, and keeps the picture. |
 | Only you can change your profile, your rooms, their photos and your contact details. A profile or a listing is saved as it was sent. | That the page sends what you typed. |
 | Just three functions can read a saved address or number. They give it only to its owner, or to the other side of an accepted request. For anyone else, even an admin, changing it alters no reply or refusal from any read or write in src/every_call.stet. | The account routes, which aren't in that list, and the sending of a photo. Tests change a secret, have outsiders try every route, and compare what they're sent. |
-| No write that reads or is given an address or a number copies it into another row. | That none reaches a mail or the log. |
+| No write in that list that reads or is given an address or a number copies it into another row. | That none reaches a mail or the log. |
 | A card doesn't depend on its owner's dealbreakers. A room's page, a request, the counts and who is on your board depend only on whether they rule you out. | That the rest of each reply, and the writes, tell no more. |
 | The function that finds a request's two sides answers only those two, and only if neither is disabled. | That nobody else, even an admin, can tell that a request exists. |
 | The check that's run on every set of answers passes none that skips a question. | That it refuses answers that contradict each other. |
 
 The rules in src/rules.stet are proved for every change, including any that's added later, and are also checked as each is saved. Two more are only checked then: that only staff set someone else's name, and that only staff take someone off the board.
 
-The proofs take Stet's libraries on trust, including who they say is signed in, and say nothing of timing or of a call that panics. Everything else is only tested, including the page, accounts, and removing a photo's location. The scenes also try out-of-date screens, two people at once, lost replies and a restart.
+The proofs take Stet's libraries on trust, including who they say is signed in, and say nothing of timing or of a call that panics. Everything else is only tested, including the page and accounts. The scenes also try out-of-date screens, two people at once, lost replies and a restart.
 
 ## Limits
 - Answers are what people say of themselves, and anyone can change theirs to see other rooms.
-- The check for an address or a number in public text catches only the plain cases, and nothing checks what a photo shows.
-- Photos are sent at the size that they were uploaded.
-- Each view of the board reads every room or seeker. It hasn't been tried under load.
+- The check for an address or a number in public text catches only the plain cases. It misses "123 N Main" for "123 North Main", for instance. Nothing checks a member's name, or what a photo shows.
+- Photos are sent at the size that they were uploaded. One account can store 480 MB of them, and nothing limits the total but the disk.
+- Each view of the board reads every room or seeker, and is sent all that fit. With 2,000 rooms that took 30 ms, and was 2.5 MB before compression.
 
 ## Stet's parts
 The page uses the look, icons, avatar, dialog, drafts, toasts, relative_time, uploads, zoomable, and data_table's pagination. It leaves out these:
