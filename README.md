@@ -39,6 +39,7 @@ The proofs take Stet's libraries on trust, including who they say is signed in, 
 
 ## Limits
 - Answers are what people say of themselves, and anyone can change theirs to see other rooms.
+- Dealbreakers are never shown, but someone can work out another's by changing their own answers and seeing who drops off the board. Nine saves are enough.
 - The check for an address or a number in public text catches only the plain cases. It misses "123 N Main" for "123 North Main", for instance. Nothing checks a member's name, or what a photo shows.
 - Photos are sent at the size that they were uploaded. One account can store 480 MB of them, and nothing limits the total but the disk.
 - Each view of the board reads every room or seeker, and is sent all that fit. With 2,000 rooms that took 30 ms, and was 2.5 MB before compression.
