@@ -1,13 +1,14 @@
 // Requests, through the page.
 import calls { Seen }
 import test_tabs { BrowserTab, css }
-import server/scenarios { becomes_true, wait }
+import server/scenarios { becomes_true, checkpoint, wait }
 import ./account { joined }
 import ./cast {
-  accept_first, ask_about, change_profile, change_room, first_received, first_sent, lifestyle,
-  list_room, seeker,
+  accept_first, ask_about, change_profile, change_room, decline_first, first_received, first_sent,
+  lifestyle, list_room, seeker, withdraw_first,
 }
 import ./main { play }
+import ./news { mail_to }
 import ./room_page
 import ./hosting
 import ./requests
@@ -65,6 +66,46 @@ test "a host accepts one seeker and declines another, while a third withdraws" w
     umas.click("Yes, withdraw")
     expect becomes_true(5s, () => standings(tab) == ["Accepted", "Withdrawn", "Declined"])
     expect tab.count(css("nav .badge")) == 0
+  })
+}
+
+test "a host declines a withdrawn request, for good, and only for that room" with test_tabs {
+  play(() => {
+    (hana, sam, since) = (joined("Hana"), seeker("Sam"), checkpoint())
+    (attic, loft) = (list_room(hana, "Attic"), list_room(hana, "Loft"))
+    ask_about(sam, attic)
+    withdraw_first(sam)
+    tab = hana.open_tab("/requests")
+    expect standings(tab) == ["Withdrawn"] and not tab.is_visible("Accept Sam")
+    tab.click("Decline Sam")
+    tab.click("Yes, decline")
+
+    expect standings(tab) == ["Declined"] and not tab.is_visible("Decline Sam")
+    expect standings(sam.open_tab("/requests")) == ["Declined"] and mail_to("Sam", since).is_empty()
+    expect ask_about(sam, attic) fails e and e.message.contains("can't ask about this room again")
+    expect decline_first(hana) fails e and e.message == "You've already declined this request."
+    ask_about(sam, loft)
+  })
+}
+
+test "nothing that a seeker does while the host is deciding stops a decline" with test_tabs {
+  ending = each("Withdrawn", "Waiting", "Ruled out")
+  play(() => {
+    (hana, sam) = (joined("Hana"), seeker("Sam"))
+    attic = list_room(hana, "Attic", refuses: [:cats])
+    ask_about(sam, attic)
+    tab = hana.open_tab("/requests")
+    tab.click("Decline Sam")
+    withdraw_first(sam)
+    if ending != "Withdrawn" { sam.send(Server.requests.ask(attic, "Again")) }
+    if ending == "Ruled out" {
+      change_profile(sam, it => it.lifestyle = lifestyle(has: [:cats]))
+    }
+
+    wait(5s)
+    expect standings(tab) == [ending]
+    tab.click("Yes, decline")
+    expect standings(tab) == ["Declined"]
   })
 }
 

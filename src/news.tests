@@ -8,7 +8,7 @@ import ./inbox
 import ./invitations
 import ./main { play }
 
-fn mail_to(name: Str, since: Checkpoint) -> List<Text> {
+pub fn mail_to(name: Str, since: Checkpoint) -> List<Text> {
   wait(10s)
   since.outgoing_calls("MAIL {name}@example.com").map(sent => copy last_as_reply([sent]).body)
 }

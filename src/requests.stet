@@ -78,7 +78,7 @@ export mutation accept(user: User, edit db: State, edit tx: Tx, seen: Seen<Recei
     :waiting => seen.check_unchanged(current)
     :ruled_out(_) =>
       fail calls.invalid("You can't accept this, since your answers or theirs now rule it out.")
-    :withdrawn => fail withdrawn_by(current.seeker_name)
+    :withdrawn => fail calls.invalid("{current.seeker_name} has withdrawn this request.")
     :accepted | :declined => fail calls.invalid("You've already answered this request.")
   }
 
@@ -86,35 +86,34 @@ export mutation accept(user: User, edit db: State, edit tx: Tx, seen: Seen<Recei
   news.tell(edit tx, seeker_id, :accepted)
 }
 
-// This also ends an acceptance, which a seeker can't hold up by editing their profile.
+// Only the host's own answers can stop this, so a seeker can't hold it up by any move or edit.
 export mutation decline(user: User, edit db: State, edit tx: Tx, seen: Seen<Received>) {
+  spec status = (old db).requests.row((seen.value.room_id, seen.value.seeker_id))?.status
   claim if succeeds {
     set_just(old db, db, (seen.value.room_id, seen.value.seeker_id), :declined)
   }
 
   claim before news.tell(_, to, told) { to == seen.value.seeker_id and told is :declined }
-  claim if succeeds { news.tell.calls.size == 1 }
-
-  // Each decline is a mail, and the rules can't see one that leaves the row as it was.
   claim if succeeds {
-    (old db).requests.row((seen.value.room_id, seen.value.seeker_id))?.status != :declined
+    news.tell.calls.size == if status == :withdrawn { 0 } else { 1 }
   }
+
+  // A second decline would be mailed too, and the rules can't see one that leaves the row as it
+  // was.
+  claim if succeeds { status != :declined }
+  claim if succeeds and status == :accepted { seen.value.standing is :accepted }
 
   Received { room_id, seeker_id, .. } = seen.value
   current = inbox.find_received(db, user, room_id, seeker_id) else fail calls.not_found(gone)
   match current.standing {
+    :waiting | :ruled_out(_) | :withdrawn => {}
     :accepted if seen.value.standing is :accepted and seen.value.asked_at == current.asked_at => {}
-    :waiting | :ruled_out(_) | :accepted => seen.check_unchanged(current)
-    :withdrawn => fail withdrawn_by(current.seeker_name)
+    :accepted => seen.check_unchanged(current)
     :declined => fail calls.invalid("You've already declined this request.")
   }
 
   set_status(edit db, room_id, seeker_id, :declined)
-  news.tell(edit tx, seeker_id, :declined)
-}
-
-fn withdrawn_by(name: Str) -> calls.CallError {
-  calls.invalid("{name} has withdrawn this request.")
+  if current.standing is not :withdrawn { news.tell(edit tx, seeker_id, :declined) }
 }
 
 fn set_status(edit db: State, room_id: Str, seeker_id: Str, status: Status) {

@@ -1,12 +1,13 @@
 // These call the server directly, as anyone could. inbox.tests goes through the page.
 import tasks
-import server/scenarios { anonymous, kill, start, wait }
+import server/scenarios { anonymous, checkpoint, kill, start, wait }
 import ./account { joined, signed_in }
 import ./cast {
   accept_first, ask_about, change_profile, change_room, decline_first, first_received, first_sent,
   lifestyle, list_room, seeker, withdraw_first,
 }
 import ./main { play }
+import ./news { mail_to }
 import ./profile
 import ./hosting
 
@@ -67,7 +68,6 @@ test "a seeker can ask again after withdrawing, but not after being declined" {
     late_withdrawal = Server.requests.withdraw(Seen.of(first_sent(sam)))
     withdraw_first(sam)
     expect accept_first(hana) fails e and e.message == "Sam has withdrawn this request."
-    expect decline_first(hana) fails e and e.message == "Sam has withdrawn this request."
 
     wait(1s)
     ask_about(sam, attic)
@@ -79,12 +79,51 @@ test "a seeker can ask again after withdrawing, but not after being declined" {
   })
 }
 
-test "a decline is stopped if the host hasn't seen the seeker's new answers" {
+test "a seeker's later moves stop an acceptance from an old card, but not a decline" {
   play(() => {
-    (hana, sam) = (joined("Hana"), seeker("Sam", has: [:dogs]))
-    ask_about(sam, list_room(hana, "Attic"))
-    declining = Server.requests.decline(Seen.of(first_received(hana)))
+    (hana, sam, since) = (joined("Hana"), seeker("Sam", has: [:dogs]), checkpoint())
+    attic = list_room(hana, "Attic")
+    sam.send(Server.requests.ask(attic, "One"))
+    card = Seen.of(first_received(hana))
+    withdraw_first(sam)
     change_profile(sam, it => it.lifestyle = lifestyle())
+    sam.send(Server.requests.ask(attic, "Two"))
+
+    expect hana.send(Server.requests.accept(card)) fails e and e.code == "changed_elsewhere"
+    hana.send(Server.requests.decline(card))
+    expect first_sent(sam).standing is :declined and mail_to("Sam", since).size == 1
+  })
+}
+
+test "a decline is mailed unless the request stands withdrawn, whatever its card showed" {
+  asks_again = each(true, false)
+  play(() => {
+    (hana, sam, since) = (joined("Hana"), seeker("Sam"), checkpoint())
+    attic = list_room(hana, "Attic")
+    ask_about(sam, attic)
+    var card = first_received(hana)
+    withdraw_first(sam)
+    if asks_again {
+      card = first_received(hana)
+      ask_about(sam, attic)
+    }
+
+    hana.send(Server.requests.decline(Seen.of(card)))
+    expect first_sent(sam).standing is :declined
+    expect mail_to("Sam", since).size == if asks_again { 1 } else { 0 }
+  })
+}
+
+test "a card that doesn't show an acceptance can't end one" {
+  shows_withdrawn = each(true, false)
+  play(() => {
+    (hana, sam) = (joined("Hana"), seeker("Sam"))
+    attic = list_room(hana, "Attic")
+    ask_about(sam, attic)
+    if shows_withdrawn { withdraw_first(sam) }
+    declining = Server.requests.decline(Seen.of(first_received(hana)))
+    if shows_withdrawn { ask_about(sam, attic) }
+    accept_first(hana)
     expect hana.send(declining) fails e and e.code == "changed_elsewhere"
   })
 }
@@ -135,6 +174,25 @@ test "of an acceptance and a withdrawal at the same moment, just one takes effec
 
       expect worked[0] != worked[1]
       expect first_sent(sam).standing == if worked[0] { :accepted } else { :withdrawn }
+    })
+  })
+}
+
+test "a decline takes effect though the seeker withdraws and asks again at the same moment" {
+  play(() => {
+    (hana, sam) = (joined("Hana"), seeker("Sam"))
+    attic = list_room(hana, "Attic")
+    ask_about(sam, attic)
+    declining = Server.requests.decline(Seen.of(first_received(hana)))
+    withdrawal = Server.requests.withdraw(Seen.of(first_sent(sam)))
+    simulate(only: [], () => {
+      statuses = tasks.map_index(3, i => match i {
+        0 => hana.post_call(declining).status()
+        1 => sam.post_call(withdrawal).status()
+        else => sam.post_call(Server.requests.ask(attic, "Again")).status()
+      })
+
+      expect statuses[0] == 200 and first_sent(sam).standing is :declined
     })
   })
 }

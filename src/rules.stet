@@ -43,7 +43,7 @@ pub fn by_the_right_side(before: State, after: State, user_id: Str) -> Bool {
 table may_become(from: Status, to: Status) -> Bool {
   :waiting   | :accepted or :declined or :withdrawn => true
   :accepted  | :declined or :withdrawn              => true
-  :withdrawn | :waiting                             => true
+  :withdrawn | :waiting or :declined                => true
   _          | _                                    => false
 }
 

@@ -210,6 +210,7 @@ test "a request makes just the moves that NOTES.md gives, whoever tries" {
     ("hana", :waiting, :accepted),
     ("hana", :waiting, :declined),
     ("hana", :accepted, :declined),
+    ("hana", :withdrawn, :declined),
   ]
 
   user_id: Str = each("sam", "hana", "mal")

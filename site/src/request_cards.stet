@@ -16,7 +16,7 @@ pub view SentRequest(request: Sent) {
 
     // allow(unchecked-edit): with `deciding_on`, each edit by the host would stop this.
     seen = Seen.of(request)
-    detail = "You can ask again for as long as the room is on the board and fits you."
+    detail = "You can ask again while the room is on the board and fits you, unless the host declines."
     if await dialog.confirm("Withdraw your request?", detail, accept: "Yes, withdraw") {
       await Server.requests.withdraw(seen)
     }
@@ -53,8 +53,8 @@ pub view ReceivedRequest(request: Received) {
   action decline() {
     skip if running
 
-    // allow(unchecked-edit): an edit by the seeker mustn't stop the end of an acceptance.
-    acceptance = if request.standing is :accepted { some(Seen.of(request)) } else { none }
+    // allow(unchecked-edit): with `deciding_on`, each move or edit by the seeker would stop this.
+    seen = Seen.of(request)
     detail = "They won't be able to ask about this room again."
     if await dialog.confirm(
       "Decline {@name}?",
@@ -62,7 +62,7 @@ pub view ReceivedRequest(request: Received) {
       accept: "Yes, decline",
       is_destructive: true,
     ) {
-      await Server.requests.decline(acceptance else @decision.seen)
+      await Server.requests.decline(seen)
     }
   }
 
@@ -70,7 +70,7 @@ pub view ReceivedRequest(request: Received) {
   if request.phone is some(phone) { <Revealed phone={phone}/> }
   <Message text={request.message} asked_at={request.asked_at}/>
   if request.standing is :ruled_out(clashes) { <RuledOut clashes={clashes} other={@name}/> }
-  if request.standing is not (:declined | :withdrawn) {
+  if request.standing is not :declined {
     <div class="row">
       if request.standing is :waiting {
         <button class="primary" aria-label="Accept {@name}" on.click={accept()}>"Accept"</button>
