@@ -20,6 +20,9 @@ pub type Neighborhood = Text
 pub type Address = Text
   where not it.is_blank() and it.char_count() <= 200, "Enter an address of up to 200 characters."
 
+// The code of the refusal that makes the page ask a host who may see their new address.
+pub const needs_address_choice = "needs_address_choice"
+
 pub type Phone = Text where is_phone(it), "Enter a phone number of 7 to 15 digits."
 
 pub fn digits_in(text: Str) -> List<u8> { text.bytes.filter(byte => byte.is_digit()) }

@@ -162,6 +162,12 @@ pub fn received_requests(db: State, user: User) -> List<Pairing> {
   own_rooms(db, user).flat_map(((room_id, _)) => db.requests.all().under(room_id).keys())
 }
 
+// The accepted requests for one of the user's rooms, including those of disabled seekers.
+pub fn acceptances(db: State, user: User, room_id: Str) -> List<Pairing> {
+  if not db.is_host(user.id, room_id) { return [] }
+  db.requests.all().under(room_id).keys().filter(pairing => is_accepted(db, room_id, pairing.1))
+}
+
 pub fn is_invited(db: State, user: User, room_id: Str, seeker_id: Str) -> Bool {
   is_part_of(db, user, room_id, seeker_id) and db.invitations.has((room_id, seeker_id))
 }

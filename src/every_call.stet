@@ -13,6 +13,7 @@ import ./board { RoomBoard, SeekerBoard }
 import ./hosting { Listing, OwnRoom }
 import ./inbox { Received, Sent }
 import ./invitations
+import ./new_address { AddressChoice }
 import ./photos { NewPhoto }
 import ./profile { Profile }
 import ./requests
@@ -85,7 +86,7 @@ pub type Write =
   | save_profile(Edit<Profile?>)
   | set_my_dealbreaker(Answer, Bool)
   | add_room(Listing)
-  | update_room(Text, Edit<Listing>)
+  | update_room(Text, Edit<Listing>, AddressChoice?)
   | set_room_dealbreaker(Text, Answer, Bool)
   | set_listed(Text, Bool)
   | delete_room(Seen<OwnRoom>)
@@ -103,7 +104,7 @@ pub type Group = profile | listing | upkeep | invitation | asking | withdrawal |
 pub fn Write.group(self) -> Group {
   match self {
     :save_profile(_) | :set_my_dealbreaker(_, _) => :profile
-    :add_room(_) | :update_room(_, _) => :listing
+    :add_room(_) | :update_room(_, _, _) => :listing
     :invite(_, _) => :invitation
     :ask(_, _) => :asking
     :withdraw(_) => :withdrawal
@@ -138,7 +139,7 @@ fn run_write(user: User, edit db: State, edit tx: Tx, write: Write) -> Reply {
     :set_my_dealbreaker(answer, is_marked) =>
       profile.set_dealbreaker(user, edit db, answer, is_marked)
     :add_room(written) => return :new_room(hosting.add(user, edit db, edit tx, written))
-    :update_room(id, change) => return :listing(hosting.update(user, edit db, id, change))
+    :update_room(id, change, choice) => return :listing(hosting.update(user, edit db, edit tx, id, change, choice))
     :set_room_dealbreaker(id, answer, is_marked) =>
       hosting.set_dealbreaker(user, edit db, id, answer, is_marked)
     :set_listed(id, is_listed) => hosting.set_listed(user, edit db, id, is_listed)

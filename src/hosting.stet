@@ -6,6 +6,7 @@ import ../share/fields { Address, Phone }
 import ../share/questions { Answer, Lifestyle }
 import ./access
 import ./matching
+import ./new_address { AddressChoice }
 import ./rows { Contact, Room, RoomDetails }
 import ./slips
 import ./state { State }
@@ -80,14 +81,30 @@ export mutation add(user: User, edit db: State, edit tx: Tx, written: Listing) -
   id
 }
 
-export mutation update(user: User, edit db: State, id: Text, change: Edit<Listing>) -> Listing {
-  claim if succeeds { saved_just(old db, db, user.id, id, result) }
+// The page first sends no `choice`, and asks the host for one if that's refused.
+export mutation update(
+  user: User,
+  edit db: State,
+  edit tx: Tx,
+  id: Text,
+  change: Edit<Listing>,
+  choice: AddressChoice? = none,
+) -> Listing {
+  claim if succeeds {
+    saved_just(State { ..old db, requests: db.requests }, db, user.id, id, result)
+  }
+
   claim if succeeds { result == change.over(listing(user, old db, id)) }
 
   room = access.own_room(db, user, id)
-  written = change.over(listing(user, db, id))
+  saved = listing(user, db, id)
+  written = change.over(saved)
   written.check_for_slips(access.own_details(db, user))
   Listing { details, lifestyle, address, phone } = written
+  if address != saved.address {
+    new_address.settle_acceptances(user, edit db, edit tx, id, choice)
+  }
+
   db.rooms.put(id, Room { ..room, details, lifestyle })
   db.contacts.put(id, Private(user.id, Contact { address, phone }))
   written

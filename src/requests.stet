@@ -116,6 +116,6 @@ export mutation decline(user: User, edit db: State, edit tx: Tx, seen: Seen<Rece
   if current.standing is not :withdrawn { news.tell(edit tx, seeker_id, :declined) }
 }
 
-fn set_status(edit db: State, room_id: Str, seeker_id: Str, status: Status) {
+pub fn set_status(edit db: State, room_id: Str, seeker_id: Str, status: Status) {
   _ = db.requests.update((room_id, seeker_id), request => { request.status = status })
 }

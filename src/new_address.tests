@@ -1,0 +1,145 @@
+// A host changes the address of a room for which seekers stand accepted.
+import calls { Edit, ExportCall, Seen }
+import tasks
+import server/scenarios { TestClient, checkpoint, wait }
+import ./account { joined, signed_in }
+import ./cast {
+  accept_first, ask_about, change_room, first_received, first_sent, list_room, seeker,
+  withdraw_first,
+}
+import ./hosting { Listing }
+import ./inbox
+import ./main { play }
+import ./news { mail_to }
+import ./people
+
+with scenarios
+
+const old_address = "14 Alder Road, Portland"
+const new_address = "9 Birch Lane"
+
+fn accepted_seeker(name: Str, host: TestClient, room_id: Str) -> TestClient {
+  member = seeker(name)
+  ask_about(member, room_id)
+  accept_first(host)
+  wait(10s)  // for the acceptance's mail to go
+  member
+}
+
+fn choice_about(host: TestClient, names: [Str], shows_address: Bool) -> AddressChoice {
+  named = host.send(Server.inbox.received()).filter(it => names.has(it.seeker_name))
+  AddressChoice { named_ids: named.map(it => it.seeker_id), shows_address }
+}
+
+// The call that gives the attic its new address, and raises its rent to 850.
+fn moving(attic: Str, choice: AddressChoice? = none) -> ExportCall<Listing> {
+  var moved = Listing { ..cast.listing("Attic"), address: new_address }
+  moved.details.rent = 850
+  Server.hosting.update(attic, Edit.of(cast.listing("Attic"), moved), choice)
+}
+
+fn is_shut_out(member: TestClient) -> Bool {
+  request = first_sent(member)
+  request.standing is :declined and request.address is none and request.phone is none
+}
+
+test "any change to an address's text needs a choice, and no other edit does" {
+  play(() => {
+    hana = joined("Hana")
+    (attic, loft) = (list_room(hana, "Attic"), list_room(hana, "Loft"))
+    sam = accepted_seeker("Sam", hana, attic)
+    for typed in [new_address, "14 alder road, portland", "14 Alder Road, Portland "] {
+      expect change_room(hana, attic, it => it.address = typed) fails e
+        and e.code == needs_address_choice
+    }
+
+    change_room(hana, loft, it => it.address = new_address)
+    change_room(hana, attic, it => it = Listing {
+      ..cast.listing("Den", [:cats]),
+      phone: "555-0777",
+    })
+
+    expect first_sent(sam).address == old_address and first_sent(sam).phone == "555-0777"
+  })
+}
+
+test "ending the acceptances leaves every other request as it is, even of someone who was named" {
+  asks_again = each(false, true)
+  play(() => {
+    hana = joined("Hana")
+    (attic, loft) = (list_room(hana, "Attic"), list_room(hana, "Loft"))
+    (sam, tess) = (accepted_seeker("Sam", hana, attic), accepted_seeker("Tess", hana, attic))
+    (uma, since) = (accepted_seeker("Uma", hana, loft), checkpoint())
+    choice = choice_about(hana, ["Sam", "Tess", "Uma"], shows_address: false)
+    withdraw_first(tess)
+    if asks_again { ask_about(tess, attic) }
+
+    expect hana.send(moving(attic, choice)).address == new_address
+    expect is_shut_out(sam) and first_sent(uma).address == old_address
+    expect first_sent(tess).standing == if asks_again { :waiting } else { :withdrawn }
+    expect ["Sam", "Tess", "Uma"].map(name => mail_to(name, since).size) == [1, 0, 0]
+    expect since.places_reached("Birch").is_empty()
+  })
+}
+
+test "nothing is saved or mailed if an accepted seeker wasn't named" {
+  (named, shows_address) = (each("Sam", "Tess"), each(true, false))
+  play(() => {
+    hana = joined("Hana")
+    attic = list_room(hana, "Attic")
+    seekers = ["Sam", "Tess"].map(name => accepted_seeker(name, hana, attic))
+    (choice, since) = (choice_about(hana, [named], shows_address), checkpoint())
+    expect hana.send(moving(attic, choice)) fails e and e.code == needs_address_choice
+    expect hana.send(Server.hosting.listing(attic)) == cast.listing("Attic")
+    expect seekers.all(member => first_sent(member).address == old_address)
+    expect mail_to(named, since).is_empty()
+  })
+}
+
+test "a disabled seeker's acceptance ends with a new address, even one that they were to be shown" {
+  was_named = each(false, true)
+  play(() => {
+    (hana, admin) = (joined("Hana"), signed_in("admin"))
+    attic = list_room(hana, "Attic")
+    (_, since) = (accepted_seeker("Sam", hana, attic), checkpoint())
+    choice = choice_about(hana, ["Sam"], shows_address: true)
+    admin.send(Server.people.set_disabled(choice.named_ids[0], true))
+    _ = hana.send(moving(attic, if was_named { choice } else { none }))
+    expect mail_to("Sam", since).is_empty()
+    admin.send(Server.people.set_disabled(choice.named_ids[0], false))
+    expect is_shut_out(signed_in("Sam"))
+  })
+}
+
+test "a disabled seeker's acceptance outlasts any other edit" {
+  play(() => {
+    (hana, admin) = (joined("Hana"), signed_in("admin"))
+    attic = list_room(hana, "Attic")
+    _ = accepted_seeker("Sam", hana, attic)
+    sam_id = first_received(hana).seeker_id
+    admin.send(Server.people.set_disabled(sam_id, true))
+    change_room(hana, attic, it => it.phone = "555-0777")
+    admin.send(Server.people.set_disabled(sam_id, false))
+    expect first_sent(signed_in("Sam")).address == old_address
+  })
+}
+
+test "a new address and an acceptance at the same moment are each saved whole or not at all" {
+  play(() => {
+    (hana, uma) = (joined("Hana"), seeker("Uma"))
+    attic = list_room(hana, "Attic")
+    sam = accepted_seeker("Sam", hana, attic)
+    ask_about(uma, attic)
+    move = moving(attic, choice_about(hana, ["Sam"], shows_address: false))
+    acceptance = Server.requests.accept(Seen.of(first_received(hana)))
+    simulate(only: [], () => {
+      worked = tasks.map_index(2, i => {
+        reply = if i == 0 { hana.post_call(move) } else { hana.post_call(acceptance) }
+        reply.status() == 200
+      })
+
+      expect worked[1] and is_shut_out(sam) == worked[0]
+      expect first_sent(uma).address == if worked[0] { new_address } else { old_address }
+    })
+  })
+}
