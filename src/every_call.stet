@@ -139,7 +139,8 @@ fn run_write(user: User, edit db: State, edit tx: Tx, write: Write) -> Reply {
     :set_my_dealbreaker(answer, is_marked) =>
       profile.set_dealbreaker(user, edit db, answer, is_marked)
     :add_room(written) => return :new_room(hosting.add(user, edit db, edit tx, written))
-    :update_room(id, change, choice) => return :listing(hosting.update(user, edit db, edit tx, id, change, choice))
+    :update_room(id, change, choice) =>
+      return :listing(hosting.update(user, edit db, edit tx, id, change, choice))
     :set_room_dealbreaker(id, answer, is_marked) =>
       hosting.set_dealbreaker(user, edit db, id, answer, is_marked)
     :set_listed(id, is_listed) => hosting.set_listed(user, edit db, id, is_listed)

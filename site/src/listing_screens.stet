@@ -1,12 +1,17 @@
 // The forms in which a host describes a room.
+import calls { Edit }
 import drafts
 import editing { Draft }
 import icons { Icon }
 import router
+import ../../share/fields { needs_address_choice }
 import ../../src/hosting { Listing }
+import ../../src/inbox { Received }
+import ../../src/new_address { AddressChoice }
 import ../../src/rows { RoomDetails }
 import ./layout { Field, Shell }
 import ./lifestyle_fields { LifestyleFields }
+import ./new_address_dialog { NewAddressDialog }
 
 view NewRoomScreen() at "/hosting/new" in Shell {
   var draft = Draft<Listing>.blank()
@@ -33,6 +38,26 @@ view EditRoomScreen(id: Text) at "/hosting/{id}/edit" in Shell {
   live saved = await Server.hosting.listing(id)
   var draft = Draft.of(@saved)
 
+  // Whom the host is being asked about. This isn't live, or a name could slip in as they press.
+  var named: List<Received> = []
+  var is_repeat = false
+
+  fn save(named_ids: List<Text>, change: Edit<Listing>, shows_address: Bool?) {
+    choice = shows_address.map(shows => AddressChoice { named_ids, shows_address: shows })
+    _ = await Server.hosting.update(id, change, choice) catch refusal {
+      if refusal.code != needs_address_choice { fail refusal }
+      received = await Server.inbox.received()
+      @named = received.filter(it => it.room_id == id and it.standing is :accepted)
+      @is_repeat = choice is not none
+      if not @named.is_empty() { return }
+
+      // They've all just withdrawn, so there's nobody to ask about.
+      await Server.hosting.update(id, change)
+    }
+
+    router.push("/hosting/{id}")
+  }
+
   <title>"Edit your room"</title>
   <h1>"Edit your room"</h1>
   <form
@@ -40,8 +65,9 @@ view EditRoomScreen(id: Text) at "/hosting/{id}/edit" in Shell {
     edits={edit @draft}
     key={id}
     on.submit={
-      await Server.hosting.update(id, form)
-      router.push("/hosting/{id}")
+      named_ids = @named.map(it => it.seeker_id)
+      @named = []  // Reading the form may stop with a message, which the dialog would cover.
+      await save(named_ids, form)
     }
   >
     <drafts.Autosave name="listing"/>
@@ -58,6 +84,14 @@ view EditRoomScreen(id: Text) at "/hosting/{id}/edit" in Shell {
       </button>
       <button class="primary">"Save"</button>
     </footer>
+    if not @named.is_empty() {
+      <NewAddressDialog
+        address={@draft.address.text()}
+        named={@named}
+        is_repeat={@is_repeat}
+        on.close={@named = []}
+      />
+    }
   </form>
 }
 

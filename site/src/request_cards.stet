@@ -16,7 +16,8 @@ pub view SentRequest(request: Sent) {
 
     // allow(unchecked-edit): with `deciding_on`, each edit by the host would stop this.
     seen = Seen.of(request)
-    detail = "You can ask again while the room is on the board and fits you, unless the host declines."
+    detail =
+      "You can ask again while the room is on the board and fits you, unless the host declines."
     if await dialog.confirm("Withdraw your request?", detail, accept: "Yes, withdraw") {
       await Server.requests.withdraw(seen)
     }

@@ -1,0 +1,2 @@
+.new-address ul { margin: 0; font-weight: 600 }
+.choice { display: grid; gap: 0.3rem }
