@@ -1,12 +1,12 @@
 # Rooms Without Dealbreakers
 
-A spare room board. Hosts and seekers answer the same four questions, and mark the answers that they couldn't live with. Each sees only the pairings that pass both ways, and how many more each dealbreaker is costing them. A seeker asks about a room, and the host's acceptance reveals the address and both phone numbers. Hosts can add photos and invite seekers to ask, and both sides get mail when there's news.
+A spare room board. Hosts and seekers answer the same four questions, and mark the answers that they couldn't live with. Each sees only the pairings that pass both ways, and how many more each dealbreaker is costing them. A seeker asks about a room, and the host's acceptance reveals the address and both phone numbers. A host can always decline, and if their address changes, they choose whether those whom they've accepted see the new one. Hosts can add photos and invite seekers to ask, and both sides get mail when there's news.
 
     stet run --watch    # serves it at http://127.0.0.1:8081, and prints the mail with your code to join
     stet test           # runs the tests
     stet prove          # proves the claims
 
-The first two need Node 22.15 or later. NOTES.md has the rules, and the choices that the brief left open.
+The first two need Node 22.15 or later. NOTES.md has the rules.
 
 Start reading at share/questions.stet and src/matching.stet. src/rules.stet says how the data may change, and src/access.stet who may see it. Proofs that span several calls are in src/*_proofs.stet. The screens are in site/src/. Amounts are in US dollars, which share/fields.stet sets.
 
@@ -18,12 +18,15 @@ Start reading at share/questions.stet and src/matching.stet. src/rules.stet says
 | The counts are of that same board. If you drop a dealbreaker and nothing else changes, exactly its count more appear. | Which one the page marks as costing the most. |
 | The function behind Drop and Undo changes just that one dealbreaker, so Undo restores them all. | That Undo calls it, and saves the result. |
 | No change can make or accept a request while either side's answers rule it out, or make one for the seeker's own room or one that's off the board. | That a request is shown as ruled out, and what each refusal says. |
-| Only the seeker asks or withdraws, and only the host accepts or declines. Only a waiting request is accepted, a withdrawn one isn't answered, and a declined one never changes. Only asking sets its message. | That your lists of requests miss none, and their order. |
+| Only the seeker asks or withdraws, and only the host accepts or declines. Only a waiting request is accepted, and a declined one never changes. Only asking sets its message. | That your lists of requests miss none, and their order. |
 | A seeker who fits can ask, unless their request stands or was declined, or the message has their own details. The host can accept while it fits, and either side can end it. That's for members who aren't disabled, on an up-to-date screen. A withdrawal, or the end of an acceptance, goes through whatever else has changed, unless the request itself has. | The check of the message. |
+| The host can decline a request that's waiting, ruled out or withdrawn, whatever its card showed, unless either side is disabled. No write of the seeker's in src/every_call.stet puts it out of reach, and they can't then ask again. A card that doesn't show an acceptance can't end one. | That the page offers Decline and sends it, and that a card which shows an older acceptance can't end a newer one. |
+| No write in src/every_call.stet changes the address that an accepted seeker is given, unless it's the host's choice to show it and that choice names them. | That the page asks first, and that the choice which it sends has just the people whom it showed. |
+| A valid, up-to-date edit of an address is saved just when its choice names every accepted seeker who isn't disabled. The same change declines the disabled ones, and the rest if the host chose that, and touches no other request. Any other edit needs no choice, touches no request and queues no mail. | That a refused edit saves nothing, and that going back keeps what was typed. |
 | The functions that show an accepted request give each side just the address and number that the other saved. | That the lists include it, and that the page draws them. |
 | The function behind a room's page and photos opens it to just three kinds of seeker: one who fits while it's on the board, one who fits and is waiting to hear, and one who is accepted. It opens no room of a disabled host. | That the page and the photos' route use its answer. |
 | A second decline is refused. An invitation is saved only for someone who fits, while they and the room are on the board, and only once for each room. | That a fair invitation goes through. |
-| Asking, answering and inviting queue only news of that move, and only for the other side. Each answer queues one mail. | When asking or inviting queues one, the limit of one a day, and the sending. |
+| Asking, answering and inviting queue only news of that move, and only for the other side. Each answer queues one mail, but declining a withdrawn request queues none. A new address queues only news of a decline, for those whose acceptances it ends. | That each of those gets just one, when asking or inviting queues one, the limit of one a day, and the sending. |
 | A request or an invitation is removed only with its room, and a deleted room leaves no rows behind. | The limits of ten rooms and six photos. |
 | Cleaning a photo never makes it larger. | That it removes the location, and keeps the picture. |
 | Only you can change your profile, your rooms, their photos and your contact details. A profile or a listing is saved as it was sent. | That the page sends what you typed. |

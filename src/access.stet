@@ -164,6 +164,13 @@ pub fn received_requests(db: State, user: User) -> List<Pairing> {
 
 // The accepted requests for one of the user's rooms, including those of disabled seekers.
 pub fn acceptances(db: State, user: User, room_id: Str) -> List<Pairing> {
+  claim every pairing: Pairing {
+    result.has(pairing)
+      == (db.is_host(user.id, room_id)
+        and pairing.0 == room_id
+        and db.requests.row(pairing)?.status == :accepted)
+  }
+
   if not db.is_host(user.id, room_id) { return [] }
   db.requests.all().under(room_id).keys().filter(pairing => is_accepted(db, room_id, pairing.1))
 }

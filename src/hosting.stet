@@ -7,6 +7,7 @@ import ../share/questions { Answer, Lifestyle }
 import ./access
 import ./matching
 import ./new_address { AddressChoice }
+import ./news
 import ./rows { Contact, Room, RoomDetails }
 import ./slips
 import ./state { State }
@@ -17,7 +18,7 @@ const max_rooms = 10
 // All that a host writes about a room.
 pub data Listing { details: RoomDetails, lifestyle: Lifestyle, address: Address, phone: Phone }
 
-fn Listing.check_for_slips(self, saved: access.OwnDetails) {
+pub fn Listing.check_for_slips(self, saved: access.OwnDetails) {
   for shown in [@details.title[..], @details.neighborhood[..], @details.description[..]] {
     slips.check_no_address(shown, @address)
     slips.check_no_phone(shown, @phone)
@@ -95,6 +96,18 @@ export mutation update(
   }
 
   claim if succeeds { result == change.over(listing(user, old db, id)) }
+  claim if succeeds { access.room_contact(db, user, id)?.address == result.address }
+  claim if succeeds and result.address == listing(user, old db, id).address {
+    identical(db.requests, (old db).requests) and news.tell never called
+  }
+
+  claim if succeeds and result.address != listing(user, old db, id).address {
+    new_address.are_all_named(old db, id, choice) and new_address.ended_just(old db, db, id, choice)
+  }
+
+  claim before news.tell(_, to, told) {
+    new_address.should_end(old db, id, choice, (id, to)) and told is :declined
+  }
 
   room = access.own_room(db, user, id)
   saved = listing(user, db, id)
