@@ -16,12 +16,12 @@ What each person may see and do:
 
 And for everyone:
 
-1. I'm only offered a room or a seeker if none of their answers is a dealbreaker of mine, and none
-   of my answers is a dealbreaker of theirs.
-2. The count beside my dealbreaker includes only the pairings that it alone blocks. If I drop it,
-   exactly that many more appear.
+1. I'm only offered a room or a seeker if none of their answers is a dealbreaker of mine, none of
+   my answers is a dealbreaker of theirs, and the pairing breaks neither side's limits.
+2. The count beside my dealbreaker, limits included, has only the pairings that it alone blocks. If
+   I drop it, exactly that many more appear.
 3. Nobody sees my room's address or my phone number unless a request between us stands accepted.
-4. A request can't be made or accepted while either side's answers rule it out.
+4. A request can't be made or accepted while either side's answers or limits rule it out.
 5. Only I can ask in my name or withdraw my request, and only the room's host can accept or decline
    it. A request that's withdrawn or declined can't be accepted.
 6. Only I can change my profile, my rooms and my contact details.
@@ -30,31 +30,50 @@ And for everyone:
    show it to them by name.
 9. Nothing that a seeker does can keep me from declining them, and after that they can't ask about
    that room again.
+10. If I take a step and nothing else has changed, exactly the number shown more appear, and none
+    disappears. No smaller change would bring any.
+11. Nobody is sent my need-by date, or told whether I marked money.
 
 ## Other rules
 - Pets can have several answers, such as cats and dogs. Each other question has one.
-- A dealbreaker is one answer. "Cats" and "Dogs" are two, so a home that has both is counted beside
-  neither.
-- Rent, budget and dates are shown, but only the four questions decide who fits.
+- A dealbreaker is one answer or one limit. "Cats" and "Dogs" are two, so a home that has both is
+  counted beside neither.
+- "No pets" and "no smoking" are worded to describe the home or the person, and never as a ban.
+- Each profile and each room has two limits, which start unset. The money limit blocks a pairing
+  whose rent exceeds the budget. The need-by date blocks one whose other side is available or moving
+  from a later day. Equal amounts and dates pass.
+- A pairing that both sides' money limits block is counted beside neither.
+- A need-by date can't be before its writer's own "Moving from" or "Available from", whichever of
+  the two is edited, and even by an Undo.
+- Dates are compared as saved, so a passing day changes no board. A need-by date that's before today
+  on its owner's device says so to them, and can still be saved.
+- Drop unmarks the money limit, or clears the date.
+- A limit's row offers a step: the smallest rise in the budget, cut in the rent or delay of the date
+  that would bring another match, if any would. It may bring more than Drop, since it can satisfy
+  the other side's money limit too. Steps don't affect "Costing you the most".
+- A step saves just its figure, keeps the limit, mails nobody and offers Undo.
+- A step, the Drop of a date, and the Undo of either are refused unless the figure is still the one
+  that they start from. One that was changed and then changed back counts as the same.
 - A host can have up to ten rooms, and each has its own answers and dealbreakers.
 - A date that has already come is shown as "now". Rooms and profiles don't expire.
 - Nobody is paired with themselves.
 - A seeker can keep their profile from hosts. They still see rooms, and a host sees them once asked.
 - Nobody is shown anyone else's dealbreakers, though they may work them out by changing their own
-  answers.
+  answers or figures, or from a step that brings more than Drop.
 - Dealbreakers that tie for the highest count are all marked as costing the most, unless it's zero.
 - The counts cover the whole board, whatever is in the search box.
 - A seeker has one request for a room. They can ask again after withdrawing, but a decline is final.
 - A host can decline any request once, even a withdrawn one. That doesn't affect their other rooms.
 - Any change since a request's card was drawn stops an acceptance. A card can't end an acceptance
   that it doesn't show.
-- A request that's ruled out stays in both lists, and can be accepted if the answers change back.
-  Each side is told which of their own dealbreakers are in the way.
+- A request that's ruled out stays in both lists, and can be accepted once the clash goes. Each side
+  is told which of their own dealbreakers and limits are in the way. If only the other side's are,
+  it reads the same whichever they are.
 - A host can accept several seekers, as for viewings, even after taking the room off the board.
 - A disabled member's rooms, profile and requests are hidden until staff enable them again.
 - Deleting a room deletes its requests, invitations and photos. Nothing else removes a request.
 - An acceptance shows the seeker the room's address and the host's number, and shows the host the
-  seeker's number. It outlasts later changes to either side's answers.
+  seeker's number. It outlasts later changes to either side's answers, figures or limits.
 - An accepted pair see each other's current numbers, so they see a later edit too. Withdrawing or
   declining hides the details again, and no edit by the other side can hold that up.
 - If a save changes the text of a room's address while anyone stands accepted, the host is first
