@@ -8,13 +8,14 @@ pub table Question | title: Str    | for_seeker: Str                      | for_
   quiet_hours      | "Quiet hours" | "When do you quiet down at night?"   | "When does the home go quiet?"
 }
 
-// Each label makes sense without its question, since it's often shown alone.
+// Each label makes sense without its question, since it's often shown alone. A page gets it by
+// way of `said_of` or `refused_in`.
 pub table Answer  | question: Question | label: Str {
-  no_pets         | :pets              | "No pets"
+  no_pets         | :pets              | "Bringing no pets"
   cats            | :pets              | "Cats"
   dogs            | :pets              | "Dogs"
   other_pets      | :pets              | "Other pets"
-  no_smoking      | :smoking           | "No smoking"
+  no_smoking      | :smoking           | "Non-smoker"
   smoking_outside | :smoking           | "Smoking outside"
   smoking_indoors | :smoking           | "Smoking indoors"
   rare_guests     | :guests            | "Hardly any guests"
@@ -23,6 +24,29 @@ pub table Answer  | question: Question | label: Str {
   quiet_by_ten    | :quiet_hours       | "Quiet by 10 pm"
   quiet_by_twelve | :quiet_hours       | "Quiet by midnight"
   no_quiet_hours  | :quiet_hours       | "No quiet hours"
+}
+
+// Whom an answer describes.
+pub type Subject = home | person
+
+pub fn Subject.other(self) -> Subject {
+  if self is :home { :person } else { :home }
+}
+
+// A bare "No pets" or "No smoking" would read as a ban.
+pub table Answer.said_of(self, subject: Subject) -> Str {
+  :no_pets    | :home => "No pets live here"
+  :no_smoking | :home => "Nobody here smokes"
+  _           | _     => @label
+}
+
+// As a dealbreaker, which follows "I couldn't live with".
+pub table Answer.refused_in(self, subject: Subject) -> Str {
+  :no_pets    | :home   => "A home with no pets"
+  :no_pets    | :person => "Someone with no pets"
+  :no_smoking | :home   => "A home where nobody smokes"
+  :no_smoking | :person => "Someone who doesn't smoke"
+  _           | _       => @label
 }
 
 pub fn Question.answers(self) -> List<Answer> {

@@ -41,7 +41,7 @@ test "a host sees just the listed seekers who pass both ways" with scenarios, te
     expect card_titles(tab) == ["Sam"] and tab.is_visible("Seekers who fit (1)")
     expect tab.texts(css(".person .facts span")) == ["Up to $900", "Can move from Apr 1, 2027"]
     expect tab.texts(css(".cards .chips li"))
-      == ["Cats", "No smoking", "Guests most weeks", "Quiet by 10 pm"]
+      == ["Cats", "Non-smoker", "Guests most weeks", "Quiet by 10 pm"]
   })
 }
 
@@ -104,6 +104,27 @@ test "a room's drawing has just the pets that live there" with scenarios, test_t
     expect pets.map(pet => tab.count(css(pet))) == [1, 0, 1]
     tab.visit("/rooms/{list_room(hana, "Loft", has: [:cats, :dogs])}")
     expect pets.map(pet => tab.count(css(pet))) == [1, 1, 0]
+  })
+}
+
+test "having no pets or not smoking describes the home or the person" with scenarios, test_tabs {
+  play(() => {
+    (hana, sam) = (joined("Hana"), seeker("Sam", has: [:cats]))
+    attic = list_room(hana, "Attic")
+    sams = sam.open_tab("/")
+    expect sams.texts(css(".cards .chips li"))[..2] == ["No pets live here", "Nobody here smokes"]
+    sams.visit("/profile")
+    sams.click("Dealbreaker: A home with no pets")
+    sams.click("Dealbreaker: A home where nobody smokes")
+    sams.click("Save and see rooms")
+    expect costs_on(sams) == ["A home with no pets +0 rooms", "A home where nobody smokes +0 rooms"]
+
+    hanas = hana.open_tab("/hosting/{attic}/edit")
+    hanas.click("Dealbreaker: Someone with no pets")
+    hanas.click("Dealbreaker: Someone who doesn't smoke")
+    hanas.click("Save")
+    expect costs_on(hanas)
+      == ["Someone with no pets +0 seekers", "Someone who doesn't smoke +0 seekers"]
   })
 }
 

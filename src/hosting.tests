@@ -19,7 +19,7 @@ test "a host lists a room, edits it, takes it down and deletes it" with scenario
     tab.type("Monthly rent", "800")
     tab.type("Available from", "2027-04-01")
     tab.type("Description", "It has a big window.")
-    for answer in ["Cats", "No smoking", "Guests most weeks", "Quiet by 10 pm"] {
+    for answer in ["Cats", "Nobody here smokes", "Guests most weeks", "Quiet by 10 pm"] {
       tab.click("Answer: {answer}")
     }
 
@@ -42,7 +42,7 @@ test "a host lists a room, edits it, takes it down and deletes it" with scenario
     tab.click("Your rooms")
     expect tab.is_visible("Off the board")
     expect tab.texts(css(".chips li"))
-      == ["Cats", "No smoking", "Guests most weeks", "Quiet by 10 pm"]
+      == ["Cats", "Nobody here smokes", "Guests most weeks", "Quiet by 10 pm"]
 
     tab.click("Attic")
     tab.click("Delete")
@@ -71,7 +71,7 @@ test "a listing that's half written survives a reload, or a look at another scre
 
     expect tab.value("Title") == "Loft" and tab.value("Address") == "9 Birch Lane"
     expect tab.is_checked("Answer: Cats") and tab.is_checked("Answer: Smoking outside")
-    expect not tab.is_checked("Answer: No pets")
+    expect not tab.is_checked("Answer: No pets live here")
   })
 }
 

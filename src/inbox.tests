@@ -24,9 +24,9 @@ test "a seeker compares answers and asks once, whatever the network does" with t
     tab = seeker("Sam", has: [:rare_guests]).open_tab("/")
     tab.click("Attic")
     expect tab.texts(css(".comparison strong"))
-      == ["Cats, Dogs", "No smoking", "Guests most weeks", "Quiet by 10 pm"]
+      == ["Cats, Dogs", "Nobody here smokes", "Guests most weeks", "Quiet by 10 pm"]
     expect tab.texts(css(".comparison span"))
-      == ["You: No pets", "Same as you", "You: Hardly any guests", "Same as you"]
+      == ["You: Bringing no pets", "Same as you", "You: Hardly any guests", "Same as you"]
 
     tab.type("Your message", "Is Saturday good?")
     tab.set_network(each(:ok, :lost_request(1), :lost_reply(1)))

@@ -5,7 +5,9 @@ import ./cast { describe, lifestyle, profile_of, seeker }
 import ./main { play }
 
 fn fill_in_all_but_quiet_hours(tab: BrowserTab) {
-  for answer in ["No pets", "Cats", "Dogs", "Smoking indoors", "No smoking", "Guests most weeks"] {
+  for answer in [
+    "Bringing no pets", "Cats", "Dogs", "Smoking indoors", "Non-smoker", "Guests most weeks",
+  ] {
     tab.click("Answer: {answer}")
   }
 

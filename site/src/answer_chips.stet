@@ -1,11 +1,11 @@
 // Someone's answers, at a glance.
 import icons { Icon }
-import ../../share/questions { Answer }
+import ../../share/questions { Answer, Subject }
 
-pub view AnswerChips(answers: [Answer]) {
+pub view AnswerChips(answers: [Answer], subject: Subject) {
   <ul class="chips">
     for answer in answers {
-      <li class="badge"><AnswerIcon answer={answer}/> {answer.label}</li>
+      <li class="badge"><AnswerIcon answer={answer}/> {answer.said_of(subject)}</li>
     }
   </ul>
 }

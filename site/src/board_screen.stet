@@ -28,7 +28,10 @@ view BoardScreen(
       <div class="stack heading">
         <h1>{found.rooms.size.with_noun("room fits you", "rooms fit you")}</h1>
         <div class="row">
-          <span class="muted">"Your answers"</span> <AnswerChips answers={found.my_answers}/>
+          <span class="muted">"Your answers"</span> <AnswerChips
+            answers={found.my_answers}
+            subject={:person}
+          />
         </div>
       </div>
       <a class="button" href="/profile"><Icon name={icons.pencil}/> "Edit your profile"</a>

@@ -18,6 +18,10 @@ fn Whose.others(self, count: Int) -> Text {
   }
 }
 
+fn Whose.label(self, dealbreaker: Answer) -> Text {
+  dealbreaker.refused_in(if self is :mine { :home } else { :person })
+}
+
 fn set_dealbreaker(whose: Whose, answer: Answer, is_marked: Bool) {
   match whose {
     :mine => await Server.profile.set_dealbreaker(answer, is_marked)
@@ -28,7 +32,7 @@ fn set_dealbreaker(whose: Whose, answer: Answer, is_marked: Bool) {
 action offer_undo(whose: Whose, dropped: Answer) {
   overlap if running
 
-  if await toasts.show_with_button("“{dropped.label}” is no longer a dealbreaker.", "Undo") {
+  if await toasts.show_with_button("“{whose.label(dropped)}” is no longer a dealbreaker.", "Undo") {
     await set_dealbreaker(whose, dropped, true)
   }
 }
@@ -90,15 +94,14 @@ view Breakdown(tally: Tally, whose: Whose) {
 }
 
 view CostRow(cost: Cost, highest: Int, whose: Whose, on.drop) {
+  live label = whose.label(cost.dealbreaker)
   live is_costliest = cost.count > 0 and cost.count == highest
 
   <li class.costliest={@is_costliest}>
     if @is_costliest { <small class="flag">"Costing you the most"</small> }
-    <span class="name"><AnswerIcon answer={cost.dealbreaker}/> {cost.dealbreaker.label}</span>
+    <span class="name"><AnswerIcon answer={cost.dealbreaker}/> {@label}</span>
     <strong class="count" class.muted={cost.count == 0}>"+{whose.others(cost.count)}"</strong>
-    <button class="small" aria-label="Drop {cost.dealbreaker.label}" on.click={await on.drop()}>
-      "Drop"
-    </button>
+    <button class="small" aria-label="Drop {@label}" on.click={await on.drop()}>"Drop"</button>
     <div class="track" aria-hidden="true">
       <span class="one-away" style.width="{cost.count * 100 / max(highest, 1)}%"></span>
     </div>

@@ -1,29 +1,30 @@
 // The four questions as form fields, which hosts and seekers both fill in.
 import editing { Draft }
-import ../../share/questions { Answer, Answers, Lifestyle, Question, with_answer }
+import ../../share/questions { Answer, Answers, Lifestyle, Question, Subject, with_answer }
 
-pub view LifestyleFields(edit lifestyle: Draft<Lifestyle>, is_host: Bool) {
+pub view LifestyleFields(edit lifestyle: Draft<Lifestyle>, subject: Subject) {
   <div class="questions" tabindex="-1" form-part={edit @lifestyle.answers}>
     for question in Question.all {
-      prompt = if is_host { question.for_host } else { question.for_seeker }
+      prompt = if subject is :home { question.for_host } else { question.for_seeker }
       <div class="question">
         <fieldset>
           <legend>{prompt}</legend>
           for answer in question.answers() {
-            <AnswerChoice answer={answer} answers={edit @lifestyle.answers}/>
+            <AnswerChoice answer={answer} subject={subject} answers={edit @lifestyle.answers}/>
           }
         </fieldset>
         <fieldset>
           <legend class="muted">"I couldn't live with"</legend>
           for answer in question.answers() {
+            refused = answer.refused_in(subject.other())
             <label class="choice dealbreaker">
               <input
                 type="checkbox"
-                aria-label="Dealbreaker: {answer.label}"
+                aria-label="Dealbreaker: {refused}"
                 value={answer}
                 checked={edit @lifestyle.dealbreakers}
               />
-              {answer.label}
+              {refused}
             </label>
           }
         </fieldset>
@@ -32,7 +33,7 @@ pub view LifestyleFields(edit lifestyle: Draft<Lifestyle>, is_host: Bool) {
   </div>
 }
 
-view AnswerChoice(answer: Answer, edit answers: Draft<Answers>) {
+view AnswerChoice(answer: Answer, subject: Subject, edit answers: Draft<Answers>) {
   live given = @answers.filter_map(part => part.value())
 
   // The list is rebuilt item by item, since `set` only takes answers that are complete.
@@ -42,7 +43,7 @@ view AnswerChoice(answer: Answer, edit answers: Draft<Answers>) {
     for kept in chosen { @answers.push(Draft.of(kept)) }
   }
 
-  label = "Answer: {answer.label}"
+  label = "Answer: {answer.said_of(subject)}"
 
   <label class="choice">
     if answer.question is :pets {
@@ -61,6 +62,6 @@ view AnswerChoice(answer: Answer, edit answers: Draft<Answers>) {
         on.change={choose(checked)}
       />
     }
-    {answer.label}
+    {answer.said_of(subject)}
   </label>
 }

@@ -104,7 +104,7 @@ view ListingFields(edit listing: Draft<Listing>) {
         "Answer for everyone who lives there, and mark any answers that would rule someone out."
       </p>
     </hgroup>
-    <LifestyleFields lifestyle={edit @listing.lifestyle} is_host={true}/>
+    <LifestyleFields lifestyle={edit @listing.lifestyle} subject={:home}/>
   </div>
   <div class="card stack">
     <hgroup>

@@ -31,7 +31,7 @@ view ProfileScreen() at "/profile" in Shell {
         <h2>"How you live"</h2>
         <p>"Answer each question, and mark any answers that would rule a home out."</p>
       </hgroup>
-      <LifestyleFields lifestyle={edit @draft.lifestyle} is_host={false}/>
+      <LifestyleFields lifestyle={edit @draft.lifestyle} subject={:person}/>
     </div>
     <div class="card stack">
       <h2>"Introduce yourself"</h2>

@@ -5,7 +5,7 @@ import locale
 import widgets/dialog
 import widgets/relative_time { RelativeTime }
 import ../../share/fields { number_to_dial }
-import ../../share/questions { Answer }
+import ../../share/questions { Answer, Subject }
 import ../../src/inbox { Received, Sent, Standing }
 import ../../src/requests
 import ./seeker_summary { SeekerSummary }
@@ -26,7 +26,7 @@ pub view SentRequest(request: Sent) {
   if request.phone is some(phone) { <Revealed address={request.address} phone={phone}/> }
   <Message text={request.message} asked_at={request.asked_at}/>
   if request.standing is :ruled_out(clashes) {
-    <RuledOut clashes={clashes} other={request.host_name}/>
+    <RuledOut clashes={clashes} other={request.host_name} subject={:home}/>
   }
   if request.standing is not (:declined | :withdrawn) {
     <div class="row">
@@ -70,7 +70,9 @@ pub view ReceivedRequest(request: Received) {
   if request.seeker is some(seeker) { <SeekerSummary seeker={seeker}/> } else { <h3>{@name}</h3> }
   if request.phone is some(phone) { <Revealed phone={phone}/> }
   <Message text={request.message} asked_at={request.asked_at}/>
-  if request.standing is :ruled_out(clashes) { <RuledOut clashes={clashes} other={@name}/> }
+  if request.standing is :ruled_out(clashes) {
+    <RuledOut clashes={clashes} other={@name} subject={:person}/>
+  }
   if request.standing is not :declined {
     <div class="row">
       if request.standing is :waiting {
@@ -114,12 +116,12 @@ view Message(text: Str, asked_at: Moment) {
   </blockquote>
 }
 
-view RuledOut(clashes: [Answer], other: Str) {
+view RuledOut(clashes: [Answer], other: Str, subject: Subject) {
   <p class="alert warning">
     if clashes.is_empty() {
       "One of your answers is now a dealbreaker for {other}, so this can't be accepted."
     } else {
-      named = locale.list(clashes.map(answer => "“{answer.label}”"))
+      named = locale.list(clashes.map(answer => "“{answer.refused_in(subject)}”"))
       "You've ruled out {named}, which {other} has answered, so this can't be accepted."
     }
   </p>

@@ -25,7 +25,7 @@ pub view RoomCard(
     <div class="body">
       <h3><a href={href}>{details.title}</a></h3>
       <RoomFacts details={details}/>
-      <AnswerChips answers={answers}/>
+      <AnswerChips answers={answers} subject={:home}/>
     </div>
   </li>
 }

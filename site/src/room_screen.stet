@@ -1,7 +1,7 @@
 // One room, where a seeker compares answers and asks about it.
 import avatar { Avatar }
 import icons { Icon }
-import ../../share/questions { Answer, Question }
+import ../../share/questions { Answer, Question, Subject }
 import ../../src/board { ShownRoom }
 import ../../src/requests
 import ../../src/room_page
@@ -48,8 +48,8 @@ view RoomScreen(id: Text) at "/rooms/{id}" in Shell {
   </div>
 }
 
-fn labels(answers: [Answer], question: Question) -> Text {
-  answers.filter(answer => answer.question == question).map(answer => Text(answer.label)).join(", ")
+fn labels(answers: [Answer], subject: Subject) -> Text {
+  answers.map(answer => Text(answer.said_of(subject))).join(", ")
 }
 
 view Comparison(theirs: [Answer], mine: [Answer]) {
@@ -57,14 +57,15 @@ view Comparison(theirs: [Answer], mine: [Answer]) {
     <h2>"How the home lives"</h2>
     <ul class="comparison">
       for question in Question.all {
-        (here, you) = (labels(theirs, question), labels(mine, question))
+        here = theirs.filter(answer => answer.question == question)
+        you = mine.filter(answer => answer.question == question)
         <li>
           <small class="muted">{question.title}</small>
-          <strong>{here}</strong>
+          <strong>{labels(here, :home)}</strong>
           if here == you {
             <span class="success">"Same as you"</span>
           } else {
-            <span class="muted">"You: {you}"</span>
+            <span class="muted">"You: {labels(you, :person)}"</span>
           }
         </li>
       }

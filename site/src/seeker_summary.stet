@@ -16,5 +16,5 @@ pub view SeekerSummary(seeker: ShownSeeker) {
     </div>
   </div>
   <p class="written">{seeker.introduction.about}</p>
-  <AnswerChips answers={seeker.answers}/>
+  <AnswerChips answers={seeker.answers} subject={:person}/>
 }
