@@ -13,6 +13,10 @@ import ./requests
 // A month after a scene starts.
 pub const april_first = time.Date { year: 2027, month: 4, day: 1 }
 
+pub fn day(month: Int, number: Int) -> time.Date {
+  time.Date.of(2027, month, number) else panic("there's no such day")
+}
+
 // No pets, no smoking, guests most weeks and quiet by ten, apart from what `has` says.
 pub fn lifestyle(has: [Answer] = [], refuses: [Answer] = []) -> Lifestyle {
   var answers: List<Answer> = [:no_pets, :no_smoking, :weekly_guests, :quiet_by_ten]

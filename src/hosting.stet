@@ -5,10 +5,11 @@ import server/private_rows { Private }
 import ../share/fields { Address, Phone }
 import ../share/questions { Answer, Lifestyle }
 import ./access
+import ./limits { check_need_by }
 import ./matching
 import ./new_address { AddressChoice }
 import ./news
-import ./rows { Contact, Room, RoomDetails }
+import ./rows { Contact, Limits, Room, RoomDetails }
 import ./slips
 import ./state { State }
 
@@ -16,9 +17,16 @@ import ./state { State }
 const max_rooms = 10
 
 // All that a host writes about a room.
-pub data Listing { details: RoomDetails, lifestyle: Lifestyle, address: Address, phone: Phone }
+pub data Listing {
+  details: RoomDetails,
+  lifestyle: Lifestyle,
+  address: Address,
+  phone: Phone,
+  limits: Limits = Limits {},
+}
 
-pub fn Listing.check_for_slips(self, saved: access.OwnDetails) {
+pub fn Listing.check(self, saved: access.OwnDetails) {
+  check_need_by(@limits, @details.available_from, "Available from")
   for shown in [@details.title[..], @details.neighborhood[..], @details.description[..]] {
     slips.check_no_address(shown, @address)
     slips.check_no_phone(shown, @phone)
@@ -49,21 +57,21 @@ export query mine(user: User, db: State) -> List<OwnRoom> {
 }
 
 export query listing(user: User, db: State, id: Text) -> Listing {
-  Room { details, lifestyle, .. } = access.own_room(db, user, id)
+  Room { details, lifestyle, limits, .. } = access.own_room(db, user, id)
   contact = access.room_contact(db, user, id) else panic("a room is saved with its contact")
-  Listing { details, lifestyle, address: contact.address, phone: contact.phone }
+  Listing { details, lifestyle, address: contact.address, phone: contact.phone, limits }
 }
 
 // Whether a change saved this listing and nothing else, with the address and the number only in
 // their private row.
 spec fn saved_just(before: State, after: State, host_id: Str, id: Str, written: Listing) -> Bool {
-  Listing { details, lifestyle, address, phone } = written
+  Listing { details, lifestyle, address, phone, limits } = written
   State { rooms, contacts, .. } = after
   is_listed = before.rooms.row(id)?.is_listed else true
   identical(after, State { ..before, rooms, contacts })
     and rooms.differs_only_at(before.rooms, id)
     and contacts.differs_only_at(before.contacts, id)
-    and rooms.row(id) == Room { host_id, details, lifestyle, is_listed }
+    and rooms.row(id) == Room { host_id, details, lifestyle, is_listed, limits }
     and contacts.row(id) == Private(host_id, Contact { address, phone })
 }
 
@@ -74,10 +82,10 @@ export mutation add(user: User, edit db: State, edit tx: Tx, written: Listing) -
     fail calls.invalid("You can have up to {max_rooms} rooms. Delete one to add another.")
   }
 
-  written.check_for_slips(access.own_details(db, user))
-  Listing { details, lifestyle, address, phone } = written
+  written.check(access.own_details(db, user))
+  Listing { details, lifestyle, address, phone, limits } = written
   id = tx.new_id()
-  db.rooms.insert(id, Room { host_id: user.id, details, lifestyle })
+  db.rooms.insert(id, Room { host_id: user.id, details, lifestyle, limits })
   db.contacts.put(id, Private(user.id, Contact { address, phone }))
   id
 }
@@ -112,13 +120,13 @@ export mutation update(
   room = access.own_room(db, user, id)
   saved = listing(user, db, id)
   written = change.over(saved)
-  written.check_for_slips(access.own_details(db, user))
-  Listing { details, lifestyle, address, phone } = written
+  written.check(access.own_details(db, user))
+  Listing { details, lifestyle, address, phone, limits } = written
   if address != saved.address {
     new_address.settle_acceptances(user, edit db, edit tx, id, choice)
   }
 
-  db.rooms.put(id, Room { ..room, details, lifestyle })
+  db.rooms.put(id, Room { ..room, details, lifestyle, limits })
   db.contacts.put(id, Private(user.id, Contact { address, phone }))
   written
 }

@@ -5,8 +5,9 @@ import server/private_rows { Private }
 import ../share/fields { Phone }
 import ../share/questions { Answer, Lifestyle }
 import ./access
+import ./limits { check_need_by }
 import ./matching
-import ./rows { Introduction, Seeker }
+import ./rows { Introduction, Limits, Seeker }
 import ./slips
 import ./state { State }
 
@@ -15,22 +16,23 @@ pub data Profile {
   lifestyle: Lifestyle,
   phone: Phone,
   is_listed: Bool = true,
+  limits: Limits = Limits {},
 }
 
 export query mine(user: User, db: State) -> Profile? {
-  Seeker { introduction, lifestyle, is_listed } = try access.own_seeker(db, user)
+  Seeker { introduction, lifestyle, is_listed, limits } = try access.own_seeker(db, user)
   phone = access.own_phone(db, user) else panic("a profile is saved with its number")
-  Profile { introduction, lifestyle, phone, is_listed }
+  Profile { introduction, lifestyle, phone, is_listed, limits }
 }
 
 // Whether a change saved this profile and nothing else, with the number only in its private row.
 spec fn saved_just(before: State, after: State, user_id: Str, profile: Profile) -> Bool {
-  Profile { introduction, lifestyle, phone, is_listed } = profile
+  Profile { introduction, lifestyle, phone, is_listed, limits } = profile
   State { seekers, seeker_phones, .. } = after
   identical(after, State { ..before, seekers, seeker_phones })
     and seekers.differs_only_at(before.seekers, user_id)
     and seeker_phones.differs_only_at(before.seeker_phones, user_id)
-    and seekers.row(user_id) == Seeker { introduction, lifestyle, is_listed }
+    and seekers.row(user_id) == Seeker { introduction, lifestyle, is_listed, limits }
     and seeker_phones.row(user_id) == Private(user_id, phone)
 }
 
@@ -44,10 +46,11 @@ export mutation save(user: User, edit db: State, change: Edit<Profile?>) -> Prof
   claim if succeeds { result == change.over(mine(user, old db)) }
 
   profile = change.over(mine(user, db)) else fail calls.invalid("Fill in your profile first.")
-  Profile { introduction, lifestyle, phone, is_listed } = profile
+  Profile { introduction, lifestyle, phone, is_listed, limits } = profile
+  check_need_by(limits, introduction.move_in, "Moving from")
   slips.check_no_phone(introduction.about, phone)
   slips.check_no_details(introduction.about, access.own_details(db, user))
-  db.seekers.put(user.id, Seeker { introduction, lifestyle, is_listed })
+  db.seekers.put(user.id, Seeker { introduction, lifestyle, is_listed, limits })
   db.seeker_phones.put(user.id, Private(user.id, phone))
   profile
 }

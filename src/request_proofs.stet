@@ -193,11 +193,11 @@ pub fn host_can_save(
     or new_address.are_all_named(db, room_id, choice)
   claim succeeds
 
-  written.check_for_slips(access.own_details(db, host)) catch _ { return }
+  written.check(access.own_details(db, host)) catch _ { return }
   change = Edit.of(hosting.listing(host, db, room_id), written)
   prove change.over(hosting.listing(host, db, room_id)) succeeds
   prove identical(change.over(hosting.listing(host, db, room_id)), written)
-  prove written.check_for_slips(access.own_details(db, host)) succeeds
+  prove written.check(access.own_details(db, host)) succeeds
   _ = hosting.update(host, edit db, edit tx, room_id, change, choice)
 }
 

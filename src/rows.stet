@@ -7,8 +7,12 @@ import ../share/questions { Lifestyle }
 // What a seeker tells hosts about themselves, besides their answers.
 pub data Introduction { about: Description, budget: MonthlyRent, move_in: time.Date }
 
+// Dealbreakers about money and dates. They're kept apart from the figures that the other side is
+// sent, since only their owner may see them.
+pub data Limits { is_money_marked: Bool = false, need_by: time.Date? = none }
+
 // A seeker who isn't listed is shown only to the hosts whom they ask.
-pub data Seeker { introduction: Introduction, lifestyle: Lifestyle, is_listed: Bool = true }
+pub data Seeker { introduction: Introduction, lifestyle: Lifestyle, is_listed: Bool = true, limits: Limits = Limits {} }
 
 // What a host tells seekers about a room, besides its answers.
 pub data RoomDetails {
@@ -19,7 +23,7 @@ pub data RoomDetails {
   description: Description,
 }
 
-pub data Room { host_id: Text, details: RoomDetails, lifestyle: Lifestyle, is_listed: Bool = true }
+pub data Room { host_id: Text, details: RoomDetails, lifestyle: Lifestyle, is_listed: Bool = true, limits: Limits = Limits {} }
 
 pub data RoomIndexes { host: store.Index<Text> }
 

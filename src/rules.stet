@@ -27,6 +27,19 @@ pub fn only_own_rooms(before: State, after: State, user_id: Str) -> Bool {
     })
 }
 
+pub fn needed_no_sooner_than_start(before: State, after: State) -> Bool {
+  after.seekers.all_new_values(
+    before.seekers,
+    seeker => (seeker.introduction.move_in, seeker.limits.need_by),
+    ((start, need_by)) => start <= (need_by else start),
+  )
+    and after.rooms.all_new_values(
+      before.rooms,
+      room => (room.details.available_from, room.limits.need_by),
+      ((start, need_by)) => start <= (need_by else start),
+    )
+}
+
 // ## Requests
 
 // A request is removed along with its room, so that's the host's doing.

@@ -75,6 +75,10 @@ pub State is saved_state.Stored {
     kept_own_rooms = tx.keeps_rule("only its host can change a room or invite to it", own_rooms)
     proved require kept_own_rooms
 
+    dates = rules.needed_no_sooner_than_start(before, after)
+    kept_dates = tx.keeps_rule("a need-by date isn't before its writer's own date", dates)
+    proved require kept_dates
+
     sides = rules.by_the_right_side(before, after, tx.user_id)
     kept_sides = tx.keeps_rule("the seeker asks or withdraws, and the host answers", sides)
     proved require kept_sides

@@ -1,7 +1,8 @@
 // These tests break each of State's rules and invariants on purpose. The mutations never do, so
 // nothing else would notice if one were weakened or removed.
 import server/attachments
-import ./cast { introduction, lifestyle, listing }
+import ./cast { april_first, introduction, lifestyle, listing }
+import ./rows { Limits }
 
 fn a_seeker() -> Seeker {
   Seeker { introduction: introduction("Someone"), lifestyle: lifestyle() }
@@ -86,6 +87,14 @@ test "only its host can change a room" {
   expect is_allowed(user_id, db => db.contacts.put("attic", contact)) == (user_id == "hana")
   expect is_allowed(user_id, db => db.photos.put(("attic", "1"), a_photo())) == (user_id == "hana")
   expect not is_allowed(user_id, db => db.rooms.put("attic", room_of("mal")))
+}
+
+test "a need-by date isn't before its writer's own date" {
+  days = each(-1, 0, 1)
+  limits = Limits { need_by: april_first.plus_days(days) }
+  (seeker, room) = (Seeker { ..a_seeker(), limits }, Room { ..room_of("hana"), limits })
+  expect is_allowed("sam", db => db.seekers.put("sam", seeker)) == (days >= 0)
+  expect is_allowed("hana", db => db.rooms.put("attic", room)) == (days >= 0)
 }
 
 test "nobody can move someone else's contact details to their own room or profile" {

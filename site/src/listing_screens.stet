@@ -11,6 +11,7 @@ import ../../src/new_address { AddressChoice }
 import ../../src/rows { RoomDetails }
 import ./layout { Field, Shell }
 import ./lifestyle_fields { LifestyleFields }
+import ./limit_fields { LimitFields }
 import ./new_address_dialog { NewAddressDialog }
 
 view NewRoomScreen() at "/hosting/new" in Shell {
@@ -97,6 +98,7 @@ view EditRoomScreen(id: Text) at "/hosting/{id}/edit" in Shell {
 
 view ListingFields(edit listing: Draft<Listing>) {
   <DetailFields details={edit @listing.details}/>
+  <LimitFields limits={edit @listing.limits} money_label="Budget under the rent" date_label="Need someone by"/>
   <div class="card stack">
     <hgroup>
       <h2>"How the home lives"</h2>

@@ -6,6 +6,7 @@ import router
 import ../../src/profile
 import ./layout { Field, Shell }
 import ./lifestyle_fields { LifestyleFields }
+import ./limit_fields { LimitFields }
 
 view ProfileScreen() at "/profile" in Shell {
   live saved = await Server.profile.mine()
@@ -59,6 +60,7 @@ view ProfileScreen() at "/profile" in Shell {
         "Let hosts find me before I've asked"
       </label>
     </div>
+    <LimitFields limits={edit @draft.limits} money_label="Rent over my budget" date_label="Need a room by"/>
     <div class="card stack">
       <hgroup>
         <h2><Icon name={icons.lock}/> " Kept private"</h2>

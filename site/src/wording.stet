@@ -14,3 +14,19 @@ pub view Starting(day: time.Date) {
 
   if day <= today { "now" } else { "from {locale.date(day)}" }
 }
+
+// Says that a need-by date is in the past, if it is, even on a screen that was left open.
+pub view Passed(day: time.Date) {
+  var now = Clock.now()
+
+  task follow_clock {
+    loop {
+      await sleep(1m)
+      @now = Clock.now()
+    }
+  }
+
+  if day < (locale.local_date(@now) else time.date(@now)) {
+    <small class="passed warning">"{locale.date(day)} has passed."</small>
+  }
+}
