@@ -59,37 +59,37 @@ fn listed_seekers(db: State, user: User) -> List<(Text, Seeker)> {
 
 pub fn matching_rooms(db: State, user: User) -> List<(Text, Room)> {
   claim every found in result {
-    db.seekers.row(user.id) is some(me) and is_match(me.lifestyle, found.1.lifestyle)
+    db.seekers.row(user.id) is some(me) and is_match(me.side(), found.1.side())
   }
 
   seeker = own_seeker(db, user) else return []
-  listed_rooms(db, user).filter(((_, room)) => is_match(seeker.lifestyle, room.lifestyle))
+  listed_rooms(db, user).filter(((_, room)) => is_match(seeker.side(), room.side()))
 }
 
 pub fn matching_seekers(db: State, user: User, room_id: Str) -> List<(Text, Seeker)> {
   claim if succeeds {
     every found in result {
-      db.rooms.row(room_id) is some(mine) and is_match(mine.lifestyle, found.1.lifestyle)
+      db.rooms.row(room_id) is some(mine) and is_match(mine.side(), found.1.side())
     }
   }
 
   room = own_room(db, user, room_id)
-  listed_seekers(db, user).filter(((_, seeker)) => is_match(room.lifestyle, seeker.lifestyle))
+  listed_seekers(db, user).filter(((_, seeker)) => is_match(room.side(), seeker.side()))
 }
 
 // The board tells nothing about those who don't fit, apart from these counts.
 pub fn tally_of_rooms(db: State, user: User) -> Tally? {
   seeker = try own_seeker(db, user)
-  matching.tally(seeker.lifestyle, listed_rooms(db, user).map(((_, room)) => room.lifestyle))
+  matching.tally(seeker.side(), listed_rooms(db, user).map(((_, room)) => room.side()))
 }
 
 pub fn tally_of_seekers(db: State, user: User, room_id: Str) -> Tally {
   room = own_room(db, user, room_id)
-  matching.tally(room.lifestyle, listed_seekers(db, user).map(((_, seeker)) => seeker.lifestyle))
+  matching.tally(room.side(), listed_seekers(db, user).map(((_, seeker)) => seeker.side()))
 }
 
 // A room that fits the user, if it's on the board or they're waiting to hear about it. Once they've
-// been accepted, they can open it whatever the answers are.
+// been accepted, they can open it whether it fits or not.
 pub fn room_to_open(db: State, user: User, room_id: Str) -> Room? {
   spec status = db.requests.row((room_id, user.id))?.status
   claim result is none or result == db.rooms.row(room_id)
@@ -134,7 +134,9 @@ pub fn refusal_to_ask(db: State, user: User, room_id: Str) -> Text? {
   if room.host_id == user.id { return "This is your own room." }
   if not is_offered_to(db, user, room) { return "This room is no longer on the board." }
   if not db.seekers.has(user.id) { return "Describe yourself before you ask about a room." }
-  if not db.fits(room_id, user.id) { return "Your answers or the host's now rule this room out." }
+  if not db.fits(room_id, user.id) {
+    return "Your dealbreakers or the host's now rule this room out."
+  }
 
   match db.requests.get((room_id, user.id))?.status {
     none | some(:withdrawn) => none

@@ -44,12 +44,12 @@ export query rooms(user: User, db: State) -> RoomBoard? {
   spec on_board = access.rooms_on_board(db, user.id)
   claim succeeds and (result is none) == (db.seekers.row(user.id) is none)
   claim if succeeds and result is some(sent) and db.seekers.row(user.id) is some(me) {
-    fitting = on_board.filter(((_, room)) => is_match(me.lifestyle, room.lifestyle))
+    fitting = on_board.filter(((_, room)) => is_match(me.side(), room.side()))
     sent.rooms.map(room => room.id) == fitting.reversed().map(((id, _)) => id)
   }
 
   claim if succeeds and result is some(sent) and db.seekers.row(user.id) is some(me) {
-    sent.tally.is_right(me.lifestyle, on_board.map(((_, room)) => room.lifestyle))
+    sent.tally.is_right(me.side(), on_board.map(((_, room)) => room.side()))
   }
 
   claim if succeeds and result is some(sent) { sent.tally.matches == sent.rooms.size }
@@ -74,12 +74,12 @@ export query seekers(user: User, db: State, room_id: Text) -> SeekerBoard {
   spec on_board = access.seekers_on_board(db, user.id)
   claim succeeds == (db.rooms.row(room_id)?.host_id == user.id)
   claim if succeeds and db.rooms.row(room_id) is some(mine) {
-    fitting = on_board.filter(((_, seeker)) => is_match(mine.lifestyle, seeker.lifestyle))
+    fitting = on_board.filter(((_, seeker)) => is_match(mine.side(), seeker.side()))
     is_permutation(result.seekers.map(it => it.seeker.id), fitting.map(((id, _)) => id))
   }
 
   claim if succeeds and db.rooms.row(room_id) is some(mine) {
-    result.tally.is_right(mine.lifestyle, on_board.map(((_, seeker)) => seeker.lifestyle))
+    result.tally.is_right(mine.side(), on_board.map(((_, seeker)) => seeker.side()))
   }
 
   claim if succeeds { result.tally.matches == result.seekers.size }

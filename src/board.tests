@@ -130,7 +130,7 @@ test "having no pets or not smoking describes the home or the person" with scena
 
 // ## What dealbreakers cost
 
-fn costs_on(tab: BrowserTab) -> List<Text> {
+pub fn costs_on(tab: BrowserTab) -> List<Text> {
   (names, counts) = (tab.texts(css(".costs .name")), tab.texts(css(".costs .count")))
   List.filled_by(names.size, i => "{names[i]} {counts[i]}")
 }

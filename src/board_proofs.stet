@@ -11,7 +11,8 @@ pub fn seeker_gains_what_was_counted(edit db: State, user: User, index: Int) -> 
 
   before = board.rooms(user, db) else return true
   cost = before.tally.costs.get(index) else return true
-  profile.set_dealbreaker(user, edit db, cost.dealbreaker, false)
+  :answer(answer) = cost.dealbreaker else return true
+  profile.set_dealbreaker(user, edit db, answer, false)
   after = board.rooms(user, db) else return false
   after.rooms.size == before.rooms.size + cost.count
 }
@@ -22,7 +23,8 @@ pub fn host_gains_what_was_counted(edit db: State, user: User, room_id: Text, in
   if not db.is_host(user.id, room_id) { return true }
   before = board.seekers(user, db, room_id)
   cost = before.tally.costs.get(index) else return true
-  hosting.set_dealbreaker(user, edit db, room_id, cost.dealbreaker, false)
+  :answer(answer) = cost.dealbreaker else return true
+  hosting.set_dealbreaker(user, edit db, room_id, answer, false)
   after = board.seekers(user, db, room_id)
   after.seekers.size == before.seekers.size + cost.count
 }

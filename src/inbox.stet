@@ -1,18 +1,22 @@
 // The requests that a member has sent and received, as they're shown.
 import server/backend { User }
-import ../share/questions { Answer, Lifestyle }
 import ./access
 import ./account { name_of }
 import ./board { ShownSeeker }
-import ./matching
-import ./rows { Request, Status }
+import ./matching { Dealbreaker }
+import ./rows { Request, Side, Status }
 import ./state { State }
 
-// Being ruled out isn't saved, so a request is waiting again if the answers change back. `clashes`
+// Being ruled out isn't saved, so a request is waiting again once the clash goes. `clashes`
 // has the reader's own dealbreakers, and is empty if only the other side's are in the way.
-pub type Standing = waiting | ruled_out(clashes: List<Answer>) | accepted | declined | withdrawn
+pub type Standing =
+  | waiting
+  | ruled_out(clashes: List<Dealbreaker>)
+  | accepted
+  | declined
+  | withdrawn
 
-fn standing_of(request: Request, mine: Lifestyle, theirs: Lifestyle) -> Standing {
+fn standing_of(request: Request, mine: Side, theirs: Side) -> Standing {
   match request.status {
     :waiting if matching.is_match(mine, theirs) => :waiting
     :waiting => :ruled_out(matching.clashes(mine, theirs))
@@ -61,7 +65,7 @@ pub fn find_sent(db: State, user: User, room_id: Str) -> Sent? {
     host_name: name_of(db, room.host_id),
     message: request.message,
     asked_at: request.asked_at,
-    standing: standing_of(request, seeker.lifestyle, room.lifestyle),
+    standing: standing_of(request, seeker.side(), room.side()),
     may_open_room: access.room_to_open(db, user, room_id) is not none,
     address: contact?.address,
     phone: contact?.phone,
@@ -84,7 +88,7 @@ pub data Received {
 pub fn find_received(db: State, user: User, room_id: Str, seeker_id: Str) -> Received? {
   request = try access.received_request(db, user, room_id, seeker_id)
   (room, seeker) = try access.parties(db, user, (room_id, seeker_id))
-  standing = standing_of(request, room.lifestyle, seeker.lifestyle)
+  standing = standing_of(request, room.side(), seeker.side())
   Received {
     room_id,
     room_title: room.details.title,

@@ -122,12 +122,12 @@ test "an acceptance that's overtaken by a new cat is refused, and both are told 
     wait(5s)
     tab.set_network(:ok)
     expect tab.screen()
-      .contains("You can't accept this, since your answers or theirs now rule it out.")
+      .contains("You can't accept this, since your dealbreakers or theirs now rule it out.")
     expect tab.has_text(css(".alert"), "You've ruled out “Cats”, which Sam has answered")
     expect not tab.is_visible("Accept Sam") and tab.count(css("nav .badge")) == 0
     expect tab.count(css(".chips")) == 0
     sams = sam.open_tab("/requests")
-    expect sams.has_text(css(".alert"), "One of your answers is now a dealbreaker for Hana")
+    expect sams.has_text(css(".alert"), "one of Hana's dealbreakers now rules it out")
     expect sams.count(css("h3 a")) == 0
 
     change_profile(sam, it => it.lifestyle = lifestyle())

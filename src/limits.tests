@@ -1,9 +1,19 @@
-import test_tabs { css }
-import server/scenarios
-import ./account { joined }
-import ./cast { change_profile, change_room, day, list_room, listing, profile_of, seeker }
+import calls { Seen }
+import test_tabs { BrowserTab, css }
+import server/scenarios { TestClient, kill, start, wait }
+import ./account { joined, signed_in }
+import ./board { card_titles, costs_on }
+import ./invitations
+import ./photos { add_photo }
+import ./requests
+import ./room_page
+import ./cast {
+  accept_first, ask_about, first_received, first_sent, change_profile, change_room, day, list_room,
+  listing, profile_of, seeker,
+}
 import ./hosting { Listing }
 import ./main { play }
+import ./profile
 
 with scenarios
 
@@ -64,5 +74,197 @@ test "a need-by date can't be overtaken by its writer's own, or start out before
     change_profile(sam, it => it.limits.need_by = day(5, 1))
     expect change_profile(sam, it => it.introduction.move_in = day(5, 2)) fails e
       and e.message.contains("Moving from")
+  })
+}
+
+// ## What they block
+
+data Town { hana: TestClient, sam: TestClient, ids: Map<Text, Text> }
+
+fn Town.id(self, title: Str) -> Text { @ids.get(title) else panic("there's no such room") }
+
+// Hana's eight rooms, and Sam, who has $800 and couldn't live with dogs.
+fn town_without_limits() -> Town {
+  (hana, sam) = (joined("Hana"), seeker("Sam", refuses: [:dogs]))
+  change_profile(sam, it => it.introduction.budget = 800)
+  rooms: [(Str, Int, time.Date, Bool)] = [
+    ("Attic", 800, day(5, 1), false),
+    ("Barn", 850, day(4, 1), false),
+    ("Cellar", 850, day(4, 15), false),
+    ("Den", 1000, day(4, 1), false),
+    ("Eaves", 700, day(5, 2), false),
+    ("Farm", 700, day(4, 1), true),
+    ("Garret", 820, day(6, 1), false),
+    ("Hut", 810, day(4, 1), true),
+  ]
+
+  var ids = Map<Text, Text>()
+  for (title, rent, available_from, has_dogs) in rooms {
+    var written = if has_dogs { listing(title, has: [:dogs]) } else { listing(title) }
+    written.details.rent = rent
+    written.details.available_from = available_from
+    ids[title] = hana.send(Server.hosting.add(written))
+  }
+
+  Town { hana, sam, ids }
+}
+
+// Sam has marked money, and needs a room by May 1.
+fn town_with_limits() -> Town {
+  town = town_without_limits()
+  change_profile(town.sam, it => it.limits = Limits { is_money_marked: true, need_by: day(5, 1) })
+  town
+}
+
+fn shown(tab: BrowserTab) -> List<Text> { card_titles(tab).sorted() }
+
+fn expect_just_the_attic(tab: BrowserTab) {
+  expect shown(tab) == ["Attic"]
+  expect costs_on(tab) == [
+    "Rent over my budget of $800 +3 rooms",
+    "Need a room by May 1, 2027 +1 room",
+    "Dogs +1 room",
+  ]
+
+  expect tab.texts(css(".costliest .name")) == ["Rent over my budget of $800"]
+  expect tab.is_visible("Of 8 rooms on the board:")
+    and tab.texts(css(".breakdown dd")) == ["1", "5", "2"]
+}
+
+test "without limits, rent and dates decide nothing" with test_tabs {
+  play(() => {
+    tab = town_without_limits().sam.open_tab("/")
+    expect shown(tab) == ["Attic", "Barn", "Cellar", "Den", "Eaves", "Garret"]
+    expect costs_on(tab) == ["Dogs +2 rooms"]
+  })
+}
+
+test "a seeker's limits apply to both sides' boards, and each has its count" with test_tabs {
+  play(() => {
+    Town { hana, sam, ids } = town_with_limits()
+    expect_just_the_attic(sam.open_tab("/"))
+    for title, id in ids {
+      expect hana.send(Server.board.seekers(id)).seekers.size
+        == if title == "Attic" { 1 } else { 0 }
+    }
+  })
+}
+
+test "a host's date keeps a later seeker from the room, and nobody is sent it" with test_tabs {
+  play(() => {
+    town = town_with_limits()
+    (hana, attic, uma) = (town.hana, town.id("Attic"), seeker("Uma"))
+    change_profile(seeker("Tess"), it => it.introduction.move_in = day(5, 10))
+    change_profile(uma, it => it.introduction.move_in = day(5, 20))
+    add_photo(hana, attic)
+    before = hana.send(Server.board.seekers(attic))
+    (uma_id, photo) = (before.seekers[2].seeker.id, "/photos/{attic}/{before.room.photo_ids[0]}")
+    expect uma.get(photo).status() == 200
+
+    expect change_room(hana, attic, it => it.limits.need_by = day(4, 30)) fails e
+      and e.message.contains("Available from")
+    change_room(hana, attic, it => it.limits.need_by = day(5, 10))
+    hanas = hana.open_tab("/hosting/{attic}")
+    expect shown(hanas) == ["Sam", "Tess"]
+    expect costs_on(hanas) == ["Need someone by May 10, 2027 +1 seeker"]
+
+    expect not shown(uma.open_tab("/")).has("Attic") and uma.get(photo).status() == 404
+    expect uma.send(Server.room_page.get(attic)) fails e and e.kind is :not_found
+    expect ask_about(uma, attic) fails e and e.message.contains("rule this room out")
+    expect hana.send(Server.invitations.invite(attic, uma_id)) fails e
+      and e.message.contains("no longer fit")
+
+    ask_about(town.sam, attic)
+    for member in [town.sam, uma] {
+      tab = member.open_tab("/")
+      for path in ["/rooms/{attic}", "/requests", "/profile"] { tab.visit(path) }
+      expect tab.received_text().contains("2027-04-01")
+      expect not tab.received_text().contains("2027-05-10")
+    }
+  })
+}
+
+fn warning_for(member: TestClient) -> List<Text> {
+  tab = member.open_tab("/requests")
+  expect tab.texts(css(".badge.end")) == ["Ruled out"]
+  tab.texts(css(".alert"))
+}
+
+test "a higher rent rules a waiting request out, but an acceptance outlasts it" with test_tabs {
+  play(() => {
+    town = town_with_limits()
+    (hana, sam, attic) = (town.hana, town.sam, town.id("Attic"))
+    ask_about(sam, attic)
+    earlier_card = Seen.of(first_received(hana))
+    sam.send(Server.profile.set_dealbreaker(:weekly_guests, true))
+    (for_an_answer, warning) = (first_received(hana), warning_for(hana))
+    sam.send(Server.profile.set_dealbreaker(:weekly_guests, false))
+
+    change_room(hana, attic, it => it.details.rent = 801)
+    expect warning_for(sam) == ["The rent is over your budget of $800. So this can't be accepted."]
+    expect first_received(hana) == for_an_answer and warning_for(hana) == warning
+    expect warning == ["This can't be accepted, since one of Sam's dealbreakers now rules it out."]
+    expect accept_first(hana) fails e and e.message.contains("rule it out")
+    expect hana.send(Server.requests.accept(earlier_card)) fails e
+      and e.message.contains("rule it out")
+
+    change_room(hana, attic, it => it.details.rent = 800)
+    accept_first(hana)
+    change_room(hana, attic, it => it.details.rent = 900)
+    tab = sam.open_tab("/rooms/{attic}")
+    expect tab.is_visible("Accepted") and tab.has_text(css("address"), "14 Alder Road, Portland")
+  })
+}
+
+test "each side is told all of their own dealbreakers that are in the way" with test_tabs {
+  play(() => {
+    town = town_with_limits()
+    (hana, sam, attic) = (town.hana, town.sam, town.id("Attic"))
+    ask_about(sam, attic)
+    change_room(hana, attic, room => {
+      room.details.rent = 900
+      room.details.available_from = day(5, 2)
+      room.lifestyle = cast.lifestyle(has: [:dogs])
+      room.limits.is_money_marked = true
+    })
+
+    expect warning_for(sam) == [
+      "You've ruled out “Dogs”, which Hana has answered. The rent is over your budget of $800. "
+        + "You need a room by May 1, 2027, and this one is available later. So this can't be accepted.",
+    ]
+
+    change_room(hana, attic, it => it.limits.need_by = day(5, 2))
+    change_profile(sam, profile => {
+      profile.introduction.move_in = day(5, 3)
+      profile.limits = Limits {}
+    })
+
+    expect warning_for(hana) == [
+      "Sam's budget is under your rent of $900. "
+        + "You need someone by May 2, 2027, and Sam is moving later. So this can't be accepted.",
+    ]
+  })
+}
+
+test "a date that has passed says so, changes no board, and can still be saved" with test_tabs {
+  set_time_limit(120s)
+  play(() => {
+    _ = town_with_limits()
+    kill()          // Time passes faster with the server down.
+    wait(24h * 61)  // It's now May 1, and his first session has ended.
+    start([])
+    sam = signed_in("Sam")
+    tab = sam.open_tab("/")
+    expect tab.count(css(".passed")) == 0
+    wait(48h)
+    expect_just_the_attic(tab)
+    expect tab.texts(css(".costs .passed")) == ["May 1, 2027 has passed."]
+
+    tab.click("Edit your profile")
+    expect tab.is_visible("May 1, 2027 has passed.")
+    tab.type("About you", "Still looking.")
+    tab.click("Save and see rooms")
+    saved = profile_of(sam)
+    expect saved.introduction.about == "Still looking." and saved.limits.need_by == day(5, 1)
   })
 }

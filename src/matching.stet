@@ -1,83 +1,145 @@
 // Who fits whom, and what each dealbreaker costs. It's the same for hosts and seekers: `mine` is
 // whoever is looking, and `theirs` is someone on the other side of the board.
+import time
+import ../share/fields { MonthlyRent }
 import ../share/questions { Answer, Lifestyle }
+import ./rows { Side }
 
-// The brief's rule, written plainly. It takes my dealbreakers apart from my answers, so that a
-// claim can ask what would happen with fewer.
-spec fn would_pass(my_answers: [Answer], my_dealbreakers: [Answer], theirs: Lifestyle) -> Bool {
-  (every refused in my_dealbreakers { not theirs.answers.has(refused) })
-    and (every refused in theirs.dealbreakers { not my_answers.has(refused) })
+// A limit comes with its owner's figure.
+pub type Dealbreaker = answer(Answer) | money(amount: MonthlyRent) | date(need_by: time.Date)
+
+fn dealbreakers_of(mine: Side) -> List<Dealbreaker> {
+  claim every dealbreaker: Dealbreaker { result.has(dealbreaker) == is_set(mine, dealbreaker) }
+
+  var all = mine.lifestyle.dealbreakers.map(answer => Dealbreaker.answer(answer))
+  if mine.limits.is_money_marked { all.push(:money(mine.amount)) }
+  if mine.limits.need_by is some(day) { all.push(:date(day)) }
+  all
 }
 
-// Those of their answers that are dealbreakers of mine.
-pub fn clashes(mine: Lifestyle, theirs: Lifestyle) -> List<Answer> {
-  claim every answer: Answer {
-    result.has(answer) == (mine.dealbreakers.has(answer) and theirs.answers.has(answer))
+// ## The rule, written plainly
+
+spec fn is_set(mine: Side, dealbreaker: Dealbreaker) -> Bool {
+  match dealbreaker {
+    :answer(refused) => mine.lifestyle.dealbreakers.has(refused)
+    :money(amount) => mine.limits.is_money_marked and amount == mine.amount
+    :date(day) => mine.limits.need_by == day
+  }
+}
+
+pub spec fn blocks(dealbreaker: Dealbreaker, mine: Side, theirs: Side) -> Bool {
+  is_set(mine, dealbreaker) and match dealbreaker {
+    :answer(refused) => theirs.lifestyle.answers.has(refused)
+    :money(_) => (mine.is_host and not theirs.is_host and mine.amount > theirs.amount)
+      or (theirs.is_host and not mine.is_host and theirs.amount > mine.amount)
+    :date(day) => theirs.start > day
+  }
+}
+
+// `dropped` lets a claim ask what would happen without one of my dealbreakers.
+spec fn would_pass(mine: Side, theirs: Side, dropped: Dealbreaker?) -> Bool {
+  every dealbreaker: Dealbreaker {
+    (dropped == dealbreaker or not blocks(dealbreaker, mine, theirs))
+      and not blocks(dealbreaker, theirs, mine)
+  }
+}
+
+// ## Who fits
+
+fn is_over_budget(one: Side, other: Side) -> Bool {
+  one.is_host != other.is_host
+    and if one.is_host { one.amount > other.amount } else { other.amount > one.amount }
+}
+
+fn is_too_late(mine: Side, theirs: Side) -> Bool {
+  mine.limits.need_by is some(day) and theirs.start > day
+}
+
+fn breaks_my_money_limit(mine: Side, theirs: Side) -> Bool {
+  mine.limits.is_money_marked and is_over_budget(mine, theirs)
+}
+
+// Those of my dealbreakers that they break.
+pub fn clashes(mine: Side, theirs: Side) -> List<Dealbreaker> {
+  claim every dealbreaker: Dealbreaker {
+    result.has(dealbreaker) == blocks(dealbreaker, mine, theirs)
   }
 
-  theirs.answers.filter(answer => mine.dealbreakers.has(answer))
+  var found = theirs.lifestyle.answers
+    .filter(answer => mine.lifestyle.dealbreakers.has(answer))
+    .map(answer => Dealbreaker.answer(answer))
+  if breaks_my_money_limit(mine, theirs) { found.push(:money(mine.amount)) }
+  if mine.limits.need_by is some(day) and is_too_late(mine, theirs) { found.push(:date(day)) }
+  found
 }
 
-fn can_live_with(mine: Lifestyle, theirs: Lifestyle) -> Bool {
-  theirs.answers.all(answer => not mine.dealbreakers.has(answer))
+fn can_live_with(mine: Side, theirs: Side) -> Bool {
+  theirs.lifestyle.answers.all(answer => not mine.lifestyle.dealbreakers.has(answer))
+    and not breaks_my_money_limit(mine, theirs)
+    and not is_too_late(mine, theirs)
 }
 
-pub fn is_match(mine: Lifestyle, theirs: Lifestyle) -> Bool {
-  claim result == would_pass(mine.answers, mine.dealbreakers, theirs)
+pub fn is_match(mine: Side, theirs: Side) -> Bool {
+  claim result == would_pass(mine, theirs, none)
 
   can_live_with(mine, theirs) and can_live_with(theirs, mine)
 }
 
 // Nobody is offered someone who wouldn't be offered them in return.
-pub proof fn matches_are_mutual(host: Lifestyle, seeker: Lifestyle) {
+pub proof fn matches_are_mutual(host: Side, seeker: Side) {
   claim is_match(host, seeker) == is_match(seeker, host)
 }
 
-fn is_blocked_only_by(dealbreaker: Answer, mine: Lifestyle, theirs: Lifestyle) -> Bool {
-  // Nobody gives up a dealbreaker for a pairing that then doesn't appear, or that they had already.
-  spec the_rest = mine.dealbreakers.filter(kept => kept != dealbreaker)
-  claim result == (not is_match(mine, theirs) and would_pass(mine.answers, the_rest, theirs))
+// ## What each dealbreaker costs
 
-  mine.dealbreakers.has(dealbreaker)
-    and theirs.answers.has(dealbreaker)
-    and theirs.answers.all(answer => answer == dealbreaker or not mine.dealbreakers.has(answer))
+fn is_blocked_only_by(dealbreaker: Dealbreaker, mine: Side, theirs: Side) -> Bool {
+  proved require is_set(mine, dealbreaker)
+
+  // Nobody gives up a dealbreaker for a pairing that then doesn't appear, or that they had already.
+  claim result == (not is_match(mine, theirs) and would_pass(mine, theirs, dealbreaker))
+
+  not can_live_with(mine, theirs)
     and can_live_with(theirs, mine)
+    and (dealbreaker is :money(_) or not breaks_my_money_limit(mine, theirs))
+    and (dealbreaker is :date(_) or not is_too_late(mine, theirs))
+    and theirs.lifestyle.answers.all(answer => {
+      dealbreaker == :answer(answer) or not mine.lifestyle.dealbreakers.has(answer)
+    })
 }
 
 // How many more of `others` would be matches if this dealbreaker were dropped.
-fn cost_of(dealbreaker: Answer, mine: Lifestyle, others: [Lifestyle]) -> Int {
-  spec the_rest = mine.dealbreakers.filter(kept => kept != dealbreaker)
+fn cost_of(dealbreaker: Dealbreaker, mine: Side, others: [Side]) -> Int {
+  proved require is_set(mine, dealbreaker)
   claim others.count(theirs => is_match(mine, theirs)) + result
-    == others.count(theirs => would_pass(mine.answers, the_rest, theirs))
+    == others.count(theirs => would_pass(mine, theirs, dealbreaker))
 
   others.count(theirs => is_blocked_only_by(dealbreaker, mine, theirs))
 }
 
-pub data Cost { key dealbreaker: Answer, count: Int }
+pub data Cost { dealbreaker: Dealbreaker, count: Int }
 
 // Out of `total` on the other side of the board, how many fit, and what each dealbreaker costs.
 pub data Tally { total: Int, matches: Int, costs: List<Cost> }
 
-pub spec fn Tally.is_right(self, mine: Lifestyle, others: [Lifestyle]) -> Bool {
+pub spec fn Tally.is_right(self, mine: Side, others: [Side]) -> Bool {
   @total == others.size
-    and @matches == others.count(theirs => would_pass(mine.answers, mine.dealbreakers, theirs))
-    and @costs.map(cost => cost.dealbreaker) == mine.dealbreakers
+    and @matches == others.count(theirs => would_pass(mine, theirs, none))
+    and @costs.map(cost => cost.dealbreaker) == dealbreakers_of(mine)
     and every cost in @costs {
-      the_rest = mine.dealbreakers.filter(kept => kept != cost.dealbreaker)
-      @matches + cost.count == others.count(theirs => would_pass(mine.answers, the_rest, theirs))
+      @matches + cost.count == others.count(theirs => would_pass(mine, theirs, cost.dealbreaker))
     }
 }
 
-pub fn tally(mine: Lifestyle, others: [Lifestyle]) -> Tally {
+pub fn tally(mine: Side, others: [Side]) -> Tally {
   claim result.is_right(mine, others)
   claim result.matches == others.count(theirs => is_match(mine, theirs))
-  claim result.costs.map(cost => cost.dealbreaker) == mine.dealbreakers
+  claim result.costs.map(cost => cost.dealbreaker) == dealbreakers_of(mine)
   claim every cost in result.costs { cost.count == cost_of(cost.dealbreaker, mine, others) }
 
   Tally {
     total: others.size,
     matches: others.count(theirs => is_match(mine, theirs)),
-    costs: mine.dealbreakers.map(dealbreaker => {
+    costs: dealbreakers_of(mine).map(dealbreaker => {
       Cost { dealbreaker, count: cost_of(dealbreaker, mine, others) }
     }),
   }
@@ -99,13 +161,13 @@ pub fn with_dealbreaker(mine: Lifestyle, answer: Answer, is_marked: Bool) -> Lif
 }
 
 // Drop and then Undo leaves someone with the dealbreakers and the matches that they had.
-pub proof fn undo_restores(mine: Lifestyle, dropped: Answer, theirs: Lifestyle) {
-  require mine.dealbreakers.has(dropped)
+pub proof fn undo_restores(mine: Side, dropped: Answer, theirs: Side) {
+  require mine.lifestyle.dealbreakers.has(dropped)
 
-  spec undone = with_dealbreaker(with_dealbreaker(mine, dropped, false), dropped, true)
+  spec undone = with_dealbreaker(with_dealbreaker(mine.lifestyle, dropped, false), dropped, true)
   claim every answer: Answer {
-    undone.dealbreakers.has(answer) == mine.dealbreakers.has(answer)
+    undone.dealbreakers.has(answer) == mine.lifestyle.dealbreakers.has(answer)
   }
 
-  claim is_match(undone, theirs) == is_match(mine, theirs)
+  claim is_match(Side { ..mine, lifestyle: undone }, theirs) == is_match(mine, theirs)
 }

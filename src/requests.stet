@@ -76,8 +76,9 @@ export mutation accept(user: User, edit db: State, edit tx: Tx, seen: Seen<Recei
   current = inbox.find_received(db, user, room_id, seeker_id) else fail calls.not_found(gone)
   match current.standing {
     :waiting => seen.check_unchanged(current)
-    :ruled_out(_) =>
-      fail calls.invalid("You can't accept this, since your answers or theirs now rule it out.")
+    :ruled_out(_) => fail calls.invalid(
+      "You can't accept this, since your dealbreakers or theirs now rule it out."
+    )
     :withdrawn => fail calls.invalid("{current.seeker_name} has withdrawn this request.")
     :accepted | :declined => fail calls.invalid("You've already answered this request.")
   }

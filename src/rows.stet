@@ -12,7 +12,12 @@ pub data Introduction { about: Description, budget: MonthlyRent, move_in: time.D
 pub data Limits { is_money_marked: Bool = false, need_by: time.Date? = none }
 
 // A seeker who isn't listed is shown only to the hosts whom they ask.
-pub data Seeker { introduction: Introduction, lifestyle: Lifestyle, is_listed: Bool = true, limits: Limits = Limits {} }
+pub data Seeker {
+  introduction: Introduction,
+  lifestyle: Lifestyle,
+  is_listed: Bool = true,
+  limits: Limits = Limits {},
+}
 
 // What a host tells seekers about a room, besides its answers.
 pub data RoomDetails {
@@ -23,12 +28,47 @@ pub data RoomDetails {
   description: Description,
 }
 
-pub data Room { host_id: Text, details: RoomDetails, lifestyle: Lifestyle, is_listed: Bool = true, limits: Limits = Limits {} }
+pub data Room {
+  host_id: Text,
+  details: RoomDetails,
+  lifestyle: Lifestyle,
+  is_listed: Bool = true,
+  limits: Limits = Limits {},
+}
 
 pub data RoomIndexes { host: store.Index<Text> }
 
 pub RoomIndexes is store.Indexes<Text, Room> {
   fn add_keys(edit self, _id: Text, room: Room) { @host.add(room.host_id) }
+}
+
+// All that decides whom a room or a seeker fits.
+pub data Side {
+  is_host: Bool,
+  lifestyle: Lifestyle,
+  amount: MonthlyRent,  // the rent or the budget
+  start: time.Date,     // "Available from" or "Moving from"
+  limits: Limits,
+}
+
+pub fn Room.side(self) -> Side {
+  Side {
+    is_host: true,
+    lifestyle: @lifestyle,
+    amount: @details.rent,
+    start: @details.available_from,
+    limits: @limits,
+  }
+}
+
+pub fn Seeker.side(self) -> Side {
+  Side {
+    is_host: false,
+    lifestyle: @lifestyle,
+    amount: @introduction.budget,
+    start: @introduction.move_in,
+    limits: @limits,
+  }
 }
 
 // What a host's acceptance reveals.

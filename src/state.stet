@@ -134,16 +134,20 @@ pub fn State.is_host(self, user_id: Str, room_id: Str) -> Bool {
   @rooms.get(room_id) is some(room) and room.host_id == user_id
 }
 
-// Whether a room and a seeker pass in both directions, going by their answers as they are now.
+// Whether a room and a seeker pass in both directions, going by both as they are now.
 pub fn State.fits(self, room_id: Str, seeker_id: Str) -> Bool {
   // The rules and the mutations both call this, so only this claim would notice a mistake in it.
   claim result
     == (@rooms.row(room_id) is some(home)
       and @seekers.row(seeker_id) is some(person)
       and (every given in home.lifestyle.answers { not person.lifestyle.dealbreakers.has(given) })
-      and (every given in person.lifestyle.answers { not home.lifestyle.dealbreakers.has(given) }))
+      and (every given in person.lifestyle.answers { not home.lifestyle.dealbreakers.has(given) })
+      and (home.details.rent <= person.introduction.budget
+        or not (home.limits.is_money_marked or person.limits.is_money_marked))
+      and not (person.limits.need_by is some(needed) and home.details.available_from > needed)
+      and not (home.limits.need_by is some(wanted) and person.introduction.move_in > wanted))
 
   room = @rooms.get(room_id) else return false
   seeker = @seekers.get(seeker_id) else return false
-  is_match(room.lifestyle, seeker.lifestyle)
+  is_match(room.side(), seeker.side())
 }

@@ -265,6 +265,33 @@ test "nobody asks about their own room, or one that's off the board" {
   expect may_move("sam", :waiting, :withdrawn, db)
 }
 
+test "a pairing that breaks either side's limit isn't invited, asked about or accepted" {
+  (money, date) = (Limits { is_money_marked: true }, Limits { need_by: april_first })
+  (excess, broken) = (each(0, 1), each("budget", "rent", "room by", "someone by"))
+  later = april_first.plus_days(excess) else panic("it's within the calendar")
+  var db = sample_state(), room = room_of("hana"), seeker = a_seeker()
+  room.details.rent = seeker.introduction.budget + excess
+  match broken {
+    "budget" => seeker.limits = money
+    "rent" => room.limits = money
+    "room by" => {
+      seeker.limits = date
+      room.details.available_from = later
+    }
+    else => {
+      room.limits = date
+      seeker.introduction.move_in = later
+    }
+  }
+
+  db.rooms.put("attic", room)
+  db.seekers.put("sam", seeker)
+  expect may_move("sam", none, :waiting, db) == (excess == 0)
+  expect may_move("hana", :waiting, :accepted, db) == (excess == 0)
+  expect is_allowed_from(db, "hana", it => it.invitations.put(("attic", "sam"), Moment.epoch()))
+    == (excess == 0)
+}
+
 test "a request that's ruled out isn't made or accepted" {
   (cat_owner, allergic) = (lifestyle(has: [:cats]), lifestyle(refuses: [:cats]))
   (hanas, sams) = each((cat_owner, allergic), (allergic, cat_owner))

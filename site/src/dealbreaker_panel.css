@@ -27,7 +27,8 @@ dd { margin: 0; font-weight: 600 }
   border-radius: var(--radius);
 }
 
-.costs .track, .flag { grid-column: 1 / -1 }
+.costs .track, .flag, .below { grid-column: 1 / -1 }
+.below:empty { display: none }
 .costliest { background: color-mix(in oklab, var(--cost) 14%, var(--card)) }
 .flag { color: light-dark(#8f4408, #f3b37d); font-weight: 600 }
 .count.muted { font-weight: 400 }

@@ -1,10 +1,13 @@
 // Shows what each of someone's dealbreakers costs them, and lets them drop it.
+import icons { Icon }
+import locale
 import widgets/toasts
 import ../../share/questions { Answer }
 import ../../src/hosting
-import ../../src/matching { Cost, Tally }
+import ../../src/matching { Cost, Dealbreaker, Tally }
 import ../../src/profile
 import ./answer_chips { AnswerIcon }
+import ./wording { Passed, price }
 
 // A seeker's own dealbreakers, or those of a room that they host.
 pub type Whose = mine | room(id: Text)
@@ -18,8 +21,24 @@ fn Whose.others(self, count: Int) -> Text {
   }
 }
 
-fn Whose.label(self, dealbreaker: Answer) -> Text {
-  dealbreaker.refused_in(if self is :mine { :home } else { :person })
+fn Whose.label(self, dealbreaker: Dealbreaker) -> Text {
+  match (dealbreaker, self) {
+    (:answer(answer), :mine) => answer.refused_in(:home)
+    (:answer(answer), :room(_)) => answer.refused_in(:person)
+    (:money(budget), :mine) => "Rent over my budget of {price(budget)}"
+    (:money(rent), :room(_)) => "Budget under the rent of {price(rent)}"
+    (:date(day), :mine) => "Need a room by {locale.date(day)}"
+    (:date(day), :room(_)) => "Need someone by {locale.date(day)}"
+  }
+}
+
+// This orders rows that tie, and keeps a limit in its row when its figure changes.
+fn place_of(dealbreaker: Dealbreaker) -> Int {
+  match dealbreaker {
+    :money(_) => -2
+    :date(_) => -1
+    :answer(answer) => Int(answer)
+  }
 }
 
 fn set_dealbreaker(whose: Whose, answer: Answer, is_marked: Bool) {
@@ -32,27 +51,31 @@ fn set_dealbreaker(whose: Whose, answer: Answer, is_marked: Bool) {
 action offer_undo(whose: Whose, dropped: Answer) {
   overlap if running
 
-  if await toasts.show_with_button("“{whose.label(dropped)}” is no longer a dealbreaker.", "Undo") {
+  if await toasts.show_with_button(
+    "“{whose.label(:answer(dropped))}” is no longer a dealbreaker.",
+    "Undo",
+  ) {
     await set_dealbreaker(whose, dropped, true)
   }
 }
 
 pub view DealbreakerPanel(tally: Tally, whose: Whose) {
-  live costs = tally.costs.sorted_by(cost => (-cost.count, Int(cost.dealbreaker)))
+  live costs = tally.costs.sorted_by(cost => (-cost.count, place_of(cost.dealbreaker)))
   live highest = @costs.first()?.count else 0
 
   <aside class="card stack">
     <h2>"What your dealbreakers cost"</h2>
     if tally.total > 0 { <Breakdown tally={tally} whose={whose}/> }
     <ul class="costs">
-      for cost in @costs {
+      for cost in @costs key place_of(cost.dealbreaker) {
         <CostRow
           cost={cost}
           highest={@highest}
           whose={whose}
           on.drop={
-            await set_dealbreaker(whose, cost.dealbreaker, false)
-            offer_undo(whose, cost.dealbreaker)
+            :answer(answer) = cost.dealbreaker else return
+            await set_dealbreaker(whose, answer, false)
+            offer_undo(whose, answer)
           }
         />
       }
@@ -99,9 +122,19 @@ view CostRow(cost: Cost, highest: Int, whose: Whose, on.drop) {
 
   <li class.costliest={@is_costliest}>
     if @is_costliest { <small class="flag">"Costing you the most"</small> }
-    <span class="name"><AnswerIcon answer={cost.dealbreaker}/> {@label}</span>
+    <span class="name">
+      match cost.dealbreaker {
+        :answer(answer) => <AnswerIcon answer={answer}/>
+        :money(_) => <Icon name={icons.wallet}/>
+        :date(_) => <Icon name={icons.calendar}/>
+      }
+      {@label}
+    </span>
     <strong class="count" class.muted={cost.count == 0}>"+{whose.others(cost.count)}"</strong>
-    <button class="small" aria-label="Drop {@label}" on.click={await on.drop()}>"Drop"</button>
+    if cost.dealbreaker is :answer(_) {
+      <button class="small" aria-label="Drop {@label}" on.click={await on.drop()}>"Drop"</button>
+    }
+    if cost.dealbreaker is :date(day) { <div class="below"><Passed day={day}/></div> }
     <div class="track" aria-hidden="true">
       <span class="one-away" style.width="{cost.count * 100 / max(highest, 1)}%"></span>
     </div>

@@ -5,10 +5,12 @@ import locale
 import widgets/dialog
 import widgets/relative_time { RelativeTime }
 import ../../share/fields { number_to_dial }
-import ../../share/questions { Answer, Subject }
+import ../../share/questions { Subject }
 import ../../src/inbox { Received, Sent, Standing }
+import ../../src/matching { Dealbreaker }
 import ../../src/requests
 import ./seeker_summary { SeekerSummary }
+import ./wording { price }
 
 pub view SentRequest(request: Sent) {
   action withdraw() {
@@ -116,13 +118,35 @@ view Message(text: Str, asked_at: Moment) {
   </blockquote>
 }
 
-view RuledOut(clashes: [Answer], other: Str, subject: Subject) {
+// `subject` is what the other side's answers describe.
+view RuledOut(clashes: [Dealbreaker], other: Str, subject: Subject) {
   <p class="alert warning">
     if clashes.is_empty() {
-      "One of your answers is now a dealbreaker for {other}, so this can't be accepted."
+      "This can't be accepted, since one of {other}'s dealbreakers now rules it out."
     } else {
-      named = locale.list(clashes.map(answer => "“{answer.refused_in(subject)}”"))
-      "You've ruled out {named}, which {other} has answered, so this can't be accepted."
+      "{reasons(clashes, other, subject).join(" ")} So this can't be accepted."
     }
   </p>
+}
+
+fn reasons(clashes: [Dealbreaker], other: Str, subject: Subject) -> List<Text> {
+  var answers = List<Text>(), sentences = List<Text>()
+  for clash in clashes {
+    match (clash, subject) {
+      (:answer(answer), _) => answers.push("“{answer.refused_in(subject)}”")
+      (:money(budget), :home) => sentences.push("The rent is over your budget of {price(budget)}.")
+      (:money(rent), :person) =>
+        sentences.push("{other}'s budget is under your rent of {price(rent)}.")
+      (:date(day), :home) =>
+        sentences.push("You need a room by {locale.date(day)}, and this one is available later.")
+      (:date(day), :person) =>
+        sentences.push("You need someone by {locale.date(day)}, and {other} is moving later.")
+    }
+  }
+
+  if not answers.is_empty() {
+    sentences.insert(0, "You've ruled out {locale.list(answers)}, which {other} has answered.")
+  }
+
+  sentences
 }

@@ -6,7 +6,9 @@ import ../../share/fields { currency }
 // This is read once, since markup can't ask the clock.
 var opened_at = Clock.now()
 
-pub view Price(amount: Int) { {locale.money(amount, currency, decimals: 0)} }
+pub fn price(amount: Int) -> Text { locale.money(amount, currency, decimals: 0) }
+
+pub view Price(amount: Int) { {price(amount)} }
 
 // A date that has come already is just "now".
 pub view Starting(day: time.Date) {
