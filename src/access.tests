@@ -33,7 +33,9 @@ fn make_own_writes(member: TestClient) {
   if member.send(Server.profile.mine()) is none { cast.describe(member, "Someone") }
   cast.change_profile(member, profile => profile.introduction.budget = 950)
   member.send(Server.profile.set_dealbreaker(:smoking_indoors, true))
+  member.send(Server.profile.adjust(:money(false)))
   shed = list_room(member, "Shed")
+  member.send(Server.hosting.adjust(shed, :money(true)))
   cast.change_room(member, shed, room => room.details.rent = 300)
   add_photo(member, shed)
   shown = member.send(Server.hosting.mine()).last() else panic("the shed is their newest room")
@@ -45,6 +47,7 @@ fn make_own_writes(member: TestClient) {
 // refusal would say whether it's right.
 fn meddle(outsider: TestClient, room: OwnRoom, guess: Listing) {
   expect outsider.send(Server.hosting.update(room.id, Edit.of(guess, guess))) fails _
+  expect outsider.send(Server.hosting.adjust(room.id, :need_by(guess.limits.need_by, none))) fails _
   expect outsider.send(Server.photos.add(room.id, telltale_upload())) fails _
   expect outsider.send(Server.hosting.delete(Seen.of(room))) fails _
 }

@@ -13,6 +13,7 @@ import ./board { RoomBoard, SeekerBoard }
 import ./hosting { Listing, OwnRoom }
 import ./inbox { Received, Sent }
 import ./invitations
+import ./limits { Adjustment }
 import ./new_address { AddressChoice }
 import ./photos { NewPhoto }
 import ./profile { Profile }
@@ -85,9 +86,11 @@ fn run_read(user: User, db: State, asked: Read) -> Reply {
 pub type Write =
   | save_profile(Edit<Profile?>)
   | set_my_dealbreaker(Answer, Bool)
+  | adjust_profile(Adjustment)
   | add_room(Listing)
   | update_room(Text, Edit<Listing>, AddressChoice?)
   | set_room_dealbreaker(Text, Answer, Bool)
+  | adjust_room(Text, Adjustment)
   | set_listed(Text, Bool)
   | delete_room(Seen<OwnRoom>)
   | add_photo(NewPhoto, SavedFile)
@@ -103,7 +106,7 @@ pub type Group = profile | listing | upkeep | invitation | asking | withdrawal |
 
 pub fn Write.group(self) -> Group {
   match self {
-    :save_profile(_) | :set_my_dealbreaker(_, _) => :profile
+    :save_profile(_) | :set_my_dealbreaker(_, _) | :adjust_profile(_) => :profile
     :add_room(_) | :update_room(_, _, _) => :listing
     :invite(_, _) => :invitation
     :ask(_, _) => :asking
@@ -138,11 +141,13 @@ fn run_write(user: User, edit db: State, edit tx: Tx, write: Write) -> Reply {
     :save_profile(change) => return :my_profile(profile.save(user, edit db, change))
     :set_my_dealbreaker(answer, is_marked) =>
       profile.set_dealbreaker(user, edit db, answer, is_marked)
+    :adjust_profile(change) => profile.adjust(user, edit db, change)
     :add_room(written) => return :new_room(hosting.add(user, edit db, edit tx, written))
     :update_room(id, change, choice) =>
       return :listing(hosting.update(user, edit db, edit tx, id, change, choice))
     :set_room_dealbreaker(id, answer, is_marked) =>
       hosting.set_dealbreaker(user, edit db, id, answer, is_marked)
+    :adjust_room(id, change) => hosting.adjust(user, edit db, id, change)
     :set_listed(id, is_listed) => hosting.set_listed(user, edit db, id, is_listed)
     :delete_room(seen) => hosting.delete(user, edit db, seen)
     :add_photo(photo, file) => photo.save(user, edit db, edit tx, file)

@@ -5,7 +5,7 @@ import server/private_rows { Private }
 import ../share/fields { Address, Phone }
 import ../share/questions { Answer, Lifestyle }
 import ./access
-import ./limits { check_need_by }
+import ./limits { Adjustment, adjusted, check_need_by }
 import ./matching
 import ./new_address { AddressChoice }
 import ./news
@@ -26,7 +26,7 @@ pub data Listing {
 }
 
 pub fn Listing.check(self, saved: access.OwnDetails) {
-  check_need_by(@limits, @details.available_from, "Available from")
+  check_need_by(@limits, @details.available_from, is_host: true)
   for shown in [@details.title[..], @details.neighborhood[..], @details.description[..]] {
     slips.check_no_address(shown, @address)
     slips.check_no_phone(shown, @phone)
@@ -141,6 +141,12 @@ export mutation set_dealbreaker(
   room = access.own_room(db, user, id)
   lifestyle = matching.with_dealbreaker(room.lifestyle, answer, is_marked)
   db.rooms.put(id, Room { ..room, lifestyle })
+}
+
+export mutation adjust(user: User, edit db: State, id: Text, change: Adjustment) {
+  var room = access.own_room(db, user, id)
+  room.limits = adjusted(room.side(), change).limits
+  db.rooms.put(id, room)
 }
 
 export mutation set_listed(user: User, edit db: State, id: Text, is_listed: Bool) {

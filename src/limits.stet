@@ -1,16 +1,38 @@
 // Setting the limits on money and dates. matching.stet says what they block.
 import calls
 import time
-import ./rows { Limits }
+import ./rows { Limits, Side }
 
-// `start` is the writer's own date, and `start_label` is what their form calls it.
-pub fn check_need_by(limits: Limits, start: time.Date, start_label: Str) {
+// `start` is the writer's own date.
+pub fn check_need_by(limits: Limits, start: time.Date, is_host: Bool = false) {
   claim fails == (limits.need_by is some(day) and day < start)
 
   if limits.need_by is some(day) and day < start {
+    start_label = if is_host { "Available from" } else { "Moving from" }
     fail calls.invalid(
       "Your need-by date can't be before “{start_label}”.",
       field: "limits.need_by",
     )
   }
+}
+
+// What one press beside a limit saves. `from` is the figure that the presser last saw.
+pub type Adjustment = money(is_marked: Bool) | need_by(from: time.Date?, to: time.Date?)
+
+pub fn adjusted(mine: Side, change: Adjustment) -> Side {
+  var changed = copy mine
+  match change {
+    :money(is_marked) => changed.limits.is_money_marked = is_marked
+    :need_by(from, to) => {
+      if from != mine.limits.need_by { fail changed_since("need-by date") }
+      changed.limits.need_by = to
+      check_need_by(changed.limits, mine.start, mine.is_host)
+    }
+  }
+
+  changed
+}
+
+fn changed_since(figure: Str) -> calls.CallError {
+  calls.invalid("Your {figure} has changed in the meantime, so it was left as it is.")
 }

@@ -268,3 +268,72 @@ test "a date that has passed says so, changes no board, and can still be saved" 
     expect saved.introduction.about == "Still looking." and saved.limits.need_by == day(5, 1)
   })
 }
+
+// ## Drop and Undo
+
+test "a seeker drops either limit, and Undo brings it back" with test_tabs {
+  play(() => {
+    sam = town_with_limits().sam
+    (tab, before) = (sam.open_tab("/"), profile_of(sam))
+    tab.click("Drop Need a room by May 1, 2027")
+    expect shown(tab) == ["Attic", "Eaves"]
+    expect costs_on(tab) == ["Rent over my budget of $800 +4 rooms", "Dogs +1 room"]
+    tab.click("Undo")
+    expect_just_the_attic(tab)
+
+    tab.click("Drop Rent over my budget of $800")
+    expect shown(tab) == ["Attic", "Barn", "Cellar", "Den"]
+    tab.click("Undo")
+    expect profile_of(sam) == before
+  })
+}
+
+test "a host drops either limit, and Undo brings it back" with test_tabs {
+  play(() => {
+    hana = joined("Hana")
+    attic = list_room(hana, "Attic")
+    change_room(hana, attic, it => it.limits = Limits { is_money_marked: true, need_by: day(4, 1) })
+    change_profile(seeker("Sam"), it => it.introduction.budget = 799)
+    change_profile(seeker("Tess"), it => it.introduction.move_in = day(4, 2))
+    (tab, before) = (hana.open_tab("/hosting/{attic}"), hana.send(Server.hosting.listing(attic)))
+    expect shown(tab).is_empty() and tab.count(css(".costliest")) == 2
+    tab.click("Drop Budget under the rent of $800")
+    expect shown(tab) == ["Sam"]
+    tab.click("Undo")
+    tab.click("Drop Need someone by Apr 1, 2027")
+    expect shown(tab) == ["Tess"]
+    tab.click("Undo")
+    expect hana.send(Server.hosting.listing(attic)) == before
+  })
+}
+
+test "a dropped date doesn't come back over a newer one, or before a newer start" with test_tabs {
+  is_new_date = each(true, false)
+  play(() => {
+    sam = town_with_limits().sam
+    tab = sam.open_tab("/")
+    tab.click("Drop Need a room by May 1, 2027")
+    change_profile(sam, it => {
+      if is_new_date { it.limits.need_by = day(6, 1) } else { it.introduction.move_in = day(6, 1) }
+    })
+
+    edited = profile_of(sam)
+    tab.click("Undo")
+    refusal = if is_new_date {
+      "has changed in the meantime"
+    } else {
+      "can't be before “Moving from”"
+    }
+
+    expect tab.screen().contains("Your need-by date {refusal}") and profile_of(sam) == edited
+  })
+}
+
+test "an out-of-date screen can't drop a date that it doesn't show" {
+  play(() => {
+    sam = town_with_limits().sam
+    expect sam.send(Server.profile.adjust(:need_by(day(4, 20), none))) fails e
+      and e.message.contains("has changed")
+    expect profile_of(sam).limits.need_by == day(5, 1)
+  })
+}

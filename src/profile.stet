@@ -5,7 +5,7 @@ import server/private_rows { Private }
 import ../share/fields { Phone }
 import ../share/questions { Answer, Lifestyle }
 import ./access
-import ./limits { check_need_by }
+import ./limits { Adjustment, adjusted, check_need_by }
 import ./matching
 import ./rows { Introduction, Limits, Seeker }
 import ./slips
@@ -47,7 +47,7 @@ export mutation save(user: User, edit db: State, change: Edit<Profile?>) -> Prof
 
   profile = change.over(mine(user, db)) else fail calls.invalid("Fill in your profile first.")
   Profile { introduction, lifestyle, phone, is_listed, limits } = profile
-  check_need_by(limits, introduction.move_in, "Moving from")
+  check_need_by(limits, introduction.move_in)
   slips.check_no_phone(introduction.about, phone)
   slips.check_no_details(introduction.about, access.own_details(db, user))
   db.seekers.put(user.id, Seeker { introduction, lifestyle, is_listed, limits })
@@ -59,4 +59,10 @@ export mutation set_dealbreaker(user: User, edit db: State, answer: Answer, is_m
   seeker = access.own_seeker(db, user) else fail calls.invalid("Fill in your profile first.")
   lifestyle = matching.with_dealbreaker(seeker.lifestyle, answer, is_marked)
   db.seekers.put(user.id, Seeker { ..seeker, lifestyle })
+}
+
+export mutation adjust(user: User, edit db: State, change: Adjustment) {
+  var seeker = access.own_seeker(db, user) else fail calls.invalid("Fill in your profile first.")
+  seeker.limits = adjusted(seeker.side(), change).limits
+  db.seekers.put(user.id, seeker)
 }

@@ -4,6 +4,7 @@ import locale
 import widgets/toasts
 import ../../share/questions { Answer }
 import ../../src/hosting
+import ../../src/limits { Adjustment }
 import ../../src/matching { Cost, Dealbreaker, Tally }
 import ../../src/profile
 import ./answer_chips { AnswerIcon }
@@ -41,22 +42,44 @@ fn place_of(dealbreaker: Dealbreaker) -> Int {
   }
 }
 
-fn set_dealbreaker(whose: Whose, answer: Answer, is_marked: Bool) {
-  match whose {
-    :mine => await Server.profile.set_dealbreaker(answer, is_marked)
-    :room(id) => await Server.hosting.set_dealbreaker(id, answer, is_marked)
+// What a button on the panel saves.
+type Change = answer(Answer, is_marked: Bool) | limit(Adjustment)
+
+fn dropping(dealbreaker: Dealbreaker) -> Change {
+  match dealbreaker {
+    :answer(answer) => :answer(answer, false)
+    :money(_) => :limit(:money(false))
+    :date(day) => :limit(:need_by(day, none))
   }
 }
 
-action offer_undo(whose: Whose, dropped: Answer) {
+fn Change.undoing(self) -> Change {
+  match self {
+    :answer(answer, is_marked) => :answer(answer, not is_marked)
+    :limit(:money(is_marked)) => :limit(:money(not is_marked))
+    :limit(:need_by(from, to)) => :limit(:need_by(to, from))
+  }
+}
+
+fn save(whose: Whose, change: Change) {
+  match (whose, change) {
+    (:mine, :answer(answer, is_marked)) => await Server.profile.set_dealbreaker(answer, is_marked)
+    (:mine, :limit(adjustment)) => await Server.profile.adjust(adjustment)
+    (:room(id), :answer(answer, is_marked)) =>
+      await Server.hosting.set_dealbreaker(id, answer, is_marked)
+    (:room(id), :limit(adjustment)) => await Server.hosting.adjust(id, adjustment)
+  }
+}
+
+fn save_with_undo(whose: Whose, change: Change, news: Text) {
+  await save(whose, change)
+  offer_undo(whose, change, news)
+}
+
+action offer_undo(whose: Whose, change: Change, news: Text) {
   overlap if running
 
-  if await toasts.show_with_button(
-    "“{whose.label(:answer(dropped))}” is no longer a dealbreaker.",
-    "Undo",
-  ) {
-    await set_dealbreaker(whose, dropped, true)
-  }
+  if await toasts.show_with_button(news, "Undo") { await save(whose, change.undoing()) }
 }
 
 pub view DealbreakerPanel(tally: Tally, whose: Whose) {
@@ -73,9 +96,8 @@ pub view DealbreakerPanel(tally: Tally, whose: Whose) {
           highest={@highest}
           whose={whose}
           on.drop={
-            :answer(answer) = cost.dealbreaker else return
-            await set_dealbreaker(whose, answer, false)
-            offer_undo(whose, answer)
+            news = "“{whose.label(cost.dealbreaker)}” is no longer a dealbreaker."
+            await save_with_undo(whose, dropping(cost.dealbreaker), news)
           }
         />
       }
@@ -131,9 +153,7 @@ view CostRow(cost: Cost, highest: Int, whose: Whose, on.drop) {
       {@label}
     </span>
     <strong class="count" class.muted={cost.count == 0}>"+{whose.others(cost.count)}"</strong>
-    if cost.dealbreaker is :answer(_) {
-      <button class="small" aria-label="Drop {@label}" on.click={await on.drop()}>"Drop"</button>
-    }
+    <button class="small" aria-label="Drop {@label}" on.click={await on.drop()}>"Drop"</button>
     if cost.dealbreaker is :date(day) { <div class="below"><Passed day={day}/></div> }
     <div class="track" aria-hidden="true">
       <span class="one-away" style.width="{cost.count * 100 / max(highest, 1)}%"></span>
