@@ -7,6 +7,7 @@ import ./cast {
   accept_first, ask_about, decline_first, list_room, listing, profile_of, seeker, withdraw_first,
 }
 import ./hosting { Listing, OwnRoom }
+import ./limits { Adjustment }
 import ./main { play }
 import ./people { invited }
 import ./photos { add_photo, telltale_upload }
@@ -191,6 +192,14 @@ fn set_up_users(name: Str) -> Customer {
   (lodger, lodger_id) = invited("lodger-{name}")
   cast.describe(lodger, "lodger-{name}")
   attic = list_room(user, "{name}'s attic")
+  for change in [Adjustment.money(false), :amount(800, 800), :need_by(none, none)] {
+    user.send(Server.hosting.adjust(attic, change))
+  }
+
+  for change in [Adjustment.money(false), :amount(900, 900), :need_by(none, none)] {
+    user.send(Server.profile.adjust(change))
+  }
+
   add_photo(user, attic)
   user.send(Server.invitations.invite(attic, lodger_id))
   ask_about(lodger, attic)

@@ -145,7 +145,9 @@ export mutation set_dealbreaker(
 
 export mutation adjust(user: User, edit db: State, id: Text, change: Adjustment) {
   var room = access.own_room(db, user, id)
-  room.limits = adjusted(room.side(), change).limits
+  changed = adjusted(room.side(), change)
+  room.details.rent = changed.amount
+  room.limits = changed.limits
   db.rooms.put(id, room)
 }
 

@@ -1,6 +1,7 @@
 // Setting the limits on money and dates. matching.stet says what they block.
 import calls
 import time
+import ../share/fields { MonthlyRent }
 import ./rows { Limits, Side }
 
 // `start` is the writer's own date.
@@ -17,12 +18,22 @@ pub fn check_need_by(limits: Limits, start: time.Date, is_host: Bool = false) {
 }
 
 // What one press beside a limit saves. `from` is the figure that the presser last saw.
-pub type Adjustment = money(is_marked: Bool) | need_by(from: time.Date?, to: time.Date?)
+pub type Adjustment =
+  | money(is_marked: Bool)
+  | amount(from: MonthlyRent, to: MonthlyRent)
+  | need_by(from: time.Date?, to: time.Date?)
 
 pub fn adjusted(mine: Side, change: Adjustment) -> Side {
   var changed = copy mine
   match change {
     :money(is_marked) => changed.limits.is_money_marked = is_marked
+    :amount(from, to) => {
+      if from != mine.amount {
+        fail changed_since(if mine.is_host { "rent" } else { "budget" })
+      }
+
+      changed.amount = to
+    }
     :need_by(from, to) => {
       if from != mine.limits.need_by { fail changed_since("need-by date") }
       changed.limits.need_by = to

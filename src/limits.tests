@@ -1,9 +1,11 @@
 import calls { Seen }
+import tasks
 import test_tabs { BrowserTab, css }
-import server/scenarios { TestClient, kill, start, wait }
+import server/scenarios { TestClient, checkpoint, kill, start, wait }
 import ./account { joined, signed_in }
 import ./board { card_titles, costs_on }
 import ./invitations
+import ./news { mail_to }
 import ./photos { add_photo }
 import ./requests
 import ./room_page
@@ -118,6 +120,8 @@ fn town_with_limits() -> Town {
 
 fn shown(tab: BrowserTab) -> List<Text> { card_titles(tab).sorted() }
 
+fn steps_on(tab: BrowserTab) -> List<Text> { tab.texts(css(".costs .step")) }
+
 fn expect_just_the_attic(tab: BrowserTab) {
   expect shown(tab) == ["Attic"]
   expect costs_on(tab) == [
@@ -126,6 +130,8 @@ fn expect_just_the_attic(tab: BrowserTab) {
     "Dogs +1 room",
   ]
 
+  expect steps_on(tab)
+    == ["Raise your budget to $850: +2 rooms", "Move your date to May 2, 2027: +1 room"]
   expect tab.texts(css(".costliest .name")) == ["Rent over my budget of $800"]
   expect tab.is_visible("Of 8 rooms on the board:")
     and tab.texts(css(".breakdown dd")) == ["1", "5", "2"]
@@ -135,7 +141,7 @@ test "without limits, rent and dates decide nothing" with test_tabs {
   play(() => {
     tab = town_without_limits().sam.open_tab("/")
     expect shown(tab) == ["Attic", "Barn", "Cellar", "Den", "Eaves", "Garret"]
-    expect costs_on(tab) == ["Dogs +2 rooms"]
+    expect costs_on(tab) == ["Dogs +2 rooms"] and steps_on(tab).is_empty()
   })
 }
 
@@ -167,6 +173,7 @@ test "a host's date keeps a later seeker from the room, and nobody is sent it" w
     hanas = hana.open_tab("/hosting/{attic}")
     expect shown(hanas) == ["Sam", "Tess"]
     expect costs_on(hanas) == ["Need someone by May 10, 2027 +1 seeker"]
+    expect steps_on(hanas) == ["Move your date to May 20, 2027: +1 seeker"]
 
     expect not shown(uma.open_tab("/")).has("Attic") and uma.get(photo).status() == 404
     expect uma.send(Server.room_page.get(attic)) fails e and e.kind is :not_found
@@ -278,6 +285,7 @@ test "a seeker drops either limit, and Undo brings it back" with test_tabs {
     tab.click("Drop Need a room by May 1, 2027")
     expect shown(tab) == ["Attic", "Eaves"]
     expect costs_on(tab) == ["Rent over my budget of $800 +4 rooms", "Dogs +1 room"]
+    expect steps_on(tab) == ["Raise your budget to $820: +1 room"]
     tab.click("Undo")
     expect_just_the_attic(tab)
 
@@ -335,5 +343,123 @@ test "an out-of-date screen can't drop a date that it doesn't show" {
     expect sam.send(Server.profile.adjust(:need_by(day(4, 20), none))) fails e
       and e.message.contains("has changed")
     expect profile_of(sam).limits.need_by == day(5, 1)
+  })
+}
+
+// ## Steps
+
+test "a step saves just its figure, and Undo takes it back" with test_tabs {
+  play(() => {
+    sam = town_with_limits().sam
+    (tab, before) = (sam.open_tab("/"), profile_of(sam))
+    tab.click("Raise your budget to $850: +2 rooms")
+    expect shown(tab) == ["Attic", "Barn", "Cellar"] and tab.is_visible("Your budget is now $850.")
+    expect costs_on(tab) == [
+      "Need a room by May 1, 2027 +2 rooms",
+      "Dogs +2 rooms",
+      "Rent over my budget of $850 +1 room",
+    ]
+    expect tab.texts(css(".costliest .name")) == ["Need a room by May 1, 2027", "Dogs"]
+    expect steps_on(tab)[1] == "Raise your budget to $1,000: +1 room"
+    var expected = copy before
+    expected.introduction.budget = 850
+    expect profile_of(sam) == expected
+    tab.click("Undo")
+    expect_just_the_attic(tab)
+
+    tab.click("Move your date to May 2, 2027: +1 room")
+    expect shown(tab) == ["Attic", "Eaves"]
+    tab.click("Undo")
+    expect profile_of(sam) == before
+  })
+}
+
+test "a step can satisfy both sides' money limits, which no count includes" with test_tabs {
+  play(() => {
+    (town, since) = (town_with_limits(), checkpoint())
+    (hana, barn) = (town.hana, town.id("Barn"))
+    for title in ["Barn", "Cellar", "Den"] {
+      change_room(hana, town.id(title), it => it.limits.is_money_marked = true)
+    }
+
+    sams = town.sam.open_tab("/")
+    expect costs_on(sams)[2] == "Rent over my budget of $800 +0 rooms"
+    expect steps_on(sams)[1] == "Raise your budget to $850: +2 rooms"
+    expect sams.texts(css(".costliest .name")) == ["Need a room by May 1, 2027", "Dogs"]
+
+    hanas = hana.open_tab("/hosting/{barn}")
+    expect shown(hanas).is_empty() and hanas.count(css(".costliest")) == 0
+    expect costs_on(hanas) == ["Budget under the rent of $850 +0 seekers"]
+    var expected = hana.send(Server.hosting.listing(barn))
+    hanas.click("Lower the rent to $800: +1 seeker")
+    expected.details.rent = 800
+    expect shown(hanas) == ["Sam"] and hana.send(Server.hosting.listing(barn)) == expected
+    expect mail_to("Sam", since).is_empty() and mail_to("Hana", since).is_empty()
+    expect shown(sams) == ["Attic", "Barn"]
+
+    change_room(hana, town.id("Hut"), it => it.limits.is_money_marked = true)
+    hanas.visit("/hosting/{town.id("Hut")}")
+    expect costs_on(hanas) == ["Budget under the rent of $810 +0 seekers"]
+    expect steps_on(hanas).is_empty()
+  })
+}
+
+test "neither a step nor its Undo overwrites a budget from another tab" with test_tabs {
+  is_undo = each(false, true)
+  play(() => {
+    sam = town_with_limits().sam
+    tab = sam.open_tab("/")
+    if not is_undo { tab.set_network(:late_request(2s)) }
+    tab.click("Raise your budget to $850: +2 rooms")
+    change_profile(sam, it => it.introduction.budget = 1000)
+    if is_undo { tab.click("Undo") }
+    wait(5s)
+    expect tab.screen()
+      .contains("Your budget has changed in the meantime, so it was left as it is.")
+    expect profile_of(sam).introduction.budget == 1000 and not tab.is_visible("Undo")
+  })
+}
+
+test "a host's step is refused if its own figure has changed, and only then" {
+  play(() => {
+    hana = joined("Hana")
+    attic = list_room(hana, "Attic")
+    change_room(hana, attic, it => it.limits.need_by = day(5, 1))
+    expect hana.send(Server.hosting.adjust(attic, :amount(850, 700))) fails e
+      and e.message.contains("Your rent has changed")
+    expect hana.send(Server.hosting.adjust(attic, :need_by(day(4, 20), day(6, 1)))) fails e
+      and e.message.contains("Your need-by date has changed")
+
+    change_room(hana, attic, it => it.details.title = "Loft")
+    hana.send(Server.hosting.adjust(attic, :amount(800, 700)))
+    hana.send(Server.hosting.adjust(attic, :need_by(day(5, 1), day(6, 1))))
+    saved = hana.send(Server.hosting.listing(attic))
+    expect saved.details.title == "Loft" and saved.details.rent == 700
+    expect saved.limits == Limits { need_by: day(6, 1) }
+  })
+}
+
+test "a double click, or a lost reply, takes just one step" with test_tabs {
+  play(() => {
+    sam = town_with_limits().sam
+    tab = sam.open_tab("/")
+    tab.set_network(each(:ok, :lost_reply(1)))
+    tab.double_click("Raise your budget to $850: +2 rooms")
+    wait(5s)
+    expect profile_of(sam).introduction.budget == 850 and tab.is_visible("Undo")
+  })
+}
+
+test "of two steps from the same figure at the same moment, just one is saved" {
+  play(() => {
+    sam = seeker("Sam")
+    simulate(only: [], () => {
+      worked = tasks.map_index(2, i => {
+        sam.post_call(Server.profile.adjust(:amount(900, 950 + i))).status() == 200
+      })
+
+      expect worked[0] != worked[1]
+      expect profile_of(sam).introduction.budget == if worked[0] { 950 } else { 951 }
+    })
   })
 }

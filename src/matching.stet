@@ -3,6 +3,7 @@
 import time
 import ../share/fields { MonthlyRent }
 import ../share/questions { Answer, Lifestyle }
+import ./limits { Adjustment }
 import ./rows { Side }
 
 // A limit comes with its owner's figure.
@@ -73,10 +74,13 @@ pub fn clashes(mine: Side, theirs: Side) -> List<Dealbreaker> {
   found
 }
 
-fn can_live_with(mine: Side, theirs: Side) -> Bool {
+fn can_live_with_but_for_money(mine: Side, theirs: Side) -> Bool {
   theirs.lifestyle.answers.all(answer => not mine.lifestyle.dealbreakers.has(answer))
-    and not breaks_my_money_limit(mine, theirs)
     and not is_too_late(mine, theirs)
+}
+
+fn can_live_with(mine: Side, theirs: Side) -> Bool {
+  can_live_with_but_for_money(mine, theirs) and not breaks_my_money_limit(mine, theirs)
 }
 
 pub fn is_match(mine: Side, theirs: Side) -> Bool {
@@ -116,7 +120,51 @@ fn cost_of(dealbreaker: Dealbreaker, mine: Side, others: [Side]) -> Int {
   others.count(theirs => is_blocked_only_by(dealbreaker, mine, theirs))
 }
 
-pub data Cost { dealbreaker: Dealbreaker, count: Int }
+// ## Steps
+
+// The smallest change to a limit's figure that brings more matches, and how many it brings.
+pub data Step { change: Adjustment, count: Int }
+
+// A new amount satisfies their money limit as well as mine, so this looks past both.
+fn money_step(mine: Side, others: [Side]) -> Step? {
+  in_reach = others.filter(theirs => {
+    is_over_budget(mine, theirs)
+      and can_live_with_but_for_money(mine, theirs)
+      and can_live_with_but_for_money(theirs, mine)
+  })
+
+  amounts = in_reach.map(theirs => theirs.amount)
+  nearest = try (if mine.is_host { amounts.max() } else { amounts.min() })
+  Step {
+    change: :amount(mine.amount, nearest),
+    count: in_reach.count(theirs => theirs.amount == nearest),
+  }
+}
+
+fn date_step(need_by: time.Date, mine: Side, others: [Side]) -> Step? {
+  proved require mine.limits.need_by == need_by
+
+  in_reach = others.filter(theirs => is_blocked_only_by(:date(need_by), mine, theirs))
+  nearest = try in_reach.map(theirs => theirs.start).min()
+  Step {
+    change: :need_by(need_by, nearest),
+    count: in_reach.count(theirs => theirs.start == nearest),
+  }
+}
+
+fn step_for(dealbreaker: Dealbreaker, mine: Side, others: [Side]) -> Step? {
+  proved require is_set(mine, dealbreaker)
+
+  match dealbreaker {
+    :answer(_) => none
+    :money(_) => money_step(mine, others)
+    :date(need_by) => date_step(need_by, mine, others)
+  }
+}
+
+// ## The whole tally
+
+pub data Cost { dealbreaker: Dealbreaker, count: Int, step: Step? = none }
 
 // Out of `total` on the other side of the board, how many fit, and what each dealbreaker costs.
 pub data Tally { total: Int, matches: Int, costs: List<Cost> }
@@ -140,10 +188,16 @@ pub fn tally(mine: Side, others: [Side]) -> Tally {
     total: others.size,
     matches: others.count(theirs => is_match(mine, theirs)),
     costs: dealbreakers_of(mine).map(dealbreaker => {
-      Cost { dealbreaker, count: cost_of(dealbreaker, mine, others) }
+      Cost {
+        dealbreaker,
+        count: cost_of(dealbreaker, mine, others),
+        step: step_for(dealbreaker, mine, others),
+      }
     }),
   }
 }
+
+// ## Marking and dropping an answer
 
 pub fn with_dealbreaker(mine: Lifestyle, answer: Answer, is_marked: Bool) -> Lifestyle {
   claim result.answers == mine.answers

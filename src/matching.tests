@@ -1,4 +1,4 @@
-import ./cast { april_first, lifestyle }
+import ./cast { april_first, day, lifestyle }
 import ./rows { Limits }
 
 // Someone who has no limits.
@@ -53,4 +53,84 @@ test "on an empty board, a dealbreaker costs nothing" {
 test "marking a dealbreaker twice, as from two tabs, marks it once" {
   marked = with_dealbreaker(lifestyle(refuses: [:cats, :dogs]), :dogs, true)
   expect marked.dealbreakers == [Answer.cats, :dogs]
+}
+
+// ## Against a slow model, which tries every amount and every day
+
+type Few = Int where 1 <= it <= 6
+
+// A room or a seeker, with few enough choices that ties are common.
+data Sketch {
+  amount: Few,
+  start: Few,
+  need_by: Few?,
+  marks_money: Bool,
+  has_dog: Bool,
+  bans_dogs: Bool,
+}
+
+fn Sketch.as_side(self, is_host: Bool) -> Side {
+  dogs = [Answer.dogs]
+  Side {
+    is_host,
+    lifestyle: lifestyle(dogs.filter(_ => @has_dog), dogs.filter(_ => @bans_dogs)),
+    amount: @amount,
+    start: day(5, @start),
+    limits: Limits {
+      is_money_marked: @marks_money,
+      need_by: @need_by.map(number => day(5, number)),
+    },
+  }
+}
+
+fn count_fitting(me: Sketch, is_host: Bool, others: [Sketch]) -> Int {
+  others.count(other => {
+    (room, seeker) = if is_host { (me, other) } else { (other, me) }
+    not (room.amount > seeker.amount and (room.marks_money or seeker.marks_money))
+      and room.start <= (seeker.need_by else 6)
+      and seeker.start <= (room.need_by else 6)
+      and not (room.has_dog and seeker.bans_dogs)
+      and not (seeker.has_dog and room.bans_dogs)
+  })
+}
+
+test "every count and step is what trying each figure finds" (
+  me: Sketch,
+  is_host: Bool,
+  others: List<Sketch>,
+) {
+  now = count_fitting(me, is_host, others)
+  var expected = List<Cost>()
+  if me.bans_dogs {
+    count = count_fitting(Sketch { ..me, bans_dogs: false }, is_host, others) - now
+    expected.push(Cost { dealbreaker: :answer(:dogs), count })
+  }
+
+  if me.marks_money {
+    var step: Step? = none
+    for distance in reverse 1..6 {
+      amount = Few.of(me.amount + if is_host { -distance } else { distance }) else continue
+      count = count_fitting(Sketch { ..me, amount }, is_host, others) - now
+      if count > 0 { step = Step { change: :amount(me.amount, amount), count } }
+    }
+
+    count = count_fitting(Sketch { ..me, marks_money: false }, is_host, others) - now
+    expected.push(Cost { dealbreaker: :money(me.amount), count, step })
+  }
+
+  if me.need_by is some(need_by) {
+    var step: Step? = none
+    for later in reverse need_by + 1..=6 {
+      count = count_fitting(Sketch { ..me, need_by: later }, is_host, others) - now
+      if count > 0 {
+        step = Step { change: :need_by(day(5, need_by), day(5, later)), count }
+      }
+    }
+
+    count = count_fitting(Sketch { ..me, need_by: none }, is_host, others) - now
+    expected.push(Cost { dealbreaker: :date(day(5, need_by)), count, step })
+  }
+
+  expect tally(me.as_side(is_host), others.map(other => other.as_side(not is_host)))
+    == Tally { total: others.size, matches: now, costs: expected }
 }

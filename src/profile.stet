@@ -63,6 +63,8 @@ export mutation set_dealbreaker(user: User, edit db: State, answer: Answer, is_m
 
 export mutation adjust(user: User, edit db: State, change: Adjustment) {
   var seeker = access.own_seeker(db, user) else fail calls.invalid("Fill in your profile first.")
-  seeker.limits = adjusted(seeker.side(), change).limits
+  changed = adjusted(seeker.side(), change)
+  seeker.introduction.budget = changed.amount
+  seeker.limits = changed.limits
   db.seekers.put(user.id, seeker)
 }

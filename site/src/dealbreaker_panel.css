@@ -27,8 +27,9 @@ dd { margin: 0; font-weight: 600 }
   border-radius: var(--radius);
 }
 
-.costs .track, .flag, .below { grid-column: 1 / -1 }
+.costs .track, .flag, .below, .step { grid-column: 1 / -1 }
 .below:empty { display: none }
+.step { justify-self: start; height: auto; white-space: normal; text-align: start }
 .costliest { background: color-mix(in oklab, var(--cost) 14%, var(--card)) }
 .flag { color: light-dark(#8f4408, #f3b37d); font-weight: 600 }
 .count.muted { font-weight: 400 }

@@ -1,11 +1,11 @@
-// Shows what each of someone's dealbreakers costs them, and lets them drop it.
+// Shows what each of someone's dealbreakers costs them, and lets them drop or stretch it.
 import icons { Icon }
 import locale
 import widgets/toasts
 import ../../share/questions { Answer }
 import ../../src/hosting
 import ../../src/limits { Adjustment }
-import ../../src/matching { Cost, Dealbreaker, Tally }
+import ../../src/matching { Cost, Dealbreaker, Step, Tally }
 import ../../src/profile
 import ./answer_chips { AnswerIcon }
 import ./wording { Passed, price }
@@ -33,6 +33,18 @@ fn Whose.label(self, dealbreaker: Dealbreaker) -> Text {
   }
 }
 
+// What a step's button offers, and what's said once it's saved.
+fn Whose.wording(self, step: Step) -> (Text, Text) {
+  match (step.change, self) {
+    (:amount(_, to), :mine) =>
+      ("Raise your budget to {price(to)}", "Your budget is now {price(to)}.")
+    (:amount(_, to), :room(_)) => ("Lower the rent to {price(to)}", "The rent is now {price(to)}.")
+    (:need_by(_, some(to)), _) =>
+      ("Move your date to {locale.date(to)}", "Your date is now {locale.date(to)}.")
+    else => panic("a step always leads to a figure")
+  }
+}
+
 // This orders rows that tie, and keeps a limit in its row when its figure changes.
 fn place_of(dealbreaker: Dealbreaker) -> Int {
   match dealbreaker {
@@ -57,6 +69,7 @@ fn Change.undoing(self) -> Change {
   match self {
     :answer(answer, is_marked) => :answer(answer, not is_marked)
     :limit(:money(is_marked)) => :limit(:money(not is_marked))
+    :limit(:amount(from, to)) => :limit(:amount(to, from))
     :limit(:need_by(from, to)) => :limit(:need_by(to, from))
   }
 }
@@ -91,15 +104,7 @@ pub view DealbreakerPanel(tally: Tally, whose: Whose) {
     if tally.total > 0 { <Breakdown tally={tally} whose={whose}/> }
     <ul class="costs">
       for cost in @costs key place_of(cost.dealbreaker) {
-        <CostRow
-          cost={cost}
-          highest={@highest}
-          whose={whose}
-          on.drop={
-            news = "“{whose.label(cost.dealbreaker)}” is no longer a dealbreaker."
-            await save_with_undo(whose, dropping(cost.dealbreaker), news)
-          }
-        />
+        <CostRow cost={cost} highest={@highest} whose={whose}/>
       }
     </ul>
     <small class="muted">
@@ -138,7 +143,7 @@ view Breakdown(tally: Tally, whose: Whose) {
   </div>
 }
 
-view CostRow(cost: Cost, highest: Int, whose: Whose, on.drop) {
+view CostRow(cost: Cost, highest: Int, whose: Whose) {
   live label = whose.label(cost.dealbreaker)
   live is_costliest = cost.count > 0 and cost.count == highest
 
@@ -153,10 +158,25 @@ view CostRow(cost: Cost, highest: Int, whose: Whose, on.drop) {
       {@label}
     </span>
     <strong class="count" class.muted={cost.count == 0}>"+{whose.others(cost.count)}"</strong>
-    <button class="small" aria-label="Drop {@label}" on.click={await on.drop()}>"Drop"</button>
+    <button
+      class="small"
+      aria-label="Drop {@label}"
+      on.click={
+        news = "“{@label}” is no longer a dealbreaker."
+        await save_with_undo(whose, dropping(cost.dealbreaker), news)
+      }
+    >
+      "Drop"
+    </button>
     if cost.dealbreaker is :date(day) { <div class="below"><Passed day={day}/></div> }
     <div class="track" aria-hidden="true">
       <span class="one-away" style.width="{cost.count * 100 / max(highest, 1)}%"></span>
     </div>
+    if cost.step is some(step) {
+      (offer, news) = whose.wording(step)
+      <button class="small step" on.click={await save_with_undo(whose, :limit(step.change), news)}>
+        "{offer}: +{whose.others(step.count)}"
+      </button>
+    }
   </li>
 }
