@@ -62,8 +62,8 @@ pub fn matching_rooms(db: State, user: User) -> List<(Text, Room)> {
     db.seekers.row(user.id) is some(me) and is_match(me.side(), found.1.side())
   }
 
-  seeker = own_seeker(db, user) else return []
-  listed_rooms(db, user).filter(((_, room)) => is_match(seeker.side(), room.side()))
+  mine = (own_seeker(db, user) else return []).side()
+  listed_rooms(db, user).filter(((_, room)) => is_match(mine, room.side()))
 }
 
 pub fn matching_seekers(db: State, user: User, room_id: Str) -> List<(Text, Seeker)> {
@@ -73,8 +73,8 @@ pub fn matching_seekers(db: State, user: User, room_id: Str) -> List<(Text, Seek
     }
   }
 
-  room = own_room(db, user, room_id)
-  listed_seekers(db, user).filter(((_, seeker)) => is_match(room.side(), seeker.side()))
+  mine = own_room(db, user, room_id).side()
+  listed_seekers(db, user).filter(((_, seeker)) => is_match(mine, seeker.side()))
 }
 
 // The board tells nothing about those who don't fit, apart from these counts.

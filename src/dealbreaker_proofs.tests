@@ -1,5 +1,5 @@
 import server/backend { fake_user }
-import ../share/questions { Lifestyle }
+import ../share/questions { Answer, Lifestyle }
 import ./cast { introduction, lifestyle, listing }
 import ./rows { Request, Room, Seeker, Status }
 

@@ -104,6 +104,7 @@ export mutation update(
   }
 
   claim if succeeds { result == change.over(listing(user, old db, id)) }
+  claim if succeeds and result.limits.need_by is some(day) { result.details.available_from <= day }
   claim if succeeds { access.room_contact(db, user, id)?.address == result.address }
   claim if succeeds and result.address == listing(user, old db, id).address {
     identical(db.requests, (old db).requests) and news.tell never called
@@ -144,6 +145,18 @@ export mutation set_dealbreaker(
 }
 
 export mutation adjust(user: User, edit db: State, id: Text, change: Adjustment) {
+  claim identical(db, State { ..old db, rooms: db.rooms })
+  claim db.rooms.differs_only_at((old db).rooms, id)
+  claim if (old db).rooms.row(id) is some(was) and was.host_id == user.id {
+    succeeds == (adjusted(was.side(), change) succeeds)
+  }
+
+  claim if succeeds and (old db).rooms.row(id) is some(was) {
+    wanted = adjusted(was.side(), change)
+    details = RoomDetails { ..was.details, rent: wanted.amount }
+    db.rooms.row(id) == Room { ..was, details, limits: wanted.limits }
+  }
+
   var room = access.own_room(db, user, id)
   changed = adjusted(room.side(), change)
   room.details.rent = changed.amount

@@ -24,6 +24,20 @@ pub type Adjustment =
   | need_by(from: time.Date?, to: time.Date?)
 
 pub fn adjusted(mine: Side, change: Adjustment) -> Side {
+  claim succeeds == match change {
+    :money(_) => true
+    :amount(from, _) => from == mine.amount
+    :need_by(from, to) => from == mine.limits.need_by and not (to is some(day) and day < mine.start)
+  }
+
+  claim if succeeds {
+    identical(result, match change {
+      :money(is_money_marked) => Side { ..mine, limits: Limits { ..mine.limits, is_money_marked } }
+      :amount(_, amount) => Side { ..mine, amount }
+      :need_by(_, need_by) => Side { ..mine, limits: Limits { ..mine.limits, need_by } }
+    })
+  }
+
   var changed = copy mine
   match change {
     :money(is_marked) => changed.limits.is_money_marked = is_marked

@@ -4,7 +4,7 @@ import time
 import ../share/fields { MonthlyRent }
 import ../share/questions { Answer, Lifestyle }
 import ./limits { Adjustment }
-import ./rows { Side }
+import ./rows { Limits, Side }
 
 // A limit comes with its owner's figure.
 pub type Dealbreaker = answer(Answer) | money(amount: MonthlyRent) | date(need_by: time.Date)
@@ -38,11 +38,17 @@ pub spec fn blocks(dealbreaker: Dealbreaker, mine: Side, theirs: Side) -> Bool {
 }
 
 // `dropped` lets a claim ask what would happen without one of my dealbreakers.
+spec fn would_accept(mine: Side, theirs: Side, dropped: Dealbreaker?) -> Bool {
+  (every refused in mine.lifestyle.dealbreakers {
+    dropped == :answer(refused) or not theirs.lifestyle.answers.has(refused)
+  })
+    and (dropped is some(:money(_)) or not blocks(:money(mine.amount), mine, theirs))
+    and (dropped is some(:date(_))
+      or not (mine.limits.need_by is some(day) and blocks(:date(day), mine, theirs)))
+}
+
 spec fn would_pass(mine: Side, theirs: Side, dropped: Dealbreaker?) -> Bool {
-  every dealbreaker: Dealbreaker {
-    (dropped == dealbreaker or not blocks(dealbreaker, mine, theirs))
-      and not blocks(dealbreaker, theirs, mine)
-  }
+  would_accept(mine, theirs, dropped) and would_accept(theirs, mine, none)
 }
 
 // ## Who fits
@@ -97,8 +103,6 @@ pub proof fn matches_are_mutual(host: Side, seeker: Side) {
 // ## What each dealbreaker costs
 
 fn is_blocked_only_by(dealbreaker: Dealbreaker, mine: Side, theirs: Side) -> Bool {
-  proved require is_set(mine, dealbreaker)
-
   // Nobody gives up a dealbreaker for a pairing that then doesn't appear, or that they had already.
   claim result == (not is_match(mine, theirs) and would_pass(mine, theirs, dealbreaker))
 
@@ -113,11 +117,26 @@ fn is_blocked_only_by(dealbreaker: Dealbreaker, mine: Side, theirs: Side) -> Boo
 
 // How many more of `others` would be matches if this dealbreaker were dropped.
 fn cost_of(dealbreaker: Dealbreaker, mine: Side, others: [Side]) -> Int {
-  proved require is_set(mine, dealbreaker)
   claim others.count(theirs => is_match(mine, theirs)) + result
     == others.count(theirs => would_pass(mine, theirs, dealbreaker))
 
   others.count(theirs => is_blocked_only_by(dealbreaker, mine, theirs))
+}
+
+// Whether `changed` is `mine` without this one dealbreaker.
+pub spec fn is_without(dropped: Dealbreaker, mine: Side, changed: Side) -> Bool {
+  identical(changed, match dropped {
+    :answer(answer) => Side { ..mine, lifestyle: with_dealbreaker(mine.lifestyle, answer, false) }
+    :money(_) => Side { ..mine, limits: Limits { ..mine.limits, is_money_marked: false } }
+    :date(_) => Side { ..mine, limits: Limits { ..mine.limits, need_by: none } }
+  })
+}
+
+// Dropping one does just what its count assumed.
+pub proof fn drop_as_counted(dropped: Dealbreaker, mine: Side, changed: Side, others: [Side]) {
+  require is_without(dropped, mine, changed)
+  claim others.count(theirs => would_pass(changed, theirs, none))
+    == others.count(theirs => would_pass(mine, theirs, dropped))
 }
 
 // ## Steps
@@ -125,8 +144,61 @@ fn cost_of(dealbreaker: Dealbreaker, mine: Side, others: [Side]) -> Int {
 // The smallest change to a limit's figure that brings more matches, and how many it brings.
 pub data Step { change: Adjustment, count: Int }
 
+// Whether becoming `changed` loses none of my matches, and brings just this many more.
+spec fn brings(count: Int, mine: Side, changed: Side, others: [Side]) -> Bool {
+  (every theirs in others { not is_match(mine, theirs) or is_match(changed, theirs) })
+    and others.count(theirs => is_match(changed, theirs))
+      == others.count(theirs => is_match(mine, theirs)) + count
+}
+
+spec fn brings_none(mine: Side, changed: Side, others: [Side]) -> Bool {
+  every theirs in others { is_match(mine, theirs) or not is_match(changed, theirs) }
+}
+
+spec fn with_date(mine: Side, need_by: time.Date) -> Side {
+  Side { ..mine, limits: Limits { ..mine.limits, need_by } }
+}
+
+// Rule 10 in NOTES.md, for each limit. If there's no step, no figure at all would bring a match.
+spec fn is_money_step(step: Step?, mine: Side, others: [Side]) -> Bool {
+  match step {
+    none => every amount: MonthlyRent { brings_none(mine, Side { ..mine, amount }, others) }
+    some(Step { change: :amount(from, to), count }) => from == mine.amount
+      and count > 0
+      and brings(count, mine, Side { ..mine, amount: to }, others)
+      and every amount: MonthlyRent {
+        (if mine.is_host { amount <= to } else { amount >= to })
+          or brings_none(mine, Side { ..mine, amount }, others)
+      }
+    else => false
+  }
+}
+
+spec fn is_date_step(step: Step?, mine: Side, others: [Side]) -> Bool {
+  match step {
+    none => every day: time.Date { brings_none(mine, with_date(mine, day), others) }
+    some(Step { change: :need_by(some(from), some(to)), count }) => mine.limits.need_by == from
+      and from < to
+      and count > 0
+      and brings(count, mine, with_date(mine, to), others)
+      and every day: time.Date { day >= to or brings_none(mine, with_date(mine, day), others) }
+    else => false
+  }
+}
+
+spec fn is_step_for(dealbreaker: Dealbreaker, step: Step?, mine: Side, others: [Side]) -> Bool {
+  match dealbreaker {
+    :answer(_) => step is none
+    :money(_) => is_money_step(step, mine, others)
+    :date(_) => is_date_step(step, mine, others)
+  }
+}
+
 // A new amount satisfies their money limit as well as mine, so this looks past both.
 fn money_step(mine: Side, others: [Side]) -> Step? {
+  proved require mine.limits.is_money_marked
+  claim is_money_step(result, mine, others)
+
   in_reach = others.filter(theirs => {
     is_over_budget(mine, theirs)
       and can_live_with_but_for_money(mine, theirs)
@@ -143,9 +215,17 @@ fn money_step(mine: Side, others: [Side]) -> Step? {
 
 fn date_step(need_by: time.Date, mine: Side, others: [Side]) -> Step? {
   proved require mine.limits.need_by == need_by
+  claim is_date_step(result, mine, others)
 
   in_reach = others.filter(theirs => is_blocked_only_by(:date(need_by), mine, theirs))
   nearest = try in_reach.map(theirs => theirs.start).min()
+  prove every theirs in in_reach { nearest <= theirs.start }
+  prove every theirs in others {
+    Int(is_match(with_date(mine, nearest), theirs))
+      == Int(is_match(mine, theirs))
+        + Int(is_blocked_only_by(:date(need_by), mine, theirs) and theirs.start == nearest)
+  }
+
   Step {
     change: :need_by(need_by, nearest),
     count: in_reach.count(theirs => theirs.start == nearest),
@@ -154,6 +234,7 @@ fn date_step(need_by: time.Date, mine: Side, others: [Side]) -> Step? {
 
 fn step_for(dealbreaker: Dealbreaker, mine: Side, others: [Side]) -> Step? {
   proved require is_set(mine, dealbreaker)
+  claim is_step_for(dealbreaker, result, mine, others)
 
   match dealbreaker {
     :answer(_) => none
@@ -173,6 +254,7 @@ pub spec fn Tally.is_right(self, mine: Side, others: [Side]) -> Bool {
   @total == others.size
     and @matches == others.count(theirs => would_pass(mine, theirs, none))
     and @costs.map(cost => cost.dealbreaker) == dealbreakers_of(mine)
+    and (every cost in @costs { is_step_for(cost.dealbreaker, cost.step, mine, others) })
     and every cost in @costs {
       @matches + cost.count == others.count(theirs => would_pass(mine, theirs, cost.dealbreaker))
     }

@@ -62,6 +62,18 @@ export mutation set_dealbreaker(user: User, edit db: State, answer: Answer, is_m
 }
 
 export mutation adjust(user: User, edit db: State, change: Adjustment) {
+  claim identical(db, State { ..old db, seekers: db.seekers })
+  claim db.seekers.differs_only_at((old db).seekers, user.id)
+  claim if (old db).seekers.row(user.id) is some(was) {
+    succeeds == (adjusted(was.side(), change) succeeds)
+  }
+
+  claim if succeeds and (old db).seekers.row(user.id) is some(was) {
+    wanted = adjusted(was.side(), change)
+    introduction = Introduction { ..was.introduction, budget: wanted.amount }
+    db.seekers.row(user.id) == Seeker { ..was, introduction, limits: wanted.limits }
+  }
+
   var seeker = access.own_seeker(db, user) else fail calls.invalid("Fill in your profile first.")
   changed = adjusted(seeker.side(), change)
   seeker.introduction.budget = changed.amount
