@@ -172,6 +172,37 @@ test "a host can't tell what a seeker's dealbreakers are" with scenarios {
   })
 }
 
+// Sam fits in both worlds, unless he changes his own budget, which is meant to change his board.
+// Zoe is ruled out in both, by her budget in one and her date in the other.
+test "a seeker can't tell what a room's limits are" with scenarios {
+  set_time_limit(5m)
+  two_worlds.run(
+    play,
+    worlds => {
+      (hana, sam, zoe) = (joined("Hana"), seeker("Sam"), seeker("Zoe"))
+      cast.change_profile(zoe, profile => {
+        profile.introduction.budget = 700
+        profile.introduction.move_in = cast.day(5, 20)
+      })
+
+      attic = list_room(hana, "Attic")
+      ask_about(zoe, attic)
+      shown = copy hana.send(Server.hosting.mine())[0]
+      _ = worlds.secretly_either(
+        owner: hana,
+        outsiders: [copy sam, zoe],
+        () => hana.post_call(Server.hosting.adjust(attic, :money(true))),
+        () => hana.post_call(Server.hosting.adjust(attic, :need_by(none, cast.day(5, 10)))),
+      )
+      ask_about(sam, attic)
+      accept_first(hana)
+      make_own_writes(sam)
+      meddle(sam, shown, listing("Attic"))
+    },
+    except: ["POST /_calls/profile/adjust"],
+  )
+}
+
 // List what a lower role may use after `except`, so that a route that's added later is refused too.
 const only_for_admins = """
   /_calls/people/* except /_calls/people/list /_calls/people/invite /_calls/people/withdraw

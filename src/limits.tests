@@ -346,6 +346,18 @@ test "an out-of-date screen can't drop a date that it doesn't show" {
   })
 }
 
+test "Drop offers Undo even if its row has gone before the reply comes" with test_tabs {
+  play(() => {
+    tab = town_with_limits().sam.open_tab("/")
+    tab.set_network(:lost_reply(1))
+    tab.click("Drop Need a room by May 1, 2027")
+    wait(5s)
+    expect shown(tab) == ["Attic", "Eaves"]
+    tab.click("Undo")
+    expect_just_the_attic(tab)
+  })
+}
+
 // ## Steps
 
 test "a step saves just its figure, and Undo takes it back" with test_tabs {

@@ -28,7 +28,7 @@ spec fn is_set(mine: Side, dealbreaker: Dealbreaker) -> Bool {
   }
 }
 
-pub spec fn blocks(dealbreaker: Dealbreaker, mine: Side, theirs: Side) -> Bool {
+spec fn blocks(dealbreaker: Dealbreaker, mine: Side, theirs: Side) -> Bool {
   is_set(mine, dealbreaker) and match dealbreaker {
     :answer(refused) => theirs.lifestyle.answers.has(refused)
     :money(_) => (mine.is_host and not theirs.is_host and mine.amount > theirs.amount)
