@@ -1,6 +1,6 @@
 # Rooms Without Dealbreakers
 
-A spare room board. Hosts and seekers answer the same four questions, and mark the answers that they couldn't live with. Each sees only the pairings that pass both ways, and how many more each dealbreaker is costing them. A seeker asks about a room, and the host's acceptance reveals the address and both phone numbers. A host can always decline, and if their address changes, they choose whether those whom they've accepted see the new one. Hosts can add photos and invite seekers to ask, and both sides get mail when there's news.
+A spare room board. Hosts and seekers answer the same four questions, and mark the answers that they couldn't live with. They can make money and a need-by date dealbreakers too, which are called limits. Each sees only the pairings that pass both ways, how many more each dealbreaker is costing them, and the smallest step in a limit's figure that would bring another. A seeker asks about a room, and the host's acceptance reveals the address and both phone numbers. A host can always decline, and if their address changes, they choose whether those whom they've accepted see the new one. Hosts can add photos and invite seekers to ask, and both sides get mail when there's news.
 
     stet run --watch    # serves it at http://127.0.0.1:8081, and prints the mail with your code to join
     stet test           # runs the tests
@@ -14,10 +14,12 @@ Start reading at share/questions.stet and src/matching.stet. src/rules.stet says
 
 | Proved | Only tested |
 |-|-|
-| Your board has every listed room or seeker that passes in both directions, once each, and no others. Your own and disabled members' are left out. | What each card says, the order of seekers, and what the page draws. |
-| The counts are of that same board. If you drop a dealbreaker and nothing else changes, exactly its count more appear. | Which one the page marks as costing the most. |
-| The function behind Drop and Undo changes just that one dealbreaker, so Undo restores them all. | That Undo calls it, and saves the result. |
-| No change can make or accept a request while either side's answers rule it out, or make one for the seeker's own room or one that's off the board. | That a request is shown as ruled out, and what each refusal says. |
+| Your board has every listed room or seeker that passes both sides' dealbreakers and limits, once each, and no others. Your own and disabled members' are left out. | What each card says, the order of seekers, and what the page draws. |
+| The counts are of that same board. Each dealbreaker and each limit that's set has one. If you drop it and nothing else changes, exactly its count more appear. | Which one the page marks as costing the most, and that it says when a date has passed. |
+| If you take a step and nothing else changes, exactly its count more appear, and none disappears. No smaller change would bring any, and a limit has no step only if no figure would. | That the button shows that step, and sends it. |
+| A step, or a limit's Drop or Undo, saves just that one figure or mark. A figure is saved just when it's still the one that the press started from, and no change can put a need-by date before its writer's own date. | That Undo sends the reverse of what was pressed, and that nobody is mailed. |
+| The function behind an answer's Drop and Undo changes just that one dealbreaker, so Undo restores them all. | That Undo calls it, and saves the result. |
+| No change can make or accept a request while either side's answers or limits rule it out, or make one for the seeker's own room or one that's off the board. | That a request is shown as ruled out, and what each refusal says. |
 | Only the seeker asks or withdraws, and only the host accepts or declines. Only a waiting request is accepted, and a declined one never changes. Only asking sets its message. | That your lists of requests miss none, and their order. |
 | A seeker who fits can ask, unless their request stands or was declined, or the message has their own details. The host can accept while it fits, and either side can end it. That's for members who aren't disabled, on an up-to-date screen. A withdrawal, or the end of an acceptance, goes through whatever else has changed, unless the request itself has. | The check of the message. |
 | The host can decline a request that's waiting, ruled out or withdrawn, whatever its card showed, unless either side is disabled. No write of the seeker's in src/every_call.stet puts it out of reach, and they can't then ask again. A card that doesn't show an acceptance can't end one. | That the page offers Decline and sends it, and that a card which shows an older acceptance can't end a newer one. |
@@ -32,7 +34,7 @@ Start reading at share/questions.stet and src/matching.stet. src/rules.stet says
 | Only you can change your profile, your rooms, their photos and your contact details. A profile or a listing is saved as it was sent. | That the page sends what you typed. |
 | Just three functions can read a saved address or number. They give it only to its owner, or to the other side of an accepted request. For anyone else, even an admin, changing it alters no reply or refusal from any read or write in src/every_call.stet. | The account routes, which aren't in that list, and the sending of a photo. Tests change a secret, have outsiders try every route, and compare what they're sent. |
 | No write in that list that reads or is given an address or a number copies it into another row. | That none reaches a mail or the log. |
-| A card doesn't depend on its owner's dealbreakers. A room's page, a request, the counts and who is on your board depend only on whether they rule you out. | That the rest of each reply, and the writes, tell no more. |
+| A card doesn't depend on its owner's dealbreakers or limits. A room's page, a request, the counts and who is on your board depend only on whether they rule you out. | That the rest of each reply, and the writes, tell no more, apart from a money step (see Limits). |
 | The function that finds a request's two sides answers only those two, and only if neither is disabled. | That nobody else, even an admin, can tell that a request exists. |
 | The check that's run on every set of answers passes none that skips a question. | That it refuses answers that contradict each other. |
 
@@ -42,7 +44,8 @@ The proofs take Stet's libraries on trust, including who they say is signed in, 
 
 ## Limits
 - Answers are what people say of themselves, and anyone can change theirs to see other rooms.
-- Dealbreakers are never shown, but someone can work out another's by changing their own answers and seeing who drops off the board. Nine saves are enough.
+- Dealbreakers are never shown, but someone can work out another's by changing their own answers and seeing who drops off the board. Nine saves are enough. Changing their own amount or date finds another's limits in the same way.
+- A money step also counts pairings that the other side's money limit blocks. So a step that brings more than Drop shows that someone has marked money, and taking it can show who.
 - The check for an address or a number in public text catches only the plain cases. It misses "123 N Main" for "123 North Main", for instance. Nothing checks a member's name, or what a photo shows.
 - Photos are sent at the size that they were uploaded. One account can store 480 MB of them, and nothing limits the total but the disk.
 - Each view of the board reads every room or seeker, and is sent all that fit. With 2,000 rooms that took 30 ms, and was 2.5 MB before compression.
@@ -62,3 +65,5 @@ For a hosting service, run `stet release --verify --target x86_64-linux-gnu` and
 - DATA is the folder that it saves in, which has to be on a disk that lasts. After the first start, set DATA_THERE=1, so that it won't start empty if that disk is missing. Back it up with `out/backup --from FOLDER --to NEW_FOLDER`, and never with cp.
 - ADMIN_EMAIL and ADMIN_PASSWORD add an admin. Use an address that's yours, since its mail can reset the password. If no admin can sign in, a new address adds another. Staff can invite members and disable them. Admins give roles, and can demote or disable each other.
 - SMTP is the mail relay's HOST:PORT, and SMTP_LOGIN is user:password@HOST if it needs a login. MAIL_FROM is the sender's address, and SITE_URL is where a mail's links lead. A built server starts without these, but then nobody can join. `SMTP=log` prints the mail instead.
+
+Data from before limits opens with them unset. An earlier release refuses data that has them, so take a backup before you upgrade.
