@@ -1,14 +1,17 @@
 # Notes
 
 ## Open questions
-None.
+- Should a hidden room count beside a dealbreaker that comes to block it later? Hiding is meant to
+  leave the panel alone, but dropping that dealbreaker wouldn't make the room appear, which would
+  break rules 2 and 10. So for now it's in no count or step, and the breakdown has it under "Blocked
+  by several, or by theirs". Pressing "Not for me" still changes nothing in the panel.
 
 ## Rules that always hold
 What each person may see and do:
 
 - A **visitor** can join or sign in, and sees no rooms and no people.
 - A **seeker** is a member who has described themselves. They see the rooms that fit them, ask about
-  those, and withdraw their own requests.
+  those or hide them, and withdraw their own requests.
 - A **host** is a member who has described a room. They see the seekers who fit it, and accept or
   decline the requests for it. One person can be both a seeker and a host.
 - **Staff** and **admins** look after accounts. They see no more of anyone's address, phone number
@@ -33,6 +36,8 @@ And for everyone:
 10. If I take a step and nothing else has changed, exactly the number shown more appear, and none
     disappears. No smaller change would bring any.
 11. Nobody is sent my need-by date, or told whether I marked money.
+12. A room that I hide stays off my board until I unhide it.
+13. Only I can hide or unhide a room for me, and nobody else can tell that I did.
 
 ## Other rules
 - Pets can have several answers, such as cats and dogs. Each other question has one.
@@ -61,7 +66,18 @@ And for everyone:
 - Nobody is shown anyone else's dealbreakers, though they may work them out by changing their own
   answers or figures, or from a step that brings more than Drop.
 - Dealbreakers that tie for the highest count are all marked as costing the most, unless it's zero.
-- The counts cover the whole board, whatever is in the search box.
+- The counts cover the whole board, whatever is in the search box. So does the number that's hidden.
+- "Not for me" hides a room from that seeker's list, its search and its heading, on every device,
+  and offers Undo. The panel still counts it among those that fit. Hosts can't hide seekers.
+- The board says how many hidden rooms would otherwise be on it, if any would. "Show them again"
+  unhides those, and also any that are off the board or no longer fit.
+- Hiding a room that's already hidden does nothing, and so does unhiding one that isn't. Hiding any
+  other room that isn't on the seeker's board is refused, in the same words whatever the reason.
+- A hidden room's page and its requests work as usual, and its host still sees the seeker. An
+  invitation to it is saved, but doesn't unhide it, isn't mailed then or later, and doesn't use up
+  the host's one mail a day.
+- On a phone, which is a screen up to 640 pixels wide, each side's panel starts with just its top
+  row. If it has more, a button shows them.
 - A seeker has one request for a room. They can ask again after withdrawing, but a decline is final.
 - A host can decline any request once, even a withdrawn one. That doesn't affect their other rooms.
 - Any change since a request's card was drawn stops an acceptance. A card can't end an acceptance
@@ -71,7 +87,8 @@ And for everyone:
   it reads the same whichever they are.
 - A host can accept several seekers, as for viewings, even after taking the room off the board.
 - A disabled member's rooms, profile and requests are hidden until staff enable them again.
-- Deleting a room deletes its requests, invitations and photos. Nothing else removes a request.
+- Deleting a room deletes its requests, invitations and photos, and forgets who hid it. Nothing else
+  removes a request.
 - An acceptance shows the seeker the room's address and the host's number, and shows the host the
   seeker's number. It outlasts later changes to either side's answers, figures or limits.
 - An accepted pair see each other's current numbers, so they see a later edit too. Withdrawing or
