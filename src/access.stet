@@ -32,6 +32,10 @@ pub spec fn rooms_on_board(db: State, user_id: Str) -> [(Text, Room)] {
   })
 }
 
+pub spec fn rooms_not_hidden(db: State, user_id: Str) -> [(Text, Room)] {
+  rooms_on_board(db, user_id).filter(((id, _)) => db.hidden_rooms.row((id, user_id)) is none)
+}
+
 pub spec fn seekers_on_board(db: State, user_id: Str) -> [(Text, Seeker)] {
   db.seekers.entries().filter(((id, seeker)) => {
     seeker.is_listed and id != user_id and db.disabled.row(id) is none
@@ -42,11 +46,17 @@ fn is_offered_to(db: State, user: User, room: Room) -> Bool {
   room.is_listed and room.host_id != user.id and not db.disabled.has(room.host_id)
 }
 
-// These two include those who don't fit, so they stay in this file.
+// These include those who don't fit, so they stay in this file.
 fn listed_rooms(db: State, user: User) -> List<(Text, Room)> {
   claim identical(result, rooms_on_board(db, user.id))
 
   db.rooms.all().to_list().filter(((_, room)) => is_offered_to(db, user, room))
+}
+
+fn unhidden_rooms(db: State, user: User) -> List<(Text, Room)> {
+  claim identical(result, rooms_not_hidden(db, user.id))
+
+  listed_rooms(db, user).filter(((id, _)) => not has_hidden(db, user, id))
 }
 
 fn listed_seekers(db: State, user: User) -> List<(Text, Seeker)> {
@@ -63,7 +73,12 @@ pub fn matching_rooms(db: State, user: User) -> List<(Text, Room)> {
   }
 
   mine = (own_seeker(db, user) else return []).side()
-  listed_rooms(db, user).filter(((_, room)) => is_match(mine, room.side()))
+  unhidden_rooms(db, user).filter(((_, room)) => is_match(mine, room.side()))
+}
+
+pub fn is_matching_room(db: State, user: User, room_id: Str) -> Bool {
+  room = db.rooms.get(room_id) else return false
+  is_offered_to(db, user, room) and db.fits(room_id, user.id)
 }
 
 pub fn matching_seekers(db: State, user: User, room_id: Str) -> List<(Text, Seeker)> {
@@ -143,6 +158,17 @@ pub fn refusal_to_ask(db: State, user: User, room_id: Str) -> Text? {
     some(:waiting) | some(:accepted) => "You've already asked about this room."
     some(:declined) => "The host has declined, so you can't ask about this room again."
   }
+}
+
+// ## Hidden rooms
+// Nobody is sent anything that depends on which rooms someone else has hidden.
+
+pub fn has_hidden(db: State, user: User, room_id: Str) -> Bool {
+  db.hidden_rooms.has((room_id, user.id))
+}
+
+pub fn hidden_pairings(db: State, user: User) -> List<Pairing> {
+  db.hidden_rooms.all_with_key(it => it.seeker, user.id).keys()
 }
 
 // ## Requests

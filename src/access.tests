@@ -12,8 +12,10 @@ import ./main { play }
 import ./people { invited }
 import ./photos { add_photo, telltale_upload }
 import ./profile { Profile }
+import ./hiding
 import ./invitations
 import ./requests
+import ./board
 
 // This fails if a user can see or change what's another's, or use what's only for staff. It finds
 // each export by itself. What the app is meant to share is listed here.
@@ -26,6 +28,7 @@ test "each route keeps users apart" with scenarios {
     :shared("/_calls/room_page/get GET /photos/:room_id/:id"),
     :shared_input("/_calls/invitations/invite", "seeker_id"),
     :shared_input("/_calls/requests/ask", "room_id"),
+    :shared_input("/_calls/hiding/hide", "room_id"),
   ])
 }
 
@@ -111,6 +114,7 @@ test "a host who hasn't accepted can't tell a seeker's number" with scenarios {
     ask_about(sam, list_room(hana, "Loft"))
     list_room(hana, "Is Sam on 555-0777?")
     make_own_writes(hana)
+    hana.send(Server.hiding.hide(list_room(sam, "Sam's old room")))
   })
 }
 
@@ -130,6 +134,25 @@ test "neither another seeker nor an admin can tell that a request exists" with s
     accept_first(tia)
     decline_first(tia)
     make_own_writes(tia)
+  })
+}
+
+test "neither the host, another seeker nor an admin can tell that a room is hidden" with scenarios {
+  set_time_limit(5m)
+  two_worlds.run(play, worlds => {
+    (hana, sam, tess) = (joined("Hana"), seeker("Sam"), seeker("Tess"))
+    (barn, cellar) = (list_room(hana, "Barn"), list_room(hana, "Cellar"))
+    _ = worlds.secretly(
+      owner: sam,
+      outsiders: [copy hana, copy tess, signed_in("admin")],
+      () => sam.post_call(Server.hiding.hide(barn)),
+    )
+    sam_id = hana.send(Server.board.seekers(barn)).seekers[0].seeker.id
+    for room_id in [copy barn, cellar] { hana.send(Server.invitations.invite(room_id, sam_id)) }
+    tess.send(Server.hiding.hide(barn))
+    ask_about(sam, barn)
+    accept_first(hana)
+    make_own_writes(hana)
   })
 }
 
@@ -169,6 +192,7 @@ test "a host can't tell what a seeker's dealbreakers are" with scenarios {
     )
     ask_about(sam, list_room(hana, "Attic"))
     make_own_writes(hana)
+    hana.send(Server.hiding.hide(list_room(sam, "Sam's old room")))
   })
 }
 
@@ -232,6 +256,7 @@ fn set_up_users(name: Str) -> Customer {
   }
 
   add_photo(user, attic)
+  lodger.send(Server.hiding.hide(attic))
   user.send(Server.invitations.invite(attic, lodger_id))
   ask_about(lodger, attic)
   withdraw_first(lodger)

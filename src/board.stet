@@ -37,14 +37,22 @@ pub fn ShownSeeker.new(db: State, id: Str, seeker: Seeker) -> ShownSeeker {
   ShownSeeker { id, name, introduction: seeker.introduction, answers: seeker.lifestyle.answers }
 }
 
-pub data RoomBoard { my_answers: List<Answer>, rooms: List<ShownRoom>, tally: Tally }
+// `hidden_count` is how many more would be in `rooms` if the user hadn't hidden them.
+pub data RoomBoard {
+  my_answers: List<Answer>,
+  rooms: List<ShownRoom>,
+  hidden_count: Int,
+  tally: Tally,
+}
 
-// The rooms that fit the user, newest first. It's none until they've described themselves.
+// The rooms that fit the user and that they haven't hidden, newest first. It's none until they've
+// described themselves.
 export query rooms(user: User, db: State) -> RoomBoard? {
   spec on_board = access.rooms_on_board(db, user.id)
+  spec not_hidden = access.rooms_not_hidden(db, user.id)
   claim succeeds and (result is none) == (db.seekers.row(user.id) is none)
   claim if succeeds and result is some(sent) and db.seekers.row(user.id) is some(me) {
-    fitting = on_board.filter(((_, room)) => is_match(me.side(), room.side()))
+    fitting = not_hidden.filter(((_, room)) => is_match(me.side(), room.side()))
     sent.rooms.map(room => room.id) == fitting.reversed().map(((id, _)) => id)
   }
 
@@ -52,15 +60,18 @@ export query rooms(user: User, db: State) -> RoomBoard? {
     sent.tally.is_right(me.side(), on_board.map(((_, room)) => room.side()))
   }
 
-  claim if succeeds and result is some(sent) { sent.tally.matches == sent.rooms.size }
+  claim if succeeds and result is some(sent) {
+    sent.tally.matches == sent.rooms.size + sent.hidden_count
+  }
 
   seeker = try access.own_seeker(db, user)
+  tally = try access.tally_of_rooms(db, user)
+  matches = access.matching_rooms(db, user)
   RoomBoard {
     my_answers: seeker.lifestyle.answers,
-    tally: try access.tally_of_rooms(db, user),
-    rooms: access.matching_rooms(db, user)
-      .reversed()
-      .map(((id, found)) => ShownRoom(db, user, id, found)),
+    rooms: matches.reversed().map(((id, found)) => ShownRoom(db, user, id, found)),
+    hidden_count: tally.matches - matches.size,
+    tally,
   }
 }
 

@@ -2,7 +2,7 @@
 // them all. Add a case for each new export. Only proofs call this code.
 import calls { CallError, Edit, Seen }
 import error
-import server/backend { Tx, User }
+import server/backend { Now, Tx, User }
 import server/backend_uploads { SavedFile }
 import server/private_rows
 import ../share/fields { Description }
@@ -10,6 +10,7 @@ import ../share/questions { Answer }
 import ./access
 import ./account
 import ./board { RoomBoard, SeekerBoard }
+import ./hiding
 import ./hosting { Listing, OwnRoom }
 import ./inbox { Received, Sent }
 import ./invitations
@@ -87,6 +88,9 @@ pub type Write =
   | save_profile(Edit<Profile?>)
   | set_my_dealbreaker(Answer, Bool)
   | adjust_profile(Adjustment)
+  | hide(Now, room_id: Text)
+  | unhide(room_id: Text)
+  | unhide_all
   | add_room(Listing)
   | update_room(Text, Edit<Listing>, AddressChoice?)
   | set_room_dealbreaker(Text, Answer, Bool)
@@ -142,6 +146,9 @@ fn run_write(user: User, edit db: State, edit tx: Tx, write: Write) -> Reply {
     :set_my_dealbreaker(answer, is_marked) =>
       profile.set_dealbreaker(user, edit db, answer, is_marked)
     :adjust_profile(change) => profile.adjust(user, edit db, change)
+    :hide(now, room_id) => hiding.hide(user, now, edit db, room_id)
+    :unhide(room_id) => hiding.unhide(user, edit db, room_id)
+    :unhide_all => hiding.unhide_all(user, edit db)
     :add_room(written) => return :new_room(hosting.add(user, edit db, edit tx, written))
     :update_room(id, change, choice) =>
       return :listing(hosting.update(user, edit db, edit tx, id, change, choice))

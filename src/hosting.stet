@@ -177,4 +177,5 @@ export mutation delete(user: User, edit db: State, seen: Seen<OwnRoom>) {
   _ = db.photos.remove_range(:under(id))
   _ = db.invitations.remove_range(:under(id))
   _ = db.requests.remove_range(:under(id))
+  _ = db.hidden_rooms.remove_range(:under(id))
 }

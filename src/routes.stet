@@ -5,6 +5,7 @@ import server/verbs { Verbs }
 import ./account
 import ./account_mail
 import ./board
+import ./hiding
 import ./hosting
 import ./inbox
 import ./invitations
@@ -28,6 +29,7 @@ pub fn config() -> http.Config {
 pub fn add(edit router: backend.Router) {
   account.add_routes(edit router)
   board.add_routes(edit router)
+  hiding.add_routes(edit router)
   hosting.add_routes(edit router)
   inbox.add_routes(edit router)
   invitations.add_routes(edit router)

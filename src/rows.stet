@@ -86,3 +86,9 @@ pub data RequestIndexes { seeker: store.Index<Text> }
 pub RequestIndexes is store.Indexes<Pairing, Request> {
   fn add_keys(edit self, pairing: Pairing, _request: Request) { @seeker.add(pairing.1) }
 }
+
+pub data HiddenIndexes { seeker: store.Index<Text> }
+
+pub HiddenIndexes is store.Indexes<Pairing, Moment> {
+  fn add_keys(edit self, pairing: Pairing, _hidden_at: Moment) { @seeker.add(pairing.1) }
+}

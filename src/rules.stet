@@ -125,25 +125,40 @@ pub fn mailed_a_day_apart(before: State, after: State, user_id: Str) -> Bool {
   })
 }
 
+// ## Hidden rooms
+
+// A deleted room is forgotten, and that's the only way for anyone else to remove one of these rows.
+pub fn hidden_only_by_its_seeker(before: State, after: State, user_id: Str) -> Bool {
+  after.hidden_rooms.all_changes(before.hidden_rooms, (pairing, _, later) => {
+    (room_id, seeker_id) = pairing
+    seeker_id == user_id or (later is none and not after.rooms.has(room_id))
+  })
+}
+
 // ## Rows that go together
 
 pub fn only_added_to_rooms(before: State, after: State) -> Bool {
-  State { rooms, photos, requests, invitations, .. } = after
+  State { rooms, photos, requests, invitations, hidden_rooms, .. } = after
   photos.all_changes(before.photos, (key, _, row) => row is none or rooms.has(key.0))
     and requests.all_changes(before.requests, (key, _, row) => row is none or rooms.has(key.0))
     and invitations.all_changes(
       before.invitations,
       (key, _, row) => row is none or rooms.has(key.0),
     )
+    and hidden_rooms.all_changes(
+      before.hidden_rooms,
+      (key, _, row) => row is none or rooms.has(key.0),
+    )
 }
 
 pub fn deleted_with_room(before: State, after: State) -> Bool {
-  State { rooms, photos, requests, invitations, .. } = after
+  State { rooms, photos, requests, invitations, hidden_rooms, .. } = after
   rooms.all_changes(before.rooms, (id, _, room) => {
     if room is not none { return true }
     photos.count_under(id) == 0
       and requests.count_under(id) == 0
       and invitations.count_under(id) == 0
+      and hidden_rooms.count_under(id) == 0
   })
 }
 

@@ -8,7 +8,9 @@ import server/store
 import ../share/fields { Phone }
 import ./matching { is_match }
 import ./roles { Role }
-import ./rows { Contact, Pairing, Request, RequestIndexes, Room, RoomIndexes, Seeker, Status }
+import ./rows {
+  Contact, HiddenIndexes, Pairing, Request, RequestIndexes, Room, RoomIndexes, Seeker, Status,
+}
 import ./rules
 
 // A form shows the message that follows each `where`.
@@ -26,6 +28,9 @@ pub type State {
 
   // When a host's invitation was last mailed to a seeker, by their ids. This outlasts the room.
   pub invitation_mails: store.Table<(Text, Text), Moment> = store.Table(),
+
+  // When a seeker hid a room from their own board.
+  pub hidden_rooms: store.Table<Pairing, Moment, store.InMemory, HiddenIndexes> = store.Table(),
 
   // When each disabled account was disabled, by user id. A query can't see the accounts themselves.
   pub disabled: store.Table<Text, Moment> = store.Table(),
@@ -110,12 +115,16 @@ pub State is saved_state.Stored {
     mailing = rules.mailed_a_day_apart(before, after, tx.user_id)
     kept_mailing = tx.keeps_rule("a host's invitations are mailed a day apart", mailing)
     proved require kept_mailing
+
+    hiding = rules.hidden_only_by_its_seeker(before, after, tx.user_id)
+    kept_hiding = tx.keeps_rule("only a seeker can hide or unhide a room for themselves", hiding)
+    proved require kept_hiding
   }
 
   // These are proved too, and a release tests them on the rows that it starts with.
   fn invariants(before: State, after: State, edit checks: saved_state.Checks) {
     adding = rules.only_added_to_rooms(before, after)
-    kept_adding = checks.keeps_rule("a photo, a request or an invitation has a room", adding)
+    kept_adding = checks.keeps_rule("a row that belongs to a room has one", adding)
     proved require kept_adding
 
     deleting = rules.deleted_with_room(before, after)

@@ -111,9 +111,10 @@ test "contact details come and go with their room or profile" {
   expect not is_allowed("sam", db => db.seeker_phones.remove("sam"))
 }
 
-test "a room isn't deleted without its photos, invitations and requests" {
+test "a room isn't deleted without the rows that belong to it" {
   var before = sample_state()
-  match each("photo", "invitation", "request") {
+  match each("photo", "invitation", "hidden", "request") {
+    "hidden" => before.hidden_rooms.put(("attic", "sam"), Moment.epoch())
     "photo" => before.photos.put(("attic", "1"), a_photo())
     "invitation" => before.invitations.put(("attic", "sam"), Moment.epoch())
     else => set_status(edit before, :accepted)
@@ -123,11 +124,12 @@ test "a room isn't deleted without its photos, invitations and requests" {
 }
 
 // The other rules refuse these changes too, so this calls just the one that a start depends on.
-test "a photo, an invitation or a request has to have a room" {
+test "a row that belongs to a room has to have one" {
   (before, room_id) = (sample_state(), each("attic", "loft"))
   var after = copy before
   request = Request { message: "Hello", status: :waiting, asked_at: Moment.epoch() }
-  match each("photo", "invitation", "request") {
+  match each("photo", "invitation", "hidden", "request") {
+    "hidden" => after.hidden_rooms.put((room_id, "sam"), Moment.epoch())
     "photo" => after.photos.put((room_id, "1"), a_photo())
     "invitation" => after.invitations.put((room_id, "sam"), Moment.epoch())
     else => after.requests.put((room_id, "sam"), request)
@@ -178,6 +180,24 @@ test "only its host moves the time of an invitation's mail, and only by a day or
 
   expect is_let == (user_id == "hana" and gap == 24h)
   expect not is_allowed_from(before, user_id, db => db.invitation_mails.remove(("hana", "sam")))
+}
+
+test "only a seeker hides or unhides a room for themselves, unless it's deleted" {
+  (user_id, role) = (each("sam", "hana", "mal"), each(0, Role.admin.rank()))
+  pairing: Pairing = ("attic", "sam")
+  expect is_allowed(user_id, role, db => db.hidden_rooms.put(pairing, Moment.epoch()))
+    == (user_id == "sam")
+
+  var before = sample_state()
+  before.hidden_rooms.put(pairing, Moment.epoch())
+  expect is_allowed_from(before, user_id, role, db => db.hidden_rooms.remove(pairing))
+    == (user_id == "sam")
+  may_forget = is_allowed_from(before, user_id, role, db => {
+    db.hidden_rooms.remove(pairing)
+    remove_attic(edit db)
+  })
+
+  expect may_forget == (user_id == "hana")
 }
 
 fn set_status(edit db: State, status: Status?) {

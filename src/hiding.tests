@@ -1,0 +1,144 @@
+import calls { Seen }
+import tasks
+import server/scenarios { TestClient, kill, start }
+import ./account { joined, signed_in }
+import ./board { RoomBoard }
+import ./cast { ask_about, change_profile, change_room, list_room, listing, seeker }
+import ./hosting
+import ./main { play }
+import ./people { invited }
+import ./profile
+
+with scenarios
+
+data Town { hana: TestClient, sam: TestClient, ids: Map<Text, Text> }
+
+fn Town.id(self, title: Str) -> Text { @ids.get(title) else panic("there's no such room") }
+
+fn Town.hide(self, title: Str) { @sam.send(Server.hiding.hide(@id(title))) }
+
+fn Town.set_listed(self, title: Str, is_listed: Bool) {
+  @hana.send(Server.hosting.set_listed(@id(title), is_listed))
+}
+
+fn Town.delete(self, title: Str) {
+  rooms = @hana.send(Server.hosting.mine())
+  room = rooms.first_where(it => it.id == @id(title)) else panic("it's already deleted")
+  @hana.send(Server.hosting.delete(Seen.of(room)))
+}
+
+// Hana's five rooms, and Sam, who has $900, has marked money and couldn't live with dogs.
+fn new_town() -> Town {
+  (hana, sam) = (joined("Hana"), seeker("Sam", refuses: [:dogs]))
+  sam.send(Server.profile.adjust(:money(true)))
+  rents: [(Str, Int)] = [
+    ("Attic", 800), ("Barn", 850), ("Cellar", 700), ("Den", 1000), ("Farm", 700),
+  ]
+
+  var ids = Map<Text, Text>()
+  for (title, rent) in rents {
+    var written = if title == "Farm" { listing(title, has: [:dogs]) } else { listing(title) }
+    written.details.rent = rent
+    ids[title] = hana.send(Server.hosting.add(written))
+  }
+
+  Town { hana, sam, ids }
+}
+
+fn board_of(member: TestClient) -> RoomBoard {
+  member.send(Server.board.rooms()) else panic("they have no profile")
+}
+
+fn expect_board(member: TestClient, titles: [Str], hidden_count: Int) {
+  found = board_of(member)
+  expect found.rooms.map(room => room.details.title).join(", ") == titles.join(", ")
+  expect found.hidden_count == hidden_count
+}
+
+// ## What's saved
+
+test "a room stays hidden through edits, a restart and a new device" {
+  play(() => {
+    town = new_town()
+    town.hide("Barn")
+    town.hide("Attic")
+    town.sam.send(Server.hiding.unhide(town.id("Attic")))
+    expect_board(town.sam, ["Cellar", "Attic"], 1)
+
+    change_room(town.hana, town.id("Barn"), it => it.details.title = "Hayloft")
+    change_room(town.hana, town.id("Barn"), it => it.details.rent = 825)
+    town.set_listed("Barn", false)
+    expect_board(town.sam, ["Cellar", "Attic"], 0)
+    town.set_listed("Barn", true)
+    change_profile(town.sam, it => it.introduction.about = "Sam bakes.")
+    kill()
+    start([])
+    expect_board(signed_in("Sam"), ["Cellar", "Attic"], 1)
+  })
+}
+
+test "unhiding all includes rooms that are off the board or don't fit, but nobody else's" {
+  play(() => {
+    (town, tess) = (new_town(), seeker("Tess"))
+    for title in ["Attic", "Barn", "Cellar"] { town.hide(title) }
+    tess.send(Server.hiding.hide(town.id("Barn")))
+    tess.send(Server.hiding.unhide(town.id("Cellar")))
+    town.set_listed("Attic", false)
+    town.sam.send(Server.profile.adjust(:amount(900, 800)))
+    expect_board(town.sam, [], 1)
+
+    town.sam.send(Server.hiding.unhide_all())
+    town.set_listed("Attic", true)
+    town.sam.send(Server.profile.adjust(:amount(800, 900)))
+    expect_board(town.sam, ["Cellar", "Barn", "Attic"], 0)
+    expect_board(tess, ["Farm", "Den", "Cellar", "Attic"], 1)
+  })
+}
+
+const refusal = "That room isn't on your board, so it wasn't hidden."
+
+test "a room that isn't on the board is refused, unless it's hidden already" {
+  play(() => {
+    (town, (ivo, ivo_id)) = (new_town(), invited("ivo"))
+    town.hide("Barn")
+    ask_about(town.sam, town.id("Cellar"))
+    for title in ["Barn", "Cellar"] { town.set_listed(title, false) }
+    town.hide("Barn")
+    town.hide("Attic")
+    town.delete("Attic")
+    town.sam.send(Server.hiding.unhide(town.id("Attic")))
+    for title in ["Attic", "Cellar", "Den", "Farm"] {
+      expect town.hide(title) fails e and e.message == refusal
+    }
+
+    (shed, own) = (list_room(ivo, "Shed"), list_room(town.sam, "Sam's old room"))
+    expect town.hana.send(Server.hiding.hide(shed)) fails e and e.message == refusal
+    signed_in("admin").send(Server.people.set_disabled(ivo_id, true))
+    for id in [shed, own, "no such room"] {
+      expect town.sam.send(Server.hiding.hide(id)) fails e and e.message == refusal
+    }
+
+    for title in ["Barn", "Cellar"] { town.set_listed(title, true) }
+    expect_board(town.sam, ["Cellar"], 1)
+  })
+}
+
+test "hides that arrive together, or with their room's deletion, lose nothing" {
+  play(() => {
+    town = new_town()
+    titles: [Str] = ["Barn", "Barn", "Attic", "Cellar"]
+    simulate(only: [], () => {
+      statuses = tasks.map_index(5, i => {
+        if i < 4 {
+          return town.sam.post_call(Server.hiding.hide(town.id(titles[i]))).status()
+        }
+
+        town.delete("Cellar")
+        200
+      })
+
+      expect statuses[..3] == [200, 200, 200] and statuses[3] is 200 | 400
+      expect_board(town.sam, [], 2)
+    })
+  })
+}
