@@ -92,10 +92,16 @@ pub fn matching_seekers(db: State, user: User, room_id: Str) -> List<(Text, Seek
   listed_seekers(db, user).filter(((_, seeker)) => is_match(mine, seeker.side()))
 }
 
-// The board tells nothing about those who don't fit, apart from these counts.
+// The board tells nothing about those who don't fit, apart from these counts. No Drop or step would
+// make a hidden room appear, so the costs leave those out, though the totals don't.
 pub fn tally_of_rooms(db: State, user: User) -> Tally? {
-  seeker = try own_seeker(db, user)
-  matching.tally(seeker.side(), listed_rooms(db, user).map(((_, room)) => room.side()))
+  mine = (try own_seeker(db, user)).side()
+  listed = listed_rooms(db, user)
+  Tally {
+    total: listed.size,
+    matches: listed.count(((_, room)) => is_match(mine, room.side())),
+    costs: matching.tally(mine, unhidden_rooms(db, user).map(((_, room)) => room.side())).costs,
+  }
 }
 
 pub fn tally_of_seekers(db: State, user: User, room_id: Str) -> Tally {

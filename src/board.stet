@@ -57,11 +57,19 @@ export query rooms(user: User, db: State) -> RoomBoard? {
   }
 
   claim if succeeds and result is some(sent) and db.seekers.row(user.id) is some(me) {
-    sent.tally.is_right(me.side(), on_board.map(((_, room)) => room.side()))
+    of_list = Tally { total: not_hidden.size, matches: sent.rooms.size, costs: sent.tally.costs }
+    of_list.is_right(me.side(), not_hidden.map(((_, room)) => room.side()))
   }
 
-  claim if succeeds and result is some(sent) {
-    sent.tally.matches == sent.rooms.size + sent.hidden_count
+  claim if succeeds and result is some(sent) and db.seekers.row(user.id) is some(me) {
+    sent.tally.total == on_board.size
+      and sent.tally.matches == on_board.count(((_, room)) => is_match(me.side(), room.side()))
+  }
+
+  claim if succeeds and result is some(sent) and db.seekers.row(user.id) is some(me) {
+    sent.hidden_count == on_board.count(((id, room)) => {
+      is_match(me.side(), room.side()) and db.hidden_rooms.row((id, user.id)) is not none
+    })
   }
 
   seeker = try access.own_seeker(db, user)

@@ -15,7 +15,7 @@ pub fn seeker_gains_what_was_counted(edit db: State, user: User, index: Int) -> 
   before = board.rooms(user, db) else return true
   cost = before.tally.costs.get(index) else return true
   mine = (db.seekers.get(user.id) else return false).side()
-  spec others = access.rooms_on_board(db, user.id).map(((_, room)) => room.side())
+  spec others = access.rooms_not_hidden(db, user.id).map(((_, room)) => room.side())
   match cost.dealbreaker {
     :answer(answer) => profile.set_dealbreaker(user, edit db, answer, false)
     :money(_) => profile.adjust(user, edit db, :money(false))

@@ -3,8 +3,9 @@ import tasks
 import server/scenarios { TestClient, kill, start }
 import ./account { joined, signed_in }
 import ./board { RoomBoard }
-import ./cast { ask_about, change_profile, change_room, list_room, listing, seeker }
+import ./cast { ask_about, change_profile, change_room, day, list_room, listing, seeker }
 import ./hosting
+import ./matching { Cost, Step }
 import ./main { play }
 import ./people { invited }
 import ./profile
@@ -140,5 +141,37 @@ test "hides that arrive together, or with their room's deletion, lose nothing" {
       expect statuses[..3] == [200, 200, 200] and statuses[3] is 200 | 400
       expect_board(town.sam, [], 2)
     })
+  })
+}
+
+// ## Counts and steps
+
+test "a hidden room that a dealbreaker then blocks is in no count or step" {
+  play(() => {
+    town = new_town()
+    (hana, sam, before) = (town.hana, town.sam, board_of(town.sam).tally)
+    for title in ["Attic", "Barn", "Cellar"] { town.hide(title) }
+    expect board_of(sam).tally == before
+
+    change_profile(sam, it => it.limits.need_by = day(5, 1))
+    change_room(hana, town.id("Attic"), it => it.lifestyle = cast.lifestyle(has: [:dogs]))
+    change_room(hana, town.id("Barn"), it => it.details.rent = 950)
+    change_room(hana, town.id("Cellar"), it => it.details.available_from = day(5, 2))
+    tally = board_of(sam).tally
+    expect tally.total == 5 and tally.matches == 0
+    expect tally.costs == [
+      Cost { dealbreaker: :answer(:dogs), count: 1 },
+      Cost {
+        dealbreaker: :money(900),
+        count: 1,
+        step: Step { change: :amount(900, 1000), count: 1 },
+      },
+      Cost { dealbreaker: :date(day(5, 1)), count: 0 },
+    ]
+
+    sam.send(Server.profile.adjust(:amount(900, 1000)))
+    expect_board(sam, ["Den"], 1)
+    sam.send(Server.profile.set_dealbreaker(:dogs, false))
+    expect_board(sam, ["Farm", "Den"], 2)
   })
 }
