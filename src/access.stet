@@ -177,6 +177,11 @@ pub fn hidden_pairings(db: State, user: User) -> List<Pairing> {
   db.hidden_rooms.all_with_key(it => it.seeker, user.id).keys()
 }
 
+// This decides only whether a seeker is mailed, which the host can't see.
+pub fn is_hidden_by(db: State, room_id: Str, seeker_id: Str) -> Bool {
+  db.hidden_rooms.has((room_id, seeker_id))
+}
+
 // ## Requests
 // A request is between its seeker and its room's host, and nobody else can tell that it exists.
 

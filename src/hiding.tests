@@ -1,12 +1,16 @@
 import calls { Seen }
 import tasks
-import server/scenarios { TestClient, kill, start }
+import test_tabs { css }
+import server/scenarios { TestClient, checkpoint, kill, start }
 import ./account { joined, signed_in }
-import ./board { RoomBoard }
-import ./cast { ask_about, change_profile, change_room, day, list_room, listing, seeker }
+import ./board { RoomBoard, card_titles }
+import ./cast {
+  accept_first, ask_about, change_profile, change_room, day, list_room, listing, seeker,
+}
 import ./hosting
 import ./matching { Cost, Step }
 import ./main { play }
+import ./news { mail_to }
 import ./people { invited }
 import ./profile
 
@@ -173,5 +177,53 @@ test "a hidden room that a dealbreaker then blocks is in no count or step" {
     expect_board(sam, ["Den"], 1)
     sam.send(Server.profile.set_dealbreaker(:dogs, false))
     expect_board(sam, ["Farm", "Den"], 2)
+  })
+}
+
+// ## Invitations and requests
+
+test "an invitation to a hidden room is saved, and uses up no mail" with test_tabs {
+  play(() => {
+    (town, tess, since) = (new_town(), seeker("Tess"), checkpoint())
+    seekers_for_barn = Server.board.seekers(town.id("Barn"))
+    before = (board_of(tess), town.hana.send(seekers_for_barn))
+    town.hide("Barn")
+    expect_board(tess, ["Farm", "Den", "Cellar", "Barn", "Attic"], 0)
+    expect (board_of(tess), town.hana.send(seekers_for_barn)) == before
+
+    hanas = town.hana.open_tab("/hosting/{town.id("Barn")}")
+    hanas.click("Invite Sam to ask")
+    expect hanas.is_visible("Invited") and mail_to("Sam", since).is_empty()
+    expect_board(town.sam, ["Cellar", "Attic"], 1)
+
+    hanas.visit("/hosting/{town.id("Cellar")}")
+    hanas.click("Invite Sam to ask")
+    expect mail_to("Sam", since).size == 1
+
+    town.sam.send(Server.hiding.unhide_all())
+    sams = town.sam.open_tab("/?search=Barn")
+    expect card_titles(sams) == ["Barn"]
+    expect sams.texts(css(".standing .badge")) == ["Hana invited you"]
+    expect mail_to("Sam", since).size == 1
+  })
+}
+
+test "a request for a hidden room runs its course, and the room stays hidden" with test_tabs {
+  is_hidden_first = each(false, true)
+  play(() => {
+    (town, since) = (new_town(), checkpoint())
+    if is_hidden_first { town.hide("Attic") }
+    ask_about(town.sam, town.id("Attic"))
+    town.hide("Attic")
+    (sams, hanas) = (town.sam.open_tab("/requests"), town.hana.open_tab("/requests"))
+    expect sams.is_visible("Waiting") and hanas.is_visible("Waiting")
+    sams.click("Attic")
+    expect sams.texts(css("h1")) == ["Attic"] and not sams.screen().contains("14 Alder Road")
+
+    accept_first(town.hana)
+    expect mail_to("Sam", since).map(text => Text(text.lines()[0]))
+      == ["Your request was accepted."]
+    expect sams.screen().contains("14 Alder Road") and mail_to("Hana", since).size == 1
+    expect_board(town.sam, ["Cellar", "Barn"], 1)
   })
 }

@@ -7,6 +7,9 @@ import ./state { State }
 
 export mutation invite(user: User, edit db: State, edit tx: Tx, room_id: Text, seeker_id: Text) {
   claim before news.tell(_, to, told) { to == seeker_id and told is :invited }
+  claim if (old db).hidden_rooms.row((room_id, seeker_id)) is not none {
+    news.tell never called and identical(db.invitation_mails, (old db).invitation_mails)
+  }
 
   if not access.own_room(db, user, room_id).is_listed {
     fail calls.invalid("Put the room back on the board before you invite anyone.")
@@ -22,6 +25,7 @@ export mutation invite(user: User, edit db: State, edit tx: Tx, room_id: Text, s
 
   if access.is_invited(db, user, room_id, seeker_id) { return }
   db.invitations.put((room_id, seeker_id), tx.now)
+  if access.is_hidden_by(db, room_id, seeker_id) { return }
 
   // A host can make new rooms without end, so once for each room wouldn't limit the mail.
   if db.invitation_mails.get((user.id, seeker_id)) is some(last) and tx.now - last < 24h { return }
