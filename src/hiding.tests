@@ -1,9 +1,9 @@
 import calls { Seen }
 import tasks
-import test_tabs { css }
-import server/scenarios { TestClient, checkpoint, kill, start }
+import test_tabs { BrowserTab, css }
+import server/scenarios { TestClient, checkpoint, kill, start, wait }
 import ./account { joined, signed_in }
-import ./board { RoomBoard, card_titles }
+import ./board { RoomBoard, card_titles, costs_on }
 import ./cast {
   accept_first, ask_about, change_profile, change_room, day, list_room, listing, seeker,
 }
@@ -225,5 +225,105 @@ test "a request for a hidden room runs its course, and the room stays hidden" wi
       == ["Your request was accepted."]
     expect sams.screen().contains("14 Alder Road") and mail_to("Hana", since).size == 1
     expect_board(town.sam, ["Cellar", "Barn"], 1)
+  })
+}
+
+// ## The board
+
+fn speaks_of_hiding(tab: BrowserTab) -> Bool {
+  tab.has_text(css("main"), "hidden") or tab.is_visible("Show them again")
+}
+
+test "one press hides a room and leaves the panel alone, and Undo puts it back" with test_tabs {
+  play(() => {
+    tab = new_town().sam.open_tab("/")
+    expect card_titles(tab) == ["Cellar", "Barn", "Attic"] and not speaks_of_hiding(tab)
+    panel = tab.texts(css("aside"))
+
+    tab.click("Not for me: Barn")
+    expect tab.address() == "/" and card_titles(tab) == ["Cellar", "Attic"]
+    expect tab.is_visible("2 rooms fit you") and tab.is_visible("1 more is hidden")
+    expect tab.texts(css("aside")) == panel and tab.is_visible("Of 5 rooms on the board:")
+    expect tab.texts(css(".breakdown dd")) == ["3", "2", "0"]
+    expect costs_on(tab) == ["Rent over my budget of $900 +1 room", "Dogs +1 room"]
+    tab.type("Search", "Barn")
+    expect card_titles(tab).is_empty() and tab.is_visible("1 more is hidden")
+
+    tab.type("Search", "")
+    tab.click("Undo")
+    expect card_titles(tab) == ["Cellar", "Barn", "Attic"] and not speaks_of_hiding(tab)
+  })
+}
+
+test "each Undo brings back just its own room" with test_tabs {
+  play(() => {
+    tab = new_town().sam.open_tab("/")
+    for title in ["Barn", "Attic"] { tab.click("Not for me: {title}") }
+    expect card_titles(tab) == ["Cellar"] and tab.is_visible("2 more are hidden")
+    tab.press("f8")
+    tab.press("enter")
+    expect card_titles(tab) == ["Cellar", "Attic"] and tab.is_visible("1 more is hidden")
+  })
+}
+
+test "a board with every room hidden says so, and can show them again" with test_tabs {
+  play(() => {
+    tab = new_town().sam.open_tab("/")
+    for title in ["Barn", "Attic", "Cellar"] { tab.click("Not for me: {title}") }
+    expect tab.is_visible("You've hidden every room that fits")
+    expect tab.is_visible("3 more are hidden")
+      and not tab.screen().contains("Nothing fits just now")
+    tab.click("Show them again")
+    expect card_titles(tab) == ["Cellar", "Barn", "Attic"] and not speaks_of_hiding(tab)
+  })
+}
+
+test "an out-of-date card can hide a room again, but not one that has left" with test_tabs {
+  play(() => {
+    town = new_town()
+    (first, second) = (town.sam.open_tab("/"), town.sam.open_tab("/"))
+    second.set_network(:late_request(2s))
+    second.click("Not for me: Barn")
+    first.click("Not for me: Barn")
+    second.set_network(:ok)
+    wait(5s)
+    for tab in [first, second] {
+      expect tab.is_visible("1 more is hidden") and tab.is_visible("Undo")
+      expect not tab.screen().contains(refusal)
+    }
+
+    town.delete("Barn")
+    wait(15s)
+    expect card_titles(first) == ["Cellar", "Attic"] and not speaks_of_hiding(first)
+
+    first.set_network(:late_request(2s))
+    first.click("Not for me: Cellar")
+    town.set_listed("Cellar", false)
+    first.set_network(:ok)
+    wait(5s)
+    expect first.screen().contains(refusal) and not first.is_visible("Undo")
+    town.set_listed("Cellar", true)
+    wait(5s)
+    expect card_titles(first) == ["Cellar", "Attic"]
+  })
+}
+
+test "a double click, or a lost reply, hides just one room and offers Undo" with test_tabs {
+  play(() => {
+    tab = new_town().sam.open_tab("/")
+    tab.set_network(each(:ok, :lost_reply(1)))
+    tab.double_click("Not for me: Barn")
+    wait(5s)
+    expect tab.address() == "/" and card_titles(tab) == ["Cellar", "Attic"]
+    tab.click("Undo")
+    expect card_titles(tab) == ["Cellar", "Barn", "Attic"]
+  })
+}
+
+test "a host has no such button, on their rooms or on seekers" with test_tabs {
+  play(() => {
+    town = new_town()
+    tab = town.hana.open_tab(each("/hosting", "/hosting/{town.id("Barn")}"))
+    expect not card_titles(tab).is_empty() and not tab.screen().contains("Not for me")
   })
 }

@@ -1,7 +1,9 @@
 // The first screen, which has the rooms that fit a seeker.
 import icons { Icon }
 import text_search
+import widgets/toasts
 import ../../src/board { ShownRoom }
+import ../../src/hiding
 import ./answer_chips { AnswerChips }
 import ./dealbreaker_panel { DealbreakerPanel }
 import ./layout { Shell }
@@ -39,7 +41,15 @@ view BoardScreen(
     <div class="with-aside">
       <DealbreakerPanel tally={found.tally} whose={:mine}/>
       <div class="stack">
-        if found.rooms.is_empty() {
+        if found.hidden_count > 0 {
+          <div class="row">
+            <span class="muted">{found.hidden_count.with_noun("more is hidden", "more are hidden")}</span>
+            <button class="small" on.click={await Server.hiding.unhide_all()}>"Show them again"</button>
+          </div>
+        }
+        if found.rooms.is_empty() and found.hidden_count > 0 {
+          <p class="empty">"You've hidden every room that fits"</p>
+        } else if found.rooms.is_empty() {
           <p class="empty">"Nothing fits just now. New rooms appear here as they're listed."</p>
         } else {
           <div class="toolbar" on.input={@page = 1}>
@@ -75,6 +85,17 @@ fn arranged(newest_first: [ShownRoom], search: Str, order: Order) -> List<ShownR
   }
 }
 
+fn hide(id: Text, title: Text) {
+  await Server.hiding.hide(id)
+  offer_undo(id, title)
+}
+
+action offer_undo(id: Text, title: Text) {
+  overlap if running
+
+  if await toasts.show_with_button("“{title}” is hidden.", "Undo") { await Server.hiding.unhide(id) }
+}
+
 view RoomPages(rooms: List<ShownRoom>, edit page: Int) {
   if rooms.is_empty() {
     <p class="empty">"None of the rooms that fit you mention that."</p>
@@ -96,6 +117,16 @@ view RoomPages(rooms: List<ShownRoom>, edit page: Int) {
             "{room.host_name} invited you"
           </span>
           some(:withdrawn) | none => {}
+        }
+        view buttons() {
+          <button
+            class="small"
+            aria-label="Not for me: {room.details.title}"
+            on.click={await hide(room.id, room.details.title)}
+          >
+            <Icon name={icons.eye_off}/>
+            "Not for me"
+          </button>
         }
       </RoomCard>
     }

@@ -1,4 +1,4 @@
-.room-card { position: relative; padding: 0; overflow: hidden; transition: box-shadow 0.15s }
+.room-card { position: relative; display: flex; flex-direction: column; padding: 0; overflow: hidden; transition: box-shadow 0.15s }
 .room-card:hover { box-shadow: 0 0.4rem 1.2rem rgb(60 40 10 / 14%) }
 .room-card:has(:focus-visible) { outline: 2px solid var(--ring) }
 
@@ -18,3 +18,7 @@ h3 a { color: inherit; text-decoration: none; outline: 0 }
 
 /* The title's link covers the whole card. */
 h3 a::after { content: ""; position: absolute; inset: 0 }
+
+/* These lie above that link, so pressing one doesn't open the room. */
+.buttons { position: relative; align-self: end; margin: auto 1rem 1rem }
+.buttons:empty { display: none }

@@ -6,7 +6,7 @@ import ./room_drawing { RoomDrawing }
 import ./room_photos { Photo }
 import ./wording { Price, Starting }
 
-// `children` are badges that say how things stand with the room.
+// `children` are badges that say how things stand with the room. `buttons` go at the card's foot.
 pub view RoomCard(
   id: Str,
   href: Href,
@@ -14,6 +14,7 @@ pub view RoomCard(
   answers: [Answer],
   photo_ids: [Text],
   children: view(),
+  buttons: view(),
 ) {
   <li class="card room-card">
     if photo_ids.first() is some(cover) {
@@ -27,6 +28,7 @@ pub view RoomCard(
       <RoomFacts details={details}/>
       <AnswerChips answers={answers} subject={:home}/>
     </div>
+    <div class="buttons">buttons()</div>
   </li>
 }
 
