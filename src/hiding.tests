@@ -327,3 +327,44 @@ test "a host has no such button, on their rooms or on seekers" with test_tabs {
     expect not card_titles(tab).is_empty() and not tab.screen().contains("Not for me")
   })
 }
+
+// ## The panel on a phone
+
+test "a phone starts with a seeker's top row, and a wide screen with all five" with test_tabs {
+  play(() => {
+    sam = new_town().sam
+    change_profile(sam, it => {
+      it.lifestyle.dealbreakers = [:dogs, :smoking_indoors, :other_pets]
+      it.limits.need_by = day(5, 1)
+    })
+
+    tab = sam.open_tab("/")
+    all_five = costs_on(tab)
+    expect all_five.size == 5 and not tab.is_visible("Show all 5 dealbreakers")
+
+    tab.resize(390, 800)
+    tab.reload()
+    expect costs_on(tab) == ["Rent over my budget of $900 +1 room"]
+    expect tab.is_visible("Raise your budget to $1,000: +1 room")
+    expect card_titles(tab)[0] == "Cellar"
+    expect tab.bounding_boxes(css(".room-card"))[0].y < tab.bounding_box(css("nav")).y
+
+    tab.click("Show all 5 dealbreakers")
+    expect costs_on(tab) == all_five
+    tab.click("Show just the top one")
+    expect costs_on(tab).size == 1
+  })
+}
+
+test "a host's panel folds too, and a lone row needs no button" with test_tabs {
+  play(() => {
+    (hana, _) = (joined("Hana"), seeker("Sam", has: [:dogs]))
+    tab = hana.open_tab("/hosting/{list_room(hana, "Attic", refuses: [:cats, :dogs])}")
+    tab.resize(390, 800)
+    expect costs_on(tab) == ["Dogs +1 seeker"]
+    tab.click("Show all 2 dealbreakers")
+    expect costs_on(tab) == ["Dogs +1 seeker", "Cats +0 seekers"]
+    tab.click("Drop Dogs")
+    expect costs_on(tab) == ["Cats +0 seekers"] and tab.count(css(".unfold")) == 0
+  })
+}

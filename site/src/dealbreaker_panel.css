@@ -33,9 +33,12 @@ dd { margin: 0; font-weight: 600 }
 .costliest { background: color-mix(in oklab, var(--cost) 14%, var(--card)) }
 .flag { color: light-dark(#8f4408, #f3b37d); font-weight: 600 }
 .count.muted { font-weight: 400 }
+.unfold { display: none }
 
 /* On a phone the panel comes before the matches, so it's kept short. */
 @media (max-width: 40rem) {
   .breakdown, .costs .track { display: none }
   .costs li { padding-block: 0.3rem }
+  .folded .costs li + li, .folded .footnote { display: none }
+  .unfold { display: inline-flex }
 }

@@ -96,10 +96,11 @@ action offer_undo(whose: Whose, change: Change, news: Text) {
 }
 
 pub view DealbreakerPanel(tally: Tally, whose: Whose) {
+  var is_unfolded = false  // Only a phone's styles fold it.
   live costs = tally.costs.sorted_by(cost => (-cost.count, place_of(cost.dealbreaker)))
   live highest = @costs.first()?.count else 0
 
-  <aside class="card stack">
+  <aside class="card stack" class.folded={@costs.size > 1 and not @is_unfolded}>
     <h2>"What your dealbreakers cost"</h2>
     if tally.total > 0 { <Breakdown tally={tally} whose={whose}/> }
     <ul class="costs">
@@ -107,7 +108,12 @@ pub view DealbreakerPanel(tally: Tally, whose: Whose) {
         <CostRow cost={cost} highest={@highest} whose={whose}/>
       }
     </ul>
-    <small class="muted">
+    if @costs.size > 1 {
+      <button class="small unfold" aria-expanded={@is_unfolded} on.click={@is_unfolded = not @is_unfolded}>
+        if @is_unfolded { "Show just the top one" } else { "Show all {@costs.size} dealbreakers" }
+      </button>
+    }
+    <small class="muted footnote">
       if @costs.is_empty() {
         "You have no dealbreakers."
       } else if @highest == 0 {
