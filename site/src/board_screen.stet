@@ -43,8 +43,12 @@ view BoardScreen(
       <div class="stack">
         if found.hidden_count > 0 {
           <div class="row">
-            <span class="muted">{found.hidden_count.with_noun("more is hidden", "more are hidden")}</span>
-            <button class="small" on.click={await Server.hiding.unhide_all()}>"Show them again"</button>
+            <span class="muted">
+              {found.hidden_count.with_noun("more is hidden", "more are hidden")}
+            </span>
+            <button class="small" on.click={await Server.hiding.unhide_all()}>
+              "Show them again"
+            </button>
           </div>
         }
         if found.rooms.is_empty() and found.hidden_count > 0 {
@@ -93,7 +97,9 @@ fn hide(id: Text, title: Text) {
 action offer_undo(id: Text, title: Text) {
   overlap if running
 
-  if await toasts.show_with_button("“{title}” is hidden.", "Undo") { await Server.hiding.unhide(id) }
+  if await toasts.show_with_button("“{title}” is hidden.", "Undo") {
+    await Server.hiding.unhide(id)
+  }
 }
 
 view RoomPages(rooms: List<ShownRoom>, edit page: Int) {

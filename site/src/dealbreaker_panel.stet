@@ -109,7 +109,11 @@ pub view DealbreakerPanel(tally: Tally, whose: Whose) {
       }
     </ul>
     if @costs.size > 1 {
-      <button class="small unfold" aria-expanded={@is_unfolded} on.click={@is_unfolded = not @is_unfolded}>
+      <button
+        class="small unfold"
+        aria-expanded={@is_unfolded}
+        on.click={@is_unfolded = not @is_unfolded}
+      >
         if @is_unfolded { "Show just the top one" } else { "Show all {@costs.size} dealbreakers" }
       </button>
     }
