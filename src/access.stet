@@ -174,6 +174,10 @@ pub fn has_hidden(db: State, user: User, room_id: Str) -> Bool {
 }
 
 pub fn hidden_pairings(db: State, user: User) -> List<Pairing> {
+  claim every pairing: Pairing {
+    result.has(pairing) == (pairing.1 == user.id and db.hidden_rooms.row(pairing) is not none)
+  }
+
   db.hidden_rooms.all_with_key(it => it.seeker, user.id).keys()
 }
 

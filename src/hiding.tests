@@ -1,6 +1,7 @@
 import calls { Seen }
 import tasks
 import test_tabs { BrowserTab, css }
+import server/backend { fake_user }
 import server/scenarios { TestClient, checkpoint, kill, start, wait }
 import ./account { joined, signed_in }
 import ./board { RoomBoard, card_titles, costs_on }
@@ -13,6 +14,7 @@ import ./main { play }
 import ./news { mail_to }
 import ./people { invited }
 import ./profile
+import ./rows { Introduction, Limits, Room, RoomDetails, Seeker }
 
 with scenarios
 
@@ -178,6 +180,39 @@ test "a hidden room that a dealbreaker then blocks is in no count or step" {
     sam.send(Server.profile.set_dealbreaker(:dogs, false))
     expect_board(sam, ["Farm", "Den"], 2)
   })
+}
+
+type Few = Int where 1 <= it <= 4
+
+data Offer { rent: Few, start: Few, has_dogs: Bool, is_money_marked: Bool, is_hidden: Bool }
+
+test "hiding a room on any board changes nothing in its panel" (offers: List<Offer>) {
+  var db = State {}
+  sam = fake_user("sam")
+  db.seekers.put("sam", Seeker {
+    introduction: Introduction { ..cast.introduction("Sam"), budget: 2 },
+    lifestyle: cast.lifestyle(refuses: [:dogs]),
+    limits: Limits { is_money_marked: true, need_by: day(5, 2) },
+  })
+
+  for i, offer in offers {
+    details = RoomDetails {
+      ..listing("Room").details,
+      rent: offer.rent,
+      available_from: day(5, offer.start),
+    }
+
+    lifestyle = if offer.has_dogs { cast.lifestyle(has: [:dogs]) } else { cast.lifestyle() }
+    limits = Limits { is_money_marked: offer.is_money_marked }
+    db.rooms.put("{i}", Room { host_id: "hana", details, lifestyle, limits })
+    if offer.is_hidden { db.hidden_rooms.put(("{i}", "sam"), Moment.epoch()) }
+  }
+
+  before = board.rooms(sam, db) else panic("he has a profile")
+  for room in before.rooms {
+    hide(sam, Moment.epoch(), edit db, room.id)
+    expect board.rooms(sam, db)?.tally == before.tally
+  }
 }
 
 // ## Invitations and requests

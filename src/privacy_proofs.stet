@@ -1,5 +1,6 @@
-// Proves that an address or a phone number makes no difference to anyone who may not see it. Each
-// proof makes one call in two States, and compares what happens. Nothing calls this code.
+// Proves that an address, a phone number or the hiding of a room makes no difference to anyone who
+// may not see it. Each proof makes one call in two States, and compares what happens. Nothing calls
+// this code.
 import server/backend { Tx, User }
 import server/private_rows { Private }
 import ../share/fields { Phone }
@@ -8,10 +9,15 @@ import ./every_call { Read, Write, perform, reply_to }
 import ./rows { Contact }
 import ./state { State }
 
-// Some other value for a room's contact details, or for a seeker's number.
-pub type Secret = contact(room_id: Text, Private<Contact>) | phone(seeker_id: Text, Private<Phone>)
+// Some other value for a room's contact details, a seeker's number, or whether they've hidden a
+// room.
+pub type Secret =
+  | contact(room_id: Text, Private<Contact>)
+  | phone(seeker_id: Text, Private<Phone>)
+  | hiding(room_id: Text, seeker_id: Text, hidden_at: Moment?)
 
-// Rule 3 in NOTES.md. This doesn't call access.stet, or a mistake there would change the rule too.
+// Rules 3 and 13 in NOTES.md. This doesn't call access.stet, or a mistake there would change the
+// rules too.
 spec fn Secret.is_open_to(self, db: State, user_id: Str) -> Bool {
   match self {
     :contact(room_id, _) => db.rooms.row(room_id)?.host_id == user_id
@@ -20,11 +26,13 @@ spec fn Secret.is_open_to(self, db: State, user_id: Str) -> Bool {
       db.rooms.row(room_id)?.host_id == user_id
         and db.requests.row((room_id, seeker_id))?.status == :accepted
     }
+    :hiding(_, seeker_id, _) => seeker_id == user_id
   }
 }
 
 spec fn same_but_for_secrets(one: State, two: State) -> Bool {
-  identical(one, State { ..two, contacts: one.contacts, seeker_phones: one.seeker_phones })
+  State { contacts, seeker_phones, hidden_rooms, .. } = one
+  identical(one, State { ..two, contacts, seeker_phones, hidden_rooms })
 }
 
 // Whether the functions that give out a secret tell this user the same in both States.
@@ -32,6 +40,9 @@ spec fn look_alike(one: State, two: State, user: User) -> Bool {
   same_but_for_secrets(one, two)
     and identical(access.own_phone(one, user), access.own_phone(two, user))
     and identical(access.own_details(one, user), access.own_details(two, user))
+    and (every id: Text {
+      one.hidden_rooms.row((id, user.id)) == two.hidden_rooms.row((id, user.id))
+    })
     and (every id: Text {
       identical(access.room_contact(one, user, id), access.room_contact(two, user, id))
     })
@@ -54,6 +65,8 @@ pub fn change_hidden(edit db: State, user: User, secret: Secret) {
   match secret {
     :contact(room_id, other) => db.contacts.put(room_id, other)
     :phone(seeker_id, other) => db.seeker_phones.put(seeker_id, other)
+    :hiding(room_id, seeker_id, some(at)) => db.hidden_rooms.put((room_id, seeker_id), at)
+    :hiding(room_id, seeker_id, none) => db.hidden_rooms.remove((room_id, seeker_id))
   }
 }
 
