@@ -1,6 +1,6 @@
 # Rooms Without Dealbreakers
 
-A spare room board. Hosts and seekers answer the same four questions, and mark the answers that they couldn't live with. They can make money and a need-by date dealbreakers too, which are called limits. Each sees only the pairings that pass both ways, how many more each dealbreaker is costing them, and the smallest step in a limit's figure that would bring another. A seeker asks about a room, and the host's acceptance reveals the address and both phone numbers. A host can always decline, and if their address changes, they choose whether those whom they've accepted see the new one. Hosts can add photos and invite seekers to ask, and both sides get mail when there's news.
+A spare room board. Hosts and seekers answer the same four questions, and mark the answers that they couldn't live with. They can make money and a need-by date dealbreakers too, which are called limits. Each sees only the pairings that pass both ways, how many more each dealbreaker is costing them, and the smallest step in a limit's figure that would bring another. A seeker can hide a room that's not for them. They ask about one that is, and the host's acceptance reveals the address and both phone numbers. A host can always decline, and if their address changes, they choose whether those whom they've accepted see the new one. Hosts can add photos and invite seekers to ask, and both sides get mail when there's news.
 
     stet run --watch    # serves it at http://127.0.0.1:8081, and prints the mail with your code to join
     stet test           # runs the tests
@@ -14,8 +14,11 @@ Start reading at share/questions.stet and src/matching.stet. src/rules.stet says
 
 | Proved | Only tested |
 |-|-|
-| Your board has every listed room or seeker that passes both sides' dealbreakers and limits, once each, and no others. Your own and disabled members' are left out. | What each card says, the order of seekers, and what the page draws. |
-| The counts are of that same board. Each dealbreaker and each limit that's set has one. If you drop it and nothing else changes, exactly its count more appear. | Which one the page marks as costing the most, and that it says when a date has passed. |
+| Your board has every listed room or seeker that passes both sides' dealbreakers and limits, once each, and no others. Your own and disabled members' are left out, and so are rooms that you've hidden. | What each card says, the order of seekers, and what the page draws. |
+| The counts are of that same board, though the totals above them include hidden rooms. Each dealbreaker and each limit that's set has one. If you drop it and nothing else changes, exactly its count more appear. | Which one the page marks as costing the most, and that it says when a date has passed. |
+| A room that you've hidden isn't on your board. No write in src/every_call.stet ends that, apart from your own unhiding and the room's deletion, and nobody else can hide one for you. The number that's hidden is of those that would otherwise be on your board. | That it lasts through a restart, and what the page says. |
+| You can hide just the rooms that are on your board or already hidden. Hiding or unhiding a room changes nothing else that's saved, and unhiding them all leaves none of yours and all of everyone else's. | That a press changes nothing in the panel, that the room's page and requests work as before, and that the buttons send those calls. |
+| Whether someone else has hidden a room alters no reply or refusal from any read or write in src/every_call.stet. An invitation to a hidden room queues no mail, and doesn't use up the day's one. | The routes that aren't in that list, and that such an invitation is saved. |
 | If you take a step and nothing else changes, exactly its count more appear, and none disappears. No smaller change would bring any, and a limit has no step only if no figure would. | That the button shows that step, and sends it. |
 | A step, or a limit's Drop or Undo, saves just that one figure or mark. A figure is saved just when it's still the one that the press started from, and no change can put a need-by date before its writer's own date. | That Undo sends the reverse of what was pressed, and that nobody is mailed. |
 | The function behind an answer's Drop and Undo changes just that one dealbreaker, so Undo restores them all. | That Undo calls it, and saves the result. |
@@ -66,4 +69,4 @@ For a hosting service, run `stet release --verify --target x86_64-linux-gnu` and
 - ADMIN_EMAIL and ADMIN_PASSWORD add an admin. Use an address that's yours, since its mail can reset the password. If no admin can sign in, a new address adds another. Staff can invite members and disable them. Admins give roles, and can demote or disable each other.
 - SMTP is the mail relay's HOST:PORT, and SMTP_LOGIN is user:password@HOST if it needs a login. MAIL_FROM is the sender's address, and SITE_URL is where a mail's links lead. A built server starts without these, but then nobody can join. `SMTP=log` prints the mail instead.
 
-Data from before limits opens with them unset. An earlier release refuses data that has them, so take a backup before you upgrade.
+Data from an earlier release opens with nothing hidden, and with limits unset if it had none. An earlier release refuses data that has limits or hidden rooms, so take a backup before you upgrade.
