@@ -12,38 +12,78 @@ Start reading at share/questions.stet and src/matching.stet. src/rules.stet says
 
 ## What's proved
 
-| Proved | Only tested |
-|-|-|
-| Your board has every listed room or seeker that passes both sides' dealbreakers and limits, once each, and no others. Your own and disabled members' are left out, and so are rooms that you've hidden. | What each card says, the order of seekers, and what the page draws. |
-| The counts are of that same board, though the totals above them include hidden rooms. Each dealbreaker and each limit that's set has one. If you drop it and nothing else changes, exactly its count more appear. | Which one the page marks as costing the most, and that it says when a date has passed. |
-| A room that you've hidden isn't on your board. No write in src/every_call.stet ends that, apart from your own unhiding and the room's deletion, and nobody else can hide one for you. The number that's hidden is of those that would otherwise be on your board. | That it lasts through a restart, and what the page says. |
-| You can hide just the rooms that are on your board or already hidden. Hiding or unhiding a room changes nothing else that's saved, and unhiding them all leaves none of yours and all of everyone else's. | That a press changes nothing in the panel, that the room's page and requests work as before, and that the buttons send those calls. |
-| Whether someone else has hidden a room alters no reply or refusal from any read or write in src/every_call.stet. An invitation to a hidden room queues no mail, and doesn't use up the day's one. | The routes that aren't in that list, and that such an invitation is saved. |
-| If you take a step and nothing else changes, exactly its count more appear, and none disappears. No smaller change would bring any, and a limit has no step only if no figure would. | That the button shows that step, and sends it. |
-| A step, or a limit's Drop or Undo, saves just that one figure or mark. A figure is saved just when it's still the one that the press started from, and no change can put a need-by date before its writer's own date. | That Undo sends the reverse of what was pressed, and that nobody is mailed. |
-| The function behind an answer's Drop and Undo changes just that one dealbreaker, so Undo restores them all. | That Undo calls it, and saves the result. |
-| No change can make or accept a request while either side's answers or limits rule it out, or make one for the seeker's own room or one that's off the board. | That a request is shown as ruled out, and what each refusal says. |
-| Only the seeker asks or withdraws, and only the host accepts or declines. Only a waiting request is accepted, and a declined one never changes. Only asking sets its message. | That your lists of requests miss none, and their order. |
-| A seeker who fits can ask, unless their request stands or was declined, or the message has their own details. The host can accept while it fits, and either side can end it. That's for members who aren't disabled, on an up-to-date screen. A withdrawal, or the end of an acceptance, goes through whatever else has changed, unless the request itself has. | The check of the message. |
-| The host can decline a request that's waiting, ruled out or withdrawn, whatever its card showed, unless either side is disabled. No write of the seeker's in src/every_call.stet puts it out of reach, and they can't then ask again. A card that doesn't show an acceptance can't end one. | That the page offers Decline and sends it, and that a card which shows an older acceptance can't end a newer one. |
-| No write in src/every_call.stet changes the address that an accepted seeker is given, unless it's the host's choice to show it and that choice names them. | That the page asks first, and that the choice which it sends has just the people whom it showed. |
-| A valid, up-to-date edit of an address is saved just when its choice names every accepted seeker who isn't disabled. The same change declines the disabled ones, and the rest if the host chose that, and touches no other request. Any other edit needs no choice, touches no request and queues no mail. | That a refused edit saves nothing, and that going back keeps what was typed. |
-| The functions that show an accepted request give each side just the address and number that the other saved. | That the lists include it, and that the page draws them. |
-| The function behind a room's page and photos opens it to just three kinds of seeker: one who fits while it's on the board, one who fits and is waiting to hear, and one who is accepted. It opens no room of a disabled host. | That the page and the photos' route use its answer. |
-| A second decline is refused. An invitation is saved only for someone who fits, while they and the room are on the board, and only once for each room. | That a fair invitation goes through. |
-| Asking, answering and inviting queue only news of that move, and only for the other side. Each answer queues one mail, but declining a withdrawn request queues none. A new address queues only news of a decline, for those whose acceptances it ends. | That each of those gets just one, when asking or inviting queues one, the limit of one a day, and the sending. |
-| A request or an invitation is removed only with its room, and a deleted room leaves no rows behind. | The limits of ten rooms and six photos. |
-| Cleaning a photo never makes it larger. | That it removes the location, and keeps the picture. |
-| Only you can change your profile, your rooms, their photos and your contact details. A profile or a listing is saved as it was sent. | That the page sends what you typed. |
-| Just three functions can read a saved address or number. They give it only to its owner, or to the other side of an accepted request. For anyone else, even an admin, changing it alters no reply or refusal from any read or write in src/every_call.stet. | The account routes, which aren't in that list, and the sending of a photo. Tests change a secret, have outsiders try every route, and compare what they're sent. |
-| No write in that list that reads or is given an address or a number copies it into another row. | That none reaches a mail or the log. |
-| A card doesn't depend on its owner's dealbreakers or limits. A room's page, a request, the counts and who is on your board depend only on whether they rule you out. | That the rest of each reply, and the writes, tell no more, apart from a money step (see Limits). |
-| The function that finds a request's two sides answers only those two, and only if neither is disabled. | That nobody else, even an admin, can tell that a request exists. |
-| The check that's run on every set of answers passes none that skips a question. | That it refuses answers that contradict each other. |
+These rules are proved of the server's code. Four things apply to all of them:
+- **The page is only tested:** what it draws, and that each form and button sends what it should. So are accounts, including that disabling one takes its owner off the board.
+- **A "call" is any read or write of rooms, profiles or requests.** src/every_call.stet lists them. Signing in and the other account routes aren't among them, and nor is sending a photo's file.
+- **The check for your own address or number in what you write is only tested.** It can refuse any listing, profile or message, even where a rule below says that one goes through.
+- **The proofs take Stet's libraries on trust,** including who they say is signed in. They say nothing of timing, or of a call that panics.
 
-The rules in src/rules.stet are proved for every change, including any that's added later, and are also checked as each is saved. Two more are only checked then: that only staff set someone else's name, and that only staff take someone off the board.
+### The board
+- Your board has every listed room or seeker that passes both sides' dealbreakers and limits, once each, and no others. It leaves out your own, disabled members', and rooms that you've hidden.
+- Each of your dealbreakers and limits has a count. If you drop one and nothing else changes, exactly that many more appear. The totals above the counts include hidden rooms.
+- If you take a step and nothing else changes, exactly its count more appear, and none disappears. No smaller change would bring any, and a limit has no step only if no figure would bring one.
+- A step, or a limit's Drop or Undo, saves just that one figure or mark. A figure is changed only if it's still the one that the press started from.
+- Dropping an answer leaves your other dealbreakers as they were.
+- Your need-by date can't be saved earlier than your own "Moving from" or "Available from".
+- Answers that skip a question are refused.
 
-The proofs take Stet's libraries on trust, including who they say is signed in, and say nothing of timing or of a call that panics. Everything else is only tested, including the page and accounts. The scenes also try out-of-date screens, two people at once, lost replies and a restart.
+Only tested: what each card says, the order of seekers, that Undo puts a dropped answer back, that a step mails nobody, and that answers which contradict each other are refused.
+
+### Hidden rooms
+- A room that you hide stays off your board, whatever calls anyone makes, until you unhide it or it's deleted. Only you can hide or unhide it.
+- You can hide any room on your board, and hiding it twice is harmless. Hiding any other room is refused.
+- Hiding or unhiding changes nothing else that's saved. "Show them again" unhides all that you've hidden, and nothing that anyone else has.
+- The number that's hidden counts just the rooms that would otherwise be on your board.
+- Anyone else's call gets the same reply, whether or not you've hidden a room.
+- An invitation to a hidden room doesn't mail you, or use up the host's one mail a day.
+
+Only tested:
+- That such an invitation is saved, and that the host can't tell afterward that it wasn't mailed.
+- That hiding lasts through a restart, leaves the panel as it was, and doesn't affect the room's page or requests.
+
+### Requests and invitations
+- No request is made or accepted while either side's answers or limits rule it out. None is made for your own room, or for one that's off the board.
+- Only the seeker asks, withdraws or writes the message, and only the host accepts or declines. Only a waiting request is accepted. A decline is final, and a second one is refused.
+- A request or an invitation is removed only with its room.
+- A host can invite only someone who fits, while both they and the room are on the board, and only once for each room.
+- Asking, answering or inviting can queue mail only to the other side, and only about that move. Each answer queues one mail, except that declining a withdrawn request queues none.
+
+While neither side is disabled:
+- A seeker who fits a room on the board can ask, unless they have a request that's waiting, accepted or declined. The host can accept it from an up-to-date card while it still fits.
+- The host can decline a request that's waiting, ruled out or withdrawn, however old their card is. No call of the seeker's can prevent that, and they can't then ask again.
+- A seeker can withdraw, and a host can end an acceptance, unless the request itself has changed since their screen was drawn. A host's card that doesn't show an acceptance can't end one.
+
+Only tested:
+- That your lists have all of your requests, in order and with the right standing, and what each refusal says.
+- That a card which shows an older acceptance can't end a newer one, and that a fair invitation goes through.
+- When asking or inviting queues a mail, the limit of one a day, and the sending.
+
+### Addresses and phone numbers
+- A saved address or number is given only to its owner, or to the other side of an accepted request. It makes no difference to the reply to anyone else's call, even an admin's. No call copies it into a room, a profile, a request or any other row.
+- An accepted request gives each side just the details that the other saved.
+- A seeker who was accepted earlier is given a new address only if the host chose to show it to them by name.
+- A valid, up-to-date edit of the address is saved if the host's choice names every accepted seeker who isn't disabled, and is refused otherwise. It declines those who are disabled, and the rest if the host chose that. It touches no other request, and queues mail only to those whom it declines.
+- Any other edit of a listing needs no choice, touches no request and queues no mail.
+
+Only tested: that no address or number reaches a mail or the log, that each seeker whom a new address declines gets just one mail, and that a refused edit saves nothing.
+
+### Who else sees or changes what
+- Only you can change your profile, your rooms, their photos and your contact details. A profile or a listing that's saved is just as it was sent.
+- A deleted room leaves no requests, invitations, photos or contact details on record.
+- Just three kinds of seeker may open a room: one who fits while it's on the board, one who fits and is waiting to hear, and one who is accepted. None may if its host is disabled.
+- Someone's card doesn't depend on their dealbreakers or limits. Those affect a room's page, a request, your counts and who is on your board in just one way, which is whether they rule you out. A money step can tell more (see Limits).
+- Cleaning a photo of its location never makes the file larger.
+
+Only tested:
+- That a valid profile or new listing goes through, and the limits of ten rooms and six photos.
+- That a room's page and photos follow the rule on who may open it.
+- That no other reply tells more of someone's dealbreakers, and that outsiders, even admins, can't tell that a request exists.
+- That a photo loses its location, and keeps its picture.
+
+### As the code changes
+The rules in src/rules.stet are proved for every change to the data, including any that's added later, and are also checked as each is saved. Two more are only checked then: that only staff set someone else's name, and that only staff take someone off the board.
+
+Everything else is only tested. Those tests include out-of-date screens, two people at once, lost replies and a restart. For privacy, they change a secret, have outsiders try every route, and compare what they're sent.
 
 ## Limits
 - Answers are what people say of themselves, and anyone can change theirs to see other rooms.
