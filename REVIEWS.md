@@ -83,3 +83,68 @@ hurt someone.
 - 70 JPEGs and PNGs, compared pixel by pixel after cleaning. A JPEG with stray bytes between its
   segments is refused, though Chromium draws it.
 - Photos fetched or added by outsiders, inviting a member's address, and joining with an invited one.
+
+## 2027-01-08, a second review, of 053de59
+
+Three more bugs, none of which loses saved data, leaks an address or gives a wrong count. Each was
+seen on the built server, with Chromium and a stand-in mail relay. The code hasn't changed since the
+review above, and I didn't try its five bugs again.
+
+### Bugs, worst first
+
+1. **One member's photos can freeze other people's boards.**
+   - Input: a host gives each of their rooms a cover that's a valid 1-bit PNG of 23,000 by 23,000
+     pixels. The file is 110 KB. A seeker who fits them opens the board.
+   - Right: the upload is refused, or the board opens as usual. Anyone may join, and new rooms come
+     first on the screen that seekers start on.
+   - Seen: every upload is saved. The seeker's tab took 2.4 GB with one such room and 9.5 GB with
+     four, where four ordinary covers took 0.2 GB. With eight, in one try on a machine of 24 GB, it
+     hadn't been drawn after three minutes. An account can have ten rooms.
+2. **A seeker can be mailed "accepted" after "declined".**
+   - Input: Hana accepts Sam while the relay answers "451 try later". It's well again 30 seconds
+     later, and 15 seconds after that she presses "Decline after all".
+   - Right: Sam's last mail says that he was declined, since he was. The acceptance's mail comes
+     before it or not at all.
+   - Seen: "Your request was declined" came at once, and "Your request was accepted" four minutes
+     later, with a later Date. Neither names the room. The page is right, if he follows the link.
+3. **Deleting a room is refused after its host adds a photo.**
+   - Input: on a room's screen, add a photo and wait until it's shown. Then press Delete, and "Delete
+     the room". Nobody else does anything.
+   - Right: the room is deleted, as it is after the host's own Drop, step, edit or "Take off the
+     board".
+   - Seen: the room stays, with "That wasn't saved, because this has changed since you opened it",
+     in all four tries, even 15 seconds after the upload. A second Delete works.
+
+### For the owner to decide
+
+Each follows from a rule in NOTES.md or a limit in README.md. I tried them, and each could hurt
+someone.
+
+- **An acceptance can't be ended while the other side is disabled, and comes back with them.** Staff
+  disable Hana, who had accepted Sam. His request vanishes, so he can't withdraw, and he changes his
+  number. Once she's enabled, she's shown the new one. Nor can a host decline a disabled seeker.
+- **Someone who is declined or disabled can come straight back.** With sam@example.com disabled,
+  sam+2@example.com joined as "Sam" and asked about the same room.
+- **Deleting a room tells nobody.** An accepted seeker, who may have a viewing, gets no mail, and the
+  request is just gone from their list. Any other way for a host to end an acceptance mails them.
+- **An invitation can be hard to find.** Its mail links to the board, and only a badge on the room's
+  card shows it. With 42 rooms that was on page 2, and nothing on page 1 or under Requests spoke of it.
+- **A board is costly on a phone,** since covers are sent at full size. With photos of 3.9 MB,
+  scrolling down the first page fetched 74 MB.
+
+### What else I tried, and found nothing wrong in
+
+- Mail: a relay that refuses or defers one member among others, the links, and non-ASCII addresses.
+- Accounts: staff inviting an invited admin again, a disabled invitee joining, an address in another
+  case, a member's address as ADMIN_EMAIL, and a new password while the address dialog is open.
+- Back and a second tab after signing out, ten tabs through a restart, and plain HTTP on a local name.
+- Forms: amounts such as "1,200" and "850.50" in English and German, half-typed dates, far time zones,
+  drafts that are restored or clash with another device, and a room that goes while someone types.
+- Double clicks on Drop and "Remove photo", odd addresses and searches, and ten screens at 360 pixels.
+- Photos sent as HTML or SVG, too large or too many, and a kill during an upload. Refused and removed
+  ones leave nothing on the disk.
+- A log or a photo that's cut short, a missing data folder, and two servers on one folder.
+- A host with 1,000 requests, whose list took about three seconds to open, and ending 50 acceptances
+  with one new address.
+
+I couldn't try a backup, since the tool that `stet deploy` needs wasn't installed.
