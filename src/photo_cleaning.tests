@@ -9,9 +9,18 @@ fn segment(marker: u8, body: [u8]) -> List<u8> {
 // The pixels here have an escaped 0xFF and a restart marker among them.
 fn scan() -> List<u8> { segment(0xDA, "scan") + [1, 0xFF, 0x00, 2, 0xFF, 0xD3, 3] }
 
-pub fn plain_jpeg() -> List<u8> {
-  concat([jpeg_start, segment(0xC0, "size"), scan(), scan(), jpeg_end])
+fn frame(width: u16 = 640, height: u16 = 480, marker: u8 = 0xC0) -> List<u8> {
+  var body: List<u8> = [8]
+  body.put_be16(height)
+  body.put_be16(width)
+  segment(marker, body + [1, 1, 0x11, 0])
 }
+
+pub fn plain_jpeg(width: u16 = 640, height: u16 = 480) -> List<u8> {
+  concat([jpeg_start, frame(width, height), scan(), scan(), jpeg_end])
+}
+
+pub fn frameless_jpeg() -> List<u8> { concat([jpeg_start, scan(), jpeg_end]) }
 
 // The same picture, with the place in each part where a phone might put it.
 pub fn telltale_jpeg() -> List<u8> {
@@ -20,7 +29,7 @@ pub fn telltale_jpeg() -> List<u8> {
     segment(0xE1, concat([exif_start, place])),
     segment(0xE2, place),
     segment(0xED, place),
-    segment(0xC0, "size"),
+    frame(),
     scan(),
     segment(0xFE, place),
     scan(),
@@ -38,8 +47,8 @@ test "a photo stays the right way up" {
   gps_entry: [u8] = [0x25, 0x88, 4, 0, 1, 0, 0, 0, 34, 0, 0, 0]
   turned_entry: [u8] = [0x12, 0x01, 3, 0, 1, 0, 0, 0, 6, 0, 0, 0]
   exif = segment(0xE1, concat([exif_start, header, gps_entry, turned_entry, place]))
-  upright = concat([jpeg_start, orientation_segment(6), scan(), jpeg_end])
-  expect cleaned(concat([jpeg_start, exif, scan(), jpeg_end])) == upright
+  upright = concat([jpeg_start, orientation_segment(6), frame(), scan(), jpeg_end])
+  expect cleaned(concat([jpeg_start, exif, frame(), scan(), jpeg_end])) == upright
   expect cleaned(upright) == upright
 }
 
@@ -50,18 +59,29 @@ fn cramped_exif() -> List<u8> {
 }
 
 test "a file that's full of short Exif segments doesn't grow past the limit on its size" {
-  file = concat([jpeg_start, cramped_exif().repeat(100), scan(), jpeg_end])
+  file = concat([jpeg_start, cramped_exif().repeat(100), frame(), scan(), jpeg_end])
   expect cleaned(file) is some(kept) and kept.size <= file.size
 }
 
-fn chunk(kind: Str, body: Str) -> List<u8> {
+fn chunk(kind: Str, body: [u8]) -> List<u8> {
   var bytes = List<u8>()
   bytes.put_be32(u32(body.size))
   concat([bytes, kind, body, "csum"])
 }
 
+fn png_header(width: u32 = 640, height: u32 = 480) -> List<u8> {
+  var body = List<u8>()
+  body.put_be32(width)
+  body.put_be32(height)
+  chunk("IHDR", body + [1, 0, 0, 0, 0])
+}
+
+pub fn plain_png(width: u32 = 640, height: u32 = 480) -> List<u8> {
+  concat([png_start, png_header(width, height), chunk("IDAT", "pixels"), chunk("IEND", "")])
+}
+
 test "a PNG loses the place, and keeps its picture" {
-  (head, pixels, end) = (chunk("IHDR", "size"), chunk("IDAT", "pixels"), chunk("IEND", ""))
+  (head, pixels, end) = (png_header(), chunk("IDAT", "pixels"), chunk("IEND", ""))
   telltale = concat([png_start, head, chunk(each("eXIf", "iTXt"), place), pixels, end, place])
   expect cleaned(telltale) == concat([png_start, head, pixels, end])
 }
@@ -81,7 +101,7 @@ test "a file that's cut short, or isn't a picture, is refused" {
 }
 
 test "no damage to a file causes a panic" (at: u8, damage: List<u8>) {
-  whole = each(telltale_jpeg(), concat([png_start, chunk("IDAT", "pixels"), chunk("IEND", "")]))
+  whole = each(telltale_jpeg(), plain_png())
   cut = Int(at) % whole.size
   _ = cleaned(concat([whole[..cut], damage, whole[cut..]]))
 }

@@ -4,7 +4,7 @@ import ./account { joined }
 import ./cast { list_room, seeker }
 import ./hosting
 import ./main { play }
-import ./photo_cleaning { plain_jpeg, telltale_jpeg }
+import ./photo_cleaning { frameless_jpeg, plain_jpeg, plain_png, telltale_jpeg }
 
 pub fn telltale_upload() -> Upload<8_000_000> {
   Upload<8_000_000> {
@@ -38,6 +38,31 @@ test "only its host adds photos to a room, and no more than six" with scenarios 
     expect add_photo(seeker("Sam"), attic) fails e and e.kind is :not_found
     for _ in 0..6 { add_photo(hana, attic) }
     expect add_photo(hana, attic) fails e and e.message == "A room can have up to 6 photos."
+  })
+}
+
+const too_many_pixels = "Choose a photo of up to 25 million pixels."
+const not_a_picture = "Choose a JPEG or PNG picture."
+
+fn upload_of(bytes: [u8]) -> Upload<8_000_000> { Upload<8_000_000> { ..telltale_upload(), bytes } }
+
+test "a photo of over 25 million pixels is refused, and so is one with no dimensions"
+    with scenarios {
+  play(() => {
+    hana = joined("Hana")
+    attic = list_room(hana, "Attic")
+    for file in [plain_png(5_000, 5_000), plain_jpeg(5_712, 4_284)] {
+      hana.send(Server.photos.add(attic, upload_of(file)))
+    }
+
+    for file in [plain_png(5_001, 5_000), plain_png(23_000, 23_000), plain_jpeg(8_000, 6_000)] {
+      expect hana.send(Server.photos.add(attic, upload_of(file))) fails e
+        and e.message == too_many_pixels
+    }
+
+    expect hana.send(Server.photos.add(attic, upload_of(frameless_jpeg()))) fails e
+      and e.message == not_a_picture
+    expect hana.send(Server.hosting.mine())[0].photo_ids.size == 2
   })
 }
 

@@ -14,7 +14,12 @@ call() {
 
 # Uploads a JPEG of this many bytes, nearly all of them pixels, and prints the reply's status.
 upload() {
-  { printf '\377\330\377\332\000\002'; head -c $(($1 - 8)) /dev/zero; printf '\377\331'; } >sent.jpg
+  {
+    printf '\377\330\377\300\000\013\010\023\210\023\210\001\001\021\000' # It's 5,000 by 5,000.
+    printf '\377\332\000\002'
+    head -c $(($1 - 21)) /dev/zero
+    printf '\377\331'
+  } >sent.jpg
   call /_calls/photos/add -o reply -w '%{http_code}' \
     -F "arguments={\"room_id\":\"$room\",\"photo\":1}" -F photo=@sent.jpg
 }
