@@ -86,6 +86,40 @@ test "a PNG loses the place, and keeps its picture" {
   expect cleaned(telltale) == concat([png_start, head, pixels, end])
 }
 
+// Where a picture's own header is, among others that claim 1 by 1.
+pub type Decoy = no_decoy | before | after
+
+fn with_decoy(header: [u8], small: [u8], decoy: Decoy) -> List<u8> {
+  match decoy {
+    :no_decoy => concat([header])
+    :before => concat([small, header])
+    :after => concat([header, small])
+  }
+}
+
+pub fn png_of(width: u32, height: u32, decoy: Decoy) -> List<u8> {
+  headers = with_decoy(png_header(width, height), png_header(1, 1), decoy)
+  concat([png_start, headers, chunk("IDAT", "pixels"), chunk("IEND", "")])
+}
+
+// The JPEG standard's thirteen kinds of frame, and the header of a hierarchy of them.
+pub const frame_markers: [u8] = [
+  0xC0, 0xC1, 0xC2, 0xC3, 0xC5, 0xC6, 0xC7, 0xC9, 0xCA, 0xCB, 0xCD, 0xCE, 0xCF, 0xDE,
+]
+
+// Its thumbnail, its tables and a second picture after its end all look like huge frames.
+pub fn jpeg_of(width: u16, height: u16, marker: u8, decoy: Decoy) -> List<u8> {
+  concat([
+    jpeg_start,
+    segment(0xE1, concat([exif_start, plain_jpeg(9_000, 9_000)])),
+    frame(9_000, 9_000, 0xC4),
+    frame(9_000, 9_000, 0xCC),
+    with_decoy(frame(width, height, marker) + scan(), frame(1, 1) + scan(), decoy),
+    jpeg_end,
+    plain_jpeg(9_000, 9_000),
+  ])
+}
+
 const real_jpeg: [u8] = embed "samples/gradient.jpg"
 const real_png: [u8] = embed "samples/gradient.png"
 

@@ -1,10 +1,13 @@
 import test_tabs { css }
+import server/backend { fake_user }
 import server/scenarios { TestClient, anonymous, wait }
 import ./account { joined }
 import ./cast { list_room, seeker }
 import ./hosting
 import ./main { play }
-import ./photo_cleaning { frameless_jpeg, plain_jpeg, plain_png, telltale_jpeg }
+import ./photo_cleaning {
+  Decoy, frame_markers, frameless_jpeg, jpeg_of, plain_jpeg, plain_png, png_of, telltale_jpeg,
+}
 
 pub fn telltale_upload() -> Upload<8_000_000> {
   Upload<8_000_000> {
@@ -64,6 +67,45 @@ test "a photo of over 25 million pixels is refused, and so is one with no dimens
       and e.message == not_a_picture
     expect hana.send(Server.hosting.mine())[0].photo_ids.size == 2
   })
+}
+
+fn expect_verdict(file: [u8], width: i128, height: i128) {
+  (hana, upload) = (fake_user("hana"), upload_of(file))
+  if width == 0 or height == 0 {
+    expect add(hana, "attic", upload) fails calls.CallError(e) and e.message == not_a_picture
+  } else if width * height > 25_000_000 {
+    expect add(hana, "attic", upload) fails calls.CallError(e) and e.message == too_many_pixels
+  } else {
+    _ = add(hana, "attic", upload)
+  }
+}
+
+// These include the two that are either side of the limit.
+fn heights_to_try(width: Int, drawn: Int) -> List<Int> {
+  tallest = 25_000_000 / max(width, 1)
+  [drawn, tallest, tallest + 1]
+}
+
+test "any PNG is taken just if it has up to 25 million pixels" (
+  width: u32,
+  drawn: u32,
+  decoy: Decoy,
+) {
+  for height in heights_to_try(width, drawn) {
+    expect_verdict(png_of(width, u32(height), decoy), width, height)
+  }
+}
+
+test "any JPEG is taken just if it has up to 25 million pixels" (
+  width: u16,
+  drawn: u16,
+  decoy: Decoy,
+) {
+  for height in heights_to_try(width, drawn).filter_map(it => u16.of(it)) {
+    for marker in frame_markers {
+      expect_verdict(jpeg_of(width, height, marker, decoy), width, height)
+    }
+  }
 }
 
 test "a host adds and removes photos while a seeker looks through them" with scenarios, test_tabs {
