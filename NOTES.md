@@ -38,6 +38,7 @@ And for everyone:
 11. Nobody is sent my need-by date, or told whether I marked money.
 12. A room that I hide stays off my board until I unhide it.
 13. Only I can hide or unhide a room for me, and nobody else can tell that I did.
+14. No new photo has more than 25 million pixels.
 
 ## Other rules
 - Pets can have several answers, such as cats and dogs. Each other question has one.
@@ -110,6 +111,8 @@ And for everyone:
   mail each seeker at most once a day, and no news is mailed to a member while they're disabled.
 - A room can have six JPEG or PNG photos of up to 8 MB, and the first is its cover. Each loses its
   file name and its saved location as it arrives. Photos have no total quota.
+- A photo with too many pixels is refused with the limit, and one whose dimensions can't be read is
+  refused as not a picture. Photos that were saved before that limit stay.
 - A listing or a profile that isn't saved yet stays on the device, until it's saved or discarded or
   its writer signs out.
 - A profile can be hidden, but not deleted.

@@ -73,6 +73,7 @@ Only tested: that no address or number reaches a mail or the log, that each seek
 - Just three kinds of seeker may open a room: one who fits while it's on the board, one who fits and is waiting to hear, and one who is accepted. None may if its host is disabled.
 - Someone's card doesn't depend on their dealbreakers or limits. Those affect a room's page, a request, your counts and who is on your board in just one way, which is whether they rule you out. A money step can tell more (see Limits).
 - Cleaning a photo of its location never makes the file larger.
+- An upload is refused unless dimensions are found in it, and they come to at most 25 million pixels. Finding them is only tested.
 
 Only tested:
 - That a valid profile or new listing goes through, and the limits of ten rooms and six photos.

@@ -2,14 +2,22 @@
 // copies only the parts that are needed to draw the picture, so a part that it doesn't know is
 // dropped.
 
-// Returns none unless the file is a whole JPEG or PNG.
-pub fn cleaned(file: [u8]) -> List<u8>? {
+// A file may give its dimensions more than once, and `pixels` goes by the largest.
+pub data Picture { bytes: List<u8>, pixels: i128 }
+
+// Returns none unless the file is a whole JPEG or PNG that gives its dimensions.
+pub fn cleaned(file: [u8]) -> Picture? {
   // So the limit on an upload is a limit on what's saved.
-  claim if result is some(kept) { kept.size <= file.size }
+  claim if result is some(kept) { kept.bytes.size <= file.size }
 
   if file.starts_with(jpeg_start) { return cleaned_jpeg(file) }
   if file.starts_with(png_start) { return cleaned_png(file) }
   none
+}
+
+// A side of 0 isn't a size. In a JPEG, it means that the height comes after the pixels.
+fn area(width: u32, height: u32) -> i128? {
+  if width == 0 or height == 0 { none } else { i128(width) * height }
 }
 
 // ## PNG
@@ -18,18 +26,23 @@ pub fn cleaned(file: [u8]) -> List<u8>? {
 const png_start: [u8] = [0x89, 'P', 'N', 'G', '\r', '\n', 0x1A, '\n']
 const drawn_chunks: [Str] = ["IHDR", "PLTE", "IDAT", "IEND", "tRNS", "gAMA", "cHRM", "sRGB", "iCCP"]
 
-fn cleaned_png(file: [u8]) -> List<u8>? {
-  claim if result is some(bytes) { bytes.size <= file.size }
+fn cleaned_png(file: [u8]) -> Picture? {
+  claim if result is some(picture) { picture.bytes.size <= file.size }
 
-  var kept = concat([png_start]), at: Int = png_start.size
+  var kept = concat([png_start]), at: Int = png_start.size, pixels: i128? = none
   loop {
     invariant kept.size <= at
 
     end = at + 12 + Int(try file.be32(at))
     if end > file.size { return none }
     kind = file[at + 4..at + 8]
+    if kind == "IHDR".bytes {
+      body = file[at + 8..end - 4]
+      pixels = max(pixels else 0, try area(try body.be32(0), try body.be32(4)))
+    }
+
     if drawn_chunks.any(name => name.bytes == kind) { kept.extend(file[at..end]) }
-    if kind == "IEND".bytes { return kept }
+    if kind == "IEND".bytes { return Picture { bytes: kept, pixels: try pixels } }
     at = end
   }
 }
@@ -43,10 +56,10 @@ const scan_marker = 0xDA
 const exif_marker = 0xE1
 
 // Some phones add a second picture or a video after the end, and that's dropped too.
-fn cleaned_jpeg(file: [u8]) -> List<u8>? {
-  claim if result is some(bytes) { bytes.size <= file.size }
+fn cleaned_jpeg(file: [u8]) -> Picture? {
+  claim if result is some(picture) { picture.bytes.size <= file.size }
 
-  var kept = concat([jpeg_start]), at: Int = jpeg_start.size
+  var kept = concat([jpeg_start]), at: Int = jpeg_start.size, pixels: i128? = none
   while not file[at..].starts_with(jpeg_end) {
     invariant kept.size <= at
 
@@ -60,6 +73,9 @@ fn cleaned_jpeg(file: [u8]) -> List<u8>? {
     if end < at + 4 or end > file.size { return none }
     body = file[at + 4..end]
     if marker == scan_marker { end = try end_of_scan(file, end) }
+    if gives_dimensions(marker) {
+      pixels = max(pixels else 0, try area(try body.be16(3), try body.be16(1)))
+    }
 
     if is_drawn(marker, body) { kept.extend(file[at..end]) }
     if marker == exif_marker and orientation_in(body) is some(orientation) {
@@ -71,7 +87,12 @@ fn cleaned_jpeg(file: [u8]) -> List<u8>? {
   }
 
   kept.extend(jpeg_end)
-  kept
+  Picture { bytes: kept, pixels: try pixels }
+}
+
+// These begin a frame, or a hierarchy of them. The markers in the gaps don't.
+fn gives_dimensions(marker: u8) -> Bool {
+  marker is 0xC0..=0xC3 | 0xC5..=0xC7 | 0xC9..=0xCB | 0xCD..=0xCF | 0xDE
 }
 
 fn is_drawn(marker: u8, body: [u8]) -> Bool {

@@ -39,7 +39,7 @@ pub fn telltale_jpeg() -> List<u8> {
 }
 
 test "a JPEG loses the place, wherever that is, and keeps its picture" {
-  expect cleaned(telltale_jpeg()) == plain_jpeg()
+  expect cleaned(telltale_jpeg())?.bytes == plain_jpeg()
 }
 
 test "a photo stays the right way up" {
@@ -48,8 +48,8 @@ test "a photo stays the right way up" {
   turned_entry: [u8] = [0x12, 0x01, 3, 0, 1, 0, 0, 0, 6, 0, 0, 0]
   exif = segment(0xE1, concat([exif_start, header, gps_entry, turned_entry, place]))
   upright = concat([jpeg_start, orientation_segment(6), frame(), scan(), jpeg_end])
-  expect cleaned(concat([jpeg_start, exif, frame(), scan(), jpeg_end])) == upright
-  expect cleaned(upright) == upright
+  expect cleaned(concat([jpeg_start, exif, frame(), scan(), jpeg_end]))?.bytes == upright
+  expect cleaned(upright)?.bytes == upright
 }
 
 // Its directory overlaps its header, so it's shorter than any that a camera writes.
@@ -60,7 +60,7 @@ fn cramped_exif() -> List<u8> {
 
 test "a file that's full of short Exif segments doesn't grow past the limit on its size" {
   file = concat([jpeg_start, cramped_exif().repeat(100), frame(), scan(), jpeg_end])
-  expect cleaned(file) is some(kept) and kept.size <= file.size
+  expect cleaned(file) is some(kept) and kept.bytes.size <= file.size
 }
 
 fn chunk(kind: Str, body: [u8]) -> List<u8> {
@@ -83,7 +83,7 @@ pub fn plain_png(width: u32 = 640, height: u32 = 480) -> List<u8> {
 test "a PNG loses the place, and keeps its picture" {
   (head, pixels, end) = (png_header(), chunk("IDAT", "pixels"), chunk("IEND", ""))
   telltale = concat([png_start, head, chunk(each("eXIf", "iTXt"), place), pixels, end, place])
-  expect cleaned(telltale) == concat([png_start, head, pixels, end])
+  expect cleaned(telltale)?.bytes == concat([png_start, head, pixels, end])
 }
 
 // Where a picture's own header is, among others that claim 1 by 1.
@@ -125,7 +125,14 @@ const real_png: [u8] = embed "samples/gradient.png"
 
 test "a real encoder's picture is kept whole" {
   file = each(real_jpeg, real_png)
-  expect cleaned(concat([file, place])) == concat([file])
+  expect cleaned(concat([file, place]))?.bytes == concat([file])
+}
+
+test "a header that's missing, or too short for its dimensions, is refused" {
+  (pixels, end) = (chunk("IDAT", "pixels"), chunk("IEND", ""))
+  expect cleaned(concat([png_start, pixels, end])) is none
+  expect cleaned(concat([png_start, chunk("IHDR", "7 bytes"), pixels, end])) is none
+  expect cleaned(concat([jpeg_start, segment(0xC0, "four"), scan(), jpeg_end])) is none
 }
 
 test "a file that's cut short, or isn't a picture, is refused" {

@@ -5,14 +5,22 @@ import server/backend_uploads { SavedFile }
 import server/http
 import ../share/fields { max_photos }
 import ./access
-import ./photo_cleaning
+import ./photo_cleaning { Picture }
 import ./state { database, State }
+
+// A browser needs some four bytes to draw each pixel, however small the file is.
+const max_megapixels = 25
 
 export mutation add(_user: User, room_id: Text, photo: Upload<8_000_000>) -> After<NewPhoto, ()> {
   run in background
 
-  bytes =
+  claim succeeds == (photo_cleaning.cleaned(photo.bytes) is some(it) and it.pixels <= 25_000_000)
+
+  Picture { bytes, pixels } =
     photo_cleaning.cleaned(photo.bytes) else fail calls.invalid("Choose a JPEG or PNG picture.")
+  if pixels > max_megapixels * 1_000_000 {
+    fail calls.invalid("Choose a photo of up to {max_megapixels} million pixels.")
+  }
 
   // The file's own name may be the address, so that isn't kept either.
   After(NewPhoto { room_id, photo: Upload { ..photo, client_file_name: "room", bytes } })
