@@ -147,6 +147,13 @@ pub fn seeker_cannot_dodge(
 // The screen was drawn from `earlier`, and anything but the request itself may have changed since.
 // Otherwise the other side could keep what was revealed, by making one edit after another.
 
+// This says nothing of who is disabled, since that mustn't matter either.
+spec fn stands_accepted(db: State, room_id: Str, seeker_id: Str) -> Bool {
+  db.rooms.row(room_id) is not none
+    and db.seekers.row(seeker_id) is not none
+    and db.requests.row((room_id, seeker_id))?.status == :accepted
+}
+
 pub fn host_can_end_acceptance(
   earlier: State,
   edit db: State,
@@ -156,8 +163,8 @@ pub fn host_can_end_acceptance(
   seeker_id: Text,
 ) -> Bool {
   proved require earlier.is_host(host.id, room_id) and db.is_host(host.id, room_id)
-  proved require status_of(earlier, room_id, seeker_id) == :accepted
-  proved require status_of(db, room_id, seeker_id) == :accepted
+  proved require stands_accepted(earlier, room_id, seeker_id)
+  proved require stands_accepted(db, room_id, seeker_id)
   proved require db.requests.row((room_id, seeker_id)) == earlier.requests.row((room_id, seeker_id))
   claim succeeds and result
 
@@ -167,8 +174,10 @@ pub fn host_can_end_acceptance(
 }
 
 pub fn seeker_can_withdraw(earlier: State, edit db: State, seeker: User, room_id: Text) -> Bool {
-  proved require status_of(earlier, room_id, seeker.id) is some(:waiting) | some(:accepted)
-  proved require status_of(db, room_id, seeker.id) is some(:waiting) | some(:accepted)
+  proved require stands_accepted(earlier, room_id, seeker.id)
+    or status_of(earlier, room_id, seeker.id) == :waiting
+  proved require stands_accepted(db, room_id, seeker.id)
+    or status_of(db, room_id, seeker.id) == :waiting
   proved require db.requests.row((room_id, seeker.id)) == earlier.requests.row((room_id, seeker.id))
   claim succeeds and result
 
