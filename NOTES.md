@@ -39,6 +39,7 @@ And for everyone:
 12. A room that I hide stays off my board until I unhide it.
 13. Only I can hide or unhide a room for me, and nobody else can tell that I did.
 14. No new photo has more than 25 million pixels.
+15. I can always end an acceptance that I'm part of, even while the other side is disabled.
 
 ## Other rules
 - Pets can have several answers, such as cats and dogs. Each other question has one.
@@ -87,7 +88,10 @@ And for everyone:
   is told which of their own dealbreakers and limits are in the way. If only the other side's are,
   it reads the same whichever they are.
 - A host can accept several seekers, as for viewings, even after taking the room off the board.
-- A disabled member's rooms, profile and requests are hidden until staff enable them again.
+- A disabled member's rooms, profile and requests are hidden until staff enable them again, except
+  that an accepted request stays in the other side's list. It has their name and the request's
+  message, says "This member isn't available just now", and has no address, number or profile.
+  Withdrawing or declining it mails nobody, and takes it off the list until they're enabled.
 - Deleting a room deletes its requests, invitations and photos, and forgets who hid it. Nothing else
   removes a request.
 - An acceptance shows the seeker the room's address and the host's number, and shows the host the

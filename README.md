@@ -46,12 +46,14 @@ Only tested:
 - Only the seeker asks, withdraws or writes the message, and only the host accepts or declines. Only a waiting request is accepted. A decline is final, and a second one is refused.
 - A request or an invitation is removed only with its room.
 - A host can invite only someone who fits, while both they and the room are on the board, and only once for each room.
-- Asking, answering or inviting can queue mail only to the other side, and only about that move. Each answer queues one mail, except that declining a withdrawn request queues none.
+- Asking, answering or inviting can queue mail only to the other side, and only about that move. Each answer queues one mail, except that declining a withdrawn request or a disabled seeker queues none.
+- A seeker can withdraw from an acceptance, and a host can end one, even while the other side is disabled, unless the request itself has changed since their screen was drawn. A host's card that doesn't show an acceptance can't end one.
+- A disabled member's request is shown only if it's accepted, and then without their profile.
 
 While neither side is disabled:
 - A seeker who fits a room on the board can ask, unless they have a request that's waiting, accepted or declined. The host can accept it from an up-to-date card while it still fits.
 - The host can decline a request that's waiting, ruled out or withdrawn, however old their card is. No call of the seeker's can prevent that, and they can't then ask again.
-- A seeker can withdraw, and a host can end an acceptance, unless the request itself has changed since their screen was drawn. A host's card that doesn't show an acceptance can't end one.
+- A seeker can withdraw a waiting request, unless it has changed since their screen was drawn.
 
 Only tested:
 - That your lists have all of your requests, in order and with the right standing, and what each refusal says.
@@ -59,8 +61,8 @@ Only tested:
 - When asking or inviting queues a mail, the limit of one a day, and the sending.
 
 ### Addresses and phone numbers
-- A saved address or number is given only to its owner, or to the other side of an accepted request. It makes no difference to the reply to anyone else's call, even an admin's. No call copies it into a room, a profile, a request or any other row.
-- An accepted request gives each side just the details that the other saved.
+- A saved address or number is given only to its owner, or to the other side of an accepted request while its owner isn't disabled. It makes no difference to the reply to anyone else's call, even an admin's. No call copies it into a room, a profile, a request or any other row.
+- While neither is disabled, an accepted request gives each side just the details that the other saved.
 - A seeker who was accepted earlier is given a new address only if the host chose to show it to them by name.
 - A valid, up-to-date edit of the address is saved if the host's choice names every accepted seeker who isn't disabled, and is refused otherwise. It declines those who are disabled, and the rest if the host chose that. It touches no other request, and queues mail only to those whom it declines.
 - Any other edit of a listing needs no choice, touches no request and queues no mail.

@@ -226,19 +226,21 @@ fn is_part_of(db: State, user: User, room_id: Str, seeker_id: Str) -> Bool {
   seeker_id == user.id or db.is_host(user.id, room_id)
 }
 
-// The two sides of a request that the user has sent or received, unless either has been disabled.
+// The two sides of a request that the user has sent or received. If either has been disabled, only
+// an acceptance is shown, so that the other can still end it.
 pub fn parties(db: State, user: User, pairing: Pairing) -> (Room, Seeker)? {
   claim if result is not none {
     db.rooms.row(pairing.0) is some(room)
       and (user.id == room.host_id or user.id == pairing.1)
-      and db.disabled.row(room.host_id) is none
-      and db.disabled.row(pairing.1) is none
+      and (db.requests.row(pairing)?.status == :accepted
+        or (db.disabled.row(room.host_id) is none and db.disabled.row(pairing.1) is none))
   }
 
   (room_id, seeker_id) = pairing
   if not is_part_of(db, user, room_id, seeker_id) or not db.requests.has(pairing) { return none }
   room = try db.rooms.get(room_id)
-  if db.disabled.has(room.host_id) or db.disabled.has(seeker_id) { return none }
+  is_either_disabled = db.disabled.has(room.host_id) or db.disabled.has(seeker_id)
+  if is_either_disabled and not is_accepted(db, room_id, seeker_id) { return none }
   (room, try db.seekers.get(seeker_id))
 }
 
@@ -260,20 +262,26 @@ pub fn seeker_phone(db: State, user: User, room_id: Str, seeker_id: Str) -> Phon
   claim if result is not none {
     db.rooms.row(room_id)?.host_id == user.id
       and db.requests.row((room_id, seeker_id))?.status == :accepted
+      and db.disabled.row(seeker_id) is none
   }
 
   if not db.is_host(user.id, room_id) or not is_accepted(db, room_id, seeker_id) { return none }
+  if db.disabled.has(seeker_id) { return none }
   stored = try db.seeker_phones.get(seeker_id)
   stored.read(private_rows.read_as(seeker_id))
 }
 
 pub fn room_contact(db: State, user: User, room_id: Str) -> Contact? {
   claim if result is not none {
-    db.rooms.row(room_id)?.host_id == user.id
-      or db.requests.row((room_id, user.id))?.status == :accepted
+    db.rooms.row(room_id) is some(room)
+      and (room.host_id == user.id
+        or (db.requests.row((room_id, user.id))?.status == :accepted
+          and db.disabled.row(room.host_id) is none))
   }
 
-  if not db.is_host(user.id, room_id) and not is_accepted(db, room_id, user.id) { return none }
+  host_id = (try db.rooms.get(room_id)).host_id
+  is_revealed = is_accepted(db, room_id, user.id) and not db.disabled.has(host_id)
+  if host_id != user.id and not is_revealed { return none }
   stored = try db.contacts.get(room_id)
   stored.read(private_rows.read_as(stored.owner))
 }

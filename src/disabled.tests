@@ -15,7 +15,7 @@ import ./room_page
 
 with scenarios
 
-const unavailable = "This member isn't available just now."
+const unavailable = "This member isn't available just now"
 
 fn accept(host: TestClient, member: TestClient, room_id: Str) {
   ask_about(member, room_id)

@@ -47,6 +47,7 @@ pub data Sent {
   key room_id: Text,
   room_title: Text,
   host_name: Text,
+  is_host_available: Bool,
   message: Text,
   asked_at: Moment,
   standing: Standing,
@@ -63,6 +64,7 @@ pub fn find_sent(db: State, user: User, room_id: Str) -> Sent? {
     room_id,
     room_title: room.details.title,
     host_name: name_of(db, room.host_id),
+    is_host_available: not db.disabled.has(room.host_id),
     message: request.message,
     asked_at: request.asked_at,
     standing: standing_of(request, seeker.side(), room.side()),
@@ -72,12 +74,13 @@ pub fn find_sent(db: State, user: User, room_id: Str) -> Sent? {
   }
 }
 
-// `seeker` is none unless the request is waiting or accepted.
+// `seeker` is none unless the request is waiting or accepted, and they're available.
 pub data Received {
   room_id: Text,
   room_title: Text,
   seeker_id: Text,
   seeker_name: Text,
+  is_seeker_available: Bool,
   seeker: ShownSeeker?,
   message: Text,
   asked_at: Moment,
@@ -86,15 +89,21 @@ pub data Received {
 }
 
 pub fn find_received(db: State, user: User, room_id: Str, seeker_id: Str) -> Received? {
+  claim if result is some(shown) and db.disabled.row(seeker_id) is not none {
+    shown.standing is :accepted and shown.seeker is none and not shown.is_seeker_available
+  }
+
   request = try access.received_request(db, user, room_id, seeker_id)
   (room, seeker) = try access.parties(db, user, (room_id, seeker_id))
   standing = standing_of(request, room.side(), seeker.side())
+  is_seeker_available = not db.disabled.has(seeker_id)
   Received {
     room_id,
     room_title: room.details.title,
     seeker_id,
     seeker_name: name_of(db, seeker_id),
-    seeker: if standing is :waiting | :accepted {
+    is_seeker_available,
+    seeker: if is_seeker_available and standing is :waiting | :accepted {
       ShownSeeker(db, seeker_id, seeker)
     } else {
       none

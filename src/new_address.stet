@@ -38,7 +38,7 @@ pub spec fn ended_just(before: State, after: State, room_id: Str, choice: Addres
   }
 }
 
-// Leaves accepted only those whom the host chose to show it. A disabled seeker is hidden from the
+// Leaves accepted only those whom the host chose to show it. A disabled seeker isn't named to the
 // host, so their acceptance ends whatever was chosen.
 pub fn settle_acceptances(
   user: User,

@@ -12,7 +12,7 @@ import ./hosting { Listing }
 import ./inbox
 import ./main { play }
 import ./news { mail_to }
-import ./people
+import ./people { set_enabled }
 import ./room_page
 
 with scenarios
@@ -187,6 +187,20 @@ test "a host is shown who stands accepted, and can go back to what they typed" w
     expect tab.value("Address") == new_address and tab.value("Monthly rent") == "850"
     tab.click("Save")
     expect names_in(tab) == ["Sam", "Tess"]
+  })
+}
+
+test "a disabled seeker isn't named, though the host's list has their request" with test_tabs {
+  play(() => {
+    hana = joined("Hana")
+    attic = list_room(hana, "Attic")
+    (_, tess) = (accepted_seeker("Sam", hana, attic), accepted_seeker("Tess", hana, attic))
+    set_enabled("Sam", false)
+    tab = save_by_form(hana, attic)
+    expect names_in(tab) == ["Tess"]
+    tab.click(show)
+    set_enabled("Sam", true)
+    expect is_shut_out(signed_in("Sam")) and first_sent(tess).address == new_address
   })
 }
 

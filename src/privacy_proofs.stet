@@ -20,11 +20,14 @@ pub type Secret =
 // rules too.
 spec fn Secret.is_open_to(self, db: State, user_id: Str) -> Bool {
   match self {
-    :contact(room_id, _) => db.rooms.row(room_id)?.host_id == user_id
-      or db.requests.row((room_id, user_id))?.status == :accepted
+    :contact(room_id, _) => db.rooms.row(room_id) is some(room)
+      and (room.host_id == user_id
+        or (db.requests.row((room_id, user_id))?.status == :accepted
+          and db.disabled.row(room.host_id) is none))
     :phone(seeker_id, _) => seeker_id == user_id or any room_id: Text {
       db.rooms.row(room_id)?.host_id == user_id
         and db.requests.row((room_id, seeker_id))?.status == :accepted
+        and db.disabled.row(seeker_id) is none
     }
     :hiding(_, seeker_id, _) => seeker_id == user_id
   }

@@ -95,8 +95,9 @@ export mutation decline(user: User, edit db: State, edit tx: Tx, seen: Seen<Rece
   }
 
   claim before news.tell(_, to, told) { to == seen.value.seeker_id and told is :declined }
+  spec is_disabled = (old db).disabled.row(seen.value.seeker_id) is not none
   claim if succeeds {
-    news.tell.calls.size == if status == :withdrawn { 0 } else { 1 }
+    news.tell.calls.size == if status == :withdrawn or is_disabled { 0 } else { 1 }
   }
 
   // A second decline would be mailed too, and the rules can't see one that leaves the row as it
@@ -114,7 +115,9 @@ export mutation decline(user: User, edit db: State, edit tx: Tx, seen: Seen<Rece
   }
 
   set_status(edit db, room_id, seeker_id, :declined)
-  if current.standing is not :withdrawn { news.tell(edit tx, seeker_id, :declined) }
+  if current.is_seeker_available and current.standing is not :withdrawn {
+    news.tell(edit tx, seeker_id, :declined)
+  }
 }
 
 pub fn set_status(edit db: State, room_id: Str, seeker_id: Str, status: Status) {

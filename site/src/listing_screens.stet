@@ -48,7 +48,9 @@ view EditRoomScreen(id: Text) at "/hosting/{id}/edit" in Shell {
     _ = await Server.hosting.update(id, change, choice) catch refusal {
       if refusal.code != needs_address_choice { fail refusal }
       received = await Server.inbox.received()
-      @named = received.filter(it => it.room_id == id and it.standing is :accepted)
+      @named = received.filter(it => {
+        it.room_id == id and it.standing is :accepted and it.is_seeker_available
+      })
       @is_repeat = choice is not none
       if not @named.is_empty() { return }
 

@@ -25,6 +25,7 @@ pub view SentRequest(request: Sent) {
     }
   }
 
+  if not request.is_host_available { <Unavailable/> }
   if request.phone is some(phone) { <Revealed address={request.address} phone={phone}/> }
   <Message text={request.message} asked_at={request.asked_at}/>
   if request.standing is :ruled_out(clashes) {
@@ -70,6 +71,7 @@ pub view ReceivedRequest(request: Received) {
   }
 
   if request.seeker is some(seeker) { <SeekerSummary seeker={seeker}/> } else { <h3>{@name}</h3> }
+  if not request.is_seeker_available { <Unavailable/> }
   if request.phone is some(phone) { <Revealed phone={phone}/> }
   <Message text={request.message} asked_at={request.asked_at}/>
   if request.standing is :ruled_out(clashes) {
@@ -96,6 +98,8 @@ pub view StandingBadge(standing: Standing) {
     :withdrawn => <span class="badge end">"Withdrawn"</span>
   }
 }
+
+view Unavailable() {<p class="alert warning">"This member isn't available just now"</p>}
 
 view Revealed(phone: Str, address: Text? = none) {
   <address class="revealed">
