@@ -1,12 +1,15 @@
-import calls { Seen }
-import server/scenarios { Checkpoint, TestClient, checkpoint, last_as_reply, wait }
+import calls { Edit, Seen }
+import server/scenarios {
+  Checkpoint, TestClient, checkpoint, kill, last_as_reply, set_peer, start, wait,
+}
 import ./account { joined }
 import ./board
 import ./cast { accept_first, ask_about, decline_first, list_room, seeker, withdraw_first }
-import ./hosting
+import ./hosting { Listing }
 import ./inbox
 import ./invitations
 import ./main { play }
+import ./new_address { AddressChoice }
 
 pub fn mail_to(name: Str, since: Checkpoint) -> List<Text> {
   wait(10s)
@@ -155,5 +158,69 @@ test "no address, number or message reaches a mail or the log" with scenarios {
     for secret in ["Alder", "555-0199", "555-0101", "May I see it?"] {
       expect since.places_reached(secret).is_empty()
     }
+  })
+}
+
+// ## A relay that's in trouble
+
+const accepted = "Your request was accepted"
+const declined = "Your request was declined"
+
+fn subjects_to(name: Str, since: Checkpoint) -> List<Text> {
+  since.outgoing_calls("MAIL {name}@example.com").map(sent => sent.header("subject"))
+}
+
+fn decline_by_moving(host: TestClient, room_id: Str) {
+  saved = host.send(Server.hosting.listing(room_id))
+  change = Edit.of(saved, Listing { ..saved, address: "{saved.address}, rear" })
+  named_ids = host.send(Server.inbox.received()).map(it => it.seeker_id)
+  choice = AddressChoice { named_ids, shows_address: false }
+  _ = host.send(Server.hosting.update(room_id, change, choice))
+}
+
+type Ending = by_declining | after_a_restart | by_moving
+
+test "an acceptance that the relay put off is mailed only if it still stands" with scenarios {
+  ending = each(Ending.by_declining, :after_a_restart, :by_moving)
+  play(() => {
+    (hana, sam, tess) = (joined("Hana"), seeker("Sam"), seeker("Tess"))
+    (attic, barn) = (list_room(hana, "Attic"), list_room(hana, "Barn"))
+    ask_about(tess, barn)
+    ask_about(sam, attic)
+    wait(10s)
+    set_peer("smtp", :status(451))
+    for _ in 0..2 { accept_first(hana) }
+    wait(30s)
+    set_peer("smtp", :ok)
+    since = checkpoint()
+    if ending is :after_a_restart {
+      kill()
+      start([])
+    }
+
+    wait(15s)
+    if ending is :by_moving { decline_by_moving(hana, attic) } else { decline_first(hana) }
+    wait(1h)
+    sams = subjects_to("Sam", since)
+    expect sams == [declined] or sams == [accepted, declined]
+    expect subjects_to("Tess", since) == [accepted]
+  })
+}
+
+test "a decline isn't mailed while the relay is still taking its acceptance" with scenarios {
+  play(() => {
+    (hana, sam) = (joined("Hana"), seeker("Sam"))
+    ask_about(sam, list_room(hana, "Attic"))
+    wait(10s)
+    since = checkpoint()
+    set_peer("smtp", :slow(20s))
+    accept_first(hana)
+    wait(1s)
+    set_peer("smtp", :ok)
+    decline_first(hana)
+    wait(15s)
+    expect not subjects_to("Sam", since).has(declined)
+    wait(1m)
+    expect subjects_to("Sam", since) == [accepted, declined]
   })
 }
