@@ -224,3 +224,48 @@ test "a decline isn't mailed while the relay is still taking its acceptance" wit
     expect subjects_to("Sam", since) == [accepted, declined]
   })
 }
+
+type Sequel = nothing | decline | new_address | decline_and_delete | ask_again | accept_again
+
+fn play_out(sequel: Sequel, host: TestClient, member: TestClient, room_id: Str) {
+  if sequel is :decline | :decline_and_delete { decline_first(host) }
+  if sequel is :decline_and_delete { delete_newest_room(host) }
+  if sequel is :new_address { decline_by_moving(host, room_id) }
+  if sequel is :ask_again | :accept_again {
+    withdraw_first(member)
+    ask_about(member, room_id)
+  }
+
+  if sequel is :accept_again { accept_first(host) }
+}
+
+// Sam's acceptance for the barn stands throughout, and doesn't make one for the attic true.
+test "whatever the relay and the two sides do, an acceptance is mailed only while it stands"
+    with scenarios {
+  set_time_limit(3m)
+  sequel =
+    each(Sequel.nothing, :decline, :new_address, :decline_and_delete, :ask_again, :accept_again)
+  restarts = each(false, true)
+  trouble = each(scenarios.PeerResponse.status(451), :down, :drop)
+  play(() => {
+    (hana, sam) = (joined("Hana"), seeker("Sam"))
+    ask_about(sam, list_room(hana, "Barn"))
+    accept_first(hana)
+    attic = list_room(hana, "Attic")
+    ask_about(sam, attic)
+    wait(10s)
+    set_peer("smtp", trouble)
+    accept_first(hana)
+    wait(30s)
+    play_out(sequel, hana, sam, attic)
+    if restarts { kill() }
+    set_peer("smtp", :ok)
+    since = checkpoint()
+    if restarts { start([]) }
+    wait(1h)
+
+    subjects = subjects_to("Sam", since)
+    expect subjects.has(accepted) == (sequel is :nothing | :accept_again)
+    expect subjects.has(declined) == (sequel is :decline | :new_address | :decline_and_delete)
+  })
+}
