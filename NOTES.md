@@ -40,6 +40,7 @@ And for everyone:
 13. Only I can hide or unhide a room for me, and nobody else can tell that I did.
 14. No new photo has more than 25 million pixels.
 15. I can always end an acceptance that I'm part of, even while the other side is disabled.
+16. I'm never mailed that a request was accepted after I've been mailed that it was declined.
 
 ## Other rules
 - Pets can have several answers, such as cats and dogs. Each other question has one.
@@ -113,6 +114,8 @@ And for everyone:
 - A request, an answer or an invitation mails the other side a link, and nothing else. Asking again
   within a day doesn't, and nor does declining a request that stands withdrawn. A host's invitations
   mail each seeker at most once a day, and no news is mailed to a member while they're disabled.
+- An acceptance isn't mailed if it has ended by the time that the mail can go. One that an earlier
+  release queued doesn't say which room it's for, so it goes if any of the seeker's stands.
 - A room can have six JPEG or PNG photos of up to 8 MB, and the first is its cover. Each loses its
   file name and its saved location as it arrives. Photos have no total quota.
 - A photo with too many pixels is refused with the limit, and one whose dimensions can't be read is

@@ -47,6 +47,7 @@ Only tested:
 - A request or an invitation is removed only with its room.
 - A host can invite only someone who fits, while both they and the room are on the board, and only once for each room.
 - Asking, answering or inviting can queue mail only to the other side, and only about that move. Each answer queues one mail, except that declining a withdrawn request or a disabled seeker queues none.
+- Each try at mailing an acceptance first checks that the request is accepted, and sends nothing if it isn't.
 - A seeker can withdraw from an acceptance, and a host can end one, even while the other side is disabled, unless the request itself has changed since their screen was drawn. A host's card that doesn't show an acceptance can't end one.
 - A disabled member's request is shown only if it's accepted, and then without their profile.
 
@@ -58,7 +59,7 @@ While neither side is disabled:
 Only tested:
 - That your lists have all of your requests, in order and with the right standing, and what each refusal says.
 - That a card which shows an older acceptance can't end a newer one, and that a fair invitation goes through.
-- When asking or inviting queues a mail, the limit of one a day, and the sending.
+- When asking or inviting queues a mail, the limit of one a day, and the sending. That includes that a decline can't overtake an acceptance which is on its way, that one which stands outlasts an outage, and the check of mail that an earlier release queued.
 
 ### Addresses and phone numbers
 - A saved address or number is given only to its owner, or to the other side of an accepted request while its owner isn't disabled. It makes no difference to the reply to anyone else's call, even an admin's. No call copies it into a room, a profile, a request or any other row.
@@ -112,4 +113,4 @@ For a hosting service, run `stet release --verify --target x86_64-linux-gnu` and
 - ADMIN_EMAIL and ADMIN_PASSWORD add an admin. Use an address that's yours, since its mail can reset the password. If no admin can sign in, a new address adds another. Staff can invite members and disable them. Admins give roles, and can demote or disable each other.
 - SMTP is the mail relay's HOST:PORT, and SMTP_LOGIN is user:password@HOST if it needs a login. MAIL_FROM is the sender's address, and SITE_URL is where a mail's links lead. A built server starts without these, but then nobody can join. `SMTP=log` prints the mail instead.
 
-Data from an earlier release opens with nothing hidden, and with limits unset if it had none. An earlier release refuses data that has limits or hidden rooms, so take a backup before you upgrade.
+Data from an earlier release opens with nothing hidden, and with limits unset if it had none. An earlier release refuses data that has limits or hidden rooms, and doesn't send mail that this one queued, so take a backup before you upgrade.

@@ -114,7 +114,7 @@ export mutation update(
     new_address.are_all_named(old db, id, choice) and new_address.ended_just(old db, db, id, choice)
   }
 
-  claim before news.tell(_, to, told) {
+  claim before news.tell(_, to, told, _) {
     new_address.should_end(old db, id, choice, (id, to)) and told is :declined
   }
 

@@ -6,7 +6,7 @@ import ./news
 import ./state { State }
 
 export mutation invite(user: User, edit db: State, edit tx: Tx, room_id: Text, seeker_id: Text) {
-  claim before news.tell(_, to, told) { to == seeker_id and told is :invited }
+  claim before news.tell(_, to, told, _) { to == seeker_id and told is :invited }
   claim if (old db).hidden_rooms.row((room_id, seeker_id)) is not none {
     news.tell never called and identical(db.invitation_mails, (old db).invitation_mails)
   }
@@ -30,5 +30,5 @@ export mutation invite(user: User, edit db: State, edit tx: Tx, room_id: Text, s
   // A host can make new rooms without end, so once for each room wouldn't limit the mail.
   if db.invitation_mails.get((user.id, seeker_id)) is some(last) and tx.now - last < 24h { return }
   db.invitation_mails.put((user.id, seeker_id), tx.now)
-  news.tell(edit tx, seeker_id, :invited)
+  news.tell(edit tx, seeker_id, :invited, room_id)
 }

@@ -52,7 +52,7 @@ pub fn settle_acceptances(
   claim if fails refusal { identical(refusal, choice_needed()) }
   claim identical(db, State { ..old db, requests: db.requests })
   claim if succeeds { ended_just(old db, db, room_id, choice) }
-  claim before news.tell(_, to, told) {
+  claim before news.tell(_, to, told, _) {
     should_end(old db, room_id, choice, (room_id, to)) and told is :declined
   }
 
@@ -77,7 +77,7 @@ pub fn settle_acceptances(
     }
 
     requests.set_status(edit db, room_id, seeker_id, :declined)
-    news.tell(edit tx, seeker_id, :declined)
+    news.tell(edit tx, seeker_id, :declined, room_id)
   }
 }
 

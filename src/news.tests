@@ -10,6 +10,7 @@ import ./inbox
 import ./invitations
 import ./main { play }
 import ./new_address { AddressChoice }
+import ./rows { Request, Status }
 
 pub fn mail_to(name: Str, since: Checkpoint) -> List<Text> {
   wait(10s)
@@ -268,4 +269,19 @@ test "whatever the relay and the two sides do, an acceptance is mailed only whil
     expect subjects.has(accepted) == (sequel is :nothing | :accept_again)
     expect subjects.has(declined) == (sequel is :decline | :new_address | :decline_and_delete)
   })
+}
+
+test "an acceptance that an earlier release queued is mailed only if its seeker has one" (
+  status: Status,
+) {
+  notice = json.decode<Notice>(`{"user_id": "sam", "news": "accepted"}`)
+  var db = State {}
+  db.requests.put(("attic", "sam"), Request { message: "Hi", status, asked_at: Moment.epoch() })
+  db.requests.put(("attic", "tess"), Request {
+    message: "Hi",
+    status: :accepted,
+    asked_at: Moment.epoch(),
+  })
+
+  expect notice.is_still_true(db) == (status is :accepted)
 }

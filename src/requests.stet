@@ -30,7 +30,7 @@ export mutation ask(user: User, edit db: State, edit tx: Tx, room_id: Text, mess
     succeeds == (access.refusal_to_ask(old db, user, room_id) is none)
   }
 
-  claim before news.tell(_, to, told) {
+  claim before news.tell(_, to, told, _) {
     (old db).rooms.row(room_id)?.host_id == to and told is :asked
   }
 
@@ -41,7 +41,7 @@ export mutation ask(user: User, edit db: State, edit tx: Tx, room_id: Text, mess
   is_repeat =
     access.sent_request(db, user, room_id) is some(earlier) and tx.now - earlier.asked_at < 24h
   room = access.room_to_open(db, user, room_id) else never
-  if not is_repeat { news.tell(edit tx, room.host_id, :asked) }
+  if not is_repeat { news.tell(edit tx, room.host_id, :asked, room_id) }
 
   db.requests.put((room_id, user.id), Request { message, status: :waiting, asked_at: tx.now })
 }
@@ -69,7 +69,10 @@ export mutation accept(user: User, edit db: State, edit tx: Tx, seen: Seen<Recei
     set_just(old db, db, (seen.value.room_id, seen.value.seeker_id), :accepted)
   }
 
-  claim before news.tell(_, to, told) { to == seen.value.seeker_id and told is :accepted }
+  claim before news.tell(_, to, told, about) {
+    to == seen.value.seeker_id and told is :accepted and about == seen.value.room_id
+  }
+
   claim if succeeds { news.tell.calls.size == 1 }
 
   Received { room_id, seeker_id, .. } = seen.value
@@ -84,7 +87,7 @@ export mutation accept(user: User, edit db: State, edit tx: Tx, seen: Seen<Recei
   }
 
   set_status(edit db, room_id, seeker_id, :accepted)
-  news.tell(edit tx, seeker_id, :accepted)
+  news.tell(edit tx, seeker_id, :accepted, room_id)
 }
 
 // Only the host's own answers can stop this, so a seeker can't hold it up by any move or edit.
@@ -94,7 +97,7 @@ export mutation decline(user: User, edit db: State, edit tx: Tx, seen: Seen<Rece
     set_just(old db, db, (seen.value.room_id, seen.value.seeker_id), :declined)
   }
 
-  claim before news.tell(_, to, told) { to == seen.value.seeker_id and told is :declined }
+  claim before news.tell(_, to, told, _) { to == seen.value.seeker_id and told is :declined }
   spec is_disabled = (old db).disabled.row(seen.value.seeker_id) is not none
   claim if succeeds {
     news.tell.calls.size == if status == :withdrawn or is_disabled { 0 } else { 1 }
@@ -116,7 +119,7 @@ export mutation decline(user: User, edit db: State, edit tx: Tx, seen: Seen<Rece
 
   set_status(edit db, room_id, seeker_id, :declined)
   if current.is_seeker_available and current.standing is not :withdrawn {
-    news.tell(edit tx, seeker_id, :declined)
+    news.tell(edit tx, seeker_id, :declined, room_id)
   }
 }
 
