@@ -3,8 +3,9 @@ import test_tabs { BrowserTab }
 import server/scenarios { wait }
 import ./account { joined }
 import ./board { card_titles }
-import ./cast { list_room, seeker }
+import ./cast { change_profile, change_room, day, list_room, seeker }
 import ./main { play }
+import ./rows { Limits }
 
 with scenarios, test_tabs
 
@@ -48,5 +49,49 @@ test "leaving still warns of a hide or an Undo that wasn't confirmed" {
     wait(3s)
     tab.reload()
     expect tab.browser_messages() == ["Leave site?"]
+  })
+}
+
+// Sam's budget keeps him from the Loft, so each side has three Drops and a step, and he has a card.
+fn open_full_board(is_host: Bool) -> BrowserTab {
+  (hana, sam) = (joined("Hana"), seeker("Sam", refuses: [:dogs]))
+  list_room(hana, "Attic")
+  loft = list_room(hana, "Loft", refuses: [:cats])
+  limits = Limits { is_money_marked: true, need_by: day(5, 1) }
+  change_profile(sam, it => it.limits = limits)
+  change_room(hana, loft, it => {
+    it.details.rent = 1_000
+    it.limits = limits
+  })
+
+  if is_host { hana.open_tab("/hosting/{loft}") } else { sam.open_tab("/") }
+}
+
+test "no change on either board holds up leaving once it's saved, and nor does its Undo" {
+  set_time_limit(3m)
+  (is_host, button) = each(
+    (false, "Not for me: Attic"),
+    (false, "Drop Dogs"),
+    (false, "Drop Rent over my budget of $900"),
+    (false, "Drop Need a room by May 1, 2027"),
+    (false, "Raise your budget to $1,000: +1 room"),
+    (true, "Drop Cats"),
+    (true, "Drop Budget under the rent of $1,000"),
+    (true, "Drop Need someone by May 1, 2027"),
+    (true, "Lower the rent to $900: +1 seeker"),
+  )
+
+  (is_undone, is_reload) = (each(false, true), each(false, true))
+  play(() => {
+    tab = open_full_board(is_host)
+    tab.click(button)
+    wait(3s)
+    expect tab.is_visible("Undo")
+    if is_undone { tab.click("Undo") }
+    expect tab.is_visible(button) == is_undone
+    if is_reload { tab.reload() } else { tab.click("Sign out") }
+    wait(500ms)
+    expect not was_warned(tab)
+      and tab.is_visible(if is_reload { "Sign out" } else { "Create an account" })
   })
 }
