@@ -79,6 +79,8 @@ And for everyone:
 - A hidden room's page and its requests work as usual, and its host still sees the seeker. An
   invitation to it is saved, but doesn't unhide it, isn't mailed then or later, and doesn't use up
   the host's one mail a day.
+- Once a hide, a Drop or a step is saved, leaving the page is immediate and silent, even while Undo
+  is offered. Leaving before the server has confirmed one warns.
 - On a phone, which is a screen up to 640 pixels wide, each side's panel starts with just its top
   row. If it has more, a button shows them.
 - A seeker has one request for a room. They can ask again after withdrawing, but a decline is final.

@@ -52,6 +52,22 @@ test "leaving still warns of a hide or an Undo that wasn't confirmed" {
   })
 }
 
+test "Undo is still offered on the next screen, and only for its ten seconds" {
+  play(() => {
+    hana = joined("Hana")
+    for title in ["Attic", "Barn"] { list_room(hana, title) }
+    tab = seeker("Sam").open_tab("/")
+    tab.click("Not for me: Attic")
+    wait(6s)
+    tab.click("Not for me: Barn")
+    tab.click("Requests")
+    wait(6s)
+    tab.click("Undo")
+    tab.click("Find a room")
+    expect card_titles(tab) == ["Barn"] and not tab.is_visible("Undo")
+  })
+}
+
 // Sam's budget keeps him from the Loft, so each side has three Drops and a step, and he has a card.
 fn open_full_board(is_host: Bool) -> BrowserTab {
   (hana, sam) = (joined("Hana"), seeker("Sam", refuses: [:dogs]))

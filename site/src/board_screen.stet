@@ -1,7 +1,6 @@
 // The first screen, which has the rooms that fit a seeker.
 import icons { Icon }
 import text_search
-import widgets/toasts
 import ../../src/board { ShownRoom }
 import ../../src/hiding
 import ./answer_chips { AnswerChips }
@@ -10,6 +9,7 @@ import ./layout { Shell }
 import ./paging { PageButtons, on_page }
 import ./room_card { RoomCard }
 import ./room_drawing { RoomDrawing }
+import ./undo
 
 table Order | label: Str {
   newest    | "Newest first"
@@ -91,15 +91,7 @@ fn arranged(newest_first: [ShownRoom], search: Str, order: Order) -> List<ShownR
 
 fn hide(id: Text, title: Text) {
   await Server.hiding.hide(id)
-  offer_undo(id, title)
-}
-
-action offer_undo(id: Text, title: Text) {
-  overlap if running
-
-  if await toasts.show_with_button("“{title}” is hidden.", "Undo") {
-    await Server.hiding.unhide(id)
-  }
+  undo.offer("“{title}” is hidden.", :unhide(id))
 }
 
 view RoomPages(rooms: List<ShownRoom>, edit page: Int) {

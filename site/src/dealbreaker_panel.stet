@@ -1,13 +1,13 @@
 // Shows what each of someone's dealbreakers costs them, and lets them drop or stretch it.
 import icons { Icon }
 import locale
-import widgets/toasts
 import ../../share/questions { Answer }
 import ../../src/hosting
 import ../../src/limits { Adjustment }
 import ../../src/matching { Cost, Dealbreaker, Step, Tally }
 import ../../src/profile
 import ./answer_chips { AnswerIcon }
+import ./undo
 import ./wording { Passed, price }
 
 // A seeker's own dealbreakers, or those of a room that they host.
@@ -55,7 +55,7 @@ fn place_of(dealbreaker: Dealbreaker) -> Int {
 }
 
 // What a button on the panel saves.
-type Change = answer(Answer, is_marked: Bool) | limit(Adjustment)
+pub type Change = answer(Answer, is_marked: Bool) | limit(Adjustment)
 
 fn dropping(dealbreaker: Dealbreaker) -> Change {
   match dealbreaker {
@@ -74,7 +74,7 @@ fn Change.undoing(self) -> Change {
   }
 }
 
-fn save(whose: Whose, change: Change) {
+pub fn save(whose: Whose, change: Change) {
   match (whose, change) {
     (:mine, :answer(answer, is_marked)) => await Server.profile.set_dealbreaker(answer, is_marked)
     (:mine, :limit(adjustment)) => await Server.profile.adjust(adjustment)
@@ -86,13 +86,7 @@ fn save(whose: Whose, change: Change) {
 
 fn save_with_undo(whose: Whose, change: Change, news: Text) {
   await save(whose, change)
-  offer_undo(whose, change, news)
-}
-
-action offer_undo(whose: Whose, change: Change, news: Text) {
-  overlap if running
-
-  if await toasts.show_with_button(news, "Undo") { await save(whose, change.undoing()) }
+  undo.offer(news, :save(whose, change.undoing()))
 }
 
 pub view DealbreakerPanel(tally: Tally, whose: Whose) {

@@ -8,6 +8,7 @@ import widgets/toasts
 import ../../src/account
 import ../../src/inbox
 import ./sign_in { SignInAgain }
+import ./undo { UndoOffers }
 
 // Goes around every screen.
 pub view Layout(children: view()) {
@@ -16,6 +17,7 @@ pub view Layout(children: view()) {
 
   // An invisible screen keeps its typing and its scroll position.
   <div class.signed-out={Server.session_ended}>children()</div>
+  <UndoOffers/>
 
   // The last title wins, and the screen's may be private.
   if Server.session_ended { <title>"Sign in again"</title> }
