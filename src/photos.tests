@@ -1,4 +1,4 @@
-import test_tabs { css }
+import test_tabs { BrowserTab, css }
 import server/backend { fake_user }
 import server/scenarios { TestClient, anonymous, wait }
 import ./account { joined }
@@ -130,5 +130,44 @@ test "a host adds and removes photos while a seeker looks through them" with sce
     hanas.click("Remove photo 2")
     wait(5s)
     expect sams.attribute(css(".stage img"), "src") == "/photos/{attic}/{ids[0]}"
+  })
+}
+
+// ## Photos that are chosen together
+
+// Each photo is known by its width.
+fn drop_together(tab: BrowserTab, widths: [u16]) {
+  for width in widths {
+    tab.add_file(
+      "{width}.jpg",
+      "image/jpeg",
+      if width == 0 { concat(["The lease"]) } else { plain_jpeg(width) },
+    )
+  }
+
+  names: List<Text> = widths.map(width => "{width}.jpg")
+  tab.drop_files(css(".drop-zone"), names.map(name => name[..]))
+}
+
+fn saved_widths(host: TestClient) -> List<u16> {
+  room = copy host.send(Server.hosting.mine())[0]
+  room.photo_ids.filter_map(id => host.get("/photos/{room.id}/{id}").bytes().be16(9))
+}
+
+test "photos keep their order when the first is the slowest, and the first get the places"
+    with scenarios, test_tabs {
+  play(() => {
+    hana = joined("Hana")
+    tab = hana.open_tab("/hosting/{list_room(hana, "Attic")}")
+    tab.set_network(:late_request(5s))
+    drop_together(tab, [4, 0, 2, 3])
+    wait(10s)
+    expect saved_widths(hana) == [4, 2, 3] and tab.has_text(css(".uploads"), not_a_picture)
+
+    tab.set_network(:late_request(5s))
+    drop_together(tab, [8, 7, 6, 5])
+    wait(10s)
+    expect saved_widths(hana) == [4, 2, 3, 8, 7, 6]
+    expect tab.has_text(css(".uploads li", showing: "5.jpg"), "A room can have up to 6 photos.")
   })
 }
