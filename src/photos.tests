@@ -1,4 +1,4 @@
-import test_tabs { BrowserTab, css }
+import test_tabs { BrowserTab, css, in_row }
 import server/backend { fake_user }
 import server/scenarios { TestClient, anonymous, wait }
 import ./account { joined }
@@ -169,5 +169,65 @@ test "photos keep their order when the first is the slowest, and the first get t
     wait(10s)
     expect saved_widths(hana) == [4, 2, 3, 8, 7, 6]
     expect tab.has_text(css(".uploads li", showing: "5.jpg"), "A room can have up to 6 photos.")
+  })
+}
+
+type Mishap = slow | resent | reply_lost | never_arrives | refused | canceled
+
+test "whatever befalls one photo, the rest are saved in order" with scenarios, test_tabs {
+  set_time_limit(5m)
+  mishap = each(Mishap.slow, :resent, :reply_lost, :never_arrives, :refused, :canceled)
+  unlucky: u16 = each(1, 2, 4)
+  play(() => {
+    hana = joined("Hana")
+    tab = hana.open_tab("/hosting/{list_room(hana, "Attic")}")
+    name: Text = "{unlucky}.jpg"
+    match mishap {
+      :slow => tab.set_network(:late_request(5s), only: name)
+      :resent => tab.set_network(:lost_request(1), only: name)
+      :reply_lost => tab.set_network(:lost_reply(1), only: name)
+      :never_arrives => tab.set_network(:lost_request(100), only: name)
+      :refused => tab.set_network(:late_request(5s))
+      :canceled => tab.set_network(:late_request(5s))
+    }
+
+    chosen: List<u16> = [1, 2, 3, 4, 5]
+    drop_together(tab, chosen.map(it => if it == unlucky and mishap is :refused { 0 } else { it }))
+    if mishap is :canceled { tab.click(in_row(name, css("button", text: "Cancel"))) }
+    wait(if mishap is :never_arrives { 2m } else { 20s })
+
+    // Cancel comes too late for the first, which has all been sent.
+    is_lost = mishap is :never_arrives | :refused or (mishap is :canceled and unlucky > 1)
+    expect saved_widths(hana) == chosen.filter(it => it != unlucky or not is_lost)
+  })
+}
+
+test "a photo that's tried again goes last" with scenarios, test_tabs {
+  others: List<u16> = each([2, 3], [2, 3, 4, 5])
+  play(() => {
+    hana = joined("Hana")
+    tab = hana.open_tab("/hosting/{list_room(hana, "Attic")}")
+    tab.set_network(:offline)
+    drop_together(tab, [1])
+    wait(1m)
+    tab.set_network(:late_request(5s))
+    drop_together(tab, others)
+    tab.click(css(".uploads button", text: "Try again"))
+    wait(10s)
+    expect saved_widths(hana) == others + [1]
+  })
+}
+
+test "a slow photo doesn't hold up another save, or a link" with scenarios, test_tabs {
+  play(() => {
+    hana = joined("Hana")
+    tab = hana.open_tab("/hosting/{list_room(hana, "Attic")}")
+    tab.set_network(:late_request(5s))
+    drop_together(tab, [1, 2])
+    tab.click("Take off the board")
+    tab.click("Your rooms")
+    expect tab.is_visible("Off the board") and saved_widths(hana).is_empty()
+    wait(10s)
+    expect saved_widths(hana) == [1, 2]
   })
 }
