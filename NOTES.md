@@ -120,6 +120,8 @@ And for everyone:
   release queued doesn't say which room it's for, so it goes if any of the seeker's stands.
 - A room can have six JPEG or PNG photos of up to 8 MB, and the first is its cover. Each loses its
   file name and its saved location as it arrives. Photos have no total quota.
+- Photos that are chosen or dropped together keep their order, and the first get the places. One
+  that's refused, canceled or fails doesn't hold up the rest, and goes last if it's tried again.
 - A photo with too many pixels is refused with the limit, and one whose dimensions can't be read is
   refused as not a picture. Photos that were saved before that limit stay.
 - A listing or a profile that isn't saved yet stays on the device, until it's saved or discarded or

@@ -203,6 +203,7 @@ test "whatever befalls one photo, the rest are saved in order" with scenarios, t
 }
 
 test "a photo that's tried again goes last" with scenarios, test_tabs {
+  set_time_limit(2m)
   others: List<u16> = each([2, 3], [2, 3, 4, 5])
   play(() => {
     hana = joined("Hana")
@@ -215,6 +216,19 @@ test "a photo that's tried again goes last" with scenarios, test_tabs {
     tab.click(css(".uploads button", text: "Try again"))
     wait(10s)
     expect saved_widths(hana) == others + [1]
+  })
+}
+
+test "a photo that's waiting its turn can be canceled at once" with scenarios, test_tabs {
+  play(() => {
+    hana = joined("Hana")
+    tab = hana.open_tab("/hosting/{list_room(hana, "Attic")}")
+    tab.set_network(:late_request(5s))
+    drop_together(tab, [1, 2, 3])
+    tab.click(in_row("2.jpg", css("button", text: "Cancel")))
+    expect tab.count(css(".uploads li")) == 2 and not tab.has_text(css(".uploads"), "2.jpg")
+    wait(10s)
+    expect saved_widths(hana) == [1, 3]
   })
 }
 

@@ -44,10 +44,24 @@ pub view Gallery(room_id: Str, photo_ids: [Text]) {
   }
 }
 
+// A ticket for each photo that's being sent or is about to be, in the order that they began.
+var line: List<Int> = []
+
+// The server keeps photos in the order that they arrive, and `uploads` would send three at once.
+fn add_in_turn(room_id: Text, file: File) {
+  ticket = (@line.last() else 0) + 1
+  @line.push(ticket)
+  _leaving = on_exit(() => @line.retain(it => it != ticket))
+
+  // Once a file is canceled, the call below ends at once, and sends nothing.
+  await until @line.first() == ticket or uploads.queue.any(it => it.file == file and it.stage is :canceling)
+  await Server.photos.add(room_id, file)
+}
+
 action upload(file: File, room_id: Text) {
   overlap if running
 
-  _ = await uploads.send(file, () => await Server.photos.add(room_id, file), group: room_id)
+  _ = await uploads.send(file, () => await add_in_turn(room_id, file), group: room_id)
 }
 
 pub view PhotoEditor(room_id: Str, photo_ids: [Text]) {
