@@ -403,3 +403,56 @@ test "a host's panel folds too, and a lone row needs no button" with test_tabs {
     expect costs_on(tab) == ["Cats +0 seekers"] and tab.count(css(".unfold")) == 0
   })
 }
+
+// ## Undo on a phone
+
+fn undo_messages(tab: BrowserTab) -> List<Text> {
+  tab.texts(css(".toast")).map(text => Text(text.cut_text(" is hidden.").0))
+}
+
+fn is_nav_clear(tab: BrowserTab) -> Bool {
+  nav = tab.bounding_box(css("header nav"))
+  tab.bounding_boxes(css(".toasts, .toast")).all(box => not box.overlaps(nav))
+}
+
+fn hide_four_of_five(width: Int) -> BrowserTab {
+  hana = joined("Hana")
+  titles: [Str] = ["Attic", "Barn", "Cellar", "Den", "Farm"]
+  for title in titles { list_room(hana, title) }
+  tab = seeker("Sam").open_tab("/")
+  tab.resize(width, 800)
+  for title in titles[1..].reversed() {
+    tab.click("Not for me: {title}")
+    wait(700ms)
+    expect is_nav_clear(tab)
+  }
+
+  tab
+}
+
+test "a phone shows just the newest two Undos, clear of the navigation" with test_tabs {
+  set_time_limit(2m)
+  width = each(390, 640)
+  play(() => {
+    tab = hide_four_of_five(width)
+    expect undo_messages(tab) == ["“Cellar”", "“Barn”"]
+    for link in ["Your rooms", "Requests", "Find a room"] { tab.click(link) }
+
+    tab.click(css(".toast:first-child button", text: "Undo"))
+    expect card_titles(tab) == ["Cellar", "Attic"] and undo_messages(tab) == ["“Barn”"]
+    wait(700ms)
+    tab.click("Undo")
+    expect card_titles(tab) == ["Cellar", "Barn", "Attic"] and undo_messages(tab).is_empty()
+  })
+}
+
+test "a wider screen shows every Undo, until it's made narrow" with test_tabs {
+  set_time_limit(2m)
+  width = each(641, 768, 1280)
+  play(() => {
+    tab = hide_four_of_five(width)
+    expect undo_messages(tab) == ["“Farm”", "“Den”", "“Cellar”", "“Barn”"]
+    tab.resize(390, 800)
+    expect undo_messages(tab) == ["“Cellar”", "“Barn”"] and is_nav_clear(tab)
+  })
+}
