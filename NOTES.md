@@ -83,6 +83,8 @@ And for everyone:
   is offered. Leaving before the server has confirmed one warns.
 - On a phone, which is a screen up to 640 pixels wide, each side's panel starts with just its top
   row. If it has more, a button shows them.
+- Messages that offer Undo keep clear of the navigation. A phone shows just the newest two, and an
+  older one doesn't come back.
 - A seeker has one request for a room. They can ask again after withdrawing, but a decline is final.
 - A host can decline any request once, even a withdrawn one. That doesn't affect their other rooms.
 - Any change since a request's card was drawn stops an acceptance. A card can't end an acceptance

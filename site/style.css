@@ -19,6 +19,11 @@ main .brand {
 
 nav .badge { background: var(--primary); color: var(--primary-foreground) }
 
+/* Up to this width, the look puts the navigation along the bottom. */
+@media (max-width: 48rem) {
+  .toasts { --toasts-inset: auto 1rem calc(4.25rem + env(safe-area-inset-bottom)) auto }
+}
+
 main { overflow-wrap: anywhere }
 .long-form { max-width: none }
 

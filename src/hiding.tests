@@ -435,10 +435,10 @@ test "a phone shows just the newest two Undos, clear of the navigation" with tes
   width = each(390, 640)
   play(() => {
     tab = hide_four_of_five(width)
-    expect undo_messages(tab) == ["“Cellar”", "“Barn”"]
+    expect undo_messages(tab) == ["“Barn”", "“Cellar”"]
     for link in ["Your rooms", "Requests", "Find a room"] { tab.click(link) }
 
-    tab.click(css(".toast:first-child button", text: "Undo"))
+    tab.click(css(".toast:last-child button", text: "Undo"))
     expect card_titles(tab) == ["Cellar", "Attic"] and undo_messages(tab) == ["“Barn”"]
     wait(700ms)
     tab.click("Undo")
@@ -451,8 +451,8 @@ test "a wider screen shows every Undo, until it's made narrow" with test_tabs {
   width = each(641, 768, 1280)
   play(() => {
     tab = hide_four_of_five(width)
-    expect undo_messages(tab) == ["“Farm”", "“Den”", "“Cellar”", "“Barn”"]
+    expect undo_messages(tab) == ["“Barn”", "“Cellar”", "“Den”", "“Farm”"]
     tab.resize(390, 800)
-    expect undo_messages(tab) == ["“Cellar”", "“Barn”"] and is_nav_clear(tab)
+    expect undo_messages(tab) == ["“Barn”", "“Cellar”"] and is_nav_clear(tab)
   })
 }

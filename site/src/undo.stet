@@ -1,5 +1,6 @@
 // The messages that offer Undo after a change is saved. Each waits in a task, since the page takes
 // an action that's waiting before a save for unsaved work, and warns anyone who leaves.
+import viewport
 import widgets/toasts
 import ../../src/hiding
 import ./dealbreaker_panel { Change, Whose }
@@ -14,6 +15,16 @@ var offers_made = 0
 pub fn offer(news: Text, undo: Undo) {
   @offers_made += 1
   @offers.push(Offer { id: @offers_made, news, undo })
+}
+
+const phone_width = 640
+const most_on_a_phone = 2
+
+// A toast goes when its offer does.
+task keep_newest_on_a_phone {
+  restart on @offers.size, viewport.width
+
+  while viewport.width <= phone_width and @offers.size > most_on_a_phone { _ = @offers.remove(0) }
 }
 
 // Draw this once, where it outlasts each screen.
