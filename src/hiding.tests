@@ -363,6 +363,34 @@ test "a host has no such button, on their rooms or on seekers" with test_tabs {
   })
 }
 
+// ## The breakdown
+
+const fits = "Fit both ways"
+const one_of_yours = "Blocked by just one of yours"
+const hidden_and_one = "Hidden, and blocked by one of yours"
+const further = "Blocked by several, or by theirs"
+
+fn breakdown(tab: BrowserTab) -> List<Text> { tab.texts(css(".breakdown dl > div")) }
+
+test "a hidden room that one dealbreaker then blocks has its own line" with test_tabs {
+  play(() => {
+    (hana, sam) = (joined("Hana"), seeker("Sam"))
+    (_, barn) = (list_room(hana, "Attic"), list_room(hana, "Barn", has: [:dogs]))
+    tab = sam.open_tab("/")
+    tab.click("Not for me: Barn")
+    expect breakdown(tab) == ["{fits} 2", "{one_of_yours} 0", "{further} 0"]
+
+    sam.send(Server.profile.set_dealbreaker(:dogs, true))
+    wait(5s)
+    expect breakdown(tab) == ["{fits} 1", "{one_of_yours} 0", "{hidden_and_one} 1", "{further} 0"]
+    expect costs_on(tab) == ["Dogs +0 rooms"]
+
+    hana.send(Server.hosting.set_dealbreaker(barn, :weekly_guests, true))
+    wait(5s)
+    expect breakdown(tab) == ["{fits} 1", "{one_of_yours} 0", "{further} 1"]
+  })
+}
+
 // ## The panel on a phone
 
 test "a phone starts with a seeker's top row, and a wide screen with all five" with test_tabs {
