@@ -391,6 +391,38 @@ test "a hidden room that one dealbreaker then blocks has its own line" with test
   })
 }
 
+type Clash = dogs | my_money | my_date | their_guests | their_money
+
+test "whatever blocks a room, it's on the one line that's true of it" with test_tabs {
+  set_time_limit(3m)
+  clashes = Clash.all.filter(_ => each(false, true))
+  is_hidden = each(false, true)
+  play(() => {
+    (hana, sam) = (joined("Hana"), seeker("Sam"))
+    barn = list_room(hana, "Barn", has: [:dogs])
+    change_room(hana, barn, it => it.details.rent = 1_000)
+    change_room(hana, barn, it => it.details.available_from = day(6, 1))
+    if is_hidden { sam.send(Server.hiding.hide(barn)) }
+    for clash in clashes {
+      match clash {
+        :dogs => sam.send(Server.profile.set_dealbreaker(:dogs, true))
+        :my_money => sam.send(Server.profile.adjust(:money(true)))
+        :my_date => sam.send(Server.profile.adjust(:need_by(none, day(5, 1))))
+        :their_guests => hana.send(Server.hosting.set_dealbreaker(barn, :weekly_guests, true))
+        :their_money => hana.send(Server.hosting.adjust(barn, :money(true)))
+      }
+    }
+
+    line = match clashes {
+      [] => fits
+      [:dogs | :my_money | :my_date] => if is_hidden { hidden_and_one } else { one_of_yours }
+      else => further
+    }
+
+    expect breakdown(sam.open_tab("/")).filter(it => not it.ends_with(" 0")) == ["{line} 1"]
+  })
+}
+
 // ## The panel on a phone
 
 test "a phone starts with a seeker's top row, and a wide screen with all five" with test_tabs {
