@@ -1,10 +1,7 @@
 # Notes
 
 ## Open questions
-- Should a hidden room count beside a dealbreaker that comes to block it later? Hiding is meant to
-  leave the panel alone, but dropping that dealbreaker wouldn't make the room appear, which would
-  break rules 2 and 10. So for now it's in no count or step, and the breakdown has it under "Blocked
-  by several, or by theirs". Pressing "Not for me" still changes nothing in the panel.
+None.
 
 ## Rules that always hold
 What each person may see and do:
@@ -72,6 +69,9 @@ And for everyone:
 - The counts cover the whole board, whatever is in the search box. So does the number that's hidden.
 - "Not for me" hides a room from that seeker's list, its search and its heading, on every device,
   and offers Undo. The panel still counts it among those that fit. Hosts can't hide seekers.
+- A hidden room is in no dealbreaker's count or step. If just one of the seeker's dealbreakers blocks
+  it, and none of the host's, the breakdown has it under "Hidden, and blocked by one of yours". That
+  line is shown only when there are any.
 - The board says how many hidden rooms would otherwise be on it, if any would. "Show them again"
   unhides those, and also any that are off the board or no longer fit.
 - Hiding a room that's already hidden does nothing, and so does unhiding one that isn't. Hiding any

@@ -34,6 +34,7 @@ Only tested: what each card says, the order of seekers, that Undo puts a dropped
 - You can hide any room on your board, and hiding it twice is harmless. Hiding any other room is refused.
 - Hiding or unhiding changes nothing else that's saved. "Show them again" unhides all that you've hidden, and nothing that anyone else has.
 - The number that's hidden counts just the rooms that would otherwise be on your board.
+- The number that's "Hidden, and blocked by one of yours" counts just the hidden rooms that don't fit, and would if you dropped one dealbreaker.
 - Anyone else's call gets the same reply, whether or not you've hidden a room.
 - An invitation to a hidden room doesn't mail you, or use up the host's one mail a day.
 

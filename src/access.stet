@@ -101,6 +101,9 @@ pub fn tally_of_rooms(db: State, user: User) -> Tally? {
     total: listed.size,
     matches: listed.count(((_, room)) => is_match(mine, room.side())),
     costs: matching.tally(mine, unhidden_rooms(db, user).map(((_, room)) => room.side())).costs,
+    hidden_one_away: listed.count(((id, room)) => {
+      has_hidden(db, user, id) and matching.is_one_away(mine, room.side())
+    }),
   }
 }
 

@@ -164,7 +164,7 @@ test "a hidden room that a dealbreaker then blocks is in no count or step" {
     change_room(hana, town.id("Barn"), it => it.details.rent = 950)
     change_room(hana, town.id("Cellar"), it => it.details.available_from = day(5, 2))
     tally = board_of(sam).tally
-    expect tally.total == 5 and tally.matches == 0
+    expect tally.total == 5 and tally.matches == 0 and tally.hidden_one_away == 3
     expect tally.costs == [
       Cost { dealbreaker: :answer(:dogs), count: 1 },
       Cost {

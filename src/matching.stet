@@ -115,6 +115,15 @@ fn is_blocked_only_by(dealbreaker: Dealbreaker, mine: Side, theirs: Side) -> Boo
     })
 }
 
+// Whether they don't fit, and would if I dropped one dealbreaker.
+pub fn is_one_away(mine: Side, theirs: Side) -> Bool {
+  claim result
+    == (not is_match(mine, theirs)
+      and any dropped: Dealbreaker { is_set(mine, dropped) and would_pass(mine, theirs, dropped) })
+
+  dealbreakers_of(mine).any(dealbreaker => is_blocked_only_by(dealbreaker, mine, theirs))
+}
+
 // How many more of `others` would be matches if this dealbreaker were dropped.
 fn cost_of(dealbreaker: Dealbreaker, mine: Side, others: [Side]) -> Int {
   claim others.count(theirs => is_match(mine, theirs)) + result
@@ -248,7 +257,8 @@ fn step_for(dealbreaker: Dealbreaker, mine: Side, others: [Side]) -> Step? {
 pub data Cost { dealbreaker: Dealbreaker, count: Int, step: Step? = none }
 
 // Out of `total` on the other side of the board, how many fit, and what each dealbreaker costs.
-pub data Tally { total: Int, matches: Int, costs: List<Cost> }
+// `hidden_one_away` counts the rooms that would be in a cost if the seeker hadn't hidden them.
+pub data Tally { total: Int, matches: Int, costs: List<Cost>, hidden_one_away: Int = 0 }
 
 pub spec fn Tally.is_right(self, mine: Side, others: [Side]) -> Bool {
   @total == others.size

@@ -5,6 +5,7 @@ h2 { font-family: var(--font-heading); font-size: 1.25rem }
 .track { display: flex; height: 0.35rem; border-radius: 1rem; background: var(--muted); overflow: hidden }
 .fits { background: var(--primary) }
 .one-away { background: var(--cost) }
+.hidden-one-away { background: color-mix(in oklab, var(--cost) 50%, var(--card)) }
 .further { background: light-dark(#cfc8bb, #57524a) }
 
 .breakdown { display: grid; gap: 0.5rem }

@@ -126,13 +126,14 @@ pub view DealbreakerPanel(tally: Tally, whose: Whose) {
 view Breakdown(tally: Tally, whose: Whose) {
   // No pairing is counted beside two dealbreakers, so the counts can be added up.
   live one_away = tally.costs.sum(cost => cost.count)
-  live further = tally.total - tally.matches - @one_away
+  live further = tally.total - tally.matches - @one_away - tally.hidden_one_away
 
   <div class="breakdown">
     <p class="muted">"Of {whose.others(tally.total)} on the board:"</p>
     <div class="track" aria-hidden="true">
       <span class="fits" style.flex-grow="{tally.matches}"></span>
       <span class="one-away" style.flex-grow="{@one_away}"></span>
+      <span class="hidden-one-away" style.flex-grow="{tally.hidden_one_away}"></span>
       <span class="further" style.flex-grow="{@further}"></span>
     </div>
     <dl>
@@ -140,6 +141,12 @@ view Breakdown(tally: Tally, whose: Whose) {
       <div>
         <dt><i class="one-away"></i> "Blocked by just one of yours"</dt><dd>"{@one_away}"</dd>
       </div>
+      if tally.hidden_one_away > 0 {
+        <div>
+          <dt><i class="hidden-one-away"></i> "Hidden, and blocked by one of yours"</dt>
+          <dd>"{tally.hidden_one_away}"</dd>
+        </div>
+      }
       <div>
         <dt><i class="further"></i> "Blocked by several, or by theirs"</dt><dd>"{@further}"</dd>
       </div>
