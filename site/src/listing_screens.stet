@@ -51,6 +51,7 @@ view EditRoomScreen(id: Text) at "/hosting/{id}/edit" in Shell {
       @named = received.filter(it => {
         it.room_id == id and it.standing is :accepted and it.is_seeker_available
       })
+
       @is_repeat = choice is not none
       if not @named.is_empty() { return }
 

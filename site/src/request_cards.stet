@@ -99,7 +99,9 @@ pub view StandingBadge(standing: Standing) {
   }
 }
 
-view Unavailable() {<p class="alert warning">"This member isn't available just now"</p>}
+view Unavailable() {
+  <p class="alert warning">"This member isn't available just now"</p>
+}
 
 view Revealed(phone: Str, address: Text? = none) {
   <address class="revealed">

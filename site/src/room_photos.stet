@@ -54,7 +54,8 @@ fn add_in_turn(room_id: Text, file: File) {
   _leaving = on_exit(() => @line.retain(it => it != ticket))
 
   // Once a file is canceled, the call below ends at once, and sends nothing.
-  await until @line.first() == ticket or uploads.queue.any(it => it.file == file and it.stage is :canceling)
+  await until @line.first() == ticket
+    or uploads.queue.any(it => it.file == file and it.stage is :canceling)
   await Server.photos.add(room_id, file)
 }
 
