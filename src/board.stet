@@ -74,7 +74,8 @@ export query rooms(user: User, db: State) -> RoomBoard? {
 
   claim if succeeds and result is some(sent) and db.seekers.row(user.id) is some(me) {
     sent.tally.hidden_one_away == on_board.count(((id, room)) => {
-      db.hidden_rooms.row((id, user.id)) is not none and matching.is_one_away(me.side(), room.side())
+      db.hidden_rooms.row((id, user.id)) is not none
+        and matching.is_one_away(me.side(), room.side())
     })
   }
 

@@ -89,10 +89,6 @@ pub data Received {
 }
 
 pub fn find_received(db: State, user: User, room_id: Str, seeker_id: Str) -> Received? {
-  claim if result is some(shown) and db.disabled.row(seeker_id) is not none {
-    shown.standing is :accepted and shown.seeker is none and not shown.is_seeker_available
-  }
-
   request = try access.received_request(db, user, room_id, seeker_id)
   (room, seeker) = try access.parties(db, user, (room_id, seeker_id))
   standing = standing_of(request, room.side(), seeker.side())

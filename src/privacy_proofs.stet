@@ -5,8 +5,10 @@ import server/backend { Tx, User }
 import server/private_rows { Private }
 import ../share/fields { Phone }
 import ./access
+import ./board { ShownRoom }
 import ./every_call { Read, Write, perform, reply_to }
-import ./rows { Contact }
+import ./matching { is_one_away }
+import ./rows { Contact, Room }
 import ./state { State }
 
 // Some other value for a room's contact details, a seeker's number, or whether they've hidden a
@@ -80,8 +82,50 @@ pub fn no_read_tells(one: State, two: State, user: User, asked: Read) -> ProofOn
   proved require look_alike(one, two, user)
   claim result
 
+  if asked is :rooms { return no_board_tells(one, two, user) }
   (first, second) = (reply_to(user, one, asked), reply_to(user, two, asked))
   proof_only(identical(first, second))
+}
+
+// The seeker's board is the one read that sifts a list by what's hidden, which takes more steps.
+fn no_board_tells(one: State, two: State, user: User) -> ProofOnly<Bool> fails nothing {
+  proved require look_alike(one, two, user)
+  claim result
+
+  proof same_rooms_hidden(one, two, user)
+  prove every id: Text {
+    every room: Room {
+      identical(ShownRoom(one, user, id, room), ShownRoom(two, user, id, room))
+    }
+  }
+
+  (first, second) = (reply_to(user, one, :rooms), reply_to(user, two, :rooms))
+  proof_only(identical(first, second))
+}
+
+proof fn same_rooms_hidden(one: State, two: State, user: User) {
+  require look_alike(one, two, user)
+  claim identical(access.tally_of_rooms(one, user), access.tally_of_rooms(two, user))
+  claim identical(access.matching_rooms(one, user), access.matching_rooms(two, user))
+
+  spec on_board = access.rooms_on_board(one, user.id)
+  prove identical(on_board, access.rooms_on_board(two, user.id))
+  filter_same(
+    on_board,
+    ((id, _)) => one.hidden_rooms.row((id, user.id)) is none,
+    ((id, _)) => two.hidden_rooms.row((id, user.id)) is none,
+  )
+
+  prove identical(access.rooms_not_hidden(one, user.id), access.rooms_not_hidden(two, user.id))
+  if one.seekers.row(user.id) is some(me) {
+    count_same(
+      on_board,
+      ((id, room)) => one.hidden_rooms.row((id, user.id)) is not none
+        and is_one_away(me.side(), room.side()),
+      ((id, room)) => two.hidden_rooms.row((id, user.id)) is not none
+        and is_one_away(me.side(), room.side()),
+    )
+  }
 }
 
 // ## Writes

@@ -80,6 +80,23 @@ pub fn acceptance_reveals(
   sent.address == contact.address and sent.phone == contact.phone and received.phone == phone
 }
 
+// All that's left of a disabled member's requests is an acceptance that says so.
+pub fn disabled_seeker_stays_hidden(db: State, host: User, room_id: Text, seeker_id: Text) -> Bool {
+  proved require db.disabled.row(seeker_id) is not none
+  claim result
+
+  shown = inbox.find_received(db, host, room_id, seeker_id) else return true
+  shown.standing is :accepted and not shown.is_seeker_available and shown.seeker is none
+}
+
+pub fn disabled_host_stays_hidden(db: State, seeker: User, room_id: Text) -> Bool {
+  proved require db.rooms.row(room_id) is some(room) and db.disabled.row(room.host_id) is not none
+  claim result
+
+  shown = inbox.find_sent(db, seeker, room_id) else return true
+  shown.standing is :accepted and not shown.is_host_available and not shown.may_open_room
+}
+
 pub fn host_can_decline(
   edit db: State,
   edit tx: Tx,
