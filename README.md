@@ -83,7 +83,7 @@ Only tested:
 - That a valid profile or new listing goes through, and the limits of ten rooms and six photos.
 - That a room's page and photos follow the rule on who may open it.
 - That no other reply tells more of someone's dealbreakers, and that outsiders, even admins, can't tell that a request exists.
-- That a photo loses its location, and keeps its picture.
+- That a photo loses its location and keeps its picture, and that photos which are chosen together keep their order.
 
 ### As the code changes
 The rules in src/rules.stet are proved for every change to the data, including any that's added later, and are also checked as each is saved. Two more are only checked then: that only staff set someone else's name, and that only staff take someone off the board.
@@ -95,7 +95,7 @@ Everything else is only tested. Those tests include out-of-date screens, two peo
 - Dealbreakers are never shown, but someone can work out another's by changing their own answers and seeing who drops off the board. Nine saves are enough. Changing their own amount or date finds another's limits in the same way.
 - A money step also counts pairings that the other side's money limit blocks. So a step that brings more than Drop shows that someone has marked money, and taking it can show who.
 - The check for an address or a number in public text catches only the plain cases. It misses "123 N Main" for "123 North Main", for instance. Nothing checks a member's name, or what a photo shows.
-- Photos are sent at the size that they were uploaded. One account can store 480 MB of them, and nothing limits the total but the disk.
+- Photos are sent at the size that they were uploaded. One account can store 480 MB of them, and nothing limits the total but the disk. Those that an earlier release saved may have over 25 million pixels.
 - Each view of the board reads every room or seeker, and is sent all that fit. With 2,000 rooms that took 30 ms, and was 2.5 MB before compression.
 
 ## Stet's parts
