@@ -4,18 +4,18 @@ import server/scenarios { TestClient, anonymous }
 import server/two_worlds
 import ./account { joined, signed_in }
 import ./cast {
-  accept_first, ask_about, decline_first, list_room, listing, profile_of, seeker, withdraw_first,
+  accept_first, add_photo, ask_about, decline_first, delete_room, list_room, listing, profile_of,
+  seeker, seeker_id, telltale_upload, withdraw_first,
 }
 import ./hosting { Listing, OwnRoom }
 import ./limits { Adjustment }
 import ./main { play }
 import ./people { invited }
-import ./photos { add_photo, telltale_upload }
+import ./photos
 import ./profile { Profile }
 import ./hiding
 import ./invitations
 import ./requests
-import ./board
 
 // This fails if a user can see or change what's another's, or use what's only for staff. It finds
 // each export by itself. What the app is meant to share is listed here.
@@ -42,8 +42,7 @@ fn make_own_writes(member: TestClient) {
   member.send(Server.hosting.adjust(shed, :money(true)))
   cast.change_room(member, shed, room => room.details.rent = 300)
   add_photo(member, shed)
-  shown = member.send(Server.hosting.mine()).last() else panic("the shed is their newest room")
-  member.send(Server.hosting.delete(Seen.of(shown)))
+  delete_room(member, shed)
   _ = invited("newcomer")  // This calls reset/set_password, which only works with a mailed code.
 }
 
@@ -147,7 +146,7 @@ test "neither the host, another seeker nor an admin can tell that a room is hidd
       outsiders: [copy hana, copy tess, signed_in("admin")],
       () => sam.post_call(Server.hiding.hide(barn)),
     )
-    sam_id = hana.send(Server.board.seekers(barn)).seekers[0].seeker.id
+    sam_id = seeker_id(hana, barn, "Sam")
     for room_id in [copy barn, cellar] { hana.send(Server.invitations.invite(room_id, sam_id)) }
     tess.send(Server.hiding.hide(barn))
     ask_about(sam, barn)

@@ -2,10 +2,8 @@ import test_tabs { BrowserTab, css }
 import server/scenarios { becomes_true }
 import ../share/fields { digits_in }
 import ./account { joined }
-import ./cast { change_profile, change_room, lifestyle, list_room, seeker }
+import ./cast { card_titles, change_profile, change_room, costs_on, list_room, seeker }
 import ./main { play }
-
-pub fn card_titles(tab: BrowserTab) -> List<Text> { tab.texts(css(".cards h3")) }
 
 test "a seeker sees just the rooms that pass both ways, and not their own"
     with scenarios, test_tabs {
@@ -129,11 +127,6 @@ test "having no pets or not smoking describes the home or the person" with scena
 }
 
 // ## What dealbreakers cost
-
-pub fn costs_on(tab: BrowserTab) -> List<Text> {
-  (names, counts) = (tab.texts(css(".costs .name")), tab.texts(css(".costs .count")))
-  List.filled_by(names.size, i => "{names[i]} {counts[i]}")
-}
 
 // The numbers in the styles of the bars that `selector` finds.
 fn bar_sizes(tab: BrowserTab, selectors: [Str]) -> List<Text> {

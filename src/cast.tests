@@ -1,11 +1,17 @@
-// The people and rooms that scenes are played with.
-import calls { Edit, Seen }
+// All that the features' scenes share: the people and rooms, their moves, and ways to read what
+// they were shown. Accounts come from account.tests and people.tests.
+import calls { Edit, Seen, Upload }
+import test_tabs { BrowserTab, css }
 import time
-import server/scenarios { TestClient }
+import server/scenarios { Checkpoint, TestClient, last_as_reply, wait }
 import ../share/questions { Answer, Lifestyle, with_answer }
-import ./account { joined }
+import ./account { joined, signed_in }
+import ./board
 import ./hosting { Listing }
 import ./inbox { Received, Sent }
+import ./people
+import ./photo_cleaning { telltale_jpeg }
+import ./photos
 import ./profile { Profile }
 import ./rows { Contact, Introduction, RoomDetails }
 import ./requests
@@ -16,6 +22,8 @@ pub const april_first = time.Date { year: 2027, month: 4, day: 1 }
 pub fn day(month: Int, number: Int) -> time.Date {
   time.Date.of(2027, month, number) else panic("there's no such day")
 }
+
+// ## Seekers
 
 // No pets, no smoking, guests most weeks and quiet by ten, apart from what `has` says.
 pub fn lifestyle(has: [Answer] = [], refuses: [Answer] = []) -> Lifestyle {
@@ -49,6 +57,8 @@ pub fn change_profile(member: TestClient, change: fn(edit Profile)) {
   change(edit changed)
   _ = member.send(Server.profile.save(Edit.of(some(saved), some(changed))))
 }
+
+// ## Rooms
 
 pub fn listing(title: Str, has: [Answer] = [], refuses: [Answer] = []) -> Listing {
   details = RoomDetails {
@@ -84,6 +94,32 @@ pub fn change_room(host: TestClient, id: Str, change: fn(edit Listing)) {
   _ = host.send(Server.hosting.update(id, Edit.of(saved, changed)))
 }
 
+pub fn delete_room(host: TestClient, id: Str) {
+  room =
+    host.send(Server.hosting.mine()).first_where(it => it.id == id) else panic("it's not theirs")
+  host.send(Server.hosting.delete(Seen.of(room)))
+}
+
+pub fn telltale_upload() -> Upload<8_000_000> {
+  Upload<8_000_000> {
+    client_file_name: "14 Alder Road.jpg",
+    client_content_type: "image/jpeg",
+    bytes: telltale_jpeg(),
+  }
+}
+
+pub fn add_photo(host: TestClient, room_id: Str) {
+  host.send(Server.photos.add(room_id, telltale_upload()))
+}
+
+// The id of a seeker who is on this room's board.
+pub fn seeker_id(host: TestClient, room_id: Str, name: Str) -> Text {
+  found = host.send(Server.board.seekers(room_id)).seekers.first_where(it => it.seeker.name == name)
+  found?.seeker.id else panic("they don't fit that room")
+}
+
+// ## Requests
+
 pub fn ask_about(member: TestClient, room_id: Str) {
   member.send(Server.requests.ask(room_id, "May I see it?"))
 }
@@ -101,4 +137,50 @@ pub fn decline_first(host: TestClient) {
 
 pub fn withdraw_first(member: TestClient) {
   member.send(Server.requests.withdraw(Seen.of(first_sent(member))))
+}
+
+// A new seeker, who has asked about the room and been accepted.
+pub fn accepted_seeker(name: Str, host: TestClient, room_id: Str) -> TestClient {
+  member = seeker(name)
+  ask_about(member, room_id)
+  accept_first(host)
+  wait(10s)  // for the acceptance's mail to go
+  member
+}
+
+// ## What staff do
+
+pub fn account_id(staff: TestClient, name: Str) -> Text {
+  found = staff.send(Server.people.list()).first_where(it => it.email == "{name}@example.com")
+  found?.id else panic("they have no account")
+}
+
+// This signs them out, so use `signed_in` once they're enabled.
+pub fn disable(name: Str) { set_disabled(name, true) }
+
+pub fn enable(name: Str) { set_disabled(name, false) }
+
+fn set_disabled(name: Str, is_disabled: Bool) {
+  admin = signed_in("admin")
+  admin.send(Server.people.set_disabled(account_id(admin, name), is_disabled))
+}
+
+// ## What someone was shown
+
+pub fn card_titles(tab: BrowserTab) -> List<Text> { tab.texts(css(".cards h3")) }
+
+pub fn costs_on(tab: BrowserTab) -> List<Text> {
+  (names, counts) = (tab.texts(css(".costs .name")), tab.texts(css(".costs .count")))
+  List.filled_by(names.size, i => "{names[i]} {counts[i]}")
+}
+
+pub fn standings(tab: BrowserTab) -> List<Text> { tab.texts(css(".badge.end")) }
+
+pub fn has_received(tab: BrowserTab, secrets: [Str]) -> Bool {
+  secrets.any(secret => tab.received_text().contains(secret))
+}
+
+pub fn mail_to(name: Str, since: Checkpoint) -> List<Text> {
+  wait(10s)
+  since.outgoing_calls("MAIL {name}@example.com").map(sent => copy last_as_reply([sent]).body)
 }

@@ -4,15 +4,14 @@ import test_tabs { BrowserTab, css }
 import server/backend { fake_user }
 import server/scenarios { TestClient, checkpoint, kill, start, wait }
 import ./account { joined, signed_in }
-import ./board { RoomBoard, card_titles, costs_on }
+import ./board { RoomBoard }
 import ./cast {
-  accept_first, ask_about, change_profile, change_room, day, list_room, listing, seeker,
+  accept_first, ask_about, card_titles, change_profile, change_room, costs_on, day, delete_room,
+  disable, list_room, listing, mail_to, seeker,
 }
 import ./hosting
 import ./matching { Cost, Step }
 import ./main { play }
-import ./news { mail_to }
-import ./people { invited }
 import ./profile
 import ./rows { Introduction, Limits, Room, RoomDetails, Seeker }
 
@@ -28,11 +27,7 @@ fn Town.set_listed(self, title: Str, is_listed: Bool) {
   @hana.send(Server.hosting.set_listed(@id(title), is_listed))
 }
 
-fn Town.delete(self, title: Str) {
-  rooms = @hana.send(Server.hosting.mine())
-  room = rooms.first_where(it => it.id == @id(title)) else panic("it's already deleted")
-  @hana.send(Server.hosting.delete(Seen.of(room)))
-}
+fn Town.delete(self, title: Str) { delete_room(@hana, @id(title)) }
 
 // Hana's five rooms, and Sam, who has $900, has marked money and couldn't live with dogs.
 fn new_town() -> Town {
@@ -106,7 +101,7 @@ const refusal = "That room isn't on your board, so it wasn't hidden."
 
 test "a room that isn't on the board is refused, unless it's hidden already" {
   play(() => {
-    (town, (ivo, ivo_id)) = (new_town(), invited("ivo"))
+    (town, ivo) = (new_town(), joined("Ivo"))
     town.hide("Barn")
     ask_about(town.sam, town.id("Cellar"))
     for title in ["Barn", "Cellar"] { town.set_listed(title, false) }
@@ -120,7 +115,7 @@ test "a room that isn't on the board is refused, unless it's hidden already" {
 
     (shed, own) = (list_room(ivo, "Shed"), list_room(town.sam, "Sam's old room"))
     expect town.hana.send(Server.hiding.hide(shed)) fails e and e.message == refusal
-    signed_in("admin").send(Server.people.set_disabled(ivo_id, true))
+    disable("Ivo")
     for id in [shed, own, "no such room"] {
       expect town.sam.send(Server.hiding.hide(id)) fails e and e.message == refusal
     }

@@ -2,11 +2,9 @@ import test_tabs { css }
 import time
 import server/scenarios { stored_rows }
 import ./account { joined, sign_in_by_form }
-import ./board
-import ./cast { ask_about, change_room, list_room, seeker }
+import ./cast { add_photo, ask_about, change_room, delete_room, list_room, seeker, seeker_id }
 import ./invitations
 import ./main { play }
-import ./photos { add_photo }
 
 test "a host lists a room, edits it, takes it down and deletes it" with scenarios, test_tabs {
   play(() => {
@@ -126,15 +124,14 @@ test "a room that's free from today is available now" with scenarios, test_tabs 
 test "a deleted room leaves nothing behind, and takes nothing of another's" with scenarios {
   play(() => {
     (hana, sam) = (joined("Hana"), seeker("Sam"))
-    for title in ["Attic", "Loft"] {
-      id = list_room(hana, title)
+    (attic, loft) = (list_room(hana, "Attic"), list_room(hana, "Loft"))
+    for id in [copy attic, loft] {
       add_photo(hana, id)
-      sam_id = hana.send(Server.board.seekers(id)).seekers[0].seeker.id
-      hana.send(Server.invitations.invite(id, sam_id))
+      hana.send(Server.invitations.invite(id, seeker_id(hana, id, "Sam")))
       ask_about(sam, id)
     }
 
-    hana.send(Server.hosting.delete(Seen.of(hana.send(Server.hosting.mine())[0])))
+    delete_room(hana, attic)
     for name in ["rooms", "contacts", "photos", "invitations", "requests"] {
       expect stored_rows(name).size == 1
     }

@@ -5,17 +5,14 @@ import server/scenarios { becomes_true, checkpoint, wait }
 import ./account { joined }
 import ./cast {
   accept_first, ask_about, change_profile, change_room, decline_first, first_received, first_sent,
-  lifestyle, list_room, seeker, withdraw_first,
+  has_received, lifestyle, list_room, mail_to, seeker, standings, withdraw_first,
 }
 import ./main { play }
-import ./news { mail_to }
 import ./room_page
 import ./hosting
 import ./requests
 
 with scenarios
-
-fn standings(tab: BrowserTab) -> List<Text> { tab.texts(css(".badge.end")) }
 
 test "a seeker compares answers and asks once, whatever the network does" with test_tabs {
   play(() => {
@@ -133,10 +130,6 @@ test "an acceptance that's overtaken by a new cat is refused, and both are told 
     change_profile(sam, it => it.lifestyle = lifestyle())
     expect becomes_true(10s, () => tab.is_visible("Accept Sam"))
   })
-}
-
-fn has_received(tab: BrowserTab, secrets: [Str]) -> Bool {
-  secrets.any(secret => tab.received_text().contains(secret))
 }
 
 test "an acceptance reveals the address and both numbers, to those two, while it stands"

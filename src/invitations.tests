@@ -1,8 +1,7 @@
 import test_tabs { css }
 import server/scenarios
 import ./account { joined }
-import ./board
-import ./cast { ask_about, list_room, seeker }
+import ./cast { ask_about, list_room, seeker, seeker_id }
 import ./hosting
 import ./main { play }
 import ./profile
@@ -30,8 +29,7 @@ test "only the host can invite, and only someone who could then ask" with scenar
   play(() => {
     (hana, sam) = (joined("Hana"), seeker("Sam"))
     attic = list_room(hana, "Attic", has: [:cats])
-    inviting =
-      Server.invitations.invite(attic, hana.send(Server.board.seekers(attic)).seekers[0].seeker.id)
+    inviting = Server.invitations.invite(attic, seeker_id(hana, attic, "Sam"))
     expect sam.send(inviting) fails e and e.kind is :not_found
 
     sam.send(Server.profile.set_dealbreaker(:cats, true))

@@ -2,8 +2,7 @@
 import test_tabs { BrowserTab }
 import server/scenarios { wait }
 import ./account { joined }
-import ./board { card_titles }
-import ./cast { change_profile, change_room, day, list_room, seeker }
+import ./cast { card_titles, change_profile, change_room, day, list_room, seeker }
 import ./main { play }
 import ./rows { Limits }
 

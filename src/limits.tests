@@ -3,15 +3,13 @@ import tasks
 import test_tabs { BrowserTab, css }
 import server/scenarios { TestClient, checkpoint, kill, start, wait }
 import ./account { joined, signed_in }
-import ./board { card_titles, costs_on }
+import ./board
 import ./invitations
-import ./news { mail_to }
-import ./photos { add_photo }
 import ./requests
 import ./room_page
 import ./cast {
-  accept_first, ask_about, first_received, first_sent, change_profile, change_room, day, list_room,
-  listing, profile_of, seeker,
+  accept_first, add_photo, ask_about, card_titles, change_profile, change_room, costs_on, day,
+  first_received, list_room, listing, mail_to, profile_of, seeker, seeker_id, standings,
 }
 import ./hosting { Listing }
 import ./main { play }
@@ -164,7 +162,7 @@ test "a host's date keeps a later seeker from the room, and nobody is sent it" w
     change_profile(uma, it => it.introduction.move_in = day(5, 20))
     add_photo(hana, attic)
     before = hana.send(Server.board.seekers(attic))
-    (uma_id, photo) = (before.seekers[2].seeker.id, "/photos/{attic}/{before.room.photo_ids[0]}")
+    (uma_id, photo) = (seeker_id(hana, attic, "Uma"), "/photos/{attic}/{before.room.photo_ids[0]}")
     expect uma.get(photo).status() == 200
 
     expect change_room(hana, attic, it => it.limits.need_by = day(4, 30)) fails e
@@ -193,7 +191,7 @@ test "a host's date keeps a later seeker from the room, and nobody is sent it" w
 
 fn warning_for(member: TestClient) -> List<Text> {
   tab = member.open_tab("/requests")
-  expect tab.texts(css(".badge.end")) == ["Ruled out"]
+  expect standings(tab) == ["Ruled out"]
   tab.texts(css(".alert"))
 }
 

@@ -5,28 +5,18 @@ import test_tabs { BrowserTab, css }
 import server/scenarios { TestClient, checkpoint, wait }
 import ./account { joined, signed_in }
 import ./cast {
-  accept_first, ask_about, change_room, first_received, first_sent, list_room, seeker,
-  withdraw_first,
+  accept_first, accepted_seeker, ask_about, change_room, disable, enable, first_received,
+  first_sent, list_room, mail_to, seeker, withdraw_first,
 }
 import ./hosting { Listing }
 import ./inbox
 import ./main { play }
-import ./news { mail_to }
-import ./people { set_enabled }
 import ./room_page
 
 with scenarios
 
 const old_address = "14 Alder Road, Portland"
 const new_address = "9 Birch Lane"
-
-fn accepted_seeker(name: Str, host: TestClient, room_id: Str) -> TestClient {
-  member = seeker(name)
-  ask_about(member, room_id)
-  accept_first(host)
-  wait(10s)  // for the acceptance's mail to go
-  member
-}
 
 fn choice_about(host: TestClient, names: [Str], shows_address: Bool) -> AddressChoice {
   named = host.send(Server.inbox.received()).filter(it => names.has(it.seeker_name))
@@ -101,27 +91,26 @@ test "nothing is saved or mailed if an accepted seeker wasn't named" {
 test "a disabled seeker's acceptance ends with a new address, even one that they were to be shown" {
   was_named = each(false, true)
   play(() => {
-    (hana, admin) = (joined("Hana"), signed_in("admin"))
+    hana = joined("Hana")
     attic = list_room(hana, "Attic")
     (_, since) = (accepted_seeker("Sam", hana, attic), checkpoint())
     choice = choice_about(hana, ["Sam"], shows_address: true)
-    admin.send(Server.people.set_disabled(choice.named_ids[0], true))
+    disable("Sam")
     _ = hana.send(moving(attic, if was_named { choice } else { none }))
     expect mail_to("Sam", since).is_empty()
-    admin.send(Server.people.set_disabled(choice.named_ids[0], false))
+    enable("Sam")
     expect is_shut_out(signed_in("Sam"))
   })
 }
 
 test "a disabled seeker's acceptance outlasts any other edit" {
   play(() => {
-    (hana, admin) = (joined("Hana"), signed_in("admin"))
+    hana = joined("Hana")
     attic = list_room(hana, "Attic")
     _ = accepted_seeker("Sam", hana, attic)
-    sam_id = first_received(hana).seeker_id
-    admin.send(Server.people.set_disabled(sam_id, true))
+    disable("Sam")
     change_room(hana, attic, it => it.phone = "555-0777")
-    admin.send(Server.people.set_disabled(sam_id, false))
+    enable("Sam")
     expect first_sent(signed_in("Sam")).address == old_address
   })
 }
@@ -195,11 +184,11 @@ test "a disabled seeker isn't named, though the host's list has their request" w
     hana = joined("Hana")
     attic = list_room(hana, "Attic")
     (_, tess) = (accepted_seeker("Sam", hana, attic), accepted_seeker("Tess", hana, attic))
-    set_enabled("Sam", false)
+    disable("Sam")
     tab = save_by_form(hana, attic)
     expect names_in(tab) == ["Tess"]
     tab.click(show)
-    set_enabled("Sam", true)
+    enable("Sam")
     expect is_shut_out(signed_in("Sam")) and first_sent(tess).address == new_address
   })
 }

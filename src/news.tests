@@ -4,7 +4,10 @@ import server/scenarios {
 }
 import ./account { joined }
 import ./board
-import ./cast { accept_first, ask_about, decline_first, list_room, seeker, withdraw_first }
+import ./cast {
+  accept_first, ask_about, decline_first, delete_room, list_room, mail_to, seeker, seeker_id,
+  withdraw_first,
+}
 import ./hosting { Listing }
 import ./inbox
 import ./invitations
@@ -12,16 +15,11 @@ import ./main { play }
 import ./new_address { AddressChoice }
 import ./rows { Request, Status }
 
-pub fn mail_to(name: Str, since: Checkpoint) -> List<Text> {
-  wait(10s)
-  since.outgoing_calls("MAIL {name}@example.com").map(sent => copy last_as_reply([sent]).body)
-}
-
 test "each side is mailed the other's moves, with nothing but a link" with scenarios {
   play(() => {
     (hana, sam, since) = (joined("Hana"), seeker("Sam"), checkpoint())
     attic = list_room(hana, "Attic")
-    sam_id = hana.send(Server.board.seekers(attic)).seekers[0].seeker.id
+    sam_id = seeker_id(hana, attic, "Sam")
     for _ in 0..2 { hana.send(Server.invitations.invite(attic, sam_id)) }
     ask_about(sam, attic)
     expect mail_to("Hana", since)
@@ -65,8 +63,7 @@ fn invite_everyone(host: TestClient) {
 }
 
 fn delete_newest_room(host: TestClient) {
-  room = host.send(Server.hosting.mine()).last() else return
-  host.send(Server.hosting.delete(Seen.of(room)))
+  if host.send(Server.hosting.mine()).last() is some(room) { delete_room(host, room.id) }
 }
 
 test "inviting to one new room after another doesn't fill a seeker's mailbox" with scenarios {
@@ -149,7 +146,7 @@ test "no address, number or message reaches a mail or the log" with scenarios {
     since = checkpoint()
     (hana, sam) = (joined("Hana"), seeker("Sam"))
     attic = list_room(hana, "Attic")
-    sam_id = hana.send(Server.board.seekers(attic)).seekers[0].seeker.id
+    sam_id = seeker_id(hana, attic, "Sam")
     hana.send(Server.invitations.invite(attic, sam_id))
     ask_about(sam, attic)
     accept_first(hana)
@@ -230,7 +227,7 @@ type Sequel = nothing | decline | new_address | decline_and_delete | ask_again |
 
 fn play_out(sequel: Sequel, host: TestClient, member: TestClient, room_id: Str) {
   if sequel is :decline | :decline_and_delete { decline_first(host) }
-  if sequel is :decline_and_delete { delete_newest_room(host) }
+  if sequel is :decline_and_delete { delete_room(host, room_id) }
   if sequel is :new_address { decline_by_moving(host, room_id) }
   if sequel is :ask_again | :accept_again {
     withdraw_first(member)

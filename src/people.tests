@@ -3,7 +3,7 @@ import test_tabs { open_tab }
 import server/scenarios { TestClient, anonymous, checkpoint }
 import ./account { mailed_code, signed_in }
 import ./board
-import ./cast { ask_about, first_received, list_room, seeker }
+import ./cast { account_id, ask_about, disable, enable, first_received, list_room, seeker }
 import ./inbox
 import ./main { play }
 import ./people
@@ -17,17 +17,7 @@ pub fn invited(name: Str, role: Role = :member) -> (TestClient, Text) {
   (admin, since) = (signed_in("admin"), checkpoint())
   admin.send(Server.people.invite(name, "{name}@example.com", role))
   anonymous().send(Server.reset.set_password(mailed_code(name, since), "a-password"))
-  (signed_in(name), id_of(admin, name))
-}
-
-pub fn set_enabled(name: Str, is_enabled: Bool) {
-  admin = signed_in("admin")
-  admin.send(Server.people.set_disabled(id_of(admin, name), not is_enabled))
-}
-
-fn id_of(staff: TestClient, name: Str) -> Text {
-  everyone = staff.send(Server.people.list())
-  copy (everyone.first_where(it => it.email == "{name}@example.com") else panic("not listed")).id
+  (signed_in(name), account_id(admin, name))
 }
 
 test "an admin invites someone as staff, demotes them, and disables them"
@@ -64,7 +54,7 @@ test "staff can't give a role, or change their equals or an admin" with scenario
 test "an admin can disable another, even the first, but not themselves" with scenarios {
   play(() => {
     ((ann, ann_id), first) = (invited("ann", :admin), signed_in("admin"))
-    ann.send(Server.people.set_disabled(id_of(ann, "admin"), true))
+    ann.send(Server.people.set_disabled(account_id(ann, "admin"), true))
     expect first.send(Server.people.list()) fails e and e.kind is :signed_out
     expect ann.send(Server.people.set_disabled(ann_id, true)) fails e and e.kind is :forbidden
   })
@@ -73,12 +63,12 @@ test "an admin can disable another, even the first, but not themselves" with sce
 test "a disabled member is off the board and out of the counts until they're enabled"
     with scenarios {
   play(() => {
-    (admin, hana, mal) = (signed_in("admin"), seeker("hana"), seeker("mal"))
+    (hana, mal) = (seeker("hana"), seeker("mal"))
     (attic, scam) = (list_room(hana, "Attic"), list_room(mal, "Too good to be true"))
     ask_about(mal, attic)
     acceptance = Server.requests.accept(Seen.of(first_received(hana)))
 
-    admin.send(Server.people.set_disabled(id_of(admin, "mal"), true))
+    disable("mal")
     expect hana.send(Server.board.rooms()) is some(found)
       and found.rooms.is_empty()
       and found.tally.total == 0
@@ -88,7 +78,7 @@ test "a disabled member is off the board and out of the counts until they're ena
     expect hana.send(Server.inbox.received()).is_empty()
     expect hana.send(acceptance) fails e and e.kind is :not_found
 
-    admin.send(Server.people.set_disabled(id_of(admin, "mal"), false))
+    enable("mal")
     hana.send(acceptance)
   })
 }

@@ -2,23 +2,11 @@ import test_tabs { BrowserTab, css, in_row }
 import server/backend { fake_user }
 import server/scenarios { TestClient, anonymous, wait }
 import ./account { joined }
-import ./cast { list_room, seeker }
+import ./cast { add_photo, list_room, seeker, telltale_upload }
 import ./hosting
 import ./main { play }
 import ./photo_cleaning {
   Decoy, frame_markers, frameless_jpeg, jpeg_of, plain_jpeg, plain_png, png_of, telltale_jpeg,
-}
-
-pub fn telltale_upload() -> Upload<8_000_000> {
-  Upload<8_000_000> {
-    client_file_name: "14 Alder Road.jpg",
-    client_content_type: "image/jpeg",
-    bytes: telltale_jpeg(),
-  }
-}
-
-pub fn add_photo(host: TestClient, room_id: Str) {
-  host.send(Server.photos.add(room_id, telltale_upload()))
 }
 
 test "a photo reaches only those who fit, without its place or its name" with scenarios {

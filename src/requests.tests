@@ -3,11 +3,10 @@ import tasks
 import server/scenarios { anonymous, checkpoint, kill, start, wait }
 import ./account { joined, signed_in }
 import ./cast {
-  accept_first, ask_about, change_profile, change_room, decline_first, first_received, first_sent,
-  lifestyle, list_room, seeker, withdraw_first,
+  accept_first, ask_about, change_profile, change_room, decline_first, delete_room, first_received,
+  first_sent, lifestyle, list_room, mail_to, seeker, withdraw_first,
 }
 import ./main { play }
-import ./news { mail_to }
 import ./profile
 import ./hosting
 
@@ -220,7 +219,7 @@ test "a request outlasts a restart and the room's listing, but not the room" {
     ask_about(same_call, attic)
     hana.send(Server.hosting.set_listed(attic, false))
     accept_first(hana)
-    hana.send(Server.hosting.delete(Seen.of(hana.send(Server.hosting.mine())[0])))
+    delete_room(hana, attic)
     expect sam.send(Server.inbox.sent()).is_empty()
   })
 }
