@@ -4,6 +4,7 @@ import calls { Edit, Seen, Upload }
 import test_tabs { BrowserTab, css }
 import time
 import server/scenarios { Checkpoint, TestClient, last_as_reply, wait }
+import ../share/fields { MonthlyRent }
 import ../share/questions { Answer, Lifestyle, with_answer }
 import ./account { joined, signed_in }
 import ./board
@@ -60,12 +61,18 @@ pub fn change_profile(member: TestClient, change: fn(edit Profile)) {
 
 // ## Rooms
 
-pub fn listing(title: Str, has: [Answer] = [], refuses: [Answer] = []) -> Listing {
+pub fn listing(
+  title: Str,
+  has: [Answer] = [],
+  refuses: [Answer] = [],
+  rent: MonthlyRent = 800,
+  available_from: time.Date = april_first,
+) -> Listing {
   details = RoomDetails {
     title,
     neighborhood: "Riverside",
-    rent: 800,
-    available_from: april_first,
+    rent,
+    available_from,
     description: "It has a big window.",
   }
 
@@ -116,6 +123,38 @@ pub fn add_photo(host: TestClient, room_id: Str) {
 pub fn seeker_id(host: TestClient, room_id: Str, name: Str) -> Text {
   found = host.send(Server.board.seekers(room_id)).seekers.first_where(it => it.seeker.name == name)
   found?.seeker.id else panic("they don't fit that room")
+}
+
+// ## A host, her rooms and a seeker
+
+// `ids` has the rooms' ids, by the titles that they were listed with.
+pub data Town { hana: TestClient, sam: TestClient, ids: Map<Text, Text> }
+
+// Hana lists these rooms in order. Sam has $900, and couldn't live with dogs.
+pub fn Town.new(rooms: [Listing]) -> Town {
+  (hana, sam) = (joined("Hana"), seeker("Sam", refuses: [:dogs]))
+  var ids = Map<Text, Text>()
+  for room in rooms {
+    ids[room.details.title] = hana.send(Server.hosting.add(room))
+  }
+
+  Town { hana, sam, ids }
+}
+
+pub fn Town.id(self, title: Str) -> Text { @ids.get(title) else panic("there's no such room") }
+
+// Sam has marked money, so he fits the first three, and one dealbreaker blocks each of the others.
+pub fn five_room_town() -> Town {
+  town = Town([
+    listing("Attic", rent: 800),
+    listing("Barn", rent: 850),
+    listing("Cellar", rent: 700),
+    listing("Den", rent: 1000),
+    listing("Farm", has: [:dogs], rent: 700),
+  ])
+
+  town.sam.send(Server.profile.adjust(:money(true)))
+  town
 }
 
 // ## Requests

@@ -6,8 +6,8 @@ import server/scenarios { TestClient, checkpoint, kill, start, wait }
 import ./account { joined, signed_in }
 import ./board { RoomBoard }
 import ./cast {
-  accept_first, ask_about, card_titles, change_profile, change_room, costs_on, day, delete_room,
-  disable, list_room, listing, mail_to, seeker,
+  Town, accept_first, ask_about, card_titles, change_profile, change_room, costs_on, day,
+  delete_room, disable, five_room_town, list_room, listing, mail_to, seeker,
 }
 import ./hosting
 import ./matching { Cost, Step }
@@ -17,34 +17,10 @@ import ./rows { Introduction, Limits, Room, RoomDetails, Seeker }
 
 with scenarios
 
-data Town { hana: TestClient, sam: TestClient, ids: Map<Text, Text> }
-
-fn Town.id(self, title: Str) -> Text { @ids.get(title) else panic("there's no such room") }
-
 fn Town.hide(self, title: Str) { @sam.send(Server.hiding.hide(@id(title))) }
 
 fn Town.set_listed(self, title: Str, is_listed: Bool) {
   @hana.send(Server.hosting.set_listed(@id(title), is_listed))
-}
-
-fn Town.delete(self, title: Str) { delete_room(@hana, @id(title)) }
-
-// Hana's five rooms, and Sam, who has $900, has marked money and couldn't live with dogs.
-fn new_town() -> Town {
-  (hana, sam) = (joined("Hana"), seeker("Sam", refuses: [:dogs]))
-  sam.send(Server.profile.adjust(:money(true)))
-  rents: [(Str, Int)] = [
-    ("Attic", 800), ("Barn", 850), ("Cellar", 700), ("Den", 1000), ("Farm", 700),
-  ]
-
-  var ids = Map<Text, Text>()
-  for (title, rent) in rents {
-    var written = if title == "Farm" { listing(title, has: [:dogs]) } else { listing(title) }
-    written.details.rent = rent
-    ids[title] = hana.send(Server.hosting.add(written))
-  }
-
-  Town { hana, sam, ids }
 }
 
 fn board_of(member: TestClient) -> RoomBoard {
@@ -61,7 +37,7 @@ fn expect_board(member: TestClient, titles: [Str], hidden_count: Int) {
 
 test "a room stays hidden through edits, a restart and a new device" {
   play(() => {
-    town = new_town()
+    town = five_room_town()
     town.hide("Barn")
     town.hide("Attic")
     town.sam.send(Server.hiding.unhide(town.id("Attic")))
@@ -81,7 +57,7 @@ test "a room stays hidden through edits, a restart and a new device" {
 
 test "unhiding all includes rooms that are off the board or don't fit, but nobody else's" {
   play(() => {
-    (town, tess) = (new_town(), seeker("Tess"))
+    (town, tess) = (five_room_town(), seeker("Tess"))
     for title in ["Attic", "Barn", "Cellar"] { town.hide(title) }
     tess.send(Server.hiding.hide(town.id("Barn")))
     tess.send(Server.hiding.unhide(town.id("Cellar")))
@@ -101,13 +77,13 @@ const refusal = "That room isn't on your board, so it wasn't hidden."
 
 test "a room that isn't on the board is refused, unless it's hidden already" {
   play(() => {
-    (town, ivo) = (new_town(), joined("Ivo"))
+    (town, ivo) = (five_room_town(), joined("Ivo"))
     town.hide("Barn")
     ask_about(town.sam, town.id("Cellar"))
     for title in ["Barn", "Cellar"] { town.set_listed(title, false) }
     town.hide("Barn")
     town.hide("Attic")
-    town.delete("Attic")
+    delete_room(town.hana, town.id("Attic"))
     town.sam.send(Server.hiding.unhide(town.id("Attic")))
     for title in ["Attic", "Cellar", "Den", "Farm"] {
       expect town.hide(title) fails e and e.message == refusal
@@ -127,7 +103,7 @@ test "a room that isn't on the board is refused, unless it's hidden already" {
 
 test "hides that arrive together, or with their room's deletion, lose nothing" {
   play(() => {
-    town = new_town()
+    town = five_room_town()
     titles: [Str] = ["Barn", "Barn", "Attic", "Cellar"]
     simulate(only: [], () => {
       statuses = tasks.map_index(5, i => {
@@ -135,7 +111,7 @@ test "hides that arrive together, or with their room's deletion, lose nothing" {
           return town.sam.post_call(Server.hiding.hide(town.id(titles[i]))).status()
         }
 
-        town.delete("Cellar")
+        delete_room(town.hana, town.id("Cellar"))
         200
       })
 
@@ -149,7 +125,7 @@ test "hides that arrive together, or with their room's deletion, lose nothing" {
 
 test "a hidden room that a dealbreaker then blocks is in no count or step" {
   play(() => {
-    town = new_town()
+    town = five_room_town()
     (hana, sam, before) = (town.hana, town.sam, board_of(town.sam).tally)
     for title in ["Attic", "Barn", "Cellar"] { town.hide(title) }
     expect board_of(sam).tally == before
@@ -214,7 +190,7 @@ test "hiding a room on any board changes nothing in its panel" (offers: List<Off
 
 test "an invitation to a hidden room is saved, and uses up no mail" with test_tabs {
   play(() => {
-    (town, tess, since) = (new_town(), seeker("Tess"), checkpoint())
+    (town, tess, since) = (five_room_town(), seeker("Tess"), checkpoint())
     seekers_for_barn = Server.board.seekers(town.id("Barn"))
     before = (board_of(tess), town.hana.send(seekers_for_barn))
     town.hide("Barn")
@@ -241,7 +217,7 @@ test "an invitation to a hidden room is saved, and uses up no mail" with test_ta
 test "a request for a hidden room runs its course, and the room stays hidden" with test_tabs {
   is_hidden_first = each(false, true)
   play(() => {
-    (town, since) = (new_town(), checkpoint())
+    (town, since) = (five_room_town(), checkpoint())
     if is_hidden_first { town.hide("Attic") }
     ask_about(town.sam, town.id("Attic"))
     town.hide("Attic")
@@ -266,7 +242,7 @@ fn speaks_of_hiding(tab: BrowserTab) -> Bool {
 
 test "one press hides a room and leaves the panel alone, and Undo puts it back" with test_tabs {
   play(() => {
-    tab = new_town().sam.open_tab("/")
+    tab = five_room_town().sam.open_tab("/")
     expect card_titles(tab) == ["Cellar", "Barn", "Attic"] and not speaks_of_hiding(tab)
     panel = tab.texts(css("aside"))
 
@@ -287,7 +263,7 @@ test "one press hides a room and leaves the panel alone, and Undo puts it back" 
 
 test "each Undo brings back just its own room" with test_tabs {
   play(() => {
-    tab = new_town().sam.open_tab("/")
+    tab = five_room_town().sam.open_tab("/")
     for title in ["Barn", "Attic"] { tab.click("Not for me: {title}") }
     expect card_titles(tab) == ["Cellar"] and tab.is_visible("2 more are hidden")
     tab.press("f8")
@@ -298,7 +274,7 @@ test "each Undo brings back just its own room" with test_tabs {
 
 test "a board with every room hidden says so, and can show them again" with test_tabs {
   play(() => {
-    tab = new_town().sam.open_tab("/")
+    tab = five_room_town().sam.open_tab("/")
     for title in ["Barn", "Attic", "Cellar"] { tab.click("Not for me: {title}") }
     expect tab.is_visible("You've hidden every room that fits")
     expect tab.is_visible("3 more are hidden")
@@ -310,7 +286,7 @@ test "a board with every room hidden says so, and can show them again" with test
 
 test "an out-of-date card can hide a room again, but not one that has left" with test_tabs {
   play(() => {
-    town = new_town()
+    town = five_room_town()
     (first, second) = (town.sam.open_tab("/"), town.sam.open_tab("/"))
     second.set_network(:late_request(2s))
     second.click("Not for me: Barn")
@@ -322,7 +298,7 @@ test "an out-of-date card can hide a room again, but not one that has left" with
       expect not tab.screen().contains(refusal)
     }
 
-    town.delete("Barn")
+    delete_room(town.hana, town.id("Barn"))
     wait(15s)
     expect card_titles(first) == ["Cellar", "Attic"] and not speaks_of_hiding(first)
 
@@ -340,7 +316,7 @@ test "an out-of-date card can hide a room again, but not one that has left" with
 
 test "a double click, or a lost reply, hides just one room and offers Undo" with test_tabs {
   play(() => {
-    tab = new_town().sam.open_tab("/")
+    tab = five_room_town().sam.open_tab("/")
     tab.set_network(each(:ok, :lost_reply(1)))
     tab.double_click("Not for me: Barn")
     wait(5s)
@@ -352,7 +328,7 @@ test "a double click, or a lost reply, hides just one room and offers Undo" with
 
 test "a host has no such button, on their rooms or on seekers" with test_tabs {
   play(() => {
-    town = new_town()
+    town = five_room_town()
     tab = town.hana.open_tab(each("/hosting", "/hosting/{town.id("Barn")}"))
     expect not card_titles(tab).is_empty() and not tab.screen().contains("Not for me")
   })
@@ -422,7 +398,7 @@ test "whatever blocks a room, it's on the one line that's true of it" with test_
 
 test "a phone starts with a seeker's top row, and a wide screen with all five" with test_tabs {
   play(() => {
-    sam = new_town().sam
+    sam = five_room_town().sam
     change_profile(sam, it => {
       it.lifestyle.dealbreakers = [:dogs, :smoking_indoors, :other_pets]
       it.limits.need_by = day(5, 1)

@@ -8,7 +8,7 @@ import ./invitations
 import ./requests
 import ./room_page
 import ./cast {
-  accept_first, add_photo, ask_about, card_titles, change_profile, change_room, costs_on, day,
+  Town, accept_first, add_photo, ask_about, card_titles, change_profile, change_room, costs_on, day,
   first_received, list_room, listing, mail_to, profile_of, seeker, seeker_id, standings,
 }
 import ./hosting { Listing }
@@ -79,34 +79,21 @@ test "a need-by date can't be overtaken by its writer's own, or start out before
 
 // ## What they block
 
-data Town { hana: TestClient, sam: TestClient, ids: Map<Text, Text> }
-
-fn Town.id(self, title: Str) -> Text { @ids.get(title) else panic("there's no such room") }
-
 // Hana's eight rooms, and Sam, who has $800 and couldn't live with dogs.
 fn town_without_limits() -> Town {
-  (hana, sam) = (joined("Hana"), seeker("Sam", refuses: [:dogs]))
-  change_profile(sam, it => it.introduction.budget = 800)
-  rooms: [(Str, Int, time.Date, Bool)] = [
-    ("Attic", 800, day(5, 1), false),
-    ("Barn", 850, day(4, 1), false),
-    ("Cellar", 850, day(4, 15), false),
-    ("Den", 1000, day(4, 1), false),
-    ("Eaves", 700, day(5, 2), false),
-    ("Farm", 700, day(4, 1), true),
-    ("Garret", 820, day(6, 1), false),
-    ("Hut", 810, day(4, 1), true),
-  ]
+  town = Town([
+    listing("Attic", rent: 800, available_from: day(5, 1)),
+    listing("Barn", rent: 850),
+    listing("Cellar", rent: 850, available_from: day(4, 15)),
+    listing("Den", rent: 1000),
+    listing("Eaves", rent: 700, available_from: day(5, 2)),
+    listing("Farm", has: [:dogs], rent: 700),
+    listing("Garret", rent: 820, available_from: day(6, 1)),
+    listing("Hut", has: [:dogs], rent: 810),
+  ])
 
-  var ids = Map<Text, Text>()
-  for (title, rent, available_from, has_dogs) in rooms {
-    var written = if has_dogs { listing(title, has: [:dogs]) } else { listing(title) }
-    written.details.rent = rent
-    written.details.available_from = available_from
-    ids[title] = hana.send(Server.hosting.add(written))
-  }
-
-  Town { hana, sam, ids }
+  change_profile(town.sam, it => it.introduction.budget = 800)
+  town
 }
 
 // Sam has marked money, and needs a room by May 1.
