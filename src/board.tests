@@ -1,6 +1,6 @@
+// Who is on each side's board, and how they're shown. panel.tests has the counts beside them.
 import test_tabs { BrowserTab, css }
 import server/scenarios { becomes_true }
-import ../share/fields { digits_in }
 import ./account { joined }
 import ./cast { card_titles, change_profile, change_room, costs_on, list_room, seeker }
 import ./main { play }
@@ -123,72 +123,5 @@ test "having no pets or not smoking describes the home or the person" with scena
     hanas.click("Save")
     expect costs_on(hanas)
       == ["Someone with no pets +0 seekers", "Someone who doesn't smoke +0 seekers"]
-  })
-}
-
-// ## What dealbreakers cost
-
-// The numbers in the styles of the bars that `selector` finds.
-fn bar_sizes(tab: BrowserTab, selectors: [Str]) -> List<Text> {
-  selectors.map(selector => digits_in(tab.attribute(css(selector), "style") else "").utf8_lossy())
-}
-
-test "dropping a dealbreaker brings exactly the rooms that were counted" with scenarios, test_tabs {
-  play(() => {
-    hana = joined("Hana")
-    sam = seeker("Sam", has: [:daily_guests], refuses: [:cats, :dogs, :smoking_indoors])
-    list_room(hana, "Attic")
-    list_room(hana, "Kennel", has: [:dogs])
-    list_room(hana, "Smoky den", has: [:smoking_indoors])
-    list_room(hana, "Smoky loft", has: [:smoking_indoors])
-    list_room(hana, "Zoo", has: [:cats, :dogs])
-    list_room(hana, "Hermitage", has: [:cats], refuses: [:daily_guests])
-    hana.send(Server.hosting.set_listed(list_room(hana, "Taken", has: [:cats]), false))
-    list_room(sam, "Sam's old room", has: [:cats])
-
-    tab = sam.open_tab("/")
-    expect costs_on(tab) == ["Smoking indoors +2 rooms", "Dogs +1 room", "Cats +0 rooms"]
-    expect tab.texts(css(".costliest .name")) == ["Smoking indoors"]
-    expect tab.is_visible("Of 6 rooms on the board:")
-      and tab.texts(css(".breakdown dd")) == ["1", "3", "2"]
-    expect bar_sizes(tab, ["span.fits", ".breakdown span.one-away", "span.further"])
-      == ["1", "3", "2"]
-    expect bar_sizes(tab, [".costliest .one-away", ".costliest + li .one-away"]) == ["100", "50"]
-
-    tab.click("Drop Dogs")
-    expect card_titles(tab) == ["Kennel", "Attic"]
-    expect costs_on(tab) == ["Smoking indoors +2 rooms", "Cats +1 room"]
-    tab.click("Undo")
-    expect card_titles(tab) == ["Attic"]
-    expect costs_on(tab) == ["Smoking indoors +2 rooms", "Dogs +1 room", "Cats +0 rooms"]
-  })
-}
-
-test "a host sees each room's own costs, and a tie marks both" with scenarios, test_tabs {
-  play(() => {
-    hana = seeker("Hana", has: [:cats])
-    attic = list_room(hana, "Attic", has: [:dogs], refuses: [:cats, :no_quiet_hours])
-    loft = list_room(hana, "Loft", refuses: [:cats])
-    _ = seeker("Sam", has: [:cats])
-    _ = seeker("Owl", has: [:no_quiet_hours])
-    _ = seeker("Wary", has: [:cats], refuses: [:dogs])
-    change_profile(seeker("Shy", has: [:cats]), profile => profile.is_listed = false)
-
-    tab = hana.open_tab("/hosting/{attic}")
-    expect costs_on(tab) == ["Cats +1 seeker", "No quiet hours +1 seeker"]
-    expect tab.count(css(".costliest")) == 2
-    tab.click("Drop Cats")
-    expect card_titles(tab) == ["Sam"]
-    tab.visit("/hosting/{loft}")
-    expect costs_on(tab) == ["Cats +2 seekers"]
-  })
-}
-
-test "no dealbreaker is blamed if none of them costs anything" with scenarios, test_tabs {
-  play(() => {
-    tab = seeker("Sam", refuses: [:cats]).open_tab("/")
-    expect costs_on(tab) == ["Cats +0 rooms"] and tab.count(css(".costliest")) == 0
-    tab.click("Drop Cats")
-    expect tab.is_visible("You have no dealbreakers.")
   })
 }

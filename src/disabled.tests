@@ -1,11 +1,12 @@
-// An acceptance whose other side has been disabled.
+// What's left of a member whom staff have disabled. new_address.tests has their part in a move.
 import calls { Seen }
 import test_tabs { BrowserTab, css }
 import server/scenarios { TestClient, checkpoint, wait }
 import ./account { joined, signed_in }
+import ./board
 import ./cast {
   accepted_seeker, ask_about, change_profile, disable, enable, first_received, first_sent,
-  has_received, list_room, mail_to, standings,
+  has_received, list_room, mail_to, seeker, standings,
 }
 import ./inbox
 import ./main { play }
@@ -13,6 +14,32 @@ import ./requests
 import ./room_page
 
 with scenarios
+
+// ## The board
+
+test "a disabled member is off the board and out of the counts until they're enabled" {
+  play(() => {
+    (hana, mal) = (seeker("hana"), seeker("mal"))
+    (attic, scam) = (list_room(hana, "Attic"), list_room(mal, "Too good to be true"))
+    ask_about(mal, attic)
+    acceptance = Server.requests.accept(Seen.of(first_received(hana)))
+
+    disable("mal")
+    expect hana.send(Server.board.rooms()) is some(found)
+      and found.rooms.is_empty()
+      and found.tally.total == 0
+    expect hana.send(Server.board.seekers(attic)).tally.total == 0
+    expect hana.send(Server.room_page.get(scam)) fails e and e.kind is :not_found
+    expect ask_about(hana, scam) fails e and e.message.contains("no longer on the board")
+    expect hana.send(Server.inbox.received()).is_empty()
+    expect hana.send(acceptance) fails e and e.kind is :not_found
+
+    enable("mal")
+    hana.send(acceptance)
+  })
+}
+
+// ## Acceptances
 
 const unavailable = "This member isn't available just now"
 

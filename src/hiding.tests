@@ -1,3 +1,4 @@
+// A seeker hides rooms. panel.tests has the breakdown's line for them.
 import calls { Seen }
 import tasks
 import test_tabs { BrowserTab, css }
@@ -331,159 +332,5 @@ test "a host has no such button, on their rooms or on seekers" with test_tabs {
     town = five_room_town()
     tab = town.hana.open_tab(each("/hosting", "/hosting/{town.id("Barn")}"))
     expect not card_titles(tab).is_empty() and not tab.screen().contains("Not for me")
-  })
-}
-
-// ## The breakdown
-
-const fits = "Fit both ways"
-const one_of_yours = "Blocked by just one of yours"
-const hidden_and_one = "Hidden, and blocked by one of yours"
-const further = "Blocked by several, or by theirs"
-
-fn breakdown(tab: BrowserTab) -> List<Text> { tab.texts(css(".breakdown dl > div")) }
-
-test "a hidden room that one dealbreaker then blocks has its own line" with test_tabs {
-  play(() => {
-    (hana, sam) = (joined("Hana"), seeker("Sam"))
-    (_, barn) = (list_room(hana, "Attic"), list_room(hana, "Barn", has: [:dogs]))
-    tab = sam.open_tab("/")
-    tab.click("Not for me: Barn")
-    expect breakdown(tab) == ["{fits} 2", "{one_of_yours} 0", "{further} 0"]
-
-    sam.send(Server.profile.set_dealbreaker(:dogs, true))
-    wait(5s)
-    expect breakdown(tab) == ["{fits} 1", "{one_of_yours} 0", "{hidden_and_one} 1", "{further} 0"]
-    expect costs_on(tab) == ["Dogs +0 rooms"]
-
-    hana.send(Server.hosting.set_dealbreaker(barn, :weekly_guests, true))
-    wait(5s)
-    expect breakdown(tab) == ["{fits} 1", "{one_of_yours} 0", "{further} 1"]
-  })
-}
-
-type Clash = dogs | my_money | my_date | their_guests | their_money
-
-test "whatever blocks a room, it's on the one line that's true of it" with test_tabs {
-  set_time_limit(3m)
-  clashes = Clash.all.filter(_ => each(false, true))
-  is_hidden = each(false, true)
-  play(() => {
-    (hana, sam) = (joined("Hana"), seeker("Sam"))
-    barn = list_room(hana, "Barn", has: [:dogs])
-    change_room(hana, barn, it => it.details.rent = 1_000)
-    change_room(hana, barn, it => it.details.available_from = day(6, 1))
-    if is_hidden { sam.send(Server.hiding.hide(barn)) }
-    for clash in clashes {
-      match clash {
-        :dogs => sam.send(Server.profile.set_dealbreaker(:dogs, true))
-        :my_money => sam.send(Server.profile.adjust(:money(true)))
-        :my_date => sam.send(Server.profile.adjust(:need_by(none, day(5, 1))))
-        :their_guests => hana.send(Server.hosting.set_dealbreaker(barn, :weekly_guests, true))
-        :their_money => hana.send(Server.hosting.adjust(barn, :money(true)))
-      }
-    }
-
-    line = match clashes {
-      [] => fits
-      [:dogs | :my_money | :my_date] => if is_hidden { hidden_and_one } else { one_of_yours }
-      else => further
-    }
-
-    expect breakdown(sam.open_tab("/")).filter(it => not it.ends_with(" 0")) == ["{line} 1"]
-  })
-}
-
-// ## The panel on a phone
-
-test "a phone starts with a seeker's top row, and a wide screen with all five" with test_tabs {
-  play(() => {
-    sam = five_room_town().sam
-    change_profile(sam, it => {
-      it.lifestyle.dealbreakers = [:dogs, :smoking_indoors, :other_pets]
-      it.limits.need_by = day(5, 1)
-    })
-
-    tab = sam.open_tab("/")
-    all_five = costs_on(tab)
-    expect all_five.size == 5 and not tab.is_visible("Show all 5 dealbreakers")
-
-    tab.resize(390, 800)
-    tab.reload()
-    expect costs_on(tab) == ["Rent over my budget of $900 +1 room"]
-    expect tab.is_visible("Raise your budget to $1,000: +1 room")
-    expect card_titles(tab)[0] == "Cellar"
-    expect tab.bounding_boxes(css(".room-card"))[0].y < tab.bounding_box(css("nav")).y
-
-    tab.click("Show all 5 dealbreakers")
-    expect costs_on(tab) == all_five
-    tab.click("Show just the top one")
-    expect costs_on(tab).size == 1
-  })
-}
-
-test "a host's panel folds too, and a lone row needs no button" with test_tabs {
-  play(() => {
-    (hana, _) = (joined("Hana"), seeker("Sam", has: [:dogs]))
-    tab = hana.open_tab("/hosting/{list_room(hana, "Attic", refuses: [:cats, :dogs])}")
-    tab.resize(390, 800)
-    expect costs_on(tab) == ["Dogs +1 seeker"]
-    tab.click("Show all 2 dealbreakers")
-    expect costs_on(tab) == ["Dogs +1 seeker", "Cats +0 seekers"]
-    tab.click("Drop Dogs")
-    expect costs_on(tab) == ["Cats +0 seekers"] and tab.count(css(".unfold")) == 0
-  })
-}
-
-// ## Undo on a phone
-
-fn undo_messages(tab: BrowserTab) -> List<Text> {
-  tab.texts(css(".toast")).map(text => Text(text.cut_text(" is hidden.").0))
-}
-
-fn is_nav_clear(tab: BrowserTab) -> Bool {
-  nav = tab.bounding_box(css("header nav"))
-  tab.bounding_boxes(css(".toasts, .toast")).all(box => not box.overlaps(nav))
-}
-
-fn hide_four_of_five(width: Int) -> BrowserTab {
-  hana = joined("Hana")
-  titles: [Str] = ["Attic", "Barn", "Cellar", "Den", "Farm"]
-  for title in titles { list_room(hana, title) }
-  tab = seeker("Sam").open_tab("/")
-  tab.resize(width, 800)
-  for title in titles[1..].reversed() {
-    tab.click("Not for me: {title}")
-    wait(700ms)
-    expect is_nav_clear(tab)
-  }
-
-  tab
-}
-
-test "a phone shows just the newest two Undos, clear of the navigation" with test_tabs {
-  set_time_limit(2m)
-  width = each(390, 640)
-  play(() => {
-    tab = hide_four_of_five(width)
-    expect undo_messages(tab) == ["“Barn”", "“Cellar”"]
-    for link in ["Your rooms", "Requests", "Find a room"] { tab.click(link) }
-
-    tab.click(css(".toast:last-child button", text: "Undo"))
-    expect card_titles(tab) == ["Cellar", "Attic"] and undo_messages(tab) == ["“Barn”"]
-    wait(700ms)
-    tab.click("Undo")
-    expect card_titles(tab) == ["Cellar", "Barn", "Attic"] and undo_messages(tab).is_empty()
-  })
-}
-
-test "a wider screen shows every Undo, until it's made narrow" with test_tabs {
-  set_time_limit(2m)
-  width = each(641, 768, 1280)
-  play(() => {
-    tab = hide_four_of_five(width)
-    expect undo_messages(tab) == ["“Barn”", "“Cellar”", "“Den”", "“Farm”"]
-    tab.resize(390, 800)
-    expect undo_messages(tab) == ["“Barn”", "“Cellar”"] and is_nav_clear(tab)
   })
 }

@@ -1,3 +1,4 @@
+// The limits on money and dates: setting them, what they block, and their Drops and steps.
 import calls { Seen }
 import tasks
 import test_tabs { BrowserTab, css }

@@ -1,15 +1,10 @@
-import calls { Seen }
 import test_tabs { open_tab }
 import server/scenarios { TestClient, anonymous, checkpoint }
 import ./account { mailed_code, signed_in }
-import ./board
-import ./cast { account_id, ask_about, disable, enable, first_received, list_room, seeker }
-import ./inbox
+import ./cast { account_id }
 import ./main { play }
 import ./people
-import ./requests
 import ./reset
-import ./room_page
 import ./roles { Role }
 
 // Returns someone whom the admin has invited, and their account's id.
@@ -57,28 +52,5 @@ test "an admin can disable another, even the first, but not themselves" with sce
     ann.send(Server.people.set_disabled(account_id(ann, "admin"), true))
     expect first.send(Server.people.list()) fails e and e.kind is :signed_out
     expect ann.send(Server.people.set_disabled(ann_id, true)) fails e and e.kind is :forbidden
-  })
-}
-
-test "a disabled member is off the board and out of the counts until they're enabled"
-    with scenarios {
-  play(() => {
-    (hana, mal) = (seeker("hana"), seeker("mal"))
-    (attic, scam) = (list_room(hana, "Attic"), list_room(mal, "Too good to be true"))
-    ask_about(mal, attic)
-    acceptance = Server.requests.accept(Seen.of(first_received(hana)))
-
-    disable("mal")
-    expect hana.send(Server.board.rooms()) is some(found)
-      and found.rooms.is_empty()
-      and found.tally.total == 0
-    expect hana.send(Server.board.seekers(attic)).tally.total == 0
-    expect hana.send(Server.room_page.get(scam)) fails e and e.kind is :not_found
-    expect ask_about(hana, scam) fails e and e.message.contains("no longer on the board")
-    expect hana.send(Server.inbox.received()).is_empty()
-    expect hana.send(acceptance) fails e and e.kind is :not_found
-
-    enable("mal")
-    hana.send(acceptance)
   })
 }

@@ -1,5 +1,5 @@
-// Leaving the page while Undo is offered.
-import test_tabs { BrowserTab }
+// The messages that offer Undo. What each Undo puts back is tested with the change that it undoes.
+import test_tabs { BrowserTab, css }
 import server/scenarios { wait }
 import ./account { joined }
 import ./cast { card_titles, change_profile, change_room, day, list_room, seeker }
@@ -7,6 +7,8 @@ import ./main { play }
 import ./rows { Limits }
 
 with scenarios, test_tabs
+
+// ## Leaving the page
 
 fn was_warned(tab: BrowserTab) -> Bool {
   tab.browser_messages().has("Leave site?") or tab.screen().contains("may not have been saved")
@@ -108,5 +110,58 @@ test "no change on either board holds up leaving once it's saved, and nor does i
     wait(500ms)
     expect not was_warned(tab)
       and tab.is_visible(if is_reload { "Sign out" } else { "Create an account" })
+  })
+}
+
+// ## On a phone
+
+fn undo_messages(tab: BrowserTab) -> List<Text> {
+  tab.texts(css(".toast")).map(text => Text(text.cut_text(" is hidden.").0))
+}
+
+fn is_nav_clear(tab: BrowserTab) -> Bool {
+  nav = tab.bounding_box(css("header nav"))
+  tab.bounding_boxes(css(".toasts, .toast")).all(box => not box.overlaps(nav))
+}
+
+fn hide_four_of_five(width: Int) -> BrowserTab {
+  hana = joined("Hana")
+  titles: [Str] = ["Attic", "Barn", "Cellar", "Den", "Farm"]
+  for title in titles { list_room(hana, title) }
+  tab = seeker("Sam").open_tab("/")
+  tab.resize(width, 800)
+  for title in titles[1..].reversed() {
+    tab.click("Not for me: {title}")
+    wait(700ms)
+    expect is_nav_clear(tab)
+  }
+
+  tab
+}
+
+test "a phone shows just the newest two Undos, clear of the navigation" {
+  set_time_limit(2m)
+  width = each(390, 640)
+  play(() => {
+    tab = hide_four_of_five(width)
+    expect undo_messages(tab) == ["“Barn”", "“Cellar”"]
+    for link in ["Your rooms", "Requests", "Find a room"] { tab.click(link) }
+
+    tab.click(css(".toast:last-child button", text: "Undo"))
+    expect card_titles(tab) == ["Cellar", "Attic"] and undo_messages(tab) == ["“Barn”"]
+    wait(700ms)
+    tab.click("Undo")
+    expect card_titles(tab) == ["Cellar", "Barn", "Attic"] and undo_messages(tab).is_empty()
+  })
+}
+
+test "a wider screen shows every Undo, until it's made narrow" {
+  set_time_limit(2m)
+  width = each(641, 768, 1280)
+  play(() => {
+    tab = hide_four_of_five(width)
+    expect undo_messages(tab) == ["“Barn”", "“Cellar”", "“Den”", "“Farm”"]
+    tab.resize(390, 800)
+    expect undo_messages(tab) == ["“Barn”", "“Cellar”"] and is_nav_clear(tab)
   })
 }
