@@ -2,7 +2,9 @@
 import test_tabs { BrowserTab, css }
 import server/scenarios { becomes_true }
 import ./account { joined }
-import ./cast { card_titles, change_profile, change_room, costs_on, list_room, seeker }
+import ./cast {
+  Town, card_titles, change_profile, change_room, costs_on, list_room, listing, seeker,
+}
 import ./main { play }
 
 test "a seeker sees just the rooms that pass both ways, and not their own"
@@ -68,6 +70,21 @@ test "rooms can be searched and put in order" with scenarios, test_tabs {
     expect card_titles(tab) == ["Cheap attic", "New attic"]
     tab.type("Search", "castle")
     expect tab.is_visible("None of the rooms that fit you mention that.")
+  })
+}
+
+test "rooms with the same rent have the newest first" with scenarios, test_tabs {
+  play(() => {
+    town = Town([
+      listing("Attic", rent: 800),
+      listing("Barn", rent: 700),
+      listing("Cellar", rent: 800),
+      listing("Den", rent: 700),
+    ])
+
+    tab = town.sam.open_tab("/")
+    tab.type("Order", "Cheapest first")
+    expect card_titles(tab) == ["Den", "Barn", "Cellar", "Attic"]
   })
 }
 

@@ -114,3 +114,20 @@ test "a card from before the other side was disabled still ends the acceptance" 
     }
   })
 }
+
+test "if both sides are disabled, their details come back only once both are enabled"
+    with test_tabs {
+  play(() => {
+    hana = joined("Hana")
+    _ = accepted_seeker("Sam", hana, list_room(hana, "Attic"))
+    for name in ["Hana", "Sam"] { disable(name) }
+    enable("Sam")
+    sams = signed_in("Sam").open_tab("/requests")
+    expect sams.texts(css(".alert")) == [unavailable] and not has_received(sams, ["Alder", "555-"])
+
+    enable("Hana")
+    wait(5s)
+    expect sams.texts(css("address p")) == ["14 Alder Road, Portland", "555-0199"]
+    expect signed_in("Hana").open_tab("/requests").texts(css("address p")) == ["555-0101"]
+  })
+}

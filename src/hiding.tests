@@ -8,7 +8,7 @@ import ./account { joined, signed_in }
 import ./board { RoomBoard }
 import ./cast {
   Town, accept_first, ask_about, card_titles, change_profile, change_room, costs_on, day,
-  delete_room, disable, five_room_town, list_room, listing, mail_to, seeker,
+  delete_room, disable, enable, five_room_town, list_room, listing, mail_to, seeker,
 }
 import ./hosting
 import ./matching { Cost, Step }
@@ -282,6 +282,21 @@ test "a board with every room hidden says so, and can show them again" with test
       and not tab.screen().contains("Nothing fits just now")
     tab.click("Show them again")
     expect card_titles(tab) == ["Cellar", "Barn", "Attic"] and not speaks_of_hiding(tab)
+  })
+}
+
+test "a disabled host's room isn't counted as hidden until they're enabled" with test_tabs {
+  play(() => {
+    town = Town([listing("Attic"), listing("Barn")])
+    town.hide("Barn")
+    disable("Hana")
+    tab = town.sam.open_tab("/")
+    expect tab.is_visible("Nothing fits just now. New rooms appear here as they're listed.")
+    expect not speaks_of_hiding(tab)
+
+    enable("Hana")
+    wait(5s)
+    expect card_titles(tab) == ["Attic"] and tab.is_visible("1 more is hidden")
   })
 }
 

@@ -1,10 +1,29 @@
-import test_tabs { css }
+import test_tabs { BrowserTab, css }
 import time
-import server/scenarios { stored_rows }
+import server/scenarios { stored_rows, wait }
 import ./account { joined, sign_in_by_form }
-import ./cast { add_photo, ask_about, change_room, delete_room, list_room, seeker, seeker_id }
+import ./cast {
+  add_photo, ask_about, card_titles, change_room, costs_on, delete_room, list_room, seeker,
+  seeker_id,
+}
 import ./invitations
 import ./main { play }
+
+fn list_by_form(tab: BrowserTab, title: Str, rent: Str) {
+  tab.type("Title", title)
+  tab.type("Neighborhood", "Riverside")
+  tab.type("Monthly rent", rent)
+  tab.type("Available from", "2027-04-01")
+  tab.type("Description", "It has a big window.")
+  for answer in ["Cats", "Nobody here smokes", "Guests most weeks", "Quiet by 10 pm"] {
+    tab.click("Answer: {answer}")
+  }
+
+  tab.click("Dealbreaker: Dogs")
+  tab.type("Address", "14 Alder Road, Portland")
+  tab.type("Phone", "555-0199")
+  tab.click("List this room")
+}
 
 test "a host lists a room, edits it, takes it down and deletes it" with scenarios, test_tabs {
   play(() => {
@@ -12,19 +31,7 @@ test "a host lists a room, edits it, takes it down and deletes it" with scenario
     tab = hana.open_tab("/hosting")
     expect tab.is_visible("Have a room to spare? List it, and see who would fit.")
     tab.click("List a room")
-    tab.type("Title", "Attic")
-    tab.type("Neighborhood", "Riverside")
-    tab.type("Monthly rent", "800")
-    tab.type("Available from", "2027-04-01")
-    tab.type("Description", "It has a big window.")
-    for answer in ["Cats", "Nobody here smokes", "Guests most weeks", "Quiet by 10 pm"] {
-      tab.click("Answer: {answer}")
-    }
-
-    tab.click("Dealbreaker: Dogs")
-    tab.type("Address", "14 Alder Road, Portland")
-    tab.type("Phone", "555-0199")
-    tab.click("List this room")
+    list_by_form(tab, "Attic", "800")
     id = hana.send(Server.hosting.mine())[0].id
     expect hana.send(Server.hosting.listing(id)) == cast.listing("Attic", [:cats], [:dogs])
     expect tab.texts(css(".facts span"))
@@ -46,6 +53,62 @@ test "a host lists a room, edits it, takes it down and deletes it" with scenario
     tab.click("Delete")
     tab.click("Delete the room")
     expect tab.address() == "/hosting" and tab.count(css(".room-card")) == 0
+  })
+}
+
+test "a rent can be 1 or 100,000, and a title 80 characters of any size" with scenarios, test_tabs {
+  (title, rent) = each((Text("Attic"), 1), ("Attic", 100_000), ("é".repeat(80), 800))
+  play(() => {
+    hana = joined("Hana")
+    list_by_form(hana.open_tab("/hosting/new"), title, "{rent}")
+    saved = hana.send(Server.hosting.mine())
+    expect saved.size == 1 and saved[0].details.title == title and saved[0].details.rent == rent
+  })
+}
+
+const bad_rent = "Enter a whole amount from 1 to 100,000."
+const bad_title = "Enter a title of up to 80 characters."
+
+test "a rent or a title beyond those is refused, and so is a blank title"
+    with scenarios, test_tabs {
+  (title, rent, refusal) = each(
+    (Text("Attic"), 0, bad_rent),
+    ("Attic", 100_001, bad_rent),
+    ("é".repeat(81), 800, bad_title),
+    ("   ", 800, bad_title),
+  )
+
+  play(() => {
+    hana = joined("Hana")
+    tab = hana.open_tab("/hosting/new")
+    list_by_form(tab, title, "{rent}")
+    expect tab.texts(css(".field-error")) == [refusal]
+
+    call = Server.hosting.add(cast.listing("Attic"))
+    reply = hana.post(call.path, call.body.replace("Attic", title).replace("800", "{rent}"))
+    expect reply.status() == 400 and reply.contains(refusal)
+    expect hana.send(Server.hosting.mine()).is_empty()
+  })
+}
+
+const off_the_board = "This room is off the board, so nobody new can find it or ask about it."
+
+test "a room that's off the board keeps its seekers and counts, but can't invite"
+    with scenarios, test_tabs {
+  play(() => {
+    (hana, sam, _) = (joined("Hana"), seeker("Sam"), seeker("Tess", has: [:dogs]))
+    attic = list_room(hana, "Attic", refuses: [:dogs])
+    (hanas, sams) = (hana.open_tab("/hosting/{attic}"), sam.open_tab("/"))
+    hanas.click("Take off the board")
+    wait(5s)
+    expect hanas.is_visible(off_the_board) and not hanas.screen().contains("Invite")
+    expect card_titles(hanas) == ["Sam"] and costs_on(hanas) == ["Dogs +1 seeker"]
+    expect card_titles(sams).is_empty()
+
+    hanas.click("Put back on the board")
+    wait(5s)
+    expect hanas.is_visible("Invite to ask") and not hanas.is_visible(off_the_board)
+    expect card_titles(sams) == ["Attic"]
   })
 }
 

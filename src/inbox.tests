@@ -4,12 +4,14 @@ import test_tabs { BrowserTab, css }
 import server/scenarios { becomes_true, checkpoint, wait }
 import ./account { joined }
 import ./cast {
-  accept_first, ask_about, change_profile, change_room, decline_first, first_received, first_sent,
-  has_received, lifestyle, list_room, mail_to, seeker, standings, withdraw_first,
+  accept_first, ask_about, card_titles, change_profile, change_room, costs_on, decline_first,
+  first_received, first_sent, has_received, lifestyle, list_room, mail_to, seeker, standings,
+  withdraw_first,
 }
 import ./main { play }
 import ./room_page
 import ./hosting
+import ./profile
 import ./requests
 
 with scenarios
@@ -63,6 +65,58 @@ test "a host accepts one seeker and declines another, while a third withdraws" w
     umas.click("Yes, withdraw")
     expect becomes_true(5s, () => standings(tab) == ["Accepted", "Withdrawn", "Declined"])
     expect tab.count(css("nav .badge")) == 0
+  })
+}
+
+test "both lists go by standing, and then have the newest first" with test_tabs {
+  play(() => {
+    (hana, sam) = (joined("Hana"), seeker("Sam"))
+    for title in ["Attic", "Barn", "Cellar", "Den", "Eaves"] {
+      id = if title == "Cellar" {
+        list_room(hana, title, has: [:dogs])
+      } else {
+        list_room(hana, title)
+      }
+
+      ask_about(sam, id)
+      wait(1s)
+    }
+
+    // These start out with the Eaves first, and the Attic last.
+    (received, sent) = (hana.send(Server.inbox.received()), sam.send(Server.inbox.sent()))
+    hana.send(Server.requests.accept(Seen.of(received[3])))
+    hana.send(Server.requests.decline(Seen.of(received[1])))
+    sam.send(Server.requests.withdraw(Seen.of(sent[0])))
+    sam.send(Server.profile.set_dealbreaker(:dogs, true))
+
+    (hanas, sams) = (hana.open_tab("/requests"), sam.open_tab("/requests"))
+    expect card_titles(sams) == ["Attic", "Barn", "Cellar", "Eaves", "Den"]
+    expect standings(sams) == ["Waiting", "Accepted", "Ruled out", "Withdrawn", "Declined"]
+    expect hanas.texts(css(".requests .row > a")) == card_titles(sams)
+    expect standings(hanas) == standings(sams) and hanas.texts(css("nav .badge")) == ["1"]
+  })
+}
+
+test "an unlisted seeker is shown on their request, and nowhere else" with test_tabs {
+  play(() => {
+    (hana, sam) = (joined("Hana"), seeker("Sam"))
+    attic = list_room(hana, "Attic")
+    sams = sam.open_tab("/profile")
+    sams.click("Let hosts find me before I've asked")
+    sams.click("Save and see rooms")
+    ask_about(sam, attic)
+
+    tab = hana.open_tab("/requests")
+    expect tab.is_visible("Sam is tidy.") and tab.is_visible("Up to $900")
+    tab.click("Accept Sam")
+    tab.click("Accept and share")
+    expect tab.texts(css("address p")) == ["555-0101"]
+
+    tab.click("Attic")
+    expect tab.is_visible("Seekers who fit (0)") and tab.count(css(".breakdown")) == 0
+    hana.send(Server.hosting.set_dealbreaker(attic, :weekly_guests, true))
+    wait(5s)
+    expect costs_on(tab) == ["Guests most weeks +0 seekers"] and tab.count(css(".breakdown")) == 0
   })
 }
 

@@ -160,6 +160,25 @@ test "photos keep their order when the first is the slowest, and the first get t
   })
 }
 
+test "removing the first of six photos makes room, and the second is the cover"
+    with scenarios, test_tabs {
+  play(() => {
+    hana = joined("Hana")
+    attic = list_room(hana, "Attic")
+    tab = hana.open_tab("/hosting/{attic}")
+    drop_together(tab, [1, 2, 3, 4, 5, 6])
+    wait(10s)
+    tab.click("Remove photo 1")
+    drop_together(tab, [7])
+    wait(10s)
+    expect saved_widths(hana) == [2, 3, 4, 5, 6, 7]
+
+    sam = seeker("Sam")
+    cover = sam.open_tab("/").attribute(css(".room-card img"), "src") else panic("it has no cover")
+    expect sam.get(cover).bytes() == plain_jpeg(2)
+  })
+}
+
 type Mishap = slow | resent | reply_lost | never_arrives | refused | canceled
 
 test "whatever befalls one photo, the rest are saved in order" with scenarios, test_tabs {

@@ -84,6 +84,22 @@ fn open_full_board(is_host: Bool) -> BrowserTab {
   if is_host { hana.open_tab("/hosting/{loft}") } else { sam.open_tab("/") }
 }
 
+test "a Drop that's saved after its screen has gone still offers Undo" {
+  (is_host, button) = each((false, "Drop Dogs"), (true, "Drop Cats"))
+  play(() => {
+    tab = open_full_board(is_host)
+    tab.set_network(:late_reply(2s))
+    tab.click(button)
+    tab.set_network(:ok)
+    tab.click("Requests")
+    wait(5s)
+    tab.click("Undo")
+    tab.back()
+    wait(5s)
+    expect tab.is_visible(button)
+  })
+}
+
 test "no change on either board holds up leaving once it's saved, and nor does its Undo" {
   set_time_limit(3m)
   (is_host, button) = each(
@@ -163,5 +179,22 @@ test "a wider screen shows every Undo, until it's made narrow" {
     expect undo_messages(tab) == ["“Barn”", "“Cellar”", "“Den”", "“Farm”"]
     tab.resize(390, 800)
     expect undo_messages(tab) == ["“Barn”", "“Cellar”"] and is_nav_clear(tab)
+  })
+}
+
+test "the panel folds at the same width at which Undos are limited" {
+  set_time_limit(2m)
+  (width, is_phone) = each((640, true), (641, false))
+  play(() => {
+    tab = seeker("Sam", refuses: [:cats, :dogs, :other_pets, :smoking_indoors, :daily_guests])
+      .open_tab("/")
+    tab.resize(width, 800)
+    for label in ["Cats", "Dogs", "Other pets"] {
+      tab.click("Drop {label}")
+      wait(700ms)
+    }
+
+    expect tab.is_visible("Show all 2 dealbreakers") == is_phone
+    expect tab.count(css(".toast")) == if is_phone { 2 } else { 3 }
   })
 }
