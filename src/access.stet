@@ -67,7 +67,7 @@ fn listed_seekers(db: State, user: User) -> List<(Text, Seeker)> {
   })
 }
 
-pub fn matching_rooms(db: State, user: User) -> List<(Text, Room)> {
+pub fn unhidden_matching_rooms(db: State, user: User) -> List<(Text, Room)> {
   claim every found in result {
     db.seekers.row(user.id) is some(me) and is_match(me.side(), found.1.side())
   }
@@ -76,6 +76,7 @@ pub fn matching_rooms(db: State, user: User) -> List<(Text, Room)> {
   unhidden_rooms(db, user).filter(((_, room)) => is_match(mine, room.side()))
 }
 
+// Whether it's on the user's board, or would be if they hadn't hidden it.
 pub fn is_matching_room(db: State, user: User, room_id: Str) -> Bool {
   room = db.rooms.get(room_id) else return false
   is_offered_to(db, user, room) and db.fits(room_id, user.id)

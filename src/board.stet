@@ -81,7 +81,7 @@ export query rooms(user: User, db: State) -> RoomBoard? {
 
   seeker = try access.own_seeker(db, user)
   tally = try access.tally_of_rooms(db, user)
-  matches = access.matching_rooms(db, user)
+  matches = access.unhidden_matching_rooms(db, user)
   RoomBoard {
     my_answers: seeker.lifestyle.answers,
     rooms: matches.reversed().map(((id, found)) => ShownRoom(db, user, id, found)),

@@ -11,16 +11,16 @@ import ./rows { Limits, Room, Seeker, Side }
 import ./state { State }
 
 // All that someone's dealbreakers could be changed to.
-pub data Hidden { dealbreakers: Dealbreakers, limits: Limits }
+pub data OtherDealbreakers { dealbreakers: Dealbreakers, limits: Limits }
 
-fn Hidden.given_to_room(self, room: Room) -> Room {
+fn OtherDealbreakers.given_to_room(self, room: Room) -> Room {
   var changed = copy room
   changed.lifestyle.dealbreakers = @dealbreakers
   changed.limits = @limits
   changed
 }
 
-fn Hidden.given_to_seeker(self, seeker: Seeker) -> Seeker {
+fn OtherDealbreakers.given_to_seeker(self, seeker: Seeker) -> Seeker {
   var changed = copy seeker
   changed.lifestyle.dealbreakers = @dealbreakers
   changed.limits = @limits
@@ -40,7 +40,7 @@ fn rules_out(theirs: Side, mine: Side) -> Bool {
 }
 
 // Gives someone else's room other dealbreakers, unless they'd change its verdict on the user.
-fn change_for_room(edit db: State, user: User, room_id: Str, others: Hidden) {
+fn change_for_room(edit db: State, user: User, room_id: Str, others: OtherDealbreakers) {
   room = db.rooms.get(room_id) else return
   if room.host_id == user.id { return }
   changed = others.given_to_room(room)
@@ -51,7 +51,12 @@ fn change_for_room(edit db: State, user: User, room_id: Str, others: Hidden) {
   db.rooms.put(room_id, changed)
 }
 
-pub fn room_card_hides_them(edit db: State, user: User, id: Text, others: Hidden) -> Bool {
+pub fn room_card_ignores_them(
+  edit db: State,
+  user: User,
+  id: Text,
+  others: OtherDealbreakers,
+) -> Bool {
   claim result
 
   room = db.rooms.get(id) else return true
@@ -60,11 +65,11 @@ pub fn room_card_hides_them(edit db: State, user: User, id: Text, others: Hidden
   before == ShownRoom(db, user, id, others.given_to_room(room))
 }
 
-pub fn room_page_hides_them(
+pub fn room_page_ignores_them(
   edit db: State,
   user: User,
   id: Text,
-  others: Hidden,
+  others: OtherDealbreakers,
 ) -> ProofOnly<Bool> {
   claim result
 
@@ -74,7 +79,12 @@ pub fn room_page_hides_them(
   proof_only(identical(before, after))
 }
 
-pub fn sent_request_hides_them(edit db: State, user: User, id: Text, others: Hidden) -> Bool {
+pub fn sent_request_ignores_them(
+  edit db: State,
+  user: User,
+  id: Text,
+  others: OtherDealbreakers,
+) -> Bool {
   claim result
 
   before = inbox.find_sent(db, user, id)
@@ -82,7 +92,7 @@ pub fn sent_request_hides_them(edit db: State, user: User, id: Text, others: Hid
   before == inbox.find_sent(db, user, id)
 }
 
-pub fn seeker_card_hides_them(edit db: State, id: Text, others: Hidden) -> Bool {
+pub fn seeker_card_ignores_them(edit db: State, id: Text, others: OtherDealbreakers) -> Bool {
   claim result
 
   seeker = db.seekers.get(id) else return true
@@ -92,12 +102,12 @@ pub fn seeker_card_hides_them(edit db: State, id: Text, others: Hidden) -> Bool 
   before == ShownSeeker(db, id, changed)
 }
 
-pub fn received_request_hides_them(
+pub fn received_request_ignores_them(
   edit db: State,
   user: User,
   room_id: Text,
   id: Text,
-  others: Hidden,
+  others: OtherDealbreakers,
 ) -> Bool {
   claim result
 

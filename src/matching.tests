@@ -19,7 +19,7 @@ test "a pairing has to pass in both directions" {
   expect not is_match(cat_owner, side(refuses: [:cats]))
 }
 
-test "a second pet doesn't hide the first" {
+test "a second pet doesn't cancel out the first" {
   expect not is_match(side(refuses: [each(:cats, :dogs)]), side(has: [:cats, :dogs]))
 }
 

@@ -63,7 +63,7 @@ spec fn look_alike(one: State, two: State, user: User) -> Bool {
 
 // The first half of each proof below: changing what the user may not see leaves a State that looks
 // alike to them.
-pub fn change_hidden(edit db: State, user: User, secret: Secret) {
+pub fn change_secret(edit db: State, user: User, secret: Secret) {
   proved require not secret.is_open_to(db, user.id)
   claim look_alike(old db, db, user)
 
@@ -106,7 +106,7 @@ fn no_board_tells(one: State, two: State, user: User) -> ProofOnly<Bool> fails n
 proof fn same_rooms_hidden(one: State, two: State, user: User) {
   require look_alike(one, two, user)
   claim identical(access.tally_of_rooms(one, user), access.tally_of_rooms(two, user))
-  claim identical(access.matching_rooms(one, user), access.matching_rooms(two, user))
+  claim identical(access.unhidden_matching_rooms(one, user), access.unhidden_matching_rooms(two, user))
 
   spec on_board = access.rooms_on_board(one, user.id)
   prove identical(on_board, access.rooms_on_board(two, user.id))

@@ -81,7 +81,7 @@ pub fn acceptance_reveals(
 }
 
 // All that's left of a disabled member's requests is an acceptance that says so.
-pub fn disabled_seeker_stays_hidden(db: State, host: User, room_id: Text, seeker_id: Text) -> Bool {
+pub fn disabled_seeker_is_withheld(db: State, host: User, room_id: Text, seeker_id: Text) -> Bool {
   proved require db.disabled.row(seeker_id) is not none
   claim result
 
@@ -89,7 +89,7 @@ pub fn disabled_seeker_stays_hidden(db: State, host: User, room_id: Text, seeker
   shown.standing is :accepted and not shown.is_seeker_available and shown.seeker is none
 }
 
-pub fn disabled_host_stays_hidden(db: State, seeker: User, room_id: Text) -> Bool {
+pub fn disabled_host_is_withheld(db: State, seeker: User, room_id: Text) -> Bool {
   proved require db.rooms.row(room_id) is some(room) and db.disabled.row(room.host_id) is not none
   claim result
 

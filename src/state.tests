@@ -67,8 +67,8 @@ test "only staff can take someone off the board" {
 
 test "only a seeker can change their profile" {
   user_id = each("sam", "mal")
-  (hidden, phone) = (Seeker { ..a_seeker(), is_listed: false }, Private<Phone>("sam", "555-0777"))
-  expect is_allowed(user_id, db => db.seekers.put("sam", hidden)) == (user_id == "sam")
+  (unlisted, phone) = (Seeker { ..a_seeker(), is_listed: false }, Private<Phone>("sam", "555-0777"))
+  expect is_allowed(user_id, db => db.seekers.put("sam", unlisted)) == (user_id == "sam")
   expect is_allowed(user_id, db => db.seeker_phones.put("sam", phone)) == (user_id == "sam")
   expect is_allowed(user_id, db => add_seeker(edit db, "mal")) == (user_id == "mal")
   may_remove = is_allowed(user_id, db => {
@@ -146,11 +146,11 @@ test "only its host can invite someone to a room" {
 
 test "only someone else who fits is invited, and only once" {
   var before = sample_state()
-  match each("ruled out", "own room", "hidden", "disabled", "off the board", "invited") {
+  match each("ruled out", "own room", "unlisted", "disabled", "off the board", "invited") {
     "ruled out" =>
       before.seekers.put("sam", Seeker { ..a_seeker(), lifestyle: lifestyle(refuses: [:no_pets]) })
     "own room" => before.rooms.put("attic", room_of("sam"))
-    "hidden" => before.seekers.put("sam", Seeker { ..a_seeker(), is_listed: false })
+    "unlisted" => before.seekers.put("sam", Seeker { ..a_seeker(), is_listed: false })
     "disabled" => before.disabled.put("sam", Moment.epoch())
     "off the board" => before.rooms.put("attic", Room { ..room_of("hana"), is_listed: false })
     else => before.invitations.put(("attic", "sam"), Moment.epoch())
