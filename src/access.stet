@@ -5,8 +5,8 @@ import server/backend { User }
 import server/backend_uploads { SavedFile }
 import server/private_rows
 import ../share/fields { Phone }
-import ./matching { Tally, is_match }
-import ./rows { Contact, Pairing, Request, Room, Seeker }
+import ./matching { is_match }
+import ./rows { Contact, Pairing, Request, Room, Seeker, Side }
 import ./state { State }
 
 // ## A member's own rows
@@ -34,6 +34,10 @@ pub spec fn rooms_on_board(db: State, user_id: Str) -> [(Text, Room)] {
 
 pub spec fn rooms_not_hidden(db: State, user_id: Str) -> [(Text, Room)] {
   rooms_on_board(db, user_id).filter(((id, _)) => db.hidden_rooms.row((id, user_id)) is none)
+}
+
+pub spec fn rooms_hidden(db: State, user_id: Str) -> [(Text, Room)] {
+  rooms_on_board(db, user_id).filter(((id, _)) => db.hidden_rooms.row((id, user_id)) is not none)
 }
 
 pub spec fn seekers_on_board(db: State, user_id: Str) -> [(Text, Seeker)] {
@@ -93,24 +97,23 @@ pub fn matching_seekers(db: State, user: User, room_id: Str) -> List<(Text, Seek
   listed_seekers(db, user).filter(((_, seeker)) => is_match(mine, seeker.side()))
 }
 
-// The board tells nothing about those who don't fit, apart from these counts. No Drop or step would
-// make a hidden room appear, so the costs leave those out, though the totals don't.
-pub fn tally_of_rooms(db: State, user: User) -> Tally? {
-  mine = (try own_seeker(db, user)).side()
+pub data RoomSides { unhidden: List<Side>, hidden: List<Side> }
+
+// These two include those who don't fit, with nothing that says who they are. They're only for
+// counting, since the board tells nothing else about them.
+pub fn room_sides(db: State, user: User) -> RoomSides {
+  claim identical(result.unhidden, rooms_not_hidden(db, user.id).map(((_, room)) => room.side()))
+  claim identical(result.hidden, rooms_hidden(db, user.id).map(((_, room)) => room.side()))
+
   listed = listed_rooms(db, user)
-  Tally {
-    total: listed.size,
-    matches: listed.count(((_, room)) => is_match(mine, room.side())),
-    costs: matching.tally(mine, unhidden_rooms(db, user).map(((_, room)) => room.side())).costs,
-    hidden_one_away: listed.count(((id, room)) => {
-      has_hidden(db, user, id) and matching.is_one_away(mine, room.side())
-    }),
+  RoomSides {
+    unhidden: listed.filter(((id, _)) => not has_hidden(db, user, id)).map(((_, room)) => room.side()),
+    hidden: listed.filter(((id, _)) => has_hidden(db, user, id)).map(((_, room)) => room.side()),
   }
 }
 
-pub fn tally_of_seekers(db: State, user: User, room_id: Str) -> Tally {
-  room = own_room(db, user, room_id)
-  matching.tally(room.side(), listed_seekers(db, user).map(((_, seeker)) => seeker.side()))
+pub fn seeker_sides(db: State, user: User) -> List<Side> {
+  listed_seekers(db, user).map(((_, seeker)) => seeker.side())
 }
 
 // A room that fits the user, if it's on the board or they're waiting to hear about it. Once they've

@@ -37,7 +37,8 @@ pub fn ShownSeeker.new(db: State, id: Str, seeker: Seeker) -> ShownSeeker {
   ShownSeeker { id, name, introduction: seeker.introduction, answers: seeker.lifestyle.answers }
 }
 
-// `hidden_count` is how many more would be in `rooms` if the user hadn't hidden them.
+// `hidden_count` is how many more would be in `rooms` if the user hadn't hidden them. With `rooms`, it
+// makes up `tally.matches`.
 pub data RoomBoard {
   my_answers: List<Answer>,
   rooms: List<ShownRoom>,
@@ -50,6 +51,7 @@ pub data RoomBoard {
 export query rooms(user: User, db: State) -> RoomBoard? {
   spec on_board = access.rooms_on_board(db, user.id)
   spec not_hidden = access.rooms_not_hidden(db, user.id)
+  spec hidden = access.rooms_hidden(db, user.id)
   claim succeeds and (result is none) == (db.seekers.row(user.id) is none)
   claim if succeeds and result is some(sent) and db.seekers.row(user.id) is some(me) {
     fitting = not_hidden.filter(((_, room)) => is_match(me.side(), room.side()))
@@ -57,8 +59,11 @@ export query rooms(user: User, db: State) -> RoomBoard? {
   }
 
   claim if succeeds and result is some(sent) and db.seekers.row(user.id) is some(me) {
-    of_list = Tally { total: not_hidden.size, matches: sent.rooms.size, costs: sent.tally.costs }
-    of_list.is_right(me.side(), not_hidden.map(((_, room)) => room.side()))
+    sent.tally.is_right(
+      me.side(),
+      not_hidden.map(((_, room)) => room.side()),
+      hidden.map(((_, room)) => room.side()),
+    )
   }
 
   claim if succeeds and result is some(sent) and db.seekers.row(user.id) is some(me) {
@@ -72,21 +77,18 @@ export query rooms(user: User, db: State) -> RoomBoard? {
     })
   }
 
-  claim if succeeds and result is some(sent) and db.seekers.row(user.id) is some(me) {
-    sent.tally.hidden_one_away == on_board.count(((id, room)) => {
-      db.hidden_rooms.row((id, user.id)) is not none
-        and matching.is_one_away(me.side(), room.side())
-    })
+  claim if succeeds and result is some(sent) {
+    sent.tally.matches == sent.rooms.size + sent.hidden_count
   }
 
   seeker = try access.own_seeker(db, user)
-  tally = try access.tally_of_rooms(db, user)
+  sides = access.room_sides(db, user)
   matches = access.unhidden_matching_rooms(db, user)
   RoomBoard {
     my_answers: seeker.lifestyle.answers,
     rooms: matches.reversed().map(((id, found)) => ShownRoom(db, user, id, found)),
-    hidden_count: tally.matches - matches.size,
-    tally,
+    hidden_count: matching.count_matches(seeker.side(), sides.hidden),
+    tally: matching.tally(seeker.side(), sides.unhidden, sides.hidden),
   }
 }
 
@@ -105,11 +107,12 @@ export query seekers(user: User, db: State, room_id: Text) -> SeekerBoard {
   }
 
   claim if succeeds and db.rooms.row(room_id) is some(mine) {
-    result.tally.is_right(mine.side(), on_board.map(((_, seeker)) => seeker.side()))
+    result.tally.is_right(mine.side(), on_board.map(((_, seeker)) => seeker.side()), [])
   }
 
   claim if succeeds { result.tally.matches == result.seekers.size }
 
+  room = access.own_room(db, user, room_id)
   matches = access.matching_seekers(db, user, room_id)
   candidates = matches.map(((id, found)) => Candidate {
     seeker: ShownSeeker(db, id, found),
@@ -122,8 +125,8 @@ export query seekers(user: User, db: State, room_id: Text) -> SeekerBoard {
   soonest_first = candidates.sorted_by(it => (it.seeker.introduction.move_in, it.seeker.name[..]))
   proof permutation_map(soonest_first, unsorted, it => it.seeker.id)
   SeekerBoard {
-    room: OwnRoom(db, user, room_id, access.own_room(db, user, room_id)),
+    room: OwnRoom(db, user, room_id, room),
     seekers: soonest_first,
-    tally: access.tally_of_seekers(db, user, room_id),
+    tally: matching.tally(room.side(), access.seeker_sides(db, user)),
   }
 }

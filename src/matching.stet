@@ -256,29 +256,39 @@ fn step_for(dealbreaker: Dealbreaker, mine: Side, others: [Side]) -> Step? {
 
 pub data Cost { dealbreaker: Dealbreaker, count: Int, step: Step? = none }
 
-// Out of `total` on the other side of the board, how many fit, and what each dealbreaker costs.
-// `hidden_one_away` counts the rooms that would be in a cost if the seeker hadn't hidden them.
-pub data Tally { total: Int, matches: Int, costs: List<Cost>, hidden_one_away: Int = 0 }
+// The numbers in a panel, which mean the same for a host and a seeker. The other side of the board
+// is in two parts: what the reader has `hidden`, and the `others`. A host has nothing hidden.
+//
+// Hiding a room leaves the totals as they were. But no Drop or step would make it appear, so it's
+// in no cost.
+pub data Tally {
+  total: Int,            // everyone on the other side, hidden or not
+  matches: Int,          // those who fit, hidden or not
+  costs: List<Cost>,     // what each dealbreaker costs, among those who aren't hidden
+  hidden_one_away: Int,  // those who are hidden, and would otherwise be in a cost
+}
 
-pub spec fn Tally.is_right(self, mine: Side, others: [Side]) -> Bool {
-  @total == others.size
-    and @matches == others.count(theirs => would_pass(mine, theirs, none))
+pub spec fn Tally.is_right(self, mine: Side, others: [Side], hidden: [Side]) -> Bool {
+  shown = others.count(theirs => would_pass(mine, theirs, none))
+  @total == others.size + hidden.size
+    and @matches == shown + hidden.count(theirs => would_pass(mine, theirs, none))
+    and @hidden_one_away == hidden.count(theirs => is_one_away(mine, theirs))
     and @costs.map(cost => cost.dealbreaker) == dealbreakers_of(mine)
     and (every cost in @costs { is_step_for(cost.dealbreaker, cost.step, mine, others) })
     and every cost in @costs {
-      @matches + cost.count == others.count(theirs => would_pass(mine, theirs, cost.dealbreaker))
+      shown + cost.count == others.count(theirs => would_pass(mine, theirs, cost.dealbreaker))
     }
 }
 
-pub fn tally(mine: Side, others: [Side]) -> Tally {
-  claim result.is_right(mine, others)
-  claim result.matches == others.count(theirs => is_match(mine, theirs))
+pub fn tally(mine: Side, others: [Side], hidden: [Side] = []) -> Tally {
+  claim result.is_right(mine, others, hidden)
+  claim result.matches == count_matches(mine, others) + count_matches(mine, hidden)
   claim result.costs.map(cost => cost.dealbreaker) == dealbreakers_of(mine)
   claim every cost in result.costs { cost.count == cost_of(cost.dealbreaker, mine, others) }
 
   Tally {
-    total: others.size,
-    matches: others.count(theirs => is_match(mine, theirs)),
+    total: others.size + hidden.size,
+    matches: count_matches(mine, others) + count_matches(mine, hidden),
     costs: dealbreakers_of(mine).map(dealbreaker => {
       Cost {
         dealbreaker,
@@ -286,7 +296,14 @@ pub fn tally(mine: Side, others: [Side]) -> Tally {
         step: step_for(dealbreaker, mine, others),
       }
     }),
+    hidden_one_away: hidden.count(theirs => is_one_away(mine, theirs)),
   }
+}
+
+pub fn count_matches(mine: Side, others: [Side]) -> Int {
+  claim result == others.count(theirs => is_match(mine, theirs))
+
+  others.count(theirs => is_match(mine, theirs))
 }
 
 // ## Marking and dropping an answer

@@ -45,9 +45,21 @@ test "a dealbreaker's count has only the pairings that it alone blocks" {
     == [(Dealbreaker.answer(:cats), 2), (:answer(:dogs), 0), (:answer(:smoking_indoors), 1)]
 }
 
+test "those who are hidden are in the totals, and in no cost" {
+  mine = side(refuses: [:cats, :dogs])
+  hidden = [side(), side(has: [:cats]), side(has: [:dogs]), side(has: [:cats, :dogs])]
+  counted = tally(mine, [side(), side(has: [:cats])], hidden)
+  expect counted.total == 6 and counted.matches == 2 and counted.hidden_one_away == 2
+  expect counted.costs.map(cost => cost.count) == [1, 0]
+}
+
 test "on an empty board, a dealbreaker costs nothing" {
-  expect tally(side(refuses: [:cats]), [])
-    == Tally { total: 0, matches: 0, costs: [Cost { dealbreaker: :answer(:cats), count: 0 }] }
+  expect tally(side(refuses: [:cats]), []) == Tally {
+    total: 0,
+    matches: 0,
+    costs: [Cost { dealbreaker: :answer(:cats), count: 0 }],
+    hidden_one_away: 0,
+  }
 }
 
 test "marking a dealbreaker twice, as from two tabs, marks it once" {
@@ -132,5 +144,5 @@ test "every count and step is what trying each figure finds" (
   }
 
   expect tally(me.as_side(is_host), others.map(other => other.as_side(not is_host)))
-    == Tally { total: others.size, matches: now, costs: expected }
+    == Tally { total: others.size, matches: now, costs: expected, hidden_one_away: 0 }
 }

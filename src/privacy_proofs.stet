@@ -7,7 +7,6 @@ import ../share/fields { Phone }
 import ./access
 import ./board { ShownRoom }
 import ./every_call { Read, Write, perform, reply_to }
-import ./matching { is_one_away }
 import ./rows { Contact, Room }
 import ./state { State }
 
@@ -105,7 +104,7 @@ fn no_board_tells(one: State, two: State, user: User) -> ProofOnly<Bool> fails n
 
 proof fn same_rooms_hidden(one: State, two: State, user: User) {
   require look_alike(one, two, user)
-  claim identical(access.tally_of_rooms(one, user), access.tally_of_rooms(two, user))
+  claim identical(access.room_sides(one, user), access.room_sides(two, user))
   claim identical(access.unhidden_matching_rooms(one, user), access.unhidden_matching_rooms(two, user))
 
   spec on_board = access.rooms_on_board(one, user.id)
@@ -117,15 +116,13 @@ proof fn same_rooms_hidden(one: State, two: State, user: User) {
   )
 
   prove identical(access.rooms_not_hidden(one, user.id), access.rooms_not_hidden(two, user.id))
-  if one.seekers.row(user.id) is some(me) {
-    count_same(
-      on_board,
-      ((id, room)) => one.hidden_rooms.row((id, user.id)) is not none
-        and is_one_away(me.side(), room.side()),
-      ((id, room)) => two.hidden_rooms.row((id, user.id)) is not none
-        and is_one_away(me.side(), room.side()),
-    )
-  }
+  filter_same(
+    on_board,
+    ((id, _)) => one.hidden_rooms.row((id, user.id)) is not none,
+    ((id, _)) => two.hidden_rooms.row((id, user.id)) is not none,
+  )
+
+  prove identical(access.rooms_hidden(one, user.id), access.rooms_hidden(two, user.id))
 }
 
 // ## Writes
