@@ -156,20 +156,19 @@ pub fn photo(db: State, user: User, room_id: Str, id: Str) -> SavedFile? {
   if may_see_photos(db, user, room_id) { db.photos.get((room_id, id)) } else { none }
 }
 
-// Why the user can't ask about this room, or none if they can.
-pub fn refusal_to_ask(db: State, user: User, room_id: Str) -> Text? {
-  room = db.rooms.get(room_id) else return "This room is no longer on the board."
-  if room.host_id == user.id { return "This is your own room." }
-  if not is_offered_to(db, user, room) { return "This room is no longer on the board." }
-  if not db.seekers.has(user.id) { return "Describe yourself before you ask about a room." }
-  if not db.fits(room_id, user.id) {
-    return "Your dealbreakers or the host's now rule this room out."
-  }
+pub type Obstacle = off_the_board | own_room | no_profile | ruled_out | already_asked | declined
 
+// What keeps the user from asking about this room, if anything does.
+pub fn obstacle_to_asking(db: State, user: User, room_id: Str) -> Obstacle? {
+  room = db.rooms.get(room_id) else return :off_the_board
+  if room.host_id == user.id { return :own_room }
+  if not is_offered_to(db, user, room) { return :off_the_board }
+  if not db.seekers.has(user.id) { return :no_profile }
+  if not db.fits(room_id, user.id) { return :ruled_out }
   match db.requests.get((room_id, user.id))?.status {
     none | some(:withdrawn) => none
-    some(:waiting) | some(:accepted) => "You've already asked about this room."
-    some(:declined) => "The host has declined, so you can't ask about this room again."
+    some(:waiting) | some(:accepted) => :already_asked
+    some(:declined) => :declined
   }
 }
 

@@ -125,7 +125,7 @@ pub fn host_can_decline_from_any_card(
 ) {
   proved require db.is_host(host.id, card.room_id) and card.seeker_id == seeker.id
   proved require status_of(db, card.room_id, seeker.id) is some(:waiting) | some(:withdrawn)
-  claim succeeds and access.refusal_to_ask(db, seeker, card.room_id) is not none
+  claim succeeds and access.obstacle_to_asking(db, seeker, card.room_id) is not none
 
   requests.decline(host, edit db, edit tx, Seen.of(card))
 }

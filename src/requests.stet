@@ -3,6 +3,7 @@ import calls { Seen }
 import server/backend { Tx, User }
 import ../share/fields { Description }
 import ./access
+import ./access { Obstacle }
 import ./inbox { Received, Sent }
 import ./news
 import ./rows { Pairing, Request, Status }
@@ -10,6 +11,15 @@ import ./slips
 import ./state { State }
 
 const gone = "That request is no longer there."
+
+pub table refusal_for(obstacle: Obstacle) -> Str {
+  :off_the_board => "This room is no longer on the board."
+  :own_room      => "This is your own room."
+  :no_profile    => "Describe yourself before you ask about a room."
+  :ruled_out     => "Your dealbreakers or the host's now rule this room out."
+  :already_asked => "You've already asked about this room."
+  :declined      => "The host has declined, so you can't ask about this room again."
+}
 
 // Whether a change saved this request and nothing else, so that no address or number was copied.
 spec fn saved_just(before: State, after: State, pairing: Pairing, request: Request) -> Bool {
@@ -27,14 +37,17 @@ export mutation ask(user: User, edit db: State, edit tx: Tx, room_id: Text, mess
   spec request = Request { message, status: :waiting, asked_at: old tx.now }
   claim if succeeds { saved_just(old db, db, (room_id, user.id), request) }
   claim if slips.check_no_details(message, access.own_details(old db, user)) succeeds {
-    succeeds == (access.refusal_to_ask(old db, user, room_id) is none)
+    succeeds == (access.obstacle_to_asking(old db, user, room_id) is none)
   }
 
   claim before news.tell(_, to, told, _) {
     (old db).rooms.row(room_id)?.host_id == to and told is :asked
   }
 
-  if access.refusal_to_ask(db, user, room_id) is some(reason) { fail calls.invalid(reason) }
+  if access.obstacle_to_asking(db, user, room_id) is some(obstacle) {
+    fail calls.invalid(refusal_for(obstacle))
+  }
+
   slips.check_no_details(message, access.own_details(db, user))
 
   // Someone who withdraws and asks again within a day doesn't cause a second mail.

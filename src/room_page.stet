@@ -5,6 +5,7 @@ import ../share/questions { Answer }
 import ./access
 import ./board { ShownRoom }
 import ./inbox { Sent }
+import ./requests
 import ./state { State }
 
 // `refusal` says why they can't ask about it, if they can't.
@@ -20,6 +21,6 @@ export query get(user: User, db: State, id: Text) -> RoomPage {
     room: ShownRoom(db, user, id, room),
     my_answers: seeker.lifestyle.answers,
     request: inbox.find_sent(db, user, id),
-    refusal: access.refusal_to_ask(db, user, id),
+    refusal: access.obstacle_to_asking(db, user, id).map(it => Text(requests.refusal_for(it))),
   }
 }
