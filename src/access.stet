@@ -1,5 +1,5 @@
-// Who may see what. Queries and mutations get their rows from these functions, and don't test the
-// user themselves.
+// Who may see what, and ask about what. Queries and mutations get their rows from these functions,
+// and don't test the user, or who is disabled, for themselves.
 import calls
 import server/backend { User }
 import server/backend_uploads { SavedFile }
@@ -8,6 +8,9 @@ import ../share/fields { Phone }
 import ./matching { is_match }
 import ./rows { Contact, Pairing, Request, Room, Seeker, Side }
 import ./state { State }
+
+// A member whom staff have disabled isn't available. Nothing of theirs is shown but an acceptance.
+fn is_available(db: State, member_id: Str) -> Bool { not db.disabled.has(member_id) }
 
 // ## A member's own rows
 
@@ -47,7 +50,7 @@ pub spec fn seekers_on_board(db: State, user_id: Str) -> [(Text, Seeker)] {
 }
 
 fn is_offered_to(db: State, user: User, room: Room) -> Bool {
-  room.is_listed and room.host_id != user.id and not db.disabled.has(room.host_id)
+  room.is_listed and room.host_id != user.id and is_available(db, room.host_id)
 }
 
 // These include those who don't fit, so they stay in this file.
@@ -67,7 +70,7 @@ fn listed_seekers(db: State, user: User) -> List<(Text, Seeker)> {
   claim identical(result, seekers_on_board(db, user.id))
 
   db.seekers.all().to_list().filter(((id, seeker)) => {
-    seeker.is_listed and id != user.id and not db.disabled.has(id)
+    seeker.is_listed and id != user.id and is_available(db, id)
   })
 }
 
@@ -129,7 +132,7 @@ pub fn room_to_open(db: State, user: User, room_id: Str) -> Room? {
   }
 
   room = try db.rooms.get(room_id)
-  if db.disabled.has(room.host_id) { return none }
+  if not is_available(db, room.host_id) { return none }
   may_open = match sent_request(db, user, room_id)?.status {
     some(:accepted) => true
     some(:waiting) => db.fits(room_id, user.id)
@@ -211,6 +214,10 @@ pub fn received_requests(db: State, user: User) -> List<Pairing> {
   own_rooms(db, user).flat_map(((room_id, _)) => db.requests.all().under(room_id).keys())
 }
 
+fn is_accepted(db: State, room_id: Str, seeker_id: Str) -> Bool {
+  db.requests.get((room_id, seeker_id))?.status == :accepted
+}
+
 // The accepted requests for one of the user's rooms, including those of disabled seekers.
 pub fn acceptances(db: State, user: User, room_id: Str) -> List<Pairing> {
   claim every pairing: Pairing {
@@ -224,6 +231,9 @@ pub fn acceptances(db: State, user: User, room_id: Str) -> List<Pairing> {
   db.requests.all().under(room_id).keys().filter(pairing => is_accepted(db, room_id, pairing.1))
 }
 
+// Whether an accepted seeker may be named to the host, and so be chosen to see a new address.
+pub fn may_be_named(db: State, seeker_id: Str) -> Bool { is_available(db, seeker_id) }
+
 pub fn is_invited(db: State, user: User, room_id: Str, seeker_id: Str) -> Bool {
   is_part_of(db, user, room_id, seeker_id) and db.invitations.has((room_id, seeker_id))
 }
@@ -232,29 +242,52 @@ fn is_part_of(db: State, user: User, room_id: Str, seeker_id: Str) -> Bool {
   seeker_id == user.id or db.is_host(user.id, room_id)
 }
 
+// What a request's cards are drawn from. `seeker_side` is only for telling whether the two still fit.
+pub data Parties {
+  room: Room,
+  seeker_side: Side,
+  seeker_profile: Seeker?,
+  is_host_available: Bool,
+  is_seeker_available: Bool,
+}
+
 // The two sides of a request that the user has sent or received. If either has been disabled, only
-// an acceptance is shown, so that the other can still end it.
-pub fn parties(db: State, user: User, pairing: Pairing) -> (Room, Seeker)? {
+// an acceptance is shown, so that the other can still end it. It has the seeker's profile only while
+// they're available, and either stand accepted or are waiting and fit.
+pub fn parties(db: State, user: User, pairing: Pairing) -> Parties? {
+  spec saved_status = db.requests.row(pairing)?.status
   claim if result is not none {
     db.rooms.row(pairing.0) is some(room)
       and (user.id == room.host_id or user.id == pairing.1)
-      and (db.requests.row(pairing)?.status == :accepted
+      and (saved_status == :accepted
         or (db.disabled.row(room.host_id) is none and db.disabled.row(pairing.1) is none))
   }
 
+  claim if result is some(found) and found.seeker_profile is not none {
+    db.disabled.row(pairing.1) is none
+      and (saved_status == :accepted or (saved_status == :waiting and db.fits(pairing.0, pairing.1)))
+  }
+
   (room_id, seeker_id) = pairing
-  if not is_part_of(db, user, room_id, seeker_id) or not db.requests.has(pairing) { return none }
-  room = try db.rooms.get(room_id)
-  is_either_disabled = db.disabled.has(room.host_id) or db.disabled.has(seeker_id)
-  if is_either_disabled and not is_accepted(db, room_id, seeker_id) { return none }
-  (room, try db.seekers.get(seeker_id))
+  if not is_part_of(db, user, room_id, seeker_id) { return none }
+  status = (try db.requests.get(pairing)).status
+  (room, seeker) = (try db.rooms.get(room_id), try db.seekers.get(seeker_id))
+  is_host_available = is_available(db, room.host_id)
+  is_seeker_available = is_available(db, seeker_id)
+  if status is not :accepted and not (is_host_available and is_seeker_available) { return none }
+
+  seeker_side = seeker.side()
+  is_alive = status is :accepted or (status is :waiting and is_match(room.side(), seeker_side))
+  seeker_profile = if is_seeker_available and is_alive { seeker } else { none }
+  Parties { room, seeker_side, seeker_profile, is_host_available, is_seeker_available }
 }
 
 // ## Addresses and phone numbers
 // main.stet claims that nothing else can look inside these rows.
 
-fn is_accepted(db: State, room_id: Str, seeker_id: Str) -> Bool {
-  db.requests.get((room_id, seeker_id))?.status == :accepted
+// Whether a request shows one side's details to the other. `owner_id` is whose they are.
+fn reveals(db: State, room_id: Str, seeker_id: Str, owner_id: Str) -> Bool {
+  is_accepted(db, room_id, seeker_id) and is_available(db, owner_id)
 }
 
 pub fn own_phone(db: State, user: User) -> Phone? {
@@ -271,8 +304,8 @@ pub fn seeker_phone(db: State, user: User, room_id: Str, seeker_id: Str) -> Phon
       and db.disabled.row(seeker_id) is none
   }
 
-  if not db.is_host(user.id, room_id) or not is_accepted(db, room_id, seeker_id) { return none }
-  if db.disabled.has(seeker_id) { return none }
+  if not db.is_host(user.id, room_id) { return none }
+  if not reveals(db, room_id, seeker_id, seeker_id) { return none }
   stored = try db.seeker_phones.get(seeker_id)
   stored.read(private_rows.read_as(seeker_id))
 }
@@ -286,8 +319,7 @@ pub fn room_contact(db: State, user: User, room_id: Str) -> Contact? {
   }
 
   host_id = (try db.rooms.get(room_id)).host_id
-  is_revealed = is_accepted(db, room_id, user.id) and not db.disabled.has(host_id)
-  if host_id != user.id and not is_revealed { return none }
+  if host_id != user.id and not reveals(db, room_id, user.id, host_id) { return none }
   stored = try db.contacts.get(room_id)
   stored.read(private_rows.read_as(stored.owner))
 }

@@ -58,16 +58,16 @@ pub data Sent {
 
 pub fn find_sent(db: State, user: User, room_id: Str) -> Sent? {
   request = try access.sent_request(db, user, room_id)
-  (room, seeker) = try access.parties(db, user, (room_id, user.id))
+  parties = try access.parties(db, user, (room_id, user.id))
   contact = access.room_contact(db, user, room_id)
   Sent {
     room_id,
-    room_title: room.details.title,
-    host_name: name_of(db, room.host_id),
-    is_host_available: not db.disabled.has(room.host_id),
+    room_title: parties.room.details.title,
+    host_name: name_of(db, parties.room.host_id),
+    is_host_available: parties.is_host_available,
     message: request.message,
     asked_at: request.asked_at,
-    standing: standing_of(request, seeker.side(), room.side()),
+    standing: standing_of(request, parties.seeker_side, parties.room.side()),
     may_open_room: access.room_to_open(db, user, room_id) is not none,
     address: contact?.address,
     phone: contact?.phone,
@@ -90,23 +90,17 @@ pub data Received {
 
 pub fn find_received(db: State, user: User, room_id: Str, seeker_id: Str) -> Received? {
   request = try access.received_request(db, user, room_id, seeker_id)
-  (room, seeker) = try access.parties(db, user, (room_id, seeker_id))
-  standing = standing_of(request, room.side(), seeker.side())
-  is_seeker_available = not db.disabled.has(seeker_id)
+  parties = try access.parties(db, user, (room_id, seeker_id))
   Received {
     room_id,
-    room_title: room.details.title,
+    room_title: parties.room.details.title,
     seeker_id,
     seeker_name: name_of(db, seeker_id),
-    is_seeker_available,
-    seeker: if is_seeker_available and standing is :waiting | :accepted {
-      ShownSeeker(db, seeker_id, seeker)
-    } else {
-      none
-    },
+    is_seeker_available: parties.is_seeker_available,
+    seeker: parties.seeker_profile.map(seeker => ShownSeeker(db, seeker_id, seeker)),
     message: request.message,
     asked_at: request.asked_at,
-    standing,
+    standing: standing_of(request, parties.room.side(), parties.seeker_side),
     phone: access.seeker_phone(db, user, room_id, seeker_id),
   }
 }

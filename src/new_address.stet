@@ -58,11 +58,12 @@ pub fn settle_acceptances(
 
   accepted = access.acceptances(db, user, room_id)
   named_ids = choice?.named_ids else []
-  if accepted.any(((_, id)) => not db.disabled.has(id) and not named_ids.has(id)) {
+  if accepted.any(((_, id)) => access.may_be_named(db, id) and not named_ids.has(id)) {
     fail choice_needed()
   }
 
-  ended = accepted.filter(((_, id)) => db.disabled.has(id) or choice?.shows_address != true)
+  ended =
+    accepted.filter(((_, id)) => not access.may_be_named(db, id) or choice?.shows_address != true)
   prove every pairing: Pairing {
     ended.has(pairing) == should_end(db, room_id, choice, pairing)
   }
