@@ -69,9 +69,9 @@ fn unhidden_rooms(db: State, user: User) -> List<(Text, Room)> {
 fn listed_seekers(db: State, user: User) -> List<(Text, Seeker)> {
   claim identical(result, seekers_on_board(db, user.id))
 
-  db.seekers.all().to_list().filter(((id, seeker)) => {
-    seeker.is_listed and id != user.id and is_available(db, id)
-  })
+  db.seekers.all()
+    .to_list()
+    .filter(((id, seeker)) => seeker.is_listed and id != user.id and is_available(db, id))
 }
 
 pub fn unhidden_matching_rooms(db: State, user: User) -> List<(Text, Room)> {
@@ -110,7 +110,9 @@ pub fn room_sides(db: State, user: User) -> RoomSides {
 
   listed = listed_rooms(db, user)
   RoomSides {
-    unhidden: listed.filter(((id, _)) => not has_hidden(db, user, id)).map(((_, room)) => room.side()),
+    unhidden: listed
+      .filter(((id, _)) => not has_hidden(db, user, id))
+      .map(((_, room)) => room.side()),
     hidden: listed.filter(((id, _)) => has_hidden(db, user, id)).map(((_, room)) => room.side()),
   }
 }
@@ -242,7 +244,8 @@ fn is_part_of(db: State, user: User, room_id: Str, seeker_id: Str) -> Bool {
   seeker_id == user.id or db.is_host(user.id, room_id)
 }
 
-// What a request's cards are drawn from. `seeker_side` is only for telling whether the two still fit.
+// What a request's cards are drawn from. `seeker_side` is only for telling whether the two still
+// fit.
 pub data Parties {
   room: Room,
   seeker_side: Side,
@@ -252,8 +255,8 @@ pub data Parties {
 }
 
 // The two sides of a request that the user has sent or received. If either has been disabled, only
-// an acceptance is shown, so that the other can still end it. It has the seeker's profile only while
-// they're available, and either stand accepted or are waiting and fit.
+// an acceptance is shown, so that the other can still end it. It has the seeker's profile only
+// while they're available, and either stand accepted or are waiting and fit.
 pub fn parties(db: State, user: User, pairing: Pairing) -> Parties? {
   spec saved_status = db.requests.row(pairing)?.status
   claim if result is not none {
@@ -265,7 +268,8 @@ pub fn parties(db: State, user: User, pairing: Pairing) -> Parties? {
 
   claim if result is some(found) and found.seeker_profile is not none {
     db.disabled.row(pairing.1) is none
-      and (saved_status == :accepted or (saved_status == :waiting and db.fits(pairing.0, pairing.1)))
+      and (saved_status == :accepted
+        or (saved_status == :waiting and db.fits(pairing.0, pairing.1)))
   }
 
   (room_id, seeker_id) = pairing

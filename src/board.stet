@@ -37,8 +37,8 @@ pub fn ShownSeeker.new(db: State, id: Str, seeker: Seeker) -> ShownSeeker {
   ShownSeeker { id, name, introduction: seeker.introduction, answers: seeker.lifestyle.answers }
 }
 
-// `hidden_count` is how many more would be in `rooms` if the user hadn't hidden them. With `rooms`, it
-// makes up `tally.matches`.
+// `hidden_count` is how many more would be in `rooms` if the user hadn't hidden them. With `rooms`,
+// it makes up `tally.matches`.
 pub data RoomBoard {
   my_answers: List<Answer>,
   rooms: List<ShownRoom>,

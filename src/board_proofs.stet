@@ -1,10 +1,9 @@
 // Proves the promise that a count makes: look at the board, press Drop or take a step, and look
-// again, and there are exactly that many more. It also proves that a hidden room stays off it.
-// Nothing calls this code.
-import server/backend { Tx, User }
+// again, and there are exactly that many more. Those are rules 2 and 10 in NOTES.md. Nothing calls
+// this code.
+import server/backend { User }
 import ./access
 import ./board
-import ./every_call { Write, perform }
 import ./hosting
 import ./matching
 import ./profile
@@ -82,33 +81,4 @@ pub fn host_gains_what_a_step_offered(
   hosting.adjust(user, edit db, room_id, step.change)
   after = board.seekers(user, db, room_id)
   after.seekers.size == before.seekers.size + step.count
-}
-
-// ## Hidden rooms
-
-// Rule 12 in NOTES.md, with the proof below. This returns whether the write was saved.
-pub fn room_stays_hidden(
-  edit db: State,
-  edit tx: Tx,
-  writer: User,
-  write: Write,
-  room_id: Text,
-  seeker_id: Text,
-) -> Bool {
-  proved require db.hidden_rooms.row((room_id, seeker_id)) is not none
-  claim if result and db.hidden_rooms.row((room_id, seeker_id)) is none {
-    db.rooms.row(room_id) is none
-      or (writer.id == seeker_id
-        and (write is :unhide_all or (write is :unhide(id) and id == room_id)))
-  }
-
-  not perform(writer, edit db, edit tx, write).is_refusal()
-}
-
-pub fn hidden_room_is_not_shown(db: State, user: User, room_id: Text) -> Bool {
-  proved require db.hidden_rooms.row((room_id, user.id)) is not none
-  claim succeeds and result
-
-  found = board.rooms(user, db) else return true
-  not found.rooms.map(room => room.id).has(room_id)
 }

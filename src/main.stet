@@ -15,8 +15,11 @@ import server/saved_state
 import ./access
 import ./board_proofs
 import ./dealbreaker_proofs
+import ./disabled_proofs
+import ./hiding_proofs
 import ./hosting
 import ./inbox
+import ./new_address_proofs
 import ./people
 import ./privacy_proofs
 import ./profile

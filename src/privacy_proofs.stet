@@ -105,7 +105,10 @@ fn no_board_tells(one: State, two: State, user: User) -> ProofOnly<Bool> fails n
 proof fn same_rooms_hidden(one: State, two: State, user: User) {
   require look_alike(one, two, user)
   claim identical(access.room_sides(one, user), access.room_sides(two, user))
-  claim identical(access.unhidden_matching_rooms(one, user), access.unhidden_matching_rooms(two, user))
+  claim identical(
+    access.unhidden_matching_rooms(one, user),
+    access.unhidden_matching_rooms(two, user),
+  )
 
   spec on_board = access.rooms_on_board(one, user.id)
   prove identical(on_board, access.rooms_on_board(two, user.id))
