@@ -5,7 +5,7 @@ import ./access
 import ./account { name_of }
 import ./hosting { OwnRoom }
 import ./matching { Tally, is_match }
-import ./rows { Introduction, Room, RoomDetails, Seeker, Status }
+import ./rows { Introduction, Room, RoomDetails, Seeker, Side, Status }
 import ./state { State }
 
 pub data ShownRoom {
@@ -82,14 +82,35 @@ export query rooms(user: User, db: State) -> RoomBoard? {
   }
 
   seeker = try access.own_seeker(db, user)
-  sides = access.room_sides(db, user)
   matches = access.unhidden_matching_rooms(db, user)
+  cards = matches.reversed().map(((id, found)) => ShownRoom(db, user, id, found))
+  prove identical(matches, not_hidden.filter(((_, room)) => is_match(seeker.side(), room.side())))
+  prove identical(cards.map(room => room.id), matches.reversed().map(((id, _)) => id))
+
+  sides = access.room_sides(db, user)
+  proof parts_add_up(db, user.id, seeker.side())
   RoomBoard {
     my_answers: seeker.lifestyle.answers,
-    rooms: matches.reversed().map(((id, found)) => ShownRoom(db, user, id, found)),
+    rooms: cards,
     hidden_count: matching.count_matches(seeker.side(), sides.hidden),
     tally: matching.tally(seeker.side(), sides.unhidden, sides.hidden),
   }
+}
+
+// Each room on the board is hidden or not, so the two parts add up to the totals.
+proof fn parts_add_up(db: State, user_id: Str, mine: Side) {
+  spec on_board = access.rooms_on_board(db, user_id)
+  spec not_hidden = access.rooms_not_hidden(db, user_id)
+  spec hidden = access.rooms_hidden(db, user_id)
+  spec in_list = not_hidden.map(((_, room)) => room.side()).count(theirs => is_match(mine, theirs))
+  spec left_out = hidden.map(((_, room)) => room.side()).count(theirs => is_match(mine, theirs))
+  claim in_list == not_hidden.filter(((_, room)) => is_match(mine, room.side())).size
+  claim left_out == on_board.count(((id, room)) => {
+    is_match(mine, room.side()) and db.hidden_rooms.row((id, user_id)) is not none
+  })
+
+  claim not_hidden.size + hidden.size == on_board.size
+  claim in_list + left_out == on_board.count(((_, room)) => is_match(mine, room.side()))
 }
 
 // A seeker who fits a room, and how things stand between them.

@@ -282,7 +282,9 @@ pub spec fn Tally.is_right(self, mine: Side, others: [Side], hidden: [Side]) -> 
 
 pub fn tally(mine: Side, others: [Side], hidden: [Side] = []) -> Tally {
   claim result.is_right(mine, others, hidden)
-  claim result.matches == count_matches(mine, others) + count_matches(mine, hidden)
+  claim result.matches
+    == others.count(theirs => is_match(mine, theirs))
+      + hidden.count(theirs => is_match(mine, theirs))
   claim result.costs.map(cost => cost.dealbreaker) == dealbreakers_of(mine)
   claim every cost in result.costs { cost.count == cost_of(cost.dealbreaker, mine, others) }
 
@@ -301,8 +303,6 @@ pub fn tally(mine: Side, others: [Side], hidden: [Side] = []) -> Tally {
 }
 
 pub fn count_matches(mine: Side, others: [Side]) -> Int {
-  claim result == others.count(theirs => is_match(mine, theirs))
-
   others.count(theirs => is_match(mine, theirs))
 }
 
