@@ -26,7 +26,8 @@ pub table Answer  | question: Question | label: Str {
   no_quiet_hours  | :quiet_hours       | "No quiet hours"
 }
 
-// Whom an answer describes.
+// Whom an answer describes, or whose a dealbreaker is. A host speaks for a home, and a seeker for a
+// person.
 pub type Subject = home | person
 
 pub fn Subject.other(self) -> Subject {

@@ -9,7 +9,7 @@ import ./layout { Shell }
 import ./paging { PageButtons, on_page }
 import ./room_card { RoomCard }
 import ./room_drawing { RoomDrawing }
-import ./undo
+import ./undo { save_with_undo }
 
 table Order | label: Str {
   newest    | "Newest first"
@@ -39,7 +39,11 @@ view BoardScreen(
       <a class="button" href="/profile"><Icon name={icons.pencil}/> "Edit your profile"</a>
     </header>
     <div class="with-aside">
-      <DealbreakerPanel tally={found.tally} whose={:mine}/>
+      <DealbreakerPanel
+        tally={found.tally}
+        owner={:person}
+        on.press={await save_with_undo(:to_profile(value.tweak), value.news)}
+      />
       <div class="stack">
         if found.hidden_count > 0 {
           <div class="row">
@@ -89,11 +93,6 @@ fn arranged(newest_first: [ShownRoom], search: Str, order: Order) -> List<ShownR
   }
 }
 
-fn hide(id: Text, title: Text) {
-  await Server.hiding.hide(id)
-  undo.offer("“{title}” is hidden.", :unhide(id))
-}
-
 view RoomPages(rooms: List<ShownRoom>, edit page: Int) {
   if rooms.is_empty() {
     <p class="empty">"None of the rooms that fit you mention that."</p>
@@ -120,7 +119,7 @@ view RoomPages(rooms: List<ShownRoom>, edit page: Int) {
           <button
             class="small"
             aria-label="Not for me: {room.details.title}"
-            on.click={await hide(room.id, room.details.title)}
+            on.click={await save_with_undo(:hide(room.id), "“{room.details.title}” is hidden.")}
           >
             <Icon name={icons.eye_off}/>
             "Not for me"

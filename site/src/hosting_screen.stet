@@ -12,6 +12,7 @@ import ./paging { PageButtons, on_page }
 import ./room_card { RoomCard, RoomFacts }
 import ./room_photos { PhotoEditor }
 import ./seeker_summary { SeekerSummary }
+import ./undo { save_with_undo }
 
 view HostingScreen() at "/hosting" in Shell {
   live rooms = await Server.hosting.mine()
@@ -44,7 +45,11 @@ view OwnRoomScreen(id: Text, edit page: Int = 1) at "/hosting/{id}" in Shell {
 
   <RoomHeader room={@found.room}/>
   <div class="with-aside">
-    <DealbreakerPanel tally={@found.tally} whose={:room(id)}/>
+    <DealbreakerPanel
+      tally={@found.tally}
+      owner={:home}
+      on.press={await save_with_undo(:to_room(id, value.tweak), value.news)}
+    />
     <div class="stack">
       <PhotoEditor room_id={id} photo_ids={@found.room.photo_ids}/>
       <h2>"Seekers who fit ({@found.seekers.size})"</h2>

@@ -101,11 +101,7 @@ view EditRoomScreen(id: Text) at "/hosting/{id}/edit" in Shell {
 
 view ListingFields(edit listing: Draft<Listing>) {
   <DetailFields details={edit @listing.details}/>
-  <LimitFields
-    limits={edit @listing.limits}
-    money_label="Budget under the rent"
-    date_label="Need someone by"
-  />
+  <LimitFields limits={edit @listing.limits} owner={:home}/>
   <div class="card stack">
     <hgroup>
       <h2>"How the home lives"</h2>

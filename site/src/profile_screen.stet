@@ -60,11 +60,7 @@ view ProfileScreen() at "/profile" in Shell {
         "Let hosts find me before I've asked"
       </label>
     </div>
-    <LimitFields
-      limits={edit @draft.limits}
-      money_label="Rent over my budget"
-      date_label="Need a room by"
-    />
+    <LimitFields limits={edit @draft.limits} owner={:person}/>
     <div class="card stack">
       <hgroup>
         <h2><Icon name={icons.lock}/> " Kept private"</h2>

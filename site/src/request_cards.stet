@@ -1,7 +1,6 @@
 // A request, as its seeker and its host each see it.
 import calls { Seen }
 import icons { Icon }
-import locale
 import widgets/dialog
 import widgets/relative_time { RelativeTime }
 import ../../share/fields { number_to_dial }
@@ -9,8 +8,8 @@ import ../../share/questions { Subject }
 import ../../src/inbox { Received, Sent, Standing }
 import ../../src/matching { Dealbreaker }
 import ../../src/requests
+import ./dealbreaker_wording { reasons }
 import ./seeker_summary { SeekerSummary }
-import ./wording { price }
 
 pub view SentRequest(request: Sent) {
   action withdraw() {
@@ -29,7 +28,7 @@ pub view SentRequest(request: Sent) {
   if request.phone is some(phone) { <Revealed address={request.address} phone={phone}/> }
   <Message text={request.message} asked_at={request.asked_at}/>
   if request.standing is :ruled_out(clashes) {
-    <RuledOut clashes={clashes} other={request.host_name} subject={:home}/>
+    <RuledOut clashes={clashes} owner={:person} other_name={request.host_name}/>
   }
   if request.standing is not (:declined | :withdrawn) {
     <div class="row">
@@ -75,7 +74,7 @@ pub view ReceivedRequest(request: Received) {
   if request.phone is some(phone) { <Revealed phone={phone}/> }
   <Message text={request.message} asked_at={request.asked_at}/>
   if request.standing is :ruled_out(clashes) {
-    <RuledOut clashes={clashes} other={@name} subject={:person}/>
+    <RuledOut clashes={clashes} owner={:home} other_name={@name}/>
   }
   if request.standing is not :declined {
     <div class="row">
@@ -124,35 +123,13 @@ view Message(text: Str, asked_at: Moment) {
   </blockquote>
 }
 
-// `subject` is what the other side's answers describe.
-view RuledOut(clashes: [Dealbreaker], other: Str, subject: Subject) {
+// `clashes` are the reader's own dealbreakers.
+view RuledOut(clashes: [Dealbreaker], owner: Subject, other_name: Str) {
   <p class="alert warning">
     if clashes.is_empty() {
-      "This can't be accepted, since one of {other}'s dealbreakers now rules it out."
+      "This can't be accepted, since one of {other_name}'s dealbreakers now rules it out."
     } else {
-      "{reasons(clashes, other, subject).join(" ")} So this can't be accepted."
+      "{reasons(clashes, owner, other_name).join(" ")} So this can't be accepted."
     }
   </p>
-}
-
-fn reasons(clashes: [Dealbreaker], other: Str, subject: Subject) -> List<Text> {
-  var answers = List<Text>(), sentences = List<Text>()
-  for clash in clashes {
-    match (clash, subject) {
-      (:answer(answer), _) => answers.push("“{answer.refused_in(subject)}”")
-      (:money(budget), :home) => sentences.push("The rent is over your budget of {price(budget)}.")
-      (:money(rent), :person) =>
-        sentences.push("{other}'s budget is under your rent of {price(rent)}.")
-      (:date(day), :home) =>
-        sentences.push("You need a room by {locale.date(day)}, and this one is available later.")
-      (:date(day), :person) =>
-        sentences.push("You need someone by {locale.date(day)}, and {other} is moving later.")
-    }
-  }
-
-  if not answers.is_empty() {
-    sentences.insert(0, "You've ruled out {locale.list(answers)}, which {other} has answered.")
-  }
-
-  sentences
 }

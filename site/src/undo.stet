@@ -2,19 +2,18 @@
 // an action that's waiting before a save for unsaved work, and warns anyone who leaves.
 import viewport
 import widgets/toasts
-import ../../src/hiding
-import ./dealbreaker_panel { Change, Whose }
+import ./changes { Change }
 
-pub type Undo = unhide(room_id: Text) | save(Whose, Change)
-
-data Offer { key id: Int, news: Text, undo: Undo }
+data Offer { key id: Int, news: Text, undo: Change }
 
 var offers: List<Offer> = []
 var offers_made = 0
 
-pub fn offer(news: Text, undo: Undo) {
+// Saves a change, and then says `news` with a button that saves its opposite.
+pub fn save_with_undo(change: Change, news: Text) {
+  await changes.save(change)
   @offers_made += 1
-  @offers.push(Offer { id: @offers_made, news, undo })
+  @offers.push(Offer { id: @offers_made, news, undo: change.opposite() })
 }
 
 const phone_width = 640
@@ -39,11 +38,8 @@ view UndoOffer(offered: Offer) {
   }
 }
 
-action carry_out(undo: Undo) {
+action carry_out(undo: Change) {
   overlap if running
 
-  match undo {
-    :unhide(room_id) => await Server.hiding.unhide(room_id)
-    :save(whose, change) => await dealbreaker_panel.save(whose, change)
-  }
+  await changes.save(undo)
 }
