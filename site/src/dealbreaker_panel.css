@@ -36,7 +36,8 @@ dd { margin: 0; font-weight: 600 }
 .count.muted { font-weight: 400 }
 .unfold { display: none }
 
-/* On a phone the panel comes before the matches, so it's kept short. */
+/* On a phone the panel comes before the matches, so it's kept short. This width is
+   `phone_width` in undo.stet, at the usual font size. Change both together. */
 @media (max-width: 40rem) {
   .breakdown, .costs .track { display: none }
   .costs li { padding-block: 0.3rem }

@@ -19,6 +19,8 @@ view NewRoomScreen() at "/hosting/new" in Shell {
 
   <title>"List a room"</title>
   <h1>"List a room"</h1>
+
+  // A form that edits needs a key to say which record it's for. This has none yet, so any will do.
   <form
     class="long-form"
     edits={edit @draft}
@@ -43,6 +45,8 @@ view EditRoomScreen(id: Text) at "/hosting/{id}/edit" in Shell {
   var named: List<Received> = []
   var is_repeat = false
 
+  // `form` stands for the last two parameters. `change` is read from the draft, and `shows_address`
+  // from the button of that name in NewAddressDialog, so it's none when plain Save is pressed.
   fn save(named_ids: List<Text>, change: Edit<Listing>, shows_address: Bool?) {
     choice = shows_address.map(shows => AddressChoice { named_ids, shows_address: shows })
     _ = await Server.hosting.update(id, change, choice) catch refusal {

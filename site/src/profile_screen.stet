@@ -17,6 +17,8 @@ view ProfileScreen() at "/profile" in Shell {
     <h1>"Your profile"</h1>
     <p>"Hosts whose rooms fit you see your name, your answers and what you write here."</p>
   </hgroup>
+
+  // A form that edits needs a key to say which record it's for. There's just one, so any will do.
   <form
     class="long-form"
     edits={edit @draft}

@@ -16,6 +16,8 @@ pub fn save_with_undo(change: Change, news: Text) {
   @offers.push(Offer { id: @offers_made, news, undo: change.opposite() })
 }
 
+// In pixels. dealbreaker_panel.css folds the panel at this width too, which is 40rem at the usual
+// font size, and src/undo.tests fails if the two part ways.
 const phone_width = 640
 const most_on_a_phone = 2
 
