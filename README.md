@@ -1,94 +1,61 @@
 # Rooms Without Dealbreakers
 
-A spare room board. Hosts and seekers answer the same four questions, and mark the answers that they couldn't live with. They can make money and a need-by date dealbreakers too, which are called limits. Each sees only the pairings that pass both ways, how many more each dealbreaker is costing them, and the smallest step in a limit's figure that would bring another. A seeker can hide a room that's not for them. They ask about one that is, and the host's acceptance reveals the address and both phone numbers. A host can always decline, and if their address changes, they choose whether those whom they've accepted see the new one. Hosts can add photos and invite seekers to ask, and both sides get mail when there's news.
+This is a board for spare rooms, which helps people find someone whom they can live with.
 
-    stet run --watch    # serves it at http://127.0.0.1:8081, and prints the mail with your code to join
-    stet test           # runs the tests
-    stet prove          # proves the claims
+Hosts describe a room and seekers describe themselves, by answering the same four questions about pets, smoking, guests and quiet hours. Each marks the answers that they couldn't live with, which are their dealbreakers. They can also make money or a need-by date a dealbreaker, and those two are called limits.
 
-The first two need Node 22.15 or later. NOTES.md has the rules.
+The board shows only the pairings that pass both ways. Beside each of your dealbreakers, it counts how many more would appear if you dropped that one. A limit can also offer a step, which is the smallest change to your budget, rent or date that would bring another match.
 
-Start reading at share/questions.stet and src/matching.stet. src/rules.stet says how the data may change, and src/access.stet who may see it. Proofs that span several calls are in src/*_proofs.stet. The screens are in site/src/. Amounts are in US dollars, which share/fields.stet sets.
+A seeker asks about a room that they like, and can hide one that they don't. If the host accepts, the seeker sees the address, and each sees the other's phone number. Hosts can also add photos and invite seekers to ask, and both sides get mail when there's news.
+
+## Try it
+
+You need Stet, and Node 22.15 or later. Start the board from this folder:
+
+    stet run --watch
+
+It's ready when it prints `Open http://127.0.0.1:8081`. It prints each mail in that terminal, and sends none.
+
+1. **Join as a host.** Open http://127.0.0.1:8081 and press "Create an account". Enter `hana@example.com`, the name `Hana` and the password `a-long-password`, and press "Join". The terminal prints a code, on the line after "Your code to join". Enter that, and press "Join" again.
+2. **List a room.** Press "Your rooms" and then "List a room". Give it the title `Attic`, the neighborhood `Riverside`, a rent of `800`, any date and a short description. Answer "Dogs", "Nobody here smokes", "Guests most weeks" and "Quiet by 10 pm", and leave the dealbreakers unmarked. Enter the address `14 Alder Road` and the phone number `555-0199`, and press "List this room".
+3. **Join as a seeker.** Open the same address in a private window, so that Hana stays signed in. Join as `Sam`, with `sam@example.com` and the new code that's printed.
+4. **Describe yourself.** Press "Describe yourself", and answer "Bringing no pets", "Non-smoker", "Guests most weeks" and "Quiet by 10 pm". Under "I couldn't live with", mark "Dogs". Write a line about Sam, enter a budget of `900`, any date and the phone number `555-0101`, and press "Save and see rooms".
+5. **See what a dealbreaker costs, and drop it.** The board says "0 rooms fit you", and its panel has "+1 room" beside Dogs. Press "Drop", and the Attic appears.
+6. **Ask.** Open the Attic, write a message, and press "Send request". Sam can't see the address yet.
+7. **Accept.** In Hana's window, press "Requests", "Accept" and then "Accept and share". She now sees 555-0101, and Sam's window shows 14 Alder Road and 555-0199.
+
+## Working on it
+
+`stet test` runs the tests, and `stet prove` proves the claims. NOTES.md has the rules, and AGENTS.md says what to keep in mind when you change the code.
+
+Start reading at share/questions.stet and src/matching.stet. src/rules.stet says how the data may change, and src/access.stet says who may see it. Proofs that span several calls are in src/*_proofs.stet, and the screens are in site/src/. Amounts are in US dollars, which share/fields.stet sets.
 
 ## What's proved
 
-These rules are proved of the server's code. Four things apply to all of them:
-- **The page is only tested:** what it draws, and that each form and button sends what it should. So are accounts, including that disabling one takes its owner off the board.
-- **A "call" is any read or write of rooms, profiles or requests.** src/every_call.stet lists them. Signing in and the other account routes aren't among them, and nor is sending a photo's file.
-- **The check for your own address or number in what you write is only tested.** It can refuse any listing, profile or message, even where a rule below says that one goes through.
-- **The proofs take Stet's libraries on trust,** including who they say is signed in. They say nothing of timing, or of a call that panics.
+The proofs are about the server's calls that read or write rooms, profiles and requests, which src/every_call.stet lists. They take Stet's libraries on trust, including who they say is signed in, and they say nothing of timing or of a call that panics.
 
-### The board
-- Your board has every listed room or seeker that passes both sides' dealbreakers and limits, once each, and no others. It leaves out your own, disabled members', and rooms that you've hidden.
-- Each of your dealbreakers and limits has a count. If you drop one and nothing else changes, exactly that many more appear. The totals above the counts include hidden rooms.
-- If you take a step and nothing else changes, exactly its count more appear, and none disappears. No smaller change would bring any, and a limit has no step only if no figure would bring one.
-- A step, or a limit's Drop or Undo, saves just that one figure or mark. A figure is changed only if it's still the one that the press started from.
-- Dropping an answer leaves your other dealbreakers as they were.
-- Your need-by date can't be saved earlier than your own "Moving from" or "Available from".
-- Answers that skip a question are refused.
+- **Matches.** Your board has every listed room or seeker that passes both ways, and no others. It leaves out your own, those of disabled members, and rooms that you've hidden.
+- **Counts.** If you drop a dealbreaker or take a step, and nothing else changes, exactly its count more appear. A step loses no match, and no smaller change would bring one.
+- **Hidden rooms.** Only you can hide or unhide a room for yourself, and it stays off your board until you unhide it. Anyone else's call gets the same reply whether or not you've hidden it.
+- **Requests.** None is made or accepted while either side's dealbreakers rule it out. Only the seeker asks or withdraws, only the host accepts or declines, and a decline is final.
+- **Fair requests go through.** While neither side is disabled, a seeker who fits a room on the board can make a first request, and the host can accept it from an up-to-date card while it fits. The host can decline a waiting request whatever the seeker does. Either side can end an acceptance from a card that shows it as it stands, even while the other is disabled.
+- **Addresses and phone numbers.** A saved one is given only to its owner, or to the other side of an accepted request while its owner isn't disabled. It makes no difference to the reply to anyone else's call, even an admin's. A seeker who was accepted earlier gets a new address only if the host chose that by name.
+- **Other people's dealbreakers.** Someone's card doesn't depend on their dealbreakers. Those affect a room's page or a request only by whether they rule you out.
+- **Your own data.** Only you can change your profile, your rooms, their photos and your contact details. A deleted room leaves no requests, invitations, photos or contact details on record.
+- **Mail.** Asking, answering or inviting can queue mail only to the other side. Each try at mailing an acceptance first checks that the request is accepted.
 
-Only tested: what each card says, the order of seekers, that Undo puts a dropped answer back, that a step mails nobody, and that answers which contradict each other are refused.
+The rules in src/rules.stet are proved for every change to the data, including any that's added later.
 
-### Hidden rooms
-- A room that you hide stays off your board, whatever calls anyone makes, until you unhide it or it's deleted. Only you can hide or unhide it.
-- You can hide any room on your board, and hiding it twice is harmless. Hiding any other room is refused.
-- Hiding or unhiding changes nothing else that's saved. "Show them again" unhides all that you've hidden, and nothing that anyone else has.
-- The number that's hidden counts just the rooms that would otherwise be on your board.
-- The number that's "Hidden, and blocked by one of yours" counts just the hidden rooms that don't fit, and would if you dropped one dealbreaker.
-- Anyone else's call gets the same reply, whether or not you've hidden a room.
-- An invitation to a hidden room doesn't mail you, or use up the host's one mail a day.
+## What's only tested
 
-Only tested:
-- That such an invitation is saved, and that the host can't tell afterward that it wasn't mailed.
-- That hiding lasts through a restart, leaves the panel as it was, and doesn't affect the room's page or requests.
+- The page is only tested, both what it draws and what its forms and buttons send.
+- So are accounts and signing in, including that disabling someone takes them off the board. That only staff can do so, or can set someone else's name, is checked as each change is saved.
+- So is the check for your own address or number in what you write. It can refuse any listing, profile or message, even one that would go through by the proofs above.
+- So are reading a photo's dimensions, removing its location and sending its file.
+- So are sending mail, its order, the limit of one a day, and the check of mail that an earlier release queued. So is that no address or number reaches a mail or the log.
+- So are the order of your requests, that your lists have all of them, and that outsiders can't tell that one exists.
 
-### Requests and invitations
-- No request is made or accepted while either side's answers or limits rule it out. None is made for your own room, or for one that's off the board.
-- Only the seeker asks, withdraws or writes the message, and only the host accepts or declines. Only a waiting request is accepted. A decline is final, and a second one is refused.
-- A request or an invitation is removed only with its room.
-- A host can invite only someone who fits, while both they and the room are on the board, and only once for each room.
-- Asking, answering or inviting can queue mail only to the other side, and only about that move. Each answer queues one mail, except that declining a withdrawn request or a disabled seeker queues none.
-- Each try at mailing an acceptance first checks that the request is accepted, and sends nothing if it isn't.
-- A seeker can withdraw from an acceptance, and a host can end one, even while the other side is disabled, unless the request itself has changed since their screen was drawn. A host's card that doesn't show an acceptance can't end one.
-- A disabled member's request is shown only if it's accepted, and then without their profile.
-
-While neither side is disabled:
-- A seeker who fits a room on the board can ask, unless they have a request that's waiting, accepted or declined. The host can accept it from an up-to-date card while it still fits.
-- The host can decline a request that's waiting, ruled out or withdrawn, however old their card is. No call of the seeker's can prevent that, and they can't then ask again.
-- A seeker can withdraw a waiting request, unless it has changed since their screen was drawn.
-
-Only tested:
-- That your lists have all of your requests, in order and with the right standing, and what each refusal says.
-- That a card which shows an older acceptance can't end a newer one, and that a fair invitation goes through.
-- When asking or inviting queues a mail, the limit of one a day, and the sending. That includes that a decline can't overtake an acceptance which is on its way, that one which stands outlasts an outage, and the check of mail that an earlier release queued.
-
-### Addresses and phone numbers
-- A saved address or number is given only to its owner, or to the other side of an accepted request while its owner isn't disabled. It makes no difference to the reply to anyone else's call, even an admin's. No call copies it into a room, a profile, a request or any other row.
-- While neither is disabled, an accepted request gives each side just the details that the other saved.
-- A seeker who was accepted earlier is given a new address only if the host chose to show it to them by name.
-- A valid, up-to-date edit of the address is saved if the host's choice names every accepted seeker who isn't disabled, and is refused otherwise. It declines those who are disabled, and the rest if the host chose that. It touches no other request, and queues mail only to those whom it declines.
-- Any other edit of a listing needs no choice, touches no request and queues no mail.
-
-Only tested: that no address or number reaches a mail or the log, that each seeker whom a new address declines gets just one mail, and that a refused edit saves nothing.
-
-### Who else sees or changes what
-- Only you can change your profile, your rooms, their photos and your contact details. A profile or a listing that's saved is just as it was sent.
-- A deleted room leaves no requests, invitations, photos or contact details on record.
-- Just three kinds of seeker may open a room: one who fits while it's on the board, one who fits and is waiting to hear, and one who is accepted. None may if its host is disabled.
-- Someone's card doesn't depend on their dealbreakers or limits. Those affect a room's page, a request, your counts and who is on your board in just one way, which is whether they rule you out. A money step can tell more (see Limits).
-- Cleaning a photo of its location never makes the file larger.
-- An upload is refused unless dimensions are found in it, and they come to at most 25 million pixels. Finding them is only tested.
-
-Only tested:
-- That a valid profile or new listing goes through, and the limits of ten rooms and six photos.
-- That a room's page and photos follow the rule on who may open it.
-- That no other reply tells more of someone's dealbreakers, and that outsiders, even admins, can't tell that a request exists.
-- That a photo loses its location and keeps its picture, and that photos which are chosen together keep their order.
-
-### As the code changes
-The rules in src/rules.stet are proved for every change to the data, including any that's added later, and are also checked as each is saved. Two more are only checked then: that only staff set someone else's name, and that only staff take someone off the board.
-
-Everything else is only tested. Those tests include out-of-date screens, two people at once, lost replies and a restart. For privacy, they change a secret, have outsiders try every route, and compare what they're sent.
+Take anything else to be only tested too. The tests include out-of-date screens, two people at once, lost replies and restarts. For privacy, they change a secret, have outsiders try every route, and compare what those are sent.
 
 ## Limits
 - Answers are what people say of themselves, and anyone can change theirs to see other rooms.
