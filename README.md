@@ -61,7 +61,15 @@ Take anything else to be only tested too. The tests include out-of-date screens,
 - Answers are what people say of themselves, and anyone can change theirs to see other rooms.
 - Dealbreakers are never shown, but someone can work out another's by changing their own answers and seeing who drops off the board. Nine saves are enough. Changing their own amount or date finds another's limits in the same way.
 - A money step also counts pairings that the other side's money limit blocks. So a step that brings more than Drop shows that someone has marked money, and taking it can show who.
-- The check for an address or a number in public text catches only the plain cases. It misses "123 N Main" for "123 North Main", for instance. Nothing checks a member's name, or what a photo shows.
+- The check for an address or a number in public text catches only the plain cases. It misses "123 N Main" for "123 North Main", and any address with no digits, such as "Rose Cottage, Mill Lane". Nothing checks a member's name, or what a photo shows.
+- That check also refuses some ordinary text, such as "A 10x12 north-facing room" from a host at 12 North Street.
+- A revealed number links to a wrong one if it's two numbers with only "&" or a space between them, or if it has "*12", "(9-5)" or "+44 (0)" in it.
+- A new phone number is shown to everyone who stands accepted, though a new address asks first.
+- Someone who is declined can still ask about the host's other rooms, or join again with another email address. So can someone who is disabled, once they've joined again.
+- An invitation shows only on its room's card, which may not be on the board's first page.
+- Deleting a room mails nobody, not even a seeker who was accepted.
+- The first Delete of a room after adding a photo is refused. A second works.
+- A PNG loses its saved orientation, so it can end up on its side.
 - Photos are sent at the size that they were uploaded. One account can store 480 MB of them, and nothing limits the total but the disk. Those that an earlier release saved may have over 25 million pixels.
 - Each view of the board reads every room or seeker, and is sent all that fit. With 2,000 rooms that took 30 ms, and was 2.5 MB before compression.
 
