@@ -65,7 +65,7 @@ Take anything else to be only tested too. The tests include out-of-date screens,
 - That check also refuses some ordinary text, such as "A 10x12 north-facing room" from a host at 12 North Street.
 - A revealed number links to a wrong one if it's two numbers with only "&" or a space between them, or if it has "*12", "(9-5)" or "+44 (0)" in it.
 - A new phone number is shown to everyone who stands accepted, though a new address asks first.
-- Someone who is declined can still ask about the host's other rooms, or join again with another email address. So can someone who is disabled, once they've joined again.
+- Someone who is declined can still ask about the host's other rooms. They can also join again with another email address, and so can someone who is disabled.
 - An invitation shows only on its room's card, which may not be on the board's first page.
 - Deleting a room mails nobody, not even a seeker who was accepted.
 - The first Delete of a room after adding a photo is refused. A second works.

@@ -17,7 +17,7 @@ pub type Secret =
   | phone(seeker_id: Text, Private<Phone>)
   | hiding(room_id: Text, seeker_id: Text, hidden_at: Moment?)
 
-// Rules 3 and 13 in NOTES.md. This doesn't call access.stet, or a mistake there would change the
+// Rules 3 and 12 in NOTES.md. This doesn't call access.stet, or a mistake there would change the
 // rules too.
 spec fn Secret.is_open_to(self, db: State, user_id: Str) -> Bool {
   match self {

@@ -1,6 +1,6 @@
 // A server that refused every request would keep all of `State.rules`. So this proves that a fair
 // one can be made and accepted, that a host can always say no, and that either side can take back
-// what an acceptance revealed. The last two are rules 9 and 15 in NOTES.md. Nothing calls this
+// what an acceptance revealed. The last two are rules 9 and 14 in NOTES.md. Nothing calls this
 // code.
 import calls { Seen }
 import server/backend { Tx, User }
